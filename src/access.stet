@@ -1,8 +1,10 @@
 // Who is calling, and what they may do. Everyone at the station may read everything.
+import error
 import settings
 import server/auth
 import server/config
 import server/http
+import server/saved_state { Tx }
 
 pub const quartermaster_role = 1
 
@@ -32,4 +34,9 @@ pub fn Crew.sign_in(self, request: http.SignInRequest) -> auth.SignIn<Text> {
   }
 
   auth.by_token(request.bearer(), @staff)
+}
+
+// Staff may withdraw what they posted themselves, and the quartermaster may withdraw anything.
+pub fn check_may_withdraw(tx: Tx, posted_by: Str) {
+  if tx.user_id != posted_by and tx.role < quartermaster_role { fail error.forbidden() }
 }

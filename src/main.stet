@@ -8,11 +8,13 @@ import server/config
 import server/http
 import server/saved_state
 import ./access
+import ./entries
 import ./items
 import ./state { database }
 
 fn add_routes(edit router: http.Router<Text>) {
   items.add_routes(edit router)
+  entries.add_routes(edit router)
   router.health("/healthz", () => true)
 }
 

@@ -1,6 +1,7 @@
 // These tests run the real server on a simulated network, disk and clock. Each starts on
 // 2027-03-01, just after 09:00 UTC.
 import json
+import tasks
 import server/scenarios { Reply, TestClient, anonymous, as_user, kill, start }
 
 with scenarios
@@ -36,5 +37,83 @@ test "only the quartermaster saves an item, and it survives a crash" {
     kill()
     start([])
     expect put_item("milk").status() == 200
+  })
+}
+
+// Has Ann post an entry at noon on a date, and returns its id.
+fn post(code: Str, date: Str, kind: Str, quantity: Int) -> Text {
+  entry = json.object().put("kind", kind).put("quantity", quantity).put("at", "{date}T12:00:00Z")
+  person("ann").post("/items/{code}/entries", entry.finish()).text_at("id")
+}
+
+test "entries are listed newest first, whatever order they were posted in" {
+  with_server(() => {
+    ann = person("ann")
+    _ = put_item("milk")
+    expect ann.post("/items/milk/entries", `{"kind":"issue","quantity":1.25}`).status() == 201
+    ids = ["count", "issue", "spoilage"].map(kind => post("milk", "2027-02-01", kind, 3))
+
+    page = ann.get("/items/milk/entries?limit=2")
+    expect page.json_at("entries.0.quantity") == "1.250"
+    expect page.text_at("entries.0.posted_by") == "ann"
+    expect page.text_at("entries.1.id") == ids[2]
+    rest = ann.get("/items/milk/entries?from={page.text_at("next")}")
+    expect [rest.text_at("entries.0.id"), rest.text_at("entries.1.id")] == [ids[1], ids[0]]
+    expect put_item("milk", unit: "mL").status() == 409
+  })
+}
+
+test "a bad entry is refused" {
+  with_server(() => {
+    _ = put_item("milk")
+    bodies = [
+      `{"kind":"issue","quantity":0}`,
+      `{"kind":"count","quantity":-1}`,
+      `{"kind":"count","quantity":0.0001}`,
+      `{"kind":"count","quantity":100000001}`,
+      `{"kind":"gift","quantity":1}`,
+      `{"kind":"count","quantity":1,"at":"2027-03-02T00:00:00Z"}`,
+      `{"kind":"count","quantity":1,"at":"1999-12-31T23:59:59Z"}`,
+    ]
+
+    for body in bodies {
+      expect person("ann").post("/items/milk/entries", body).status() == 400
+    }
+
+    expect person("ann").post("/items/tea/entries", `{"kind":"count","quantity":0}`).status() == 404
+  })
+}
+
+test "an entry is voided once, by its poster or the quartermaster" {
+  with_server(() => {
+    _ = put_item("milk")
+    id = post("milk", "2027-02-01", "issue", 3)
+    path = "/items/milk/entries/{id}/void"
+    expect person("bo").post(path, "").status() == 403
+    expect person("ann").post("/items/tea/entries/{id}/void", "").status() == 404
+
+    voiders = [person("ann"), quartermaster()]
+    statuses = simulate(only: [], () => tasks.map_index(2, i => voiders[i].post(path, "").status()))
+    expect statuses.has(200) and statuses.has(409)
+  })
+}
+
+fn take_milk(attempt: Int) -> Reply {
+  person("ann")
+    .with_header("idempotency-key", "key-{attempt}")
+    .post("/items/milk/entries", `{"kind":"issue","quantity":1}`)
+}
+
+test "whatever fails, an acknowledged entry is kept and a retry doesn't post it twice" {
+  with_server(() => {
+    _ = put_item("milk")
+    replies = simulate(() => tasks.map_index(3, i => take_milk(i)))
+    saved = person("ann").get("/items/milk/entries")
+    for reply in replies {
+      if reply.end is :status(201) { expect saved.contains(reply.text_at("id")) }
+    }
+
+    expect tasks.map_index(3, i => take_milk(i)).all(reply => reply.status() == 201)
+    expect person("ann").get("/items/milk/entries").int_at("entries.size") == 3
   })
 }

@@ -1,25 +1,80 @@
 // The stored data, and the rules that every change to it has to follow.
 import server/saved_state { Tx }
 import server/store
+import ./amounts { Quantity }
 import ./catalog { Item }
+import ./ledger { Kind }
 
 const max_items = 2_000
+const max_entries = 2_000_000
+const max_entries_per_item = 100_000
 
-pub type State { pub items: store.Table<Text, Item> = store.Table() }  // by code
+pub type Note = Text where it.size <= 500
+
+// An entry's item, when it happened, and its id. Ids rise, so entries with the same time are in
+// the order that they were posted.
+pub type EntryKey = (Text, Moment, Text)
+
+pub data Entry {
+  kind: Kind,
+  quantity: Quantity,
+  note: Note,
+  posted_by: Text,
+  voided_by: Text? = none,
+}
+
+pub data EntryIndexes { pub id: store.Index<Text> }
+
+EntryIndexes is store.Indexes<EntryKey, Entry> {
+  fn add_keys(edit self, key: EntryKey, _entry: Entry) { @id.add_unique(key.2) }
+}
+
+pub type State {
+  pub items: store.Table<Text, Item> = store.Table(),  // by code
+  pub entries: store.Table<EntryKey, Entry, store.InMemory, EntryIndexes> = store.Table(),
+}
+
 pub State is store.Tables
 
 pub const database = saved_state.Database<State>.new()
 
 pub State is saved_state.Stored {
   // A rule with a message is one that a request may break, which gets 409 and that text.
-  fn rules(_before: State, after: State, edit tx: Tx) {
+  fn rules(before: State, after: State, edit tx: Tx) {
     // A new table won't compile until it's listed here.
-    State { items } = after
+    State { items, entries } = after
+
+    only_voided = entries.all_changes(before.entries, (_, old_entry, new_entry) => {
+      was = old_entry else return true
+      now = new_entry else return false
+      was.voided_by is none and now == Entry { ..was, voided_by: now.voided_by }
+    })
+
+    tx.guard_rule("an entry is never removed or rewritten, only voided once", only_voided)
+
+    has_item = entries.all_changes(before.entries, ((code, _, _), _, _) => items.has(code))
+    tx.guard_rule("an entry is for a known item", has_item)
+
+    keeps_meaning = items.all_changes(before.items, (code, old_item, new_item) => {
+      old_item is none or old_item?.unit == new_item?.unit or entries.count_under(code) == 0
+    })
+
+    tx.guard_rule(
+      "an item with entries stays, and keeps its unit",
+      keeps_meaning,
+      message: "An item with entries can't be removed or change its unit.",
+    )
 
     tx.guard_rule(
       "items are within quota",
       items.size() <= max_items,
       message: "There are too many items.",
     )
+
+    has_room = entries.all_changes(before.entries, ((code, _, _), _, _) => {
+      entries.size() <= max_entries and entries.count_under(code) <= max_entries_per_item
+    })
+
+    tx.guard_rule("entries are within quota", has_room, message: "There are too many entries.")
   }
 }

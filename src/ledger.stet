@@ -1,0 +1,3 @@
+// One item's books.
+
+pub type Kind = receipt | issue | spoilage | count

@@ -1,0 +1,47 @@
+// These tests break rules in `State.rules` on purpose, so that it's noticed if one is weakened.
+
+fn key(code: Str, id: Int) -> EntryKey { (code, Moment.epoch(), "{id}") }
+
+fn issue() -> Entry {
+  Entry { kind: :issue, quantity: 1, note: "", posted_by: "ann" }
+}
+
+fn voided() -> Entry { Entry { ..issue(), voided_by: "ann" } }
+
+// Returns whether the rules allow this edit of a State in which milk has an entry and a voided one.
+fn is_allowed(make_edit: fn(edit State)) -> Bool {
+  var before = State {}
+  before.items.put("milk", Item { name: "Milk", unit: "L" })
+  before.entries.put(key("milk", 0), issue())
+  before.entries.put(key("milk", 1), voided())
+  var after = copy before, tx = saved_state.fake_tx("ann", Moment.epoch())
+  make_edit(edit after)
+  saved_state.run_rules(before, after, edit tx)
+  tx.broken_rule is none
+}
+
+test "an entry is never removed or rewritten, only voided once" {
+  expect is_allowed(state => state.entries.put(key("milk", 0), voided()))
+  expect not is_allowed(state => state.entries.put(key("milk", 1), issue()))
+  expect not is_allowed(state => state.entries.put(key("milk", 0), Entry {
+    ..voided(),
+    quantity: 2,
+  }))
+
+  expect not is_allowed(state => state.entries.remove(key("milk", 0)))
+}
+
+test "entries have an item, which keeps its unit" {
+  expect is_allowed(state => state.items.put("milk", Item { name: "Fresh milk", unit: "L" }))
+  expect not is_allowed(state => state.items.put("milk", Item { name: "Milk", unit: "mL" }))
+  expect not is_allowed(state => state.items.remove("milk"))
+  expect not is_allowed(state => state.entries.put(key("tea", 2), issue()))
+}
+
+test "items and entries have quotas" {
+  tea = Item { name: "Tea", unit: "kg" }
+  expect is_allowed(state => for i in 1..2_000 { state.items.put("{i}", tea) })
+  expect not is_allowed(state => for i in 1..2_001 { state.items.put("{i}", tea) })
+  expect is_allowed(state => for i in 2..100_000 { state.entries.put(key("milk", i), issue()) })
+  expect not is_allowed(state => for i in 2..100_001 { state.entries.put(key("milk", i), issue()) })
+}
