@@ -1,4 +1,10 @@
 // The station's days, which are UTC days.
+import time
 
 // An earlier date is taken for a slip. It also bounds how many days a report has to look through.
 pub const first_year = 2000
+
+pub type Date = time.Date where it.year >= first_year, "must be in 2000 or later"
+
+// Calculations count days from 1970-01-01.
+pub type Day = time.DayNumber

@@ -10,11 +10,13 @@ import server/saved_state
 import ./access
 import ./entries
 import ./items
+import ./movements
 import ./state { database }
 
 fn add_routes(edit router: http.Router<Text>) {
   items.add_routes(edit router)
   entries.add_routes(edit router)
+  movements.add_routes(edit router)
   router.health("/healthz", () => true)
 }
 

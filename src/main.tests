@@ -117,3 +117,35 @@ test "whatever fails, an acknowledged entry is kept and a retry doesn't post it 
     expect person("ann").get("/items/milk/entries").int_at("entries.size") == 3
   })
 }
+
+fn move_people(date: Str, kind: Str, people: Int) -> Reply {
+  movement = json.object().put("date", date).put("kind", kind).put("people", people)
+  person("ann").post("/movements", movement.finish())
+}
+
+test "movements give the population, which is never negative" {
+  with_server(() => {
+    ann = person("ann")
+    arrival = move_people("2027-01-01", "arrival", 10).text_at("id")
+    departure = move_people("2027-11-01", "departure", 8).text_at("id")
+    expect move_people("2027-06-01", "departure", 3).status() == 409  // November would have -1.
+    expect move_people("1999-12-31", "arrival", 3).status() == 400
+    expect ann.get("/movements").int_at("movements.1.population") == 2
+
+    expect ann.delete("/movements/{arrival}").status() == 409
+    expect person("bo").delete("/movements/{departure}").status() == 403
+    expect quartermaster().delete("/movements/{departure}").status() == 204
+    expect ann.get("/movements").int_at("movements.size") == 1
+  })
+}
+
+test "when the same people's departure is posted twice at once, only one is saved" {
+  with_server(() => {
+    _ = move_people("2027-01-01", "arrival", 10)
+    statuses = simulate(only: [], () => {
+      tasks.map_index(2, _ => move_people("2027-02-01", "departure", 6).status())
+    })
+
+    expect statuses.has(201) and statuses.has(409)
+  })
+}

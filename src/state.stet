@@ -1,13 +1,16 @@
 // The stored data, and the rules that every change to it has to follow.
+import time
 import server/saved_state { Tx }
 import server/store
 import ./amounts { Quantity }
 import ./catalog { Item }
 import ./ledger { Kind }
+import ./roster { Change, Roster, max_people }
 
 const max_items = 2_000
 const max_entries = 2_000_000
 const max_entries_per_item = 100_000
+const max_movements = 20_000
 
 pub type Note = Text where it.size <= 500
 
@@ -29,20 +32,52 @@ EntryIndexes is store.Indexes<EntryKey, Entry> {
   fn add_keys(edit self, key: EntryKey, _entry: Entry) { @id.add_unique(key.2) }
 }
 
+pub type Direction = arrival | departure
+pub type Party = Int where 1 <= it <= max_people
+pub type MovementKey = (time.Date, Text)  // its date and its id
+
+pub data Movement { kind: Direction, people: Party, note: Note, posted_by: Text }
+
+pub data MovementIndexes { pub id: store.Index<Text> }
+
+MovementIndexes is store.Indexes<MovementKey, Movement> {
+  fn add_keys(edit self, key: MovementKey, _movement: Movement) { @id.add_unique(key.1) }
+}
+
 pub type State {
   pub items: store.Table<Text, Item> = store.Table(),  // by code
   pub entries: store.Table<EntryKey, Entry, store.InMemory, EntryIndexes> = store.Table(),
+  pub movements: store.Table<MovementKey, Movement, store.InMemory, MovementIndexes> =
+    store.Table(),
 }
 
 pub State is store.Tables
 
 pub const database = saved_state.Database<State>.new()
 
+// Returns none if the movements don't add up, which they only can partway through a change.
+pub fn State.try_roster(self) -> Roster? {
+  var changes = List<Change>()
+  for row in @movements.all() {
+    movement = row.value()
+    people = match movement.kind {
+      :arrival => Int(movement.people)
+      :departure => -movement.people
+    }
+
+    changes.push(Change { day: row.key().0.day_number(), people })
+  }
+
+  Roster.of(changes)
+}
+
+pub fn State.roster(self) -> Roster { @try_roster() else panic("the rules keep the roster valid") }
+
 pub State is saved_state.Stored {
   // A rule with a message is one that a request may break, which gets 409 and that text.
   fn rules(before: State, after: State, edit tx: Tx) {
     // A new table won't compile until it's listed here.
-    State { items, entries } = after
+    State { items, entries, movements } = after
 
     only_voided = entries.all_changes(before.entries, (_, old_entry, new_entry) => {
       was = old_entry else return true
@@ -76,5 +111,14 @@ pub State is saved_state.Stored {
     })
 
     tx.guard_rule("entries are within quota", has_room, message: "There are too many entries.")
+
+    adds_up = movements.all_changes(before.movements, (_, _, _) => after.try_roster() is not none)
+    tx.guard_rule("every day has a possible number of people", adds_up)
+
+    tx.guard_rule(
+      "movements are within quota",
+      movements.size() <= max_movements,
+      message: "There are too many movements.",
+    )
   }
 }

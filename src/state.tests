@@ -45,3 +45,9 @@ test "items and entries have quotas" {
   expect is_allowed(state => for i in 2..100_000 { state.entries.put(key("milk", i), issue()) })
   expect not is_allowed(state => for i in 2..100_001 { state.entries.put(key("milk", i), issue()) })
 }
+
+test "nobody leaves who hasn't arrived" {
+  movement = Movement { kind: each(Direction.all), people: 1, note: "", posted_by: "ann" }
+  is_saved = is_allowed(state => state.movements.put((time.date(Moment.epoch()), "1"), movement))
+  expect is_saved == (movement.kind is :arrival)
+}
