@@ -8,3 +8,5 @@ pub type Date = time.Date where it.year >= first_year, "must be in 2000 or later
 
 // Calculations count days from 1970-01-01.
 pub type Day = time.DayNumber
+
+pub fn day_of(moment: Moment) -> Day { time.date(moment).day_number() }

@@ -8,6 +8,7 @@ import server/config
 import server/http
 import server/saved_state
 import ./access
+import ./books
 import ./entries
 import ./items
 import ./movements
@@ -17,6 +18,7 @@ fn add_routes(edit router: http.Router<Text>) {
   items.add_routes(edit router)
   entries.add_routes(edit router)
   movements.add_routes(edit router)
+  books.add_routes(edit router)
   router.health("/healthz", () => true)
 }
 

@@ -149,3 +149,25 @@ test "when the same people's departure is posted twice at once, only one is save
     expect statuses.has(201) and statuses.has(409)
   })
 }
+
+test "a period balances, and follows late and voided entries" {
+  with_server(() => {
+    ann = person("ann")
+    _ = put_item("milk")
+    _ = post("milk", "2027-02-01", "count", 100)
+    _ = post("milk", "2027-02-11", "count", 70)
+    _ = post("milk", "2027-02-03", "receipt", 20)
+    _ = post("milk", "2027-02-04", "spoilage", 4)
+    slip = post("milk", "2027-02-05", "issue", 400)
+    expect ann.get("/items/milk/periods").json_at("periods.0.unexplained") == "-354.000"
+
+    _ = ann.post("/items/milk/entries/{slip}/void", "")
+    _ = post("milk", "2027-02-05", "issue", 40)
+    periods = ann.get("/items/milk/periods")
+    names = ["opening", "receipts", "issues", "spoilage", "unexplained", "closing"]
+    figures = names.map(name => periods.json_at("periods.0.{name}"))
+    expect figures.join(" ") == "100.000 20.000 40.000 4.000 6.000 70.000"
+    expect periods.text_at("periods.0.end").starts_with("2027-02-11T12:00:00")
+    expect ann.get("/items/tea/periods").status() == 404
+  })
+}

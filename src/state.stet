@@ -3,8 +3,9 @@ import time
 import server/saved_state { Tx }
 import server/store
 import ./amounts { Quantity }
+import ./calendar
 import ./catalog { Item }
-import ./ledger { Kind }
+import ./ledger { Event, Kind }
 import ./roster { Change, Roster, max_people }
 
 const max_items = 2_000
@@ -54,6 +55,24 @@ pub type State {
 pub State is store.Tables
 
 pub const database = saved_state.Database<State>.new()
+
+// Returns an item's entries that haven't been voided, in order of time.
+pub fn State.events(self, code: Str) -> List<Event> {
+  var events = List<Event>()
+  for row in @entries.all().under(code) {
+    entry = row.value()
+    if entry.voided_by is not none { continue }
+    at = row.key().1
+    events.push(Event {
+      at,
+      day: calendar.day_of(at),
+      kind: entry.kind,
+      quantity: entry.quantity.units,
+    })
+  }
+
+  events
+}
 
 // Returns none if the movements don't add up, which they only can partway through a change.
 pub fn State.try_roster(self) -> Roster? {

@@ -1,0 +1,46 @@
+// The routes that show an item's books.
+import error
+import json { Json, Number }
+import server/http { Request, SignedIn }
+import server/verbs { Verbs }
+import ./amounts { figure }
+import ./ledger { Event, Period }
+import ./state { database }
+
+pub fn add_routes(edit router: http.Router<Text>) {
+  router.read("GET /items/:code/periods", list_periods)
+}
+
+data PeriodView is Json {
+  start: Moment,
+  end: Moment,
+  opening: Number,
+  receipts: Number,
+  issues: Number,
+  spoilage: Number,
+  unexplained: Number,
+  closing: Number,
+}
+
+fn period_view(period: Period, events: [Event]) -> PeriodView {
+  PeriodView {
+    start: events[period.start].at,
+    end: events[period.end].at,
+    opening: figure(period.opening),
+    receipts: figure(period.receipts),
+    issues: figure(period.issues),
+    spoilage: figure(period.spoilage),
+    unexplained: figure(period.unexplained),
+    closing: figure(period.closing),
+  }
+}
+
+data Periods is Json { periods: List<PeriodView> }
+
+fn list_periods(_: SignedIn<Text>, request: Request, code: Str) -> Periods {
+  database.read(request, state => {
+    if not state.items.has(code) { fail error.not_found() }
+    events = ledger.opened(state.events(code))
+    Periods { periods: ledger.periods(events).map(period => period_view(period, events)) }
+  })
+}
