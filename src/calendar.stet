@@ -10,3 +10,7 @@ pub type Date = time.Date where it.year >= first_year, "must be in 2000 or later
 pub type Day = time.DayNumber
 
 pub fn day_of(moment: Moment) -> Day { time.date(moment).day_number() }
+
+pub fn date_of(day: Day) -> time.Date { time.Date.from_day_number(day) }
+
+pub fn today() -> Day { day_of(Clock.now()) }

@@ -171,3 +171,17 @@ test "a period balances, and follows late and voided entries" {
     expect ann.get("/items/tea/periods").status() == 404
   })
 }
+
+test "an item's days show the spread loss" {
+  with_server(() => {
+    _ = put_item("milk")
+    _ = move_people("2027-01-01", "arrival", 10)
+    _ = post("milk", "2027-02-25", "count", 100)
+    _ = post("milk", "2027-02-28", "count", 90)
+    days = person("ann").get("/items/milk/days")
+    shares = List.filled_by(days.int_at("days.size"), i => days.json_at("days.{i}.unexplained"))
+    expect shares.join(" ") == "0.000 3.333 3.333 3.334 0.000"
+    expect days.text_at("days.4.date") == "2027-03-01"
+      and days.json_at("days.4.closing") == "90.000"
+  })
+}

@@ -1,6 +1,27 @@
 // Helpers for the tests of the calculations, in which days are counted from 0.
 import ./ledger { Event, Kind }
+import ./roster { Change, Roster }
 
 pub fn event(day: Int, kind: Kind, quantity: Int) -> Event {
   Event { at: Moment.from_seconds(day * 86_400), day, kind, quantity }
+}
+
+// Each change is a day and the people who arrive on it.
+pub fn roster_of(changes: [(Int, Int)]) -> Roster {
+  Roster.of(changes.map(((day, people)) => Change { day, people })) else panic("a bad sample")
+}
+
+pub type Small = Int where 0 <= it <= 30
+pub type Gap = Int where 0 <= it <= 3
+pub data Step { days_later: Gap, kind: Kind, quantity: Small }
+
+// Turns generated steps into events that are in order of time.
+pub fn events_of(steps: [Step]) -> List<Event> {
+  var events = List<Event>(), day = 0
+  for step in steps {
+    day += step.days_later
+    events.push(event(day, step.kind, step.quantity))
+  }
+
+  events
 }

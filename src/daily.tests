@@ -1,0 +1,67 @@
+import ./samples { Step, event, events_of, roster_of }
+
+fn short_days(table: [Row]) -> List<Int> {
+  table.filter(row => row.is_short).map(row => Int(row.day))
+}
+
+test "a loss is spread by people, and a surplus stays on the day of its count" {
+  events = [event(0, :count, 100), event(3, :count, 60), event(5, :count, 70)]
+  table = rows(events, roster_of([(0, 1), (3, 1)]), 6)
+  expect table.map(row => row.lost) == [0, 10, 10, 20, 0, 0, 0]
+  expect table.map(row => row.closing) == [100, 90, 80, 60, 60, 70, 70]
+  expect table.map(row => row.is_loss_measured) == [false, true, true, true, true, true, false]
+}
+
+test "no loss is put on days when the shelf was empty" {
+  events = [
+    event(0, :count, 10),
+    event(2, :issue, 10),
+    event(5, :receipt, 90),
+    event(7, :count, 60),
+  ]
+  table = rows(events, roster_of([(0, 1)]), 7)
+  expect table.map(row => row.lost) == [0, 0, 0, 0, 0, 10, 10, 10]
+  expect short_days(table) == [0, 2, 3, 4, 5]
+}
+
+test "a count of nothing casts doubt on the days since the last issue" {
+  events = [event(0, :count, 50), event(3, :issue, 10)]
+  expect short_days(rows(events, roster_of([(0, 1)]), 5)) == [0]
+  expect short_days(rows(events + [event(5, :count, 0)], roster_of([(0, 1)]), 5)) == [0, 3, 4, 5]
+}
+
+test "an event after today, as when the clock is set back, still gets its row" {
+  expect rows([event(5, :count, 50)], roster_of([]), 3).map(row => row.closing) == [50]
+}
+
+// What the books hold at the end of a day: the last count, and whatever was posted after it.
+fn plain_stock(events: [Event], day: Int) -> Int {
+  var stock = 0
+  for it in events.filter(it => it.day <= day) {
+    stock = match it.kind {
+      :count => it.quantity
+      :receipt => stock + it.quantity
+      :issue | :spoilage => stock - it.quantity
+    }
+  }
+
+  stock
+}
+
+test "the days agree with every count, and carry each loss exactly" (steps: List<Step>) {
+  events = events_of(steps)
+  last = events.last() else return
+  table = rows(events, roster_of([(2, 3), (6, 4), (9, -7), (12, 1)]), last.day + 2)
+  for it in events.filter(it => it.kind is :count) + [last] {
+    is_final = not events.any(later => later.kind is :count and later.day > it.day)
+    row = table[it.day - table[0].day]
+    if it.kind is :count or is_final { expect row.closing == plain_stock(events, it.day) }
+  }
+
+  losses = ledger.periods(ledger.opened(events)).sum(period => max(period.unexplained, 0))
+  expect table.sum(row => row.lost) == losses
+  for row in table {
+    if row.closing <= 0 { expect row.is_short }
+    if plain_stock(events, row.day) >= 0 { expect row.closing >= 0 }
+  }
+}
