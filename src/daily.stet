@@ -8,12 +8,13 @@ import ./spread { Slot }
 pub data Row {
   day: Day,
   people: People,
-  receipts: Int = 0,
-  issues: Int = 0,
-  spoilage: Int = 0,
-  lost: Int = 0,                   // this day's share of unexplained losses
-  found: Int = 0,                  // the surplus at this day's counts
-  closing: Int = 0,                // negative if more was issued than the books held
+  receipts: Size = 0,
+  issues: Size = 0,
+  spoilage: Size = 0,
+  lost: Size = 0,    // this day's share of unexplained losses
+  found: Size = 0,   // the surplus at this day's counts
+  closing: Int = 0,  // negative if more was issued than the books held
+  has_count: Bool = false,
   is_short: Bool = false,          // The shelf was empty at some moment, or may have been.
   is_loss_measured: Bool = false,  // It lies between two counts with no short day between them.
 }
@@ -55,7 +56,7 @@ fn Row.post(edit self, event: Event) {
     :receipt => @receipts += event.quantity
     :issue => @issues += event.quantity
     :spoilage => @spoilage += event.quantity
-    :count => {}
+    :count => @has_count = true
   }
 }
 

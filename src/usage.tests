@@ -1,0 +1,75 @@
+import ./ledger { Event }
+import ./roster { Roster }
+import ./samples { event, roster_of }
+
+fn ten_people() -> Roster { roster_of([(0, 10)]) }
+
+// In thousandths for each person and day.
+fn use_of(events: [Event], today: Day) -> i128 {
+  rates.amount(learn(daily.rows(events, ten_people(), today), today).total(), 1)
+}
+
+fn stock_of(events: [Event], today: Day) -> Int {
+  rows = daily.rows(events, ten_people(), today)
+  likely_stock(rows, learn(rows, today))
+}
+
+fn daily_issues(days: Int, quantity: Int) -> List<Event> {
+  List.filled_by(days, i => event(i + 1, :issue, quantity))
+}
+
+test "issues and losses are use, and spoilage and surpluses aren't" {
+  issued = [event(0, :count, 5_000)] + daily_issues(10, 100)
+  expect use_of(issued, 11) == 10
+  expect use_of(issued + [event(10, :count, 3_500)], 11) == 15
+  expect use_of(issued + [event(10, :spoilage, 500), event(10, :count, 3_500)], 11) == 10
+  expect use_of(issued + [event(10, :count, 9_000)], 11) == 10
+}
+
+test "use stays the same however long the shelf is empty" {
+  today = each(11, 50, 3_000)
+  expect use_of([event(0, :count, 1_000)] + daily_issues(10, 100), today) == 10
+
+  // The books still hold 500 here, until the rest is found to have spoiled or gone.
+  with_rest = [event(0, :count, 1_500)] + daily_issues(10, 100)
+  expect use_of(with_rest + [event(10, :spoilage, 500)], today) == 10
+  expect use_of(with_rest + [event(today, :count, 0)], today) >= 10
+}
+
+test "an item that's only counted is learned from its losses" {
+  counts = [event(0, :count, 3_000), event(10, :count, 2_000)]
+  expect use_of(counts, 25) == 10
+  expect use_of(counts + [event(90, :count, 0)], 90) == 10
+  expect [10, 25, 99].map(today => stock_of(counts, today)) == [2_000, 500, 0]
+
+  // Nothing goes missing from an empty shelf, so the delivery has only lost two days' worth.
+  expect stock_of(counts + [event(98, :receipt, 5_000)], 99) == 4_800
+}
+
+test "books that have gone below zero mean no stock" {
+  expect stock_of([event(0, :count, 5), event(1, :issue, 9)], 2) == 0
+  expect stock_of([], 2) == 0
+}
+
+type Days = Int where 1 <= it <= 20
+type Delivery = Int where 0 <= it <= 2_000
+data Leg { days: Days, delivery: Delivery, ends_with_count: Bool }
+
+// Each day people want 70 that they write down and 30 that they don't, and take what there is.
+test "a station that keeps running out never learns less than people want" (legs: List<Leg>) {
+  var events = [event(0, :count, 1_000)] + daily_issues(5, 70) + [event(5, :count, 500)]
+  var shelf = 500, day = 5
+  for at, leg in legs {
+    for _ in 0..leg.days {
+      day += 1
+      if shelf > 0 { events.push(event(day, :issue, min(shelf, 70))) }
+      shelf = max(shelf - 100, 0)
+    }
+
+    if leg.ends_with_count or at == legs.size - 1 { events.push(event(day, :count, shelf)) }
+    events.push(event(day, :receipt, leg.delivery))
+    shelf += leg.delivery
+  }
+
+  expect use_of(events, day + 1) >= 10
+}
