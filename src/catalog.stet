@@ -1,4 +1,5 @@
-// What the station stocks.
+// What the station stocks, and what stands in for what.
+import json { Json }
 
 const code_characters = ascii_set("abcdefghijklmnopqrstuvwxyz0123456789-_")
 
@@ -7,4 +8,41 @@ pub type Code = Text where 1 <= it.size <= 64 and it.bytes.all(byte => code_char
 
 pub type Label = Text where 1 <= it.size <= 200
 
-pub data Item { name: Label, unit: Label }
+// How many of the substitute's units replace one of the item's. Its `units` are millionths.
+pub type Ratio = Decimal(6) where 0.000001 <= it <= 1_000_000
+
+pub data Substitute is Json { item: Code, ratio: Ratio }
+
+pub const max_fallbacks = 32
+
+// The best comes first.
+pub type Substitutes = List<Substitute> where it.size <= max_fallbacks
+
+pub data Item { name: Label, unit: Label, substitutes: Substitutes = [] }
+
+// Each item's own substitutes, by its code.
+pub type Links = Map<Text, List<Substitute>>
+
+// Returns all that an item's demand may pass to, in the order to try them: its own substitutes,
+// then theirs, and so on. Each comes once, so two items can stand in for each other. Returns none
+// if one is unknown, if there are too many, or if a chain's ratios multiply out of range.
+pub fn fallbacks(links: Links, code: Str) -> List<Substitute>? {
+  var found = copy try links.get(code), next = 0
+  var seen = Set.of(found.map(it => it.item))
+  seen.add(code)
+  while next < found.size {
+    via = found[next]
+    for onward in try links.get(via.item) {
+      if seen.has(onward.item) { continue }
+      if found.size >= max_fallbacks { return none }
+      seen.add(onward.item)
+      found.push(Substitute { item: onward.item, ratio: try chained(via.ratio, onward.ratio) })
+    }
+
+    next += 1
+  }
+
+  found
+}
+
+fn chained(first: Ratio, second: Ratio) -> Ratio? { Ratio.of(try first.mul(second, :half_even)) }

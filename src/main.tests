@@ -185,3 +185,25 @@ test "an item's days show the spread loss" {
       and days.json_at("days.4.closing") == "90.000"
   })
 }
+
+fn put_with_substitute(code: Str, substitute: Str, ratio: Str) -> Reply {
+  substitutes = `[{"item":` + json.quote(substitute) + `,"ratio":` + ratio + `}]`
+  quartermaster()
+    .put("/items/{code}", `{"name":"Milk","unit":"L","substitutes":` + substitutes + `}`)
+}
+
+test "a substitute is another item in the catalog, and stays there" {
+  with_server(() => {
+    expect put_with_substitute("milk", "powder", "0.125").status() == 409
+    _ = put_item("powder")
+    expect put_with_substitute("milk", "powder", "0").status() == 400
+    expect put_with_substitute("milk", "milk", "1").status() == 400
+    expect put_with_substitute("milk", "powder", "0.125").status() == 201
+    expect person("ann").get("/items/milk").json_at("substitutes.0.ratio") == "0.125000"
+
+    expect quartermaster().delete("/items/powder").status() == 409
+    expect person("ann").delete("/items/milk").status() == 403
+    expect quartermaster().delete("/items/milk").status() == 204
+    expect person("ann").get("/items").int_at("items.size") == 1
+  })
+}

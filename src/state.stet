@@ -4,7 +4,7 @@ import server/saved_state { Tx }
 import server/store
 import ./amounts { Quantity }
 import ./calendar
-import ./catalog { Item }
+import ./catalog { Item, Links }
 import ./ledger { Event, Kind }
 import ./roster { Change, Roster, max_people }
 
@@ -55,6 +55,12 @@ pub type State {
 pub State is store.Tables
 
 pub const database = saved_state.Database<State>.new()
+
+pub fn State.links(self) -> Links {
+  var links = Links()
+  for row in @items.all() { links[row.key()] = row.value().substitutes }
+  links
+}
 
 // Returns an item's entries that haven't been voided, in order of time.
 pub fn State.events(self, code: Str) -> List<Event> {
@@ -119,6 +125,17 @@ pub State is saved_state.Stored {
       message: "An item with entries can't be removed or change its unit.",
     )
 
+    same_links = items.all_changes(before.items, (_, old_item, new_item) => {
+      item = new_item else return false
+      item.substitutes == (old_item?.substitutes else [])
+    })
+
+    tx.guard_rule(
+      "every item's substitutes can be followed",
+      same_links or can_follow(after.links()),
+      message: "Substitutes must be in the catalog. An item may lead to 32 at most, at combined ratios of 0.000001 to 1,000,000.",
+    )
+
     tx.guard_rule(
       "items are within quota",
       items.size() <= max_items,
@@ -140,4 +157,8 @@ pub State is saved_state.Stored {
       message: "There are too many movements.",
     )
   }
+}
+
+fn can_follow(links: Links) -> Bool {
+  links.all((code, _) => catalog.fallbacks(links, code) is not none)
 }
