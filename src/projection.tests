@@ -1,0 +1,82 @@
+// `use` is in thousandths for each person and day.
+fn supply(stock: Size, use: Int, fallbacks: [(Size, Ratio)] = []) -> Supply {
+  Supply {
+    stock,
+    rate: use * rates.per_thousandth,
+    fallbacks: fallbacks.map(((item, ratio)) => Fallback { item, ratio }),
+  }
+}
+
+fn for_one_person(supplies: [Supply], days: Size) -> List<Outlook> {
+  project(supplies, 0, List.filled(days, People(1)))
+}
+
+test "demand follows the population, and just enough stock is no shortage" {
+  people: List<People> = [1, 0, 3, 2]
+  expect project([supply(60, 10)], 100, people)[0].shelf.runs_out is none
+  short = project([supply(39, 10)], 100, people)[0]
+  expect short.shelf.runs_out == 102 and short.unmet_from == 102 and short.shelf.unmet == 21
+}
+
+test "one shortage brings on the next" {
+  fresh = supply(800, 80, [(1, 0.125), (2, 0.25)])
+  outlooks = for_one_person([fresh, supply(200, 5, [(2, 2)]), supply(150, 0)], 30)
+  expect outlooks.map(it => it.shelf.runs_out) == [10, 20, 25]
+  expect outlooks.map(it => it.shelf.runs_out_alone) == [10, none, none]
+  expect outlooks[0].transfers == [
+    Transfer { substitute: 1, first_day: 10, quantity: 100, covers: 800 },
+    Transfer { substitute: 2, first_day: 20, quantity: 100, covers: 400 },
+  ]
+
+  expect outlooks.map(it => it.shelf.unmet) == [400, 25, 0]
+  expect List.filled_by(3, i => causes(outlooks, i)) == [[], [0], [0, 1]]
+  expect List.filled_by(3, i => effects(outlooks, i)) == [[1, 2], [2], []]
+}
+
+test "an empty substitute takes no demand, and has no shortage unless it's wanted for itself" {
+  outlooks = for_one_person([supply(0, 10, [(1, 1), (2, 1)]), supply(0, 0), supply(99, 0)], 5)
+  expect outlooks[0].transfers.map(it => it.substitute) == [2]
+  expect outlooks.map(it => it.shelf.runs_out) == [0, none, none]
+}
+
+test "a substitute meets its own demand first" {
+  outlooks = for_one_person([supply(0, 10, [(1, 1)]), supply(14, 10)], 1)
+  expect outlooks.map(it => it.shelf.unmet) == [6, 0]
+}
+
+type Stock = Int where 0 <= it <= 200
+type Use = Int where 0 <= it <= 12
+type Quarters = Int where 1 <= it <= 12
+type Few = Int where 0 <= it <= 4
+data Sample { stock: Stock, use: Use, links: List<(Few, Quarters)> }
+
+fn supplies_of(samples: [Sample]) -> List<Supply> {
+  List.filled_by(samples.size, item => {
+    links = samples[item].links.filter(((to, _)) => to != item and to < samples.size)
+    ratios = links.map(((to, quarters)) => (Size(to), Ratio.units(quarters * 250_000)))
+    supply(samples[item].stock, samples[item].use, ratios)
+  })
+}
+
+test "the transfers account for all that's lent and covered" (
+  samples: List<Sample>,
+  people: List<Few>,
+) {
+  supplies = supplies_of(samples)
+  outlooks = project(supplies, 0, people.map(count => People(count)))
+  transfers = outlooks.flat_map(it => copy it.transfers)
+  for item, outlook in outlooks {
+    shelf = outlook.shelf
+    expect shelf.lent == transfers.filter(it => it.substitute == item).sum(it => it.quantity)
+    expect shelf.covered == outlook.transfers.sum(it => Int(it.covers))
+    expect (outlook.unmet_from is not none) == (shelf.unmet > 0)
+    expect shelf.is_brought_on() == not causes(outlooks, item).is_empty()
+    for transfer in outlook.transfers {
+      expect supplies[item].fallbacks.any(it => it.item == transfer.substitute)
+      expect shelf.runs_out is some(day) and day <= transfer.first_day
+      if outlooks[transfer.substitute].shelf.runs_out is some(last) {
+        expect transfer.first_day <= last
+      }
+    }
+  }
+}

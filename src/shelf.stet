@@ -1,0 +1,61 @@
+// One item's projected stock and demand. Its totals are private, so that they always add up.
+import ./calendar { Day }
+
+pub type Demand = i128 where it >= 0
+
+pub type Shelf {
+  pub readonly opening: Size,
+  pub readonly left: Size,
+  pub readonly used: Size = 0,       // for its own demand
+  pub readonly lent: Size = 0,       // for other items' demand
+  pub readonly demand: Demand = 0,   // its own
+  pub readonly covered: Demand = 0,  // by substitutes
+  pub readonly unmet: Demand = 0,
+  pub readonly runs_out: Day? = none,        // the first day when more is wanted than is left
+  pub readonly runs_out_alone: Day? = none,  // the same, if no demand had passed to it
+}
+  claim @opening == @used + @lent + @left
+  claim @demand == @used + @covered + @unmet
+  claim if @demand > @used { @runs_out is not none }
+
+pub fn Shelf.new(stock: Size) -> Shelf { Shelf { opening: stock, left: stock } }
+
+// Meets a day's own demand, and returns the shortfall, which is unmet until it's covered.
+pub fn Shelf.serve(edit self, day: Day, wanted: Demand) -> Demand {
+  claim @demand == old @demand + wanted
+  claim result == max(wanted - old @left, 0) and @unmet == old @unmet + result
+
+  taken = Int(min(wanted, @left))
+  @demand += wanted
+  @left -= taken
+  @used += taken
+  @unmet += wanted - taken
+  if taken < wanted and @runs_out is none { @runs_out = day }
+  if @demand > @opening and @runs_out_alone is none { @runs_out_alone = day }
+  wanted - taken
+}
+
+// Gives stock to another item's demand.
+pub fn Shelf.lend(edit self, quantity: Size) {
+  proved require 0 < quantity <= @left
+
+  @left -= quantity
+  @lent += quantity
+}
+
+// Notes that another item wanted more than was left. That's only a shortage of this item if it has
+// been standing in.
+pub fn Shelf.turn_away(edit self, day: Day) {
+  if @lent > 0 and @runs_out is none { @runs_out = day }
+}
+
+// Counts some of the shortfall as met by a substitute.
+pub fn Shelf.cover(edit self, amount: Demand) {
+  require amount <= @unmet
+
+  @unmet -= amount
+  @covered += amount
+}
+
+// Whether standing in for other items made it run out, or run out sooner.
+pub fn Shelf.is_brought_on(self) -> Bool { @runs_out != @runs_out_alone }
