@@ -7,6 +7,8 @@ pub type Quantity = Decimal(3) where 0 <= it <= 100_000_000
 // Writes thousandths as an exact JSON number. A total may be too large for a Decimal.
 pub fn figure(thousandths: i128) -> json.Number { decimal_number(thousandths, places: 3) }
 
+pub fn rate_figure(billionths: i128) -> json.Number { decimal_number(billionths, places: 9) }
+
 fn decimal_number(units: i128, places: Size) -> json.Number {
   digits = units.abs().text().pad_start(places + 1, '0')
   point = digits.size - places

@@ -12,6 +12,7 @@ import ./books
 import ./entries
 import ./items
 import ./movements
+import ./report
 import ./state { database }
 
 fn add_routes(edit router: http.Router<Text>) {
@@ -19,6 +20,7 @@ fn add_routes(edit router: http.Router<Text>) {
   entries.add_routes(edit router)
   movements.add_routes(edit router)
   books.add_routes(edit router)
+  report.add_routes(edit router)
   router.health("/healthz", () => true)
 }
 

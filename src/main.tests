@@ -2,7 +2,7 @@
 // 2027-03-01, just after 09:00 UTC.
 import json
 import tasks
-import server/scenarios { Reply, TestClient, anonymous, as_user, kill, start }
+import server/scenarios { Reply, TestClient, anonymous, as_user, kill, start, wait }
 
 with scenarios
 
@@ -40,9 +40,10 @@ test "only the quartermaster saves an item, and it survives a crash" {
   })
 }
 
-// Has Ann post an entry at noon on a date, and returns its id.
-fn post(code: Str, date: Str, kind: Str, quantity: Int) -> Text {
-  entry = json.object().put("kind", kind).put("quantity", quantity).put("at", "{date}T12:00:00Z")
+// Has Ann post an entry, and returns its id.
+fn post(code: Str, date: Str, kind: Str, quantity: Int, hour: Int = 12) -> Text {
+  at = "{date}T{hour.zero_pad(2)}:00:00Z"
+  entry = json.object().put("kind", kind).put("quantity", quantity).put("at", at)
   person("ann").post("/items/{code}/entries", entry.finish()).text_at("id")
 }
 
@@ -205,5 +206,67 @@ test "a substitute is another item in the catalog, and stays there" {
     expect person("ann").delete("/items/milk").status() == 403
     expect quartermaster().delete("/items/milk").status() == 204
     expect person("ann").get("/items").int_at("items.size") == 1
+  })
+}
+
+fn set_ship(date: Str) -> Reply {
+  quartermaster().put("/ship", json.object().put("date", date).finish())
+}
+
+test "a report needs a ship that's still to come" {
+  with_server(() => {
+    ann = person("ann")
+    expect ann.get("/report").status() == 409 and ann.get("/ship").status() == 404
+    expect ann.put("/ship", `{"date":"2027-03-03"}`).status() == 403
+    for date in ["2027-03-01", "2030-03-02"] {
+      expect set_ship(date).status() == 400 and ann.get("/report?ship={date}").status() == 400
+    }
+
+    expect ann.get("/report?ship=2030-03-01").status() == 200
+    expect set_ship("2027-03-03").status() == 200
+    kill()
+    start([])
+    expect ann.get("/ship").text_at("date") == "2027-03-03" and ann.get("/report").status() == 200
+    wait(48h)
+    expect ann.get("/report").status() == 409
+  })
+}
+
+// Ten people use 10 L of fresh milk and 1 kg of powder a day, and have 100 L and 60 kg left. Ten
+// more arrive on March 21.
+fn stock_the_dairy() {
+  _ = put_item("powder", unit: "kg")
+  _ = put_item("tea", unit: "kg")
+  _ = put_with_substitute("milk", "powder", "0.1")
+  _ = move_people("2027-01-01", "arrival", 10)
+  _ = move_people("2027-03-21", "arrival", 10)
+  _ = post("milk", "2027-02-19", "count", 200)
+  _ = post("milk", "2027-02-24", "issue", 72)
+  _ = post("milk", "2027-02-25", "spoilage", 8)
+  _ = post("milk", "2027-03-01", "count", 100, hour: 8)
+  _ = post("powder", "2027-02-19", "count", 70)
+  _ = post("powder", "2027-03-01", "count", 60, hour: 8)
+  _ = set_ship("2027-04-10")
+}
+
+test "the report shows fresh milk running out, and the shortage of powder that it brings on" {
+  with_server(() => {
+    stock_the_dairy()
+    report = person("ann").get("/report")
+    expect report.int_at("person_days") == 600 and report.int_at("shortages.size") == 2
+    expect report.json_at("items.0.per_person_day") == "1.000000000"
+    expect report.json_at("no_known_use") == `["tea"]`
+    expect report.json_at("shortages.0")
+      == `{"item":"milk","runs_out":"2027-03-11",`
+        + `"runs_out_alone":"2027-03-11","brought_on_by":[],"passes_to":[{"item":"powder",`
+        + `"first_day":"2027-03-11","quantity":24.000,"covers":240.000}],"brings_on":["powder"],`
+        + `"unmet":260.000,"unmet_from":"2027-03-28"}`
+
+    expect report.json_at("shortages.1")
+      == `{"item":"powder","runs_out":"2027-03-28",`
+        + `"runs_out_alone":null,"brought_on_by":["milk"],"passes_to":[],"brings_on":[],`
+        + `"unmet":24.000,"unmet_from":"2027-03-29"}`
+
+    expect person("ann").get("/report?ship=2027-03-11").int_at("shortages.size") == 0
   })
 }

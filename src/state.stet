@@ -50,6 +50,7 @@ pub type State {
   pub entries: store.Table<EntryKey, Entry, store.InMemory, EntryIndexes> = store.Table(),
   pub movements: store.Table<MovementKey, Movement, store.InMemory, MovementIndexes> =
     store.Table(),
+  pub ship: time.Date? = none,  // when the next one comes
 }
 
 pub State is store.Tables
@@ -102,7 +103,7 @@ pub State is saved_state.Stored {
   // A rule with a message is one that a request may break, which gets 409 and that text.
   fn rules(before: State, after: State, edit tx: Tx) {
     // A new table won't compile until it's listed here.
-    State { items, entries, movements } = after
+    State { items, entries, movements, ship: _ } = after
 
     only_voided = entries.all_changes(before.entries, (_, old_entry, new_entry) => {
       was = old_entry else return true

@@ -1,0 +1,152 @@
+// The routes for the ship's date, and for the report of what will run out before it comes.
+import error
+import json { Json, Number }
+import time { Date }
+import server/http { Request, Response, SignedIn }
+import server/verbs { Verbs }
+import ./access { Quartermaster }
+import ./amounts { figure, rate_figure }
+import ./calendar { Day, date_of }
+import ./projection { Outlook }
+import ./state { database, State }
+import ./survey { Surveyed }
+
+const max_days_ahead = 1_096  // three years, so that two ships can be missed
+
+pub fn add_routes(edit router: http.Router<Text>) {
+  router.write("PUT /ship", set_ship)
+  router.read("GET /ship", show_ship)
+  router.read("GET /report", show_report)
+}
+
+data Ship is Json { date: Date }
+
+fn is_ahead(ship: Date, today: Day) -> Bool { today < ship.day_number() <= today + max_days_ahead }
+
+fn check_ahead(ship: Date, today: Day) {
+  if not is_ahead(ship, today) {
+    fail error.bad_request("The ship's date must be 1 to {max_days_ahead} days from today.")
+  }
+}
+
+fn set_ship(caller: Quartermaster, request: Request, ship: Ship) -> Response {
+  database.write(request, caller, (state, tx) => {
+    check_ahead(ship.date, calendar.day_of(tx.now))
+    state.ship = ship.date
+    http.json_of(200, ship)
+  })
+}
+
+fn show_ship(_: SignedIn<Text>, request: Request) -> Ship {
+  Ship { date: error.found(database.read(request, state => state.ship)) }
+}
+
+data Report is Json {
+  today: Date,
+  ship: Date,
+  person_days: Int,
+  shortages: List<Shortage>,  // the soonest first
+  no_known_use: List<Text>,   // Nothing can be said of when these will run out.
+  items: List<Line>,
+}
+
+data Shortage {
+  item: Text,
+  runs_out: Date,
+  runs_out_alone: Date?,
+  brought_on_by: List<Text>,
+  passes_to: List<Passed>,
+  brings_on: List<Text>,
+  unmet: Number,
+  unmet_from: Date?,
+}
+
+Shortage is Json { writes_null = true }
+
+data Passed is Json { item: Text, first_day: Date, quantity: Number, covers: Number }
+
+data Line {
+  item: Text,
+  name: Text,
+  unit: Text,
+  last_count: Moment?,
+  book_stock: Number,
+  likely_stock: Number,
+  per_person_day: Number,
+  demand: Number,
+  used_as_substitute: Number,
+  left_at_ship: Number,
+}
+
+Line is Json { writes_null = true }
+
+// `ship` tries another date than the saved one.
+data WhatIf is http.Query { ship: Date? = none }
+
+fn show_report(_: SignedIn<Text>, request: Request, what_if: WhatIf) -> Report {
+  today = calendar.today()
+  if what_if.ship is some(date) { check_ahead(date, today) }
+  database.read(request, state => {
+    ship = what_if.ship else state.ship
+    if ship is some(date) and is_ahead(date, today) { return report(state, today, date) }
+    fail error.conflict("Set the date of the next ship first.", code: "no_ship")
+  })
+}
+
+// The stores have to last from today through the day before the ship.
+fn report(state: State, today: Day, ship: Date) -> Report {
+  roster = state.roster()
+  people = List.filled_by(ship.day_number() - today, offset => roster.people_on(today + offset))
+  items = survey.survey(state, roster, today)
+  outlooks = projection.project(items.map(it => copy it.supply), today, people)
+
+  var shortages = List<Shortage>()
+  for position, outlook in outlooks {
+    if outlook.shelf.runs_out is some(day) {
+      shortages.push(shortage(position, day, items, outlooks))
+    }
+  }
+
+  Report {
+    today: date_of(today),
+    ship,
+    person_days: people.sum(count => Int(count)),
+    shortages: shortages.sorted_by(it => it.runs_out),
+    no_known_use: items.filter(it => it.supply.rate == 0).map(it => copy it.code),
+    items: List.filled_by(items.size, position => line(items[position], outlooks[position])),
+  }
+}
+
+fn shortage(position: Size, runs_out: Day, items: [Surveyed], outlooks: [Outlook]) -> Shortage {
+  outlook = outlooks[position]
+  Shortage {
+    item: items[position].code,
+    runs_out: date_of(runs_out),
+    runs_out_alone: outlook.shelf.runs_out_alone.map(date_of),
+    brought_on_by: projection.causes(outlooks, position).map(other => copy items[other].code),
+    passes_to: outlook.transfers.map(it => Passed {
+      item: items[it.substitute].code,
+      first_day: date_of(it.first_day),
+      quantity: figure(it.quantity),
+      covers: figure(it.covers),
+    }),
+    brings_on: projection.effects(outlooks, position).map(other => copy items[other].code),
+    unmet: figure(outlook.shelf.unmet),
+    unmet_from: outlook.unmet_from.map(date_of),
+  }
+}
+
+fn line(surveyed: Surveyed, outlook: Outlook) -> Line {
+  Line {
+    item: surveyed.code,
+    name: surveyed.item.name,
+    unit: surveyed.item.unit,
+    last_count: surveyed.last_count,
+    book_stock: figure(surveyed.book_stock),
+    likely_stock: figure(outlook.shelf.opening),
+    per_person_day: rate_figure(surveyed.supply.rate),
+    demand: figure(outlook.shelf.demand),
+    used_as_substitute: figure(outlook.shelf.lent),
+    left_at_ship: figure(outlook.shelf.left),
+  }
+}
