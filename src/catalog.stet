@@ -11,6 +11,8 @@ pub type Label = Text where 1 <= it.size <= 200
 // How many of the substitute's units replace one of the item's. Its `units` are millionths.
 pub type Ratio = Decimal(6) where 0.000001 <= it <= 1_000_000
 
+pub const ratio_of_one = 1_000_000
+
 pub data Substitute is Json { item: Code, ratio: Ratio }
 
 pub const max_fallbacks = 32

@@ -270,3 +270,22 @@ test "the report shows fresh milk running out, and the shortage of powder that i
     expect person("ann").get("/report?ship=2027-03-11").int_at("shortages.size") == 0
   })
 }
+
+test "powder that stood in for fresh milk isn't charged for it twice" {
+  with_server(() => {
+    _ = put_item("powder", unit: "kg")
+    _ = put_with_substitute("milk", "powder", "0.1")
+    _ = move_people("2027-01-01", "arrival", 10)
+    _ = post("milk", "2027-02-22", "count", 30)
+    _ = post("powder", "2027-02-22", "count", 109)
+    for day in 23..=28 {
+      if day <= 25 { _ = post("milk", "2027-02-{day}", "issue", 10) }
+      _ = post("powder", "2027-02-{day}", "issue", if day <= 25 { 1 } else { 2 })
+    }
+
+    // It goes on as it has since the milk ran out, at 2 kg a day.
+    report = person("ann").get("/report?ship=2027-03-11")
+    expect report.json_at("items.1.per_person_day") == "0.100000000"
+    expect report.json_at("items.1.left_at_ship") == "80.000"
+  })
+}

@@ -1,12 +1,10 @@
 // Runs the stores forward a day at a time, with substitutes taking over as items run out. Items are
 // known here by their positions in a list.
 import ./calendar { Day }
-import ./catalog { Ratio }
+import ./catalog { Ratio, ratio_of_one }
 import ./rates { Rate }
 import ./roster { People }
 import ./shelf { Demand, Shelf }
-
-const million = 1_000_000
 
 pub data Fallback { item: Size, ratio: Ratio }
 
@@ -105,12 +103,12 @@ fn draw(shortfall: Demand, ratio: Ratio, stock: Size) -> Draw {
   proved require shortfall > 0 and stock > 0
   claim 0 < result.quantity <= stock and result.covers <= shortfall
   claim result.covers == shortfall or result.quantity == stock
-  claim result.covers * ratio.units <= result.quantity * million
-  claim (result.quantity - 1) * million < shortfall * ratio.units
+  claim result.covers * ratio.units <= result.quantity * ratio_of_one
+  claim (result.quantity - 1) * ratio_of_one < shortfall * ratio.units
 
-  wanted = (shortfall * ratio.units + million - 1) / million
+  wanted = (shortfall * ratio.units + ratio_of_one - 1) / ratio_of_one
   if wanted <= stock { return Draw { quantity: Int(wanted), covers: shortfall } }
-  Draw { quantity: stock, covers: i128(stock) * million / ratio.units }
+  Draw { quantity: stock, covers: i128(stock) * ratio_of_one / ratio.units }
 }
 
 fn Outlook.record(edit self, substitute: Size, day: Day, drawn: Draw) {

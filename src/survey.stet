@@ -4,6 +4,7 @@ import ./catalog { Item, Links }
 import ./daily
 import ./projection { Fallback, Supply }
 import ./roster { Roster }
+import ./stand_ins { History }
 import ./state { State }
 import ./usage
 
@@ -13,11 +14,12 @@ pub data Surveyed { code: Text, item: Item, book_stock: Int, last_count: Moment?
 pub fn survey(state: State, roster: Roster, today: Day) -> List<Surveyed> {
   items = state.items.all().to_list()
   fallbacks = numbered_fallbacks(state.links(), items.map(((code, _)) => copy code))
-  var surveyed = List<Surveyed>()
+  var surveyed = List<Surveyed>(), histories = List<History>()
   for position, (code, item) in items {
     events = state.events(code)
     rows = daily.rows(events, roster, today)
     learned = usage.learn(rows, today)
+    histories.push(History.of(rows, learned.total(), today))
     surveyed.push(Surveyed {
       code,
       item,
@@ -31,6 +33,11 @@ pub fn survey(state: State, roster: Roster, today: Day) -> List<Surveyed> {
     })
   }
 
+  own_rates = stand_ins.own_rates(histories, fallbacks, roster, today, position => {
+    daily.rows(state.events(items[position].0), roster, today)
+  })
+
+  for position, rate in own_rates { surveyed[position].supply.rate = rate }
   surveyed
 }
 

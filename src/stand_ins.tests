@@ -1,0 +1,51 @@
+import ./ledger { Event }
+import ./samples { event, roster_of }
+
+// A count on day 0, and then runs of days, each with how long it lasts and what's issued each day.
+fn books(stock: Int, runs: [(Int, Int)]) -> List<Event> {
+  var events = [event(0, :count, stock)] + List<Event>(), day = 0
+  for (days, quantity) in runs {
+    for _ in 0..days {
+      day += 1
+      if quantity > 0 { events.push(event(day, :issue, quantity)) }
+    }
+  }
+
+  events
+}
+
+// Returns each item's own use, in thousandths a day, at a station of one.
+fn own_use(items: [List<Event>], fallbacks: [List<Fallback>], today: Day) -> List<Int> {
+  roster = roster_of([(0, 1)])
+  tables = items.map(events => daily.rows(events, roster, today))
+  histories = tables.map(rows => History.of(rows, usage.learn(rows, today).total(), today))
+  own = own_rates(histories, fallbacks, roster, today, item => copy tables[item])
+  own.map(rate => Int(rates.amount(rate, 1)))
+}
+
+fn to(item: Size, ratio: catalog.Ratio) -> Fallback { Fallback { item, ratio } }
+
+test "demand that a substitute took over isn't learned as its own" {
+  fresh = books(800, [(10, 80)])
+  expect own_use([fresh, books(9_000, [(10, 5), (30, 15)])], [[to(1, 0.125)], []], 41) == [80, 5]
+}
+
+test "a substitute keeps its own rate if nobody switched, and any rise beyond what they took" {
+  fresh = books(800, [(10, 80)])
+  expect own_use([fresh, books(9_000, [(40, 5)])], [[to(1, 0.125)], []], 41) == [80, 5]
+  expect own_use([fresh, books(9_000, [(10, 5), (30, 19)])], [[to(1, 0.125)], []], 41) == [80, 8]
+}
+
+test "demand that skipped an empty substitute comes off the next" {
+  items = [books(800, [(10, 80)]), books(0, []), books(9_000, [(10, 5), (30, 25)])]
+  expect own_use(items, [[to(1, 1), to(2, 0.25)], [], []], 41) == [80, 0, 5]
+}
+
+test "of two items that stand in for each other, neither loses by being out" {
+  // Margarine is out on days 11 to 20, and butter from day 31 on.
+  days_out = each(1, 10, 500)
+  butter = books(340, [(10, 10), (10, 14), (10, 10)])
+  restocked = books(0, [(20, 0), (10, 4), (days_out, 14)])
+  margarine = books(40, [(10, 4)]) + [event(21, :receipt, 9_000)] + restocked[1..]
+  expect own_use([butter, margarine], [[to(1, 1)], [to(0, 1)]], 31 + days_out) == [10, 4]
+}
