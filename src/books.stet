@@ -9,6 +9,7 @@ import ./calendar
 import ./daily { Row }
 import ./ledger { Event, Period }
 import ./state { database }
+import ./usage
 
 pub fn add_routes(edit router: http.Router<Text>) {
   router.read("GET /items/:code/periods", list_periods)
@@ -79,6 +80,6 @@ fn list_days(_: SignedIn<Text>, request: Request, code: Str) -> Days {
   today = calendar.today()
   database.read(request, state => {
     if not state.items.has(code) { fail error.not_found() }
-    Days { days: daily.rows(state.events(code), state.roster(), today).map(day_view) }
+    Days { days: usage.likely_rows(state.events(code), state.roster(), today).map(day_view) }
   })
 }

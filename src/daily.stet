@@ -17,7 +17,13 @@ pub data Row {
   has_count: Bool = false,
   is_short: Bool = false,          // The shelf was empty at some moment, or may have been.
   is_loss_measured: Bool = false,  // It lies between two counts with no short day between them.
+
+  // These are only for the days since the last count.
+  lowest: Int = 0,           // the least that the books held
+  likely_missing: Size = 0,  // how much of `closing` has probably gone, which usage.stet fills in
 }
+
+pub fn Row.likely_stock(self) -> Size { max(@closing - @likely_missing, 0) }
 
 // Returns a row for each day from the first event's through today, or none if there are no events.
 pub fn rows(posted: [Event], roster: Roster, today: Day) -> List<Row> {
@@ -116,6 +122,7 @@ fn settle(edit table: [Row], events: [Event], period: Period) {
 // After the last count, there's only the books to go by.
 fn mark_empty_days(edit table: [Row], events: [Event]) {
   for at, level in levels(events, table.size) {
+    table[at].lowest = level.lowest
     if level.lowest <= 0 { table[at].is_short = true }
   }
 }

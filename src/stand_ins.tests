@@ -1,9 +1,9 @@
 import ./ledger { Event }
-import ./samples { event, roster_of }
+import ./samples { Step, event, events_of, roster_of }
 
 // A count on day 0, and then runs of days, each with how long it lasts and what's issued each day.
 fn books(stock: Int, runs: [(Int, Int)]) -> List<Event> {
-  var events = [event(0, :count, stock)] + List<Event>(), day = 0
+  var events: List<Event> = [event(0, :count, stock)], day = 0
   for (days, quantity) in runs {
     for _ in 0..days {
       day += 1
@@ -17,7 +17,7 @@ fn books(stock: Int, runs: [(Int, Int)]) -> List<Event> {
 // Returns each item's own use, in thousandths a day, at a station of one.
 fn own_use(items: [List<Event>], fallbacks: [List<Fallback>], today: Day) -> List<Int> {
   roster = roster_of([(0, 1)])
-  tables = items.map(events => daily.rows(events, roster, today))
+  tables = items.map(events => usage.likely_rows(events, roster, today))
   histories = tables.map(rows => History.of(rows, usage.learn(rows, today).total(), today))
   own = own_rates(histories, fallbacks, roster, today, item => copy tables[item])
   own.map(rate => Int(rates.amount(rate, 1)))
@@ -48,4 +48,20 @@ test "of two items that stand in for each other, neither loses by being out" {
   restocked = books(0, [(20, 0), (10, 4), (days_out, 14)])
   margarine = books(40, [(10, 4)]) + [event(21, :receipt, 9_000)] + restocked[1..]
   expect own_use([butter, margarine], [[to(1, 1)], [to(0, 1)]], 31 + days_out) == [10, 4]
+}
+
+test "whatever the books, more days with empty shelves lower no rate" (
+  a: List<Step>,
+  b: List<Step>,
+  c: List<Step>,
+) {
+  posted = [events_of(a), events_of(b), events_of(c)]
+  end = posted.map(events => Int(events.last()?.day else 0)).max() else 0
+  items = posted.map(events => events + [event(end, :count, 0)])
+  circle: List<List<Fallback>> = [
+    [to(1, 2), to(2, 1)],
+    [to(2, 0.5), to(0, 1)],
+    [to(0, 1), to(1, 2)],
+  ]
+  expect own_use(items, circle, end + 50) == own_use(items, circle, end + 1)
 }

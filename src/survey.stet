@@ -1,7 +1,6 @@
 // Gathers what the projection needs to know about every item from the stored data.
 import ./calendar { Day }
 import ./catalog { Item, Links }
-import ./daily
 import ./projection { Fallback, Supply }
 import ./roster { Roster }
 import ./stand_ins { History }
@@ -17,27 +16,27 @@ pub fn survey(state: State, roster: Roster, today: Day) -> List<Surveyed> {
   var surveyed = List<Surveyed>(), histories = List<History>()
   for position, (code, item) in items {
     events = state.events(code)
-    rows = daily.rows(events, roster, today)
-    learned = usage.learn(rows, today)
-    histories.push(History.of(rows, learned.total(), today))
+    rows = usage.likely_rows(events, roster, today)
+    rate = usage.learn(rows, today).total()
+    histories.push(History.of(rows, rate, today))
     surveyed.push(Surveyed {
       code,
       item,
       book_stock: rows.last()?.closing else 0,
       last_count: events.last_where(event => event.kind is :count)?.at,
       supply: Supply {
-        stock: usage.likely_stock(rows, learned),
-        rate: learned.total(),
+        stock: rows.last()?.likely_stock() else 0,
+        rate,
         fallbacks: fallbacks[position],
       },
     })
   }
 
   own_rates = stand_ins.own_rates(histories, fallbacks, roster, today, position => {
-    daily.rows(state.events(items[position].0), roster, today)
+    usage.likely_rows(state.events(items[position].0), roster, today)
   })
 
-  for position, rate in own_rates { surveyed[position].supply.rate = rate }
+  for position, own_rate in own_rates { surveyed[position].supply.rate = own_rate }
   surveyed
 }
 

@@ -1,7 +1,9 @@
 // What an item's daily books say about how fast it goes.
 import ./calendar { Day }
 import ./daily { Row }
+import ./ledger { Event }
 import ./rates { Observation, Rate }
+import ./roster { Roster }
 
 // Issues are known as they happen, and losses only at the next count, so each has its own rate.
 // Spoilage isn't use.
@@ -67,17 +69,23 @@ pub proof fn unavailable_days_never_lower_use(rows: [Row], at: Size, others: [Ro
   prove accounts_for_losses(usage.lost, others)
 }
 
-// Returns what's likely to be on the shelf now: what the books hold, less the usual unexplained
-// loss for the days since the last count.
-pub fn likely_stock(rows: [Row], usage: Usage) -> Size {
-  last = rows.last() else return 0
+// Returns the daily rows, supposing that stock has gone missing at its usual rate since the last
+// count. So a shelf that has probably emptied is short before anyone has counted it.
+pub fn likely_rows(events: [Event], roster: Roster, today: Day) -> List<Row> {
+  var rows = daily.rows(events, roster, today)
+  if rows.is_empty() { return rows }
+
+  loss_rate = rates.estimate(rows.map(row => loss_on(row)))
   last_count = rows.find_last_where(row => row.has_count) else 0
-  var gone: i128 = 0, person_days = 0
-  for row in rows[last_count + 1..] {
-    before = rates.amount(usage.lost, person_days)
+  var person_days = 0
+  for at in last_count + 1..rows.size {
+    gone = rows[at - 1].likely_missing
+    edit row = rows[at]
+    usual = rates.amount(loss_rate, person_days + row.people) - rates.amount(loss_rate, person_days)
     person_days += row.people
-    gone = min(gone + rates.amount(usage.lost, person_days) - before, max(row.closing, 0))
+    row.likely_missing = Int(min(gone + usual, max(row.closing, 0)))
+    if row.lowest <= row.likely_missing { row.is_short = true }
   }
 
-  max(last.closing - Int(gone), 0)
+  rows
 }

@@ -1,17 +1,14 @@
-import ./ledger { Event }
-import ./roster { Roster }
 import ./samples { event, roster_of }
 
 fn ten_people() -> Roster { roster_of([(0, 10)]) }
 
 // In thousandths for each person and day.
 fn use_of(events: [Event], today: Day) -> i128 {
-  rates.amount(learn(daily.rows(events, ten_people(), today), today).total(), 1)
+  rates.amount(learn(likely_rows(events, ten_people(), today), today).total(), 1)
 }
 
 fn stock_of(events: [Event], today: Day) -> Int {
-  rows = daily.rows(events, ten_people(), today)
-  likely_stock(rows, learn(rows, today))
+  likely_rows(events, ten_people(), today).last()?.likely_stock() else 0
 }
 
 fn daily_issues(days: Int, quantity: Int) -> List<Event> {
@@ -46,6 +43,18 @@ test "an item that's only counted is learned from its losses" {
   expect stock_of(counts + [event(98, :receipt, 5_000)], 99) == 4_800
 }
 
+test "a shelf that losses have emptied doesn't lower use while it waits to be counted" {
+  var events = [event(0, :count, 1_000)] + daily_issues(10, 70)
+  events.insert(6, event(5, :count, 500))
+  expect stock_of(events, 200) == 0 and use_of(events, 200) == 10
+}
+
+test "a delivery doesn't hide that losses had emptied the shelf earlier that day" {
+  counts = [event(0, :count, 1_000), event(5, :count, 500)]
+  rows = likely_rows(counts + [event(9, :issue, 150), event(9, :receipt, 900)], ten_people(), 10)
+  expect rows[6..].map(row => row.is_short) == [false, false, false, true, false]
+}
+
 test "books that have gone below zero mean no stock" {
   expect stock_of([event(0, :count, 5), event(1, :issue, 9)], 2) == 0
   expect stock_of([], 2) == 0
@@ -59,14 +68,14 @@ data Leg { days: Days, delivery: Delivery, ends_with_count: Bool }
 test "a station that keeps running out never learns less than people want" (legs: List<Leg>) {
   var events = [event(0, :count, 1_000)] + daily_issues(5, 70) + [event(5, :count, 500)]
   var shelf = 500, day = 5
-  for at, leg in legs {
+  for leg in legs {
     for _ in 0..leg.days {
       day += 1
       if shelf > 0 { events.push(event(day, :issue, min(shelf, 70))) }
       shelf = max(shelf - 100, 0)
     }
 
-    if leg.ends_with_count or at == legs.size - 1 { events.push(event(day, :count, shelf)) }
+    if leg.ends_with_count { events.push(event(day, :count, shelf)) }
     events.push(event(day, :receipt, leg.delivery))
     shelf += leg.delivery
   }
