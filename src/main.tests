@@ -2,6 +2,8 @@
 // 2027-03-01, just after 09:00 UTC.
 import json
 import tasks
+import server/access_test { Customer }
+import server/request_search
 import server/scenarios { Reply, TestClient, anonymous, as_user, kill, start, wait }
 
 with scenarios
@@ -288,4 +290,26 @@ test "powder that stood in for fresh milk isn't charged for it twice" {
     expect report.json_at("items.1.per_person_day") == "0.100000000"
     expect report.json_at("items.1.left_at_ship") == "80.000"
   })
+}
+
+// Everyone shares one station, so both of the access test's customers are the same crew.
+fn set_up_crew(_name: Str) -> Customer {
+  stock_the_dairy()
+  slip = post("milk", "2027-02-26", "issue", 1)
+  _ = quartermaster().post("/items/milk/entries/{slip}/void", "")
+  _ = put_item("coffee")
+  _ = quartermaster().delete("/items/coffee")
+  Customer {
+    people: [quartermaster(), person("ann")],
+    refused: [(person("ann"), "PUT DELETE /items/:code"), (person("ann"), "PUT /ship")],
+  }
+}
+
+test "strangers are kept out, and staff can't do the quartermaster's work" {
+  set_time_limit(5m)
+  access_test.run(with_server, set_up_crew, [:shared("/*")])
+}
+
+test "no sequence of requests breaks a rule or gets a 500" (seed: request_search.Seed) {
+  request_search.run(with_server, seed, set_up_crew)
 }
