@@ -16,7 +16,9 @@ const max_days_ahead = 1_096  // three years, so that two ships can be missed
 pub fn add_routes(edit router: http.Router<Text>) {
   router.write("PUT /ship", set_ship)
   router.read("GET /ship", show_ship)
-  router.read("GET /report", show_report)
+
+  // This reads every entry, and takes several seconds once the quotas are full.
+  router.with(http.Options { time_limit: 120s }, group => group.read("GET /report", show_report))
 }
 
 data Ship is Json { date: Date }
