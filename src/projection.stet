@@ -69,10 +69,14 @@ fn pass_on(
   fallbacks: [Fallback],
   day: Day,
 ) -> Demand {
+  require item < outlooks.size
+
   claim every i in 0..outlooks.size {
     outlooks[i].shelf.opening == (old outlooks)[i].shelf.opening
       and outlooks[i].shelf.demand == (old outlooks)[i].shelf.demand
   }
+
+  claim outlooks[item].shelf.unmet == (old outlooks)[item].shelf.unmet - shortfall + result
 
   // Nobody goes without while a substitute is on the shelf.
   claim if result > 0 {
@@ -104,6 +108,8 @@ fn draw(shortfall: Demand, ratio: Ratio, stock: Size) -> Draw {
   claim 0 < result.quantity <= stock and result.covers <= shortfall
   claim result.covers == shortfall or result.quantity == stock
   claim result.covers * ratio.units <= result.quantity * ratio_of_one
+  claim result.covers == shortfall
+    or (result.covers + 1) * ratio.units > result.quantity * ratio_of_one
   claim (result.quantity - 1) * ratio_of_one < shortfall * ratio.units
 
   wanted = (shortfall * ratio.units + ratio_of_one - 1) / ratio_of_one

@@ -134,7 +134,7 @@ pub State is saved_state.Stored {
     tx.guard_rule(
       "every item's substitutes can be followed",
       same_links or can_follow(after.links()),
-      message: "Substitutes must be in the catalog. An item may lead to 32 at most, at combined ratios of 0.000001 to 1,000,000.",
+      message: "A substitute isn't in the catalog, or a chain is too long or its ratio too extreme.",
     )
 
     tx.guard_rule(
