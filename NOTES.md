@@ -12,6 +12,8 @@ SPEC.md leaves these open. Each has the answer that the program gives today.
   than the report says.
 - **When was an item unavailable?** On any day when the books and the next count allow that its
   shelf was empty for a moment. What was used on such a day can raise the estimate, but not lower it.
+- **How far back does learning go?** All the way, with every person-day weighed alike. There are no
+  seasons, and a change of habit shows up slowly.
 - **Whose days?** Days are UTC days.
 
 ## Rules that must always hold
@@ -25,3 +27,26 @@ SPEC.md leaves these open. Each has the answer that the program gives today.
 6. An entry that was acknowledged is never lost or rewritten, and a retry with the same idempotency
    key doesn't post it twice.
 7. The station never has fewer than no people, on any day past or planned.
+
+## Other rules
+- Entries take effect in order of their times, and those with the same time in the order posted.
+- An item whose first entry isn't a count opens with an empty shelf.
+- An issue of more than the books hold is accepted. The books go negative until the next count, the
+  item counts as unavailable, and the projection starts from no stock.
+- A loss is spread over the days after one count through the day of the next, by people, but never
+  so early that a later issue couldn't have been made. A surplus stays on the day of its count.
+- Today, and an item's first day, can raise its estimate but not lower it. Use on a day with nobody
+  at the station isn't learned from.
+- If all of an item's days were short, its estimate is that of its busiest day.
+- The projection starts from `likely_stock`: the books, less the item's usual unexplained loss since
+  its last count. It charges the whole of today's demand, even if some has been issued already.
+- People count from the day that they arrive, and not on the day that they leave.
+- A substitute meets its own demand first. An item's own substitutes are tried before theirs. If two
+  items want the last of one on the same day, the first by code gets it.
+- Demand that a substitute took over in the past is taken out of its own rate, but not to below its
+  rate on other days. If its use is only known from counts that span both, some is counted twice.
+- A report is refused with 409 once the ship's date has come, until the next one is set.
+- Quantities have three decimal places and go up to 100,000,000. Ratios have six, and go from
+  0.000001 to 1,000,000, also when multiplied along a chain. An item may lead to 32 substitutes.
+- Dates start in 2000, and the ship may be 1,096 days ahead. The quotas are 10,000 people, 2,000
+  items, 20,000 movements, and 2,000,000 entries with 100,000 for one item.
