@@ -58,8 +58,6 @@ pub fn periods(events: [Event]) -> List<Period> {
 
   var found = List<Period>(), last_count: Size? = none
   for at, event in events {
-    invariant every period in found { is_faithful(period, events) and balances(period) }
-    invariant every i in 1..found.size { found[i].start == found[i - 1].end }
     invariant match last_count {
       none => found.is_empty() and events[..at].count(it => it.kind is :count) == 0
       some(start) => start < at

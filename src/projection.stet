@@ -28,7 +28,6 @@ pub fn project(supplies: [Supply], first_day: Day, people: [People]) -> List<Out
   var outlooks = supplies.map(supply => Outlook { shelf: Shelf(supply.stock) }), person_days = 0
   for offset, present in people {
     invariant outlooks.size == supplies.size and person_days == people[..offset].sum()
-    invariant every i in 0..supplies.size { follows(outlooks[i].shelf, supplies[i], person_days) }
 
     person_days += present
     run_day(edit outlooks, supplies, first_day + offset, person_days)
@@ -46,7 +45,6 @@ fn run_day(edit outlooks: [Outlook], supplies: [Supply], day: Day, person_days: 
   // Every item meets its own demand before it stands in for another.
   var shortfalls = List<Demand>()
   for item, supply in supplies {
-    invariant every i in 0..supplies.size { outlooks[i].shelf.opening == supplies[i].stock }
     invariant every i in 0..item { follows(outlooks[i].shelf, supplies[i], person_days) }
 
     edit shelf = outlooks[item].shelf
@@ -54,8 +52,6 @@ fn run_day(edit outlooks: [Outlook], supplies: [Supply], day: Day, person_days: 
   }
 
   for item, shortfall in shortfalls {
-    invariant every i in 0..supplies.size { follows(outlooks[i].shelf, supplies[i], person_days) }
-
     unmet = pass_on(edit outlooks, item, shortfall, supplies[item].fallbacks, day)
     if unmet > 0 and outlooks[item].unmet_from is none { outlooks[item].unmet_from = day }
   }

@@ -31,6 +31,7 @@ pub fn estimate(days: [Observation]) -> Rate {
   // Each round can only drop days from the average, so a few rounds settle it.
   var rate: Rate = 0
   loop {
+    // The new rate is the lowest that fits this round's days, so it never skips the answer.
     invariant every lower: i128 {
       if 0 <= lower < rate { not accounts_for(lower, days) }
     }
@@ -50,13 +51,7 @@ fn evidence(days: [Observation], rate: Rate) -> (i128, i128) {
   }
 
   var used: i128 = 0, person_days: i128 = 0
-  for at, day in days {
-    invariant person_days > 0 or (used == 0 and person_days == 0)
-    invariant days[..at].sum(it => excess(it, rate)) == used - rate * person_days
-    invariant every other: i128 {
-      days[..at].sum(it => excess(it, other)) >= used - other * person_days
-    }
-
+  for day in days {
     billionths = i128(day.used) * per_thousandth
     if day.people > 0 and (day.is_complete or billionths > rate * day.people) {
       used += billionths

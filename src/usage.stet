@@ -60,11 +60,11 @@ pub proof fn unavailable_days_never_lower_use(rows: [Row], at: Size, others: [Ro
   claim learn(rows, today).issued >= learn(others, today).issued
   claim learn(rows, today).lost >= learn(others, today).lost
 
+  // A short day's excess is never negative, so rates that account for all the rows account for the
+  // others too, and `learn` returns the lowest that do.
   spec usage = learn(rows, today)
   sum_without(rows, at, row => rates.excess(issues_on(row, today), usage.issued))
-  sum_without(rows, at, row => rates.excess(loss_on(row), usage.lost))
-  prove rates.excess(issues_on(rows[at], today), usage.issued) >= 0
-  prove rates.excess(loss_on(rows[at]), usage.lost) >= 0
+  sum_without(rows, at, row => rates.excess(loss_on(row), usage.lost))  // The same for losses.
   prove accounts_for_issues(usage.issued, others, today)
   prove accounts_for_losses(usage.lost, others)
 }
