@@ -189,6 +189,31 @@ test "an item's days show the spread loss" {
   })
 }
 
+// One field of each row in one of a reply's lists, with spaces between.
+fn column(reply: Reply, list: Str, field: Str) -> Text {
+  List.filled_by(reply.int_at("{list}.size"), i => reply.json_at("{list}.{i}.{field}")).join(" ")
+}
+
+test "an item's days show a surplus, and when the shelf was empty" {
+  with_server(() => {
+    _ = put_item("milk")
+    _ = move_people("2027-02-25", "arrival", 10)
+    _ = post("milk", "2027-02-24", "count", 50)
+    _ = post("milk", "2027-02-25", "issue", 20)
+    _ = post("milk", "2027-02-26", "spoilage", 30)
+    _ = post("milk", "2027-02-27", "receipt", 40)
+    _ = post("milk", "2027-02-28", "count", 45)
+    days = person("ann").get("/items/milk/days")
+    expect column(days, "days", "people") == "0 10 10 10 10 10"
+    expect column(days, "days", "receipts") == "0.000 0.000 0.000 40.000 0.000 0.000"
+    expect column(days, "days", "issues") == "0.000 20.000 0.000 0.000 0.000 0.000"
+    expect column(days, "days", "spoilage") == "0.000 0.000 30.000 0.000 0.000 0.000"
+    expect column(days, "days", "unexplained") == "0.000 0.000 0.000 0.000 -5.000 0.000"
+    expect column(days, "days", "closing") == "50.000 30.000 0.000 40.000 45.000 45.000"
+    expect column(days, "days", "available") == "false true false false true true"
+  })
+}
+
 fn put_with_substitute(code: Str, substitute: Str, ratio: Str) -> Reply {
   substitutes = `[{"item":` + json.quote(substitute) + `,"ratio":` + ratio + `}]`
   quartermaster()
@@ -270,6 +295,57 @@ test "the report shows fresh milk running out, and the shortage of powder that i
         + `"unmet":24.000,"unmet_from":"2027-03-29"}`
 
     expect person("ann").get("/report?ship=2027-03-11").int_at("shortages.size") == 0
+  })
+}
+
+test "the report's lines show each item's own demand, and what it gives as a substitute" {
+  with_server(() => {
+    stock_the_dairy()
+    report = person("ann").get("/report")
+    expect column(report, "items", "item") == `"milk" "powder" "tea"`
+    expect column(report, "items", "name") == `"Milk" "powder" "tea"`
+    expect column(report, "items", "unit") == `"L" "kg" "kg"`
+    expect column(report, "items", "demand") == "600.000 60.000 0.000"
+    expect column(report, "items", "used_as_substitute") == "0.000 24.000 0.000"
+    expect report.text_at("items.0.last_count").starts_with("2027-03-01T08:00:00")
+    expect report.json_at("items.2.last_count") == "null"
+
+    sooner = person("ann").get("/report?ship=2027-03-14")
+    expect column(sooner, "items", "used_as_substitute") == "0.000 3.000 0.000"
+    expect column(sooner, "items", "left_at_ship") == "0.000 44.000 0.000"
+  })
+}
+
+// Has 10 units of an item go missing each day, down to `stock` at its last count on February 11.
+fn count_twice(code: Str, stock: Int) {
+  _ = put_item(code)
+  _ = post(code, "2027-02-01", "count", stock + 100)
+  _ = post(code, "2027-02-11", "count", stock)
+}
+
+test "a shortage is dated from what's likely left, though the books would last until the ship" {
+  with_server(() => {
+    _ = move_people("2027-01-01", "arrival", 10)
+    count_twice("milk", 300)
+    report = person("ann").get("/report?ship=2027-03-21")
+    expect report.json_at("items.0.book_stock") == "300.000"
+    expect report.json_at("items.0.likely_stock") == "120.000"
+    expect column(report, "shortages", "runs_out") == `"2027-03-13"`
+    expect column(report, "shortages", "unmet") == "80.000"
+  })
+}
+
+test "shortages come soonest first, and those of one day by code" {
+  with_server(() => {
+    _ = move_people("2027-01-01", "arrival", 10)
+    for (code, stock) in [("tea", 250), ("milk", 200), ("flour", 300), ("jam", 250)] {
+      count_twice(code, stock)
+    }
+
+    report = person("ann").get("/report?ship=2027-03-21")
+    expect column(report, "shortages", "item") == `"milk" "jam" "tea" "flour"`
+    expect column(report, "shortages", "runs_out")
+      == `"2027-03-03" "2027-03-08" "2027-03-08" "2027-03-13"`
   })
 }
 
