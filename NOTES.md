@@ -12,6 +12,10 @@ SPEC.md leaves these open. Each has the answer that the program gives today.
   than the report says.
 - **When was an item unavailable?** On any day when the books and the next count allow that its
   shelf was empty for a moment. What was used on such a day can raise the estimate, but not lower it.
+- **What if the entries can't tell when a shelf emptied?** Then rule 3 can fall short. The loss is
+  spread over all the days that it may have taken, so an item with no period of full stock gets a
+  lower estimate the later its empty shelf is counted. README.md gives the limit. The only estimate
+  that no delay could lower has the whole shelf going in a day, which would report false shortages.
 - **How far back does learning go?** All the way, with every person-day weighed alike. There are no
   seasons, and a change of habit shows up slowly.
 - **Whose days?** Days are UTC days.
@@ -35,8 +39,8 @@ SPEC.md leaves these open. Each has the answer that the program gives today.
   item counts as unavailable, and the projection starts from no stock.
 - A loss is spread over the days after one count through the day of the next, by people, but never
   so early that a later issue couldn't have been made. A surplus stays on the day of its count.
-- Today, and an item's first day, can raise its estimate but not lower it. Use on a day with nobody
-  at the station isn't learned from.
+- Today's issues, and an item's first day, can raise its estimate but not lower it. A count made
+  today can do either. Use on a day with nobody at the station isn't learned from.
 - If all of an item's days were short, its estimate is that of its busiest day.
 - The projection starts from `likely_stock`: the books, less the item's usual unexplained loss since
   its last count. It charges the whole of today's demand, even if some has been issued already.

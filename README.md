@@ -63,8 +63,23 @@ ship. `no_known_use` names those with no use to project. `shortages` come soones
 | `brought_on_by`, `brings_on` | The items that made it run out sooner, and those that it does that to |
 | `unmet`, `unmet_from` | The demand that nothing covers, and the day when that starts |
 
-If you find a shelf empty, post a count of 0. Until then the service can only go by the books and
-the item's usual losses.
+## When the entries can't tell
+
+If you find a shelf empty, post a count of 0, with `at` set to when it ran out. Until then the
+service can only go by the books and the item's usual losses.
+
+Days that the entries show to be empty never lower an estimate. But two counts don't show when a
+shelf emptied between them, and the loss is spread as if it had lasted as long as it could have.
+With 10 people, a count of 300 and then one of 0 give 1.0 a person a day if they're 30 days apart,
+and 0.333 if they're 90 days apart, though all of those days are shown as unavailable. So:
+
+- **Until an item has been counted twice without running out in between,** its use that isn't
+  written down can be estimated too low, and its shortage reported late or not at all. After that,
+  a late count can't take the estimate below what those periods show.
+- A substitute that has only been seen while it stood in for something can be given too little use
+  of its own.
+- A shelf that emptied and was refilled by a delivery that nobody posted looks stocked throughout,
+  so those days do lower the estimate.
 
 ## What's proved
 

@@ -77,13 +77,13 @@ pub fn likely_rows(events: [Event], roster: Roster, today: Day) -> List<Row> {
 
   loss_rate = rates.estimate(rows.map(row => loss_on(row)))
   last_count = rows.find_last_where(row => row.has_count) else 0
-  var person_days = 0
-  for at in last_count + 1..rows.size {
-    gone = rows[at - 1].likely_missing
-    edit row = rows[at]
-    usual = rates.amount(loss_rate, person_days + row.people) - rates.amount(loss_rate, person_days)
-    person_days += row.people
-    row.likely_missing = Int(min(gone + usual, max(row.closing, 0)))
+
+  // This is in billionths, so that days with an empty shelf leave no rounding for later ones.
+  var missing: i128 = 0
+  for edit row in rows[last_count + 1..] {
+    held = i128(max(row.closing, 0)) * rates.per_thousandth
+    missing = min(missing + loss_rate * row.people, held)
+    row.likely_missing = Int(missing / rates.per_thousandth)
     if row.lowest <= row.likely_missing { row.is_short = true }
   }
 

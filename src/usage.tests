@@ -23,6 +23,13 @@ test "issues and losses are use, and spoilage and surpluses aren't" {
   expect use_of(issued + [event(10, :count, 9_000)], 11) == 10
 }
 
+test "today's issues only raise use, but today's count can lower it" {
+  issued = [event(0, :count, 5_000)] + daily_issues(4, 100)
+  expect [50, 600].map(quantity => use_of(issued + [event(5, :issue, quantity)], 5)) == [10, 20]
+  counts = [event(0, :count, 5_000), event(4, :count, 4_600)]
+  expect use_of(counts, 5) == 10 and use_of(counts + [event(5, :count, 4_600)], 5) == 8
+}
+
 test "use stays the same however long the shelf is empty" {
   today = each(11, 50, 3_000)
   expect use_of([event(0, :count, 1_000)] + daily_issues(10, 100), today) == 10
@@ -53,6 +60,21 @@ test "a delivery doesn't hide that losses had emptied the shelf earlier that day
   counts = [event(0, :count, 1_000), event(5, :count, 500)]
   rows = likely_rows(counts + [event(9, :issue, 150), event(9, :receipt, 900)], ten_people(), 10)
   expect rows[6..].map(row => row.is_short) == [false, false, false, true, false]
+}
+
+test "days with an empty shelf leave no rounding to be charged to the next delivery" {
+  pause = each(0..8)
+  emptied = [
+    event(0, :count, 1),
+    event(1, :count, 12),
+    event(1, :issue, 6),
+    event(2, :issue, 4),
+    event(2, :count, 0),
+  ]
+
+  roster = roster_of([(0, 2), (2, 3), (5 + pause, -4)])
+  rows = likely_rows(emptied + [event(3 + pause, :receipt, 3)], roster, 5 + pause)
+  expect rows.last_items(3).map(row => row.likely_missing) == [1, 2, 3]
 }
 
 test "books that have gone below zero mean no stock" {

@@ -1,0 +1,188 @@
+// These tests follow rule 3 all the way from stored entries to the rates that the report projects.
+import ./amounts { Quantity }
+import ./catalog { Ratio, Substitute }
+import ./ledger { Event }
+import ./samples { Step, event, events_of, roster_of }
+import ./state { Entry }
+
+// An item's entries and substitutes. Its code is its position in a list.
+data Stocked { events: List<Event>, substitutes: List<(Size, Ratio)> = [] }
+
+// Returns each item's rate in billionths.
+fn rates_of(items: [Stocked], roster: Roster, today: Day) -> List<i128> {
+  var state = State {}
+  for code, item in items {
+    substitutes = item.substitutes.map(((to, ratio)) => Substitute { item: "{to}", ratio })
+    state.items.put("{code}", Item { name: "Milk", unit: "L", substitutes })
+    for id, it in item.events {
+      entry = Entry {
+        kind: it.kind,
+        quantity: Quantity.units(it.quantity),
+        note: "",
+        posted_by: "",
+      }
+
+      state.entries.put(("{code}", it.at, id.zero_pad(6)), entry)
+    }
+  }
+
+  survey(state, roster, today).map(it => i128(it.supply.rate))
+}
+
+// In thousandths for each of ten people and each day.
+fn use_of(events: [Event], today: Day) -> i128 {
+  rates_of([Stocked { events: copy events }], roster_of([(0, 10)]), today)[0] / 1_000_000
+}
+
+// README.md gives this limit. A shelf that emptied on day 30 and one that emptied on day 90 have
+// the same entries, if both are first counted on day 90.
+test "a shelf that emptied on an unknown day is taken to have lasted until it was counted" {
+  (full, empty) = (event(0, :count, 300_000), event(90, :count, 0))
+  expect use_of([full, empty], 100) == 333
+
+  // A count of 0 that's dated when it ran out puts that right.
+  expect use_of([full, event(30, :count, 0), empty], 100) == 1_000
+
+  // So does any period in which it didn't run out, before or after.
+  expect use_of([full, event(5, :count, 250_000), empty], 100) == 1_000
+  refilled = [event(90, :receipt, 200_000), event(95, :count, 150_000)]
+  expect use_of([full, empty] + refilled, 100) == 1_000
+}
+
+type Pause = Int where 1 <= it <= 40
+
+// Three items that stand in for each other are all counted empty on one day, and their books go on
+// after a pause.
+fn rates_after_pause(before: [List<Step>], after: [List<Step>], pause: Int) -> List<i128> {
+  emptied = before.map(steps => Int(events_of(steps).last()?.day else 0)).max() else 0
+  resumed = emptied + 1 + pause
+  items = List.filled_by(3, i => Stocked {
+    events: events_of(before[i])
+      + [event(emptied, :count, 0)]
+      + events_of(after[i]).map(it => event(resumed + it.day, it.kind, it.quantity)),
+    substitutes: [((i + 1) % 3, if i == 0 { 2 } else { 0.5 })],
+  })
+
+  today = resumed + (after.map(steps => Int(events_of(steps).last()?.day else 0)).max() else 0)
+  rates_of(items, roster_of([(0, 2), (emptied, 3), (resumed + 2, -4)]), today + 2)
+}
+
+test "days that the entries show to be empty change no rate, wherever they fall" (
+  before: [List<Step>; 3],
+  after: [List<Step>; 3],
+  pause: Pause,
+) {
+  expect rates_after_pause(before, after, pause) == rates_after_pause(before, after, 0)
+}
+
+// What each person wants each day. Only the first part is written down when it's taken.
+data Appetite { issued: Few, unwritten: Few }
+
+fn Appetite.total(self) -> Int { @issued + @unwritten }
+
+// What's really on a shelf, beside the entries that are posted about it.
+data RealShelf {
+  appetite: Appetite,
+  stock: Int = 0,
+  events: List<Event> = [],
+  empty_days: List<Int> = [],  // Somebody went without.
+}
+
+// Serves as many of the people as it can, and returns how many go without.
+fn RealShelf.serve(edit self, day: Int, people: Int, appetite: Appetite, ratio: Int = 1) -> Int {
+  served = min(people, @stock / (appetite.total() * ratio))
+  issued = served * appetite.issued * ratio
+  if issued > 0 { @events.push(event(day, :issue, issued)) }
+  @stock -= served * appetite.total() * ratio
+  if served < people {
+    @stock = 0  // The dregs go too.
+    @empty_days.push(day)
+  }
+
+  people - served
+}
+
+// The least that each person is shown to want by those of the days that are `usable`, in
+// billionths. Issues show on any day with stock, and the rest only in a whole period of such days.
+fn RealShelf.evident_rate(self, usable: [Int]) -> i128 {
+  whole_days = usable.filter(day => not @empty_days.has(day))
+  counts = @events.filter(it => it.kind is :count).map(it => Int(it.day))
+  for at in 1..counts.size {
+    if whole_days.count(day => counts[at - 1] < day <= counts[at]) == counts[at] - counts[at - 1] {
+      return @appetite.total() * 1_000_000
+    }
+  }
+
+  if whole_days.is_empty() { 0 } else { @appetite.issued * 1_000_000 }
+}
+
+type Few = Int where 0 <= it <= 5
+type Days = Int where 1 <= it <= 12
+type Crew = Int where 1 <= it <= 4
+
+// Each begins with a delivery to each shelf, and may end with a count of it.
+data Leg { days: Days, people: Crew, crates: [Few; 2], is_counted: [Bool; 2] }
+
+// Runs shelves of milk and powder, which begin empty and end with a count. Those who find no milk
+// take twice as much powder.
+fn live_through(legs: [Leg], appetites: [Appetite]) -> (List<RealShelf>, Roster) {
+  var shelves = appetites.map(appetite => RealShelf { appetite, events: [event(0, :count, 0)] })
+  var moves = List<(Int, Int)>(), day = 0, people = 0
+  for at, leg in legs {
+    moves.push((day + 1, leg.people - people))
+    people = leg.people
+    for i, edit shelf in shelves {
+      shelf.stock += leg.crates[i] * 60
+      if leg.crates[i] > 0 { shelf.events.push(event(day, :receipt, leg.crates[i] * 60)) }
+    }
+
+    for _ in 0..leg.days {
+      day += 1
+      without_milk = shelves[0].serve(day, people, appetites[0])
+      _ = shelves[1].serve(day, people, appetites[1])
+      _ = shelves[1].serve(day, without_milk, appetites[0], ratio: 2)
+    }
+
+    for i, edit shelf in shelves {
+      if leg.is_counted[i] or at == legs.size - 1 {
+        shelf.events.push(event(day, :count, shelf.stock))
+      }
+    }
+  }
+
+  (shelves, roster_of(moves))
+}
+
+test "a station that runs out from the start never learns less than its entries show" (
+  appetites: [Appetite; 2],
+  legs: List<Leg>,
+) {
+  if appetites.any(it => it.total() == 0) { return }
+  (shelves, roster) = live_through(legs, appetites)
+  today = legs.sum(leg => Int(leg.days)) + 1
+  tables = shelves.map(shelf => usage.likely_rows(shelf.events, roster, today))
+  for i, shelf in shelves { expect shelf.empty_days.all(day => tables[i][day].is_short) }
+
+  milk = Stocked { events: shelves[0].events, substitutes: [(1, 2)] }
+  learned = rates_of([milk, Stocked { events: shelves[1].events }], roster, today)
+  days = List.filled_by(today - 1, i => i + 1)
+  expect learned[0] >= shelves[0].evident_rate(days)
+
+  // While the milk may have been out, the entries can't show whose demand the powder met.
+  expect learned[1] >= shelves[1].evident_rate(days.filter(day => not tables[0][day].is_short))
+}
+
+// README.md gives this limit too. The powder's losses are thinned by days when it may have been
+// empty, while all that milk's drinkers would have taken still comes off its rate.
+test "a substitute that has only been seen standing in may be given too little use of its own" {
+  legs = [
+    Leg { days: 6, people: 4, crates: [0, 1], is_counted: [false, false] },
+    Leg { days: 1, people: 1, crates: [1, 0], is_counted: [false, false] },
+  ]
+
+  appetites = [Appetite { issued: 0, unwritten: 1 }, Appetite { issued: 3, unwritten: 0 }]
+  (shelves, roster) = live_through(legs, appetites)
+  milk = Stocked { events: shelves[0].events, substitutes: [(1, 2)] }
+  expect rates_of([milk, Stocked { events: shelves[1].events }], roster, 8)
+    == [1_000_000, 2_000_000]
+}
