@@ -4,6 +4,9 @@ import json
 // What one entry may hold. Its `units` are thousandths.
 pub type Quantity = Decimal(3) where 0 <= it <= 100_000_000
 
+// A total in one item's books, which the quota on its entries keeps in range. It may be negative.
+pub type Total = Decimal(3)
+
 // Writes thousandths as an exact JSON number. A total may be too large for a Decimal.
 pub fn figure(thousandths: i128) -> json.Number { decimal_number(thousandths, places: 3) }
 

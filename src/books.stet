@@ -1,13 +1,14 @@
 // The routes that show an item's books.
 import error
-import json { Json, Number }
+import json { Json }
 import time
 import server/http { Request, SignedIn }
 import server/verbs { Verbs }
-import ./amounts { figure }
-import ./calendar
+import ./amounts { Total }
+import ./calendar { Day }
 import ./daily { Row }
 import ./ledger { Event, Period }
+import ./roster { Roster }
 import ./state { database }
 import ./usage
 
@@ -19,24 +20,32 @@ pub fn add_routes(edit router: http.Router<Text>) {
 data PeriodView is Json {
   start: Moment,
   end: Moment,
-  opening: Number,
-  receipts: Number,
-  issues: Number,
-  spoilage: Number,
-  unexplained: Number,
-  closing: Number,
+  opening: Total,
+  receipts: Total,
+  issues: Total,
+  spoilage: Total,
+  unexplained: Total,
+  closing: Total,
+}
+
+spec fn PeriodView.balances(self) -> Bool {
+  gone = @issues.units + @spoilage.units + @unexplained.units
+  @opening.units + @receipts.units - gone == @closing.units
 }
 
 fn period_view(period: Period, events: [Event]) -> PeriodView {
+  proved require ledger.balances(period)
+  claim result.unexplained.units == period.unexplained and result.balances()
+
   PeriodView {
     start: events[period.start].at,
     end: events[period.end].at,
-    opening: figure(period.opening),
-    receipts: figure(period.receipts),
-    issues: figure(period.issues),
-    spoilage: figure(period.spoilage),
-    unexplained: figure(period.unexplained),
-    closing: figure(period.closing),
+    opening: Total.units(period.opening),
+    receipts: Total.units(period.receipts),
+    issues: Total.units(period.issues),
+    spoilage: Total.units(period.spoilage),
+    unexplained: Total.units(period.unexplained),
+    closing: Total.units(period.closing),
   }
 }
 
@@ -53,25 +62,56 @@ fn list_periods(_: SignedIn<Text>, request: Request, code: Str) -> Periods {
 data DayView is Json {
   date: time.Date,
   people: Int,
-  receipts: Number,
-  issues: Number,
-  spoilage: Number,
-  unexplained: Number,
-  closing: Number,
+  receipts: Total,
+  issues: Total,
+  spoilage: Total,
+  unexplained: Total,
+  closing: Total,
   available: Bool,
 }
 
 fn day_view(row: Row) -> DayView {
+  claim result.date.day_number() == row.day and result.unexplained.units == row.lost - row.found
+  claim result.available == not row.is_short
+
   DayView {
     date: calendar.date_of(row.day),
     people: row.people,
-    receipts: figure(row.receipts),
-    issues: figure(row.issues),
-    spoilage: figure(row.spoilage),
-    unexplained: figure(row.lost - row.found),
-    closing: figure(row.closing),
+    receipts: Total.units(row.receipts),
+    issues: Total.units(row.issues),
+    spoilage: Total.units(row.spoilage),
+    unexplained: Total.units(row.lost - row.found),
+    closing: Total.units(row.closing),
     available: not row.is_short,
   }
+}
+
+spec fn shown_by(days: [DayView], day: Int) -> Int {
+  days.sum(it => if it.date.day_number() <= day { it.unexplained.units } else { 0 })
+}
+
+spec fn DayView.follows(self, before: DayView) -> Bool {
+  gone = @issues.units + @spoilage.units + @unexplained.units
+  @date.day_number() == before.date.day_number() + 1
+    and @closing.units == before.closing.units + @receipts.units - gone
+}
+
+fn day_views(posted: [Event], roster: Roster, today: Day) -> List<DayView> {
+  // Up to any date, the days show the whole difference of each period that's over, and no more than
+  // the loss of the one that's under way. So no loss grows, shrinks or strays from its period.
+  claim every day: Int {
+    events = ledger.opened(copy posted)
+    periods = ledger.periods(events)
+    extra = shown_by(result, day) - ledger.settled_by(periods, events, day)
+    0 <= extra <= ledger.pending_on(periods, events, day)
+  }
+
+  claim every i in 1..result.size { result[i].follows(result[i - 1]) }
+
+  rows = usage.likely_rows(posted, roster, today)
+  views = rows.map(day_view)
+  prove every day: Int { shown_by(views, day) == daily.unexplained_by(rows, day) }
+  views
 }
 
 data Days is Json { days: List<DayView> }
@@ -80,6 +120,6 @@ fn list_days(_: SignedIn<Text>, request: Request, code: Str) -> Days {
   today = calendar.today()
   database.read(request, state => {
     if not state.items.has(code) { fail error.not_found() }
-    Days { days: usage.likely_rows(state.events(code), state.roster(), today).map(day_view) }
+    Days { days: day_views(state.events(code), state.roster(), today) }
   })
 }

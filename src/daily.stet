@@ -25,36 +25,114 @@ pub data Row {
 
 pub fn Row.likely_stock(self) -> Size { max(@closing - @likely_missing, 0) }
 
+pub spec fn unexplained_by(table: [Row], day: Int) -> Int {
+  table.sum(row => if row.day <= day { row.lost - row.found } else { 0 })
+}
+
+// Up to any day, the rows hold the whole difference of each period that's over, some of the loss of
+// the one that's under way, and nothing else.
+pub spec fn is_spread(table: [Row], periods: [Period], events: [Event]) -> Bool {
+  every day: Int {
+    extra = unexplained_by(table, day) - ledger.settled_by(periods, events, day)
+    0 <= extra <= ledger.pending_on(periods, events, day)
+  }
+}
+
+spec fn is_daily(table: [Row], first_day: Int) -> Bool {
+  every i in 0..table.size { table[i].day == first_day + i }
+}
+
+spec fn change_on(row: Row) -> Int {
+  row.receipts - row.issues - row.spoilage - row.lost + row.found
+}
+
+// Each row opens with the stock that the day before closed with.
+pub spec fn is_carried_forward(table: [Row]) -> Bool {
+  every i in 1..table.size {
+    table[i].day == table[i - 1].day + 1
+      and table[i].closing == table[i - 1].closing + change_on(table[i])
+  }
+}
+
+pub spec fn has_same_differences(a: [Row], b: [Row]) -> Bool {
+  a.size == b.size and every i in 0..a.size {
+    a[i].day == b[i].day and a[i].lost == b[i].lost and a[i].found == b[i].found
+  }
+}
+
+pub proof fn same_differences_add_up_alike(a: [Row], b: [Row]) {
+  require has_same_differences(a, b)
+  claim every day: Int { unexplained_by(a, day) == unexplained_by(b, day) }
+}
+
 // Returns a row for each day from the first event's through today, or none if there are no events.
 pub fn rows(posted: [Event], roster: Roster, today: Day) -> List<Row> {
+  claim is_spread(result, ledger.periods(ledger.opened(copy posted)), ledger.opened(copy posted))
+  claim is_carried_forward(result)
+
   events = ledger.opened(copy posted)
   first = events.first() else return []
 
   // An event is only later than today if the clock has been set back.
-  last_day = max(today, events[events.size - 1].day)
-  var table = List.filled_by(last_day - first.day + 1, offset => {
-    Row { day: first.day + offset, people: roster.people_on(first.day + offset) }
-  })
-
-  for event in events { table[event.day - first.day].post(event) }
-  table[0].is_short = true  // Nothing is known of the hours before the first event.
-
+  var table = posted_rows(events, roster, max(today, events[events.size - 1].day))
   periods = ledger.periods(events)
-  for period in periods {
-    (start, end) = (events[period.start].day - first.day, events[period.end].day - first.day)
-    settle(edit table[start..end + 1], events[period.start..period.end], period)
-  }
+  settle_all(edit table, events, periods)
 
+  spec settled = table
   uncounted = events[(periods.last()?.end else 0)..]
   mark_empty_days(edit table[uncounted[0].day - first.day..], uncounted)
+  carry_stock(edit table, first.quantity)
+  proof same_differences_add_up_alike(table, settled)
+  table
+}
 
-  var stock = Int(first.quantity)
+// Returns a row for each day, with only what was posted on it.
+fn posted_rows(events: [Event], roster: Roster, last_day: Day) -> List<Row> {
+  require not events.is_empty()
+  claim is_daily(result, events[0].day)
+  claim every row in result { row.lost == 0 and row.found == 0 }
+
+  first_day = events[0].day
+  var table = List.filled_by(last_day - first_day + 1, offset => {
+    Row { day: first_day + offset, people: roster.people_on(first_day + offset) }
+  })
+
+  for event in events { table[event.day - first_day].post(event) }
+  table[0].is_short = true  // Nothing is known of the hours before the first event.
+  table
+}
+
+fn settle_all(edit table: [Row], events: [Event], periods: [Period]) {
+  require not events.is_empty()
+  proved require is_daily(table, events[0].day)
+  proved require every row in table { row.lost == 0 and row.found == 0 }
+  claim is_daily(table, events[0].day) and is_spread(table, periods, events)
+
+  for at, period in periods {
+    invariant is_daily(table, events[0].day) and is_spread(table, periods[..at], events)
+
+    start = events[period.start].day - events[0].day
+    end = events[period.end].day - events[0].day
+    spec before = table
+    settle(edit table[start..end + 1], events[period.start..period.end], period)
+    prove every day: Int {
+      added = unexplained_by(table, day) - unexplained_by(before, day)
+      may_add(added, period.unexplained, events[period.start].day, events[period.end].day, day)
+    }
+  }
+}
+
+fn carry_stock(edit table: [Row], opening: Size) {
+  claim has_same_differences(table, old table)
+  claim every i in 0..table.size {
+    table[i].closing == change_on(table[i]) + if i == 0 { opening } else { table[i - 1].closing }
+  }
+
+  var stock = Int(opening)
   for edit row in table {
     stock += row.receipts - row.issues - row.spoilage - row.lost + row.found
     row.closing = stock
   }
-
-  table
 }
 
 fn Row.post(edit self, event: Event) {
@@ -87,17 +165,65 @@ fn levels(events: [Event], day_count: Size) -> List<Level> {
   found
 }
 
+// Whether a period from day `start` to day `end` may add this much to the rows up to `day`.
+spec fn may_add(added: Int, unexplained: Int, start: Int, end: Int, day: Int) -> Bool {
+  if day >= end {
+    added == unexplained
+  } else if day > start {
+    0 <= added <= max(unexplained, 0)
+  } else {
+    added == 0
+  }
+}
+
 // Enters a period's unexplained difference in `table`, whose rows run from the day of one count
 // through the day of the next. `events` leaves out that second count.
 fn settle(edit table: [Row], events: [Event], period: Period) {
+  proved require table.is_empty() or is_daily(table, table[0].day)
+  claim not table.is_empty() and is_daily(table, (old table)[0].day)
+  claim every day: Int {
+    added = unexplained_by(table, day) - unexplained_by(old table, day)
+    may_add(added, period.unexplained, table[0].day, table[table.size - 1].day, day)
+  }
+
   loss = max(period.unexplained, 0)
+  slots = mark_counted_days(edit table, events, loss)
+  spec marked = table
+  proof same_differences_add_up_alike(marked, old table)
+  shares = spread.shares(loss, slots)
+  for at, share in shares {
+    invariant is_daily(table, marked[0].day)
+    invariant every day: Int {
+      added = unexplained_by(table, day) - unexplained_by(marked, day)
+      if day >= marked[0].day + at - 1 {
+        added == shares[..at].sum()
+      } else if day > marked[0].day {
+        0 <= added <= shares[..at].sum()
+      } else {
+        added == 0
+      }
+    }
+
+    table[at].lost += share
+  }
+
+  table[table.size - 1].found += max(-period.unexplained, 0)
+}
+
+// Marks which of a period's days may have been short, and returns the room that each has for its
+// loss.
+fn mark_counted_days(edit table: [Row], events: [Event], loss: Size) -> List<Slot> {
+  require not table.is_empty()
+  claim has_same_differences(table, old table)
+  claim result.size == table.size and result[0].room == 0
+
   book = levels(events, table.size)
 
   // Whatever the books show at their lowest from some moment on, no more than that had gone by
   // then, or a later issue couldn't have been made. If all that could have gone is all that there
   // was, the shelf may have been empty.
   var slots = List.filled(table.size, Slot { people: 0, room: 0 })
-  var later_lowest = loss, has_short_day = false
+  var later_lowest = Int(loss), has_short_day = false
   for at in reverse 0..table.size {
     room = max(min(book[at].closing, later_lowest), 0)
     later_lowest = min(later_lowest, book[at].lowest)
@@ -111,16 +237,14 @@ fn settle(edit table: [Row], events: [Event], period: Period) {
     }
   }
 
-  for at, share in spread.shares(loss, slots) {
-    table[at].lost += share
-    if at > 0 { table[at].is_loss_measured = not has_short_day }
-  }
-
-  table[table.size - 1].found += max(-period.unexplained, 0)
+  for at in 1..table.size { table[at].is_loss_measured = not has_short_day }
+  slots
 }
 
 // After the last count, there's only the books to go by.
 fn mark_empty_days(edit table: [Row], events: [Event]) {
+  claim has_same_differences(table, old table)
+
   for at, level in levels(events, table.size) {
     table[at].lowest = level.lowest
     if level.lowest <= 0 { table[at].is_short = true }

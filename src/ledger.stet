@@ -9,6 +9,12 @@ pub data Event { at: Moment, day: Day, kind: Kind, quantity: Size }
 // Returns the same events, beginning with a count. If the first isn't one, the shelf is taken to
 // have been empty just before it.
 pub fn opened(take events: List<Event>) -> List<Event> {
+  claim if events.is_empty() or events[0].kind is :count {
+    result == events
+  } else {
+    result[1..] == events and result[0] == Event { ..events[0], kind: :count, quantity: 0 }
+  }
+
   if events.first() is some(first) and first.kind is not :count {
     return [Event { ..first, kind: :count, quantity: 0 }] + events
   }
@@ -46,10 +52,25 @@ spec fn is_faithful(period: Period, events: [Event]) -> Bool {
     and period.spoilage == total_of(between, :spoilage)
 }
 
-spec fn balances(period: Period) -> Bool {
+pub spec fn balances(period: Period) -> Bool {
   period.opening + period.receipts - period.issues - period.spoilage - period.unexplained
     == period.closing
 }
+
+// The unexplained differences of the periods that are over by the end of a day.
+pub spec fn settled_by(periods: [Period], events: [Event], day: Int) -> Int {
+  periods.sum(period => if day_at(events, period.end) <= day { period.unexplained } else { 0 })
+}
+
+// The loss of the period that a day is in the middle of, if there is one.
+pub spec fn pending_on(periods: [Period], events: [Event], day: Int) -> Int {
+  periods.sum(period => {
+    is_open = day_at(events, period.start) < day < day_at(events, period.end)
+    if is_open { max(period.unexplained, 0) } else { 0 }
+  })
+}
+
+spec fn day_at(events: [Event], at: Int) -> Int { events.get(at)?.day else 0 }
 
 pub fn periods(events: [Event]) -> List<Period> {
   claim every period in result { is_faithful(period, events) and balances(period) }

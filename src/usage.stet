@@ -72,7 +72,15 @@ pub proof fn unavailable_days_never_lower_use(rows: [Row], at: Size, others: [Ro
 // Returns the daily rows, supposing that stock has gone missing at its usual rate since the last
 // count. So a shelf that has probably emptied is short before anyone has counted it.
 pub fn likely_rows(events: [Event], roster: Roster, today: Day) -> List<Row> {
+  claim daily.is_spread(
+    result,
+    ledger.periods(ledger.opened(copy events)),
+    ledger.opened(copy events),
+  )
+  claim daily.is_carried_forward(result)
+
   var rows = daily.rows(events, roster, today)
+  spec plain = rows
   if rows.is_empty() { return rows }
 
   loss_rate = rates.estimate(rows.map(row => loss_on(row)))
@@ -87,5 +95,6 @@ pub fn likely_rows(events: [Event], roster: Roster, today: Day) -> List<Row> {
     if row.lowest <= row.likely_missing { row.is_short = true }
   }
 
+  proof daily.same_differences_add_up_alike(rows, plain)
   rows
 }
