@@ -6,6 +6,8 @@ import ./rates { Rate }
 import ./roster { People }
 import ./shelf { Demand, Shelf }
 
+part projection_rules
+
 pub data Fallback { item: Size, ratio: Ratio }
 
 pub data Supply { stock: Size, rate: Rate, fallbacks: List<Fallback> }
@@ -15,19 +17,20 @@ pub data Transfer { substitute: Size, first_day: Day, quantity: Size = 0, covers
 
 pub data Outlook { shelf: Shelf, transfers: List<Transfer> = [], unmet_from: Day? = none }
 
-// Whether a shelf began with the item's stock, and has been asked for all of its demand so far.
-spec fn follows(shelf: Shelf, supply: Supply, person_days: Int) -> Bool {
-  shelf.opening == supply.stock and shelf.demand == supply.rate * person_days / rates.per_thousandth
-}
-
 // `people` has the population on each day, starting with `first_day`.
 pub fn project(supplies: [Supply], first_day: Day, people: [People]) -> List<Outlook> {
   claim result.size == supplies.size
   claim every i in 0..supplies.size { follows(result[i].shelf, supplies[i], people.sum()) }
 
+  // Demand goes only to an item's own fallbacks, best first and at their ratios. It's only unmet
+  // once they're all empty.
+  claim all_routed(result, supplies, first_day + people.size - 1)
+  claim loans_add_up(result)
+
   var outlooks = supplies.map(supply => Outlook { shelf: Shelf(supply.stock) }), person_days = 0
   for offset, present in people {
     invariant outlooks.size == supplies.size and person_days == people[..offset].sum()
+    invariant all_routed(outlooks, supplies, first_day + offset - 1) and loans_add_up(outlooks)
 
     person_days += present
     run_day(edit outlooks, supplies, first_day + offset, person_days)
@@ -38,62 +41,112 @@ pub fn project(supplies: [Supply], first_day: Day, people: [People]) -> List<Out
 
 // `person_days` is the running total, so that rounding doesn't build up from day to day.
 fn run_day(edit outlooks: [Outlook], supplies: [Supply], day: Day, person_days: Int) {
-  proved require outlooks.size == supplies.size
+  proved require all_routed(outlooks, supplies, day - 1) and loans_add_up(outlooks)
   proved require every i in 0..supplies.size { outlooks[i].shelf.opening == supplies[i].stock }
+  claim all_routed(outlooks, supplies, day) and loans_add_up(outlooks)
   claim every i in 0..supplies.size { follows(outlooks[i].shelf, supplies[i], person_days) }
 
   // Every item meets its own demand before it stands in for another.
+  shortfalls = serve_all(edit outlooks, supplies, day, person_days)
+  prove every i in 0..supplies.size {
+    is_routed(outlooks[i], supplies[i].fallbacks, outlooks, day - 1)
+  } by {
+    stays_routed(old outlooks, outlooks, i)
+  }
+
+  for item, shortfall in shortfalls {
+    invariant loans_add_up(outlooks)
+    invariant every i in 0..supplies.size { follows(outlooks[i].shelf, supplies[i], person_days) }
+    invariant every i in 0..supplies.size {
+      is_routed(outlooks[i], supplies[i].fallbacks, outlooks, if i < item { day } else { day - 1 })
+        and dates_unmet(outlooks[i], if i < item { 0 } else { shortfalls[i] })
+    }
+
+    spec before = outlooks
+    pass_on(edit outlooks, item, shortfall, supplies[item].fallbacks, day)
+    prove every i in 0..supplies.size {
+      if i != item {
+        is_routed(
+          outlooks[i],
+          supplies[i].fallbacks,
+          outlooks,
+          if i < item { day } else { day - 1 },
+        )
+      }
+    } by {
+      stays_routed(before, outlooks, i)
+    }
+  }
+}
+
+// Meets each item's own demand as far as it can, and returns the shortfalls.
+fn serve_all(
+  edit outlooks: [Outlook],
+  supplies: [Supply],
+  day: Day,
+  person_days: Int,
+) -> List<Demand> {
+  proved require outlooks.size == supplies.size and loans_add_up(outlooks)
+  proved require every i in 0..supplies.size { outlooks[i].shelf.opening == supplies[i].stock }
+  claim result.size == supplies.size
+    and only_falls(old outlooks, outlooks)
+    and loans_add_up(outlooks)
+  claim every i in 0..supplies.size {
+    (was, now) = ((old outlooks)[i], outlooks[i])
+    follows(now.shelf, supplies[i], person_days)
+      and has_same_transfers(was, now)
+      and now.shelf.unmet == was.shelf.unmet + result[i]
+  }
+
   var shortfalls = List<Demand>()
   for item, supply in supplies {
-    invariant every i in 0..item { follows(outlooks[i].shelf, supplies[i], person_days) }
-
     edit shelf = outlooks[item].shelf
     shortfalls.push(shelf.serve(day, rates.amount(supply.rate, person_days) - shelf.demand))
   }
 
-  for item, shortfall in shortfalls {
-    unmet = pass_on(edit outlooks, item, shortfall, supplies[item].fallbacks, day)
-    if unmet > 0 and outlooks[item].unmet_from is none { outlooks[item].unmet_from = day }
-  }
+  shortfalls
 }
 
-// Passes an item's shortfall to those of its fallbacks that have stock, and returns what's unmet.
+// Passes an item's shortfall to those of its fallbacks that have stock.
 fn pass_on(
   edit outlooks: [Outlook],
   item: Size,
   shortfall: Demand,
   fallbacks: [Fallback],
   day: Day,
-) -> Demand {
+) {
   require item < outlooks.size
-
-  claim every i in 0..outlooks.size {
-    outlooks[i].shelf.opening == (old outlooks)[i].shelf.opening
-      and outlooks[i].shelf.demand == (old outlooks)[i].shelf.demand
-  }
-
-  claim outlooks[item].shelf.unmet == (old outlooks)[item].shelf.unmet - shortfall + result
-
-  // Nobody goes without while a substitute is on the shelf.
-  claim if result > 0 {
-    every fallback in fallbacks { outlooks[fallback.item].shelf.left == 0 }
-  }
+  proved require is_routed(outlooks[item], fallbacks, outlooks, day - 1)
+  proved require dates_unmet(outlooks[item], shortfall) and loans_add_up(outlooks)
+  claim is_routed(outlooks[item], fallbacks, outlooks, day)
+  claim dates_unmet(outlooks[item], 0) and loans_add_up(outlooks)
+  claim only_passes_on(old outlooks, outlooks, item)
 
   var rest = shortfall
-  for fallback in fallbacks {
+  for at, fallback in fallbacks {
+    invariant only_passes_on(old outlooks, outlooks, item)
+    invariant dates_unmet(outlooks[item], rest) and loans_add_up(outlooks)
+    invariant rest == 0 or every k in 0..at { is_empty(outlooks, fallbacks[k].item) }
+    invariant is_routed(outlooks[item], fallbacks, outlooks, if rest > 0 { day - 1 } else { day })
+
     if rest == 0 { break }
     left = outlooks[fallback.item].shelf.left
     if left > 0 {
+      prove rank(fallbacks, fallback.item) == at
       drawn = draw(rest, fallback.ratio, left)
       outlooks[fallback.item].shelf.lend(drawn.quantity)
       outlooks[item].record(fallback.item, day, drawn)
       rest -= drawn.covers
+      prove loans_add_up(outlooks)
+      prove is_routed(outlooks[item], fallbacks, outlooks, if rest > 0 { day - 1 } else { day })
     }
 
+    spec before = outlooks
     if rest > 0 { outlooks[fallback.item].shelf.turn_away(day) }
+    proof stays_routed(before, outlooks, item)
   }
 
-  rest
+  if rest > 0 and outlooks[item].unmet_from is none { outlooks[item].unmet_from = day }
 }
 
 data Draw { quantity: Size, covers: Demand }
@@ -114,6 +167,11 @@ fn draw(shortfall: Demand, ratio: Ratio, stock: Size) -> Draw {
 }
 
 fn Outlook.record(edit self, substitute: Size, day: Day, drawn: Draw) {
+  claim every other: Int {
+    taken_from(self, other)
+      == taken_from(old self, other) + if other == substitute { drawn.quantity } else { 0 }
+  }
+
   @shelf.cover(drawn.covers)
 
   // Stock only falls, so once an item has moved on from a substitute it never goes back.
