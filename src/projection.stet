@@ -27,10 +27,26 @@ pub fn project(supplies: [Supply], first_day: Day, people: [People]) -> List<Out
   claim all_routed(result, supplies, first_day + people.size - 1)
   claim loans_add_up(result)
 
+  // A shortage is dated neither early nor late.
+  claim is_dated_by(result, first_day + people.size - 1)
+  claim every i in 0..supplies.size {
+    dates_shortage(result, supplies, i, first_day, people)
+      and dates_own_shortage(result[i].shelf, supplies[i], first_day, people)
+  }
+
   var outlooks = supplies.map(supply => Outlook { shelf: Shelf(supply.stock) }), person_days = 0
   for offset, present in people {
     invariant outlooks.size == supplies.size and person_days == people[..offset].sum()
     invariant all_routed(outlooks, supplies, first_day + offset - 1) and loans_add_up(outlooks)
+    invariant is_dated_by(outlooks, first_day + offset - 1)
+    invariant every i in 0..supplies.size { follows(outlooks[i].shelf, supplies[i], person_days) }
+    invariant every i in 0..supplies.size {
+      dates_shortage(outlooks, supplies, i, first_day, people)
+    }
+
+    invariant every i in 0..supplies.size {
+      dates_own_shortage(outlooks[i].shelf, supplies[i], first_day, people)
+    }
 
     person_days += present
     run_day(edit outlooks, supplies, first_day + offset, person_days)
@@ -43,6 +59,10 @@ pub fn project(supplies: [Supply], first_day: Day, people: [People]) -> List<Out
 fn run_day(edit outlooks: [Outlook], supplies: [Supply], day: Day, person_days: Int) {
   proved require all_routed(outlooks, supplies, day - 1) and loans_add_up(outlooks)
   proved require every i in 0..supplies.size { outlooks[i].shelf.opening == supplies[i].stock }
+  proved require is_dated_by(outlooks, day - 1)
+  claim only_falls(old outlooks, outlooks, day)
+    and has_reasons(old outlooks, outlooks, supplies, day)
+  claim every i in 0..supplies.size { serves((old outlooks)[i].shelf, outlooks[i].shelf, day) }
   claim all_routed(outlooks, supplies, day) and loans_add_up(outlooks)
   claim every i in 0..supplies.size { follows(outlooks[i].shelf, supplies[i], person_days) }
 
@@ -51,11 +71,16 @@ fn run_day(edit outlooks: [Outlook], supplies: [Supply], day: Day, person_days: 
   prove every i in 0..supplies.size {
     is_routed(outlooks[i], supplies[i].fallbacks, outlooks, day - 1)
   } by {
-    stays_routed(old outlooks, outlooks, i)
+    stays_routed(old outlooks, outlooks, i, day)
   }
 
   for item, shortfall in shortfalls {
-    invariant loans_add_up(outlooks)
+    invariant loans_add_up(outlooks) and only_falls(old outlooks, outlooks, day)
+    invariant has_reasons(old outlooks, outlooks, supplies, day)
+    invariant every i in 0..supplies.size {
+      serves((old outlooks)[i].shelf, outlooks[i].shelf, day)
+    }
+
     invariant every i in 0..supplies.size { follows(outlooks[i].shelf, supplies[i], person_days) }
     invariant every i in 0..supplies.size {
       is_routed(outlooks[i], supplies[i].fallbacks, outlooks, if i < item { day } else { day - 1 })
@@ -74,7 +99,7 @@ fn run_day(edit outlooks: [Outlook], supplies: [Supply], day: Day, person_days: 
         )
       }
     } by {
-      stays_routed(before, outlooks, i)
+      stays_routed(before, outlooks, i, day)
     }
   }
 }
@@ -89,11 +114,13 @@ fn serve_all(
   proved require outlooks.size == supplies.size and loans_add_up(outlooks)
   proved require every i in 0..supplies.size { outlooks[i].shelf.opening == supplies[i].stock }
   claim result.size == supplies.size
-    and only_falls(old outlooks, outlooks)
+    and only_falls(old outlooks, outlooks, day)
     and loans_add_up(outlooks)
   claim every i in 0..supplies.size {
     (was, now) = ((old outlooks)[i], outlooks[i])
     follows(now.shelf, supplies[i], person_days)
+      and serves(was.shelf, now.shelf, day)
+      and (now.shelf.runs_out == was.shelf.runs_out or now.shelf.used < now.shelf.demand)
       and has_same_transfers(was, now)
       and now.shelf.unmet == was.shelf.unmet + result[i]
   }
@@ -118,15 +145,32 @@ fn pass_on(
   require item < outlooks.size
   proved require is_routed(outlooks[item], fallbacks, outlooks, day - 1)
   proved require dates_unmet(outlooks[item], shortfall) and loans_add_up(outlooks)
+  proved require is_dated_by(outlooks, day)
+  claim keeps_going_past((old outlooks)[item], outlooks[item], fallbacks)
+  claim every i in 0..outlooks.size {
+    if outlooks[i].shelf.runs_out != (old outlooks)[i].shelf.runs_out {
+      outlooks[i].shelf.lent > 0 and goes_past(outlooks[item], fallbacks, i, day)
+    }
+  }
+
   claim is_routed(outlooks[item], fallbacks, outlooks, day)
   claim dates_unmet(outlooks[item], 0) and loans_add_up(outlooks)
-  claim only_passes_on(old outlooks, outlooks, item)
+  claim only_passes_on(old outlooks, outlooks, item, day)
 
   var rest = shortfall
   for at, fallback in fallbacks {
-    invariant only_passes_on(old outlooks, outlooks, item)
+    invariant only_passes_on(old outlooks, outlooks, item, day)
     invariant dates_unmet(outlooks[item], rest) and loans_add_up(outlooks)
-    invariant rest == 0 or every k in 0..at { is_empty(outlooks, fallbacks[k].item) }
+    invariant rest == 0 or every k in 0..at { is_gone_by(outlooks, fallbacks[k].item, day) }
+    invariant keeps_going_past((old outlooks)[item], outlooks[item], fallbacks)
+    invariant every i in 0..outlooks.size {
+      if outlooks[i].shelf.runs_out != (old outlooks)[i].shelf.runs_out {
+        outlooks[i].shelf.lent > 0
+          and rank(fallbacks, i) < at
+          and (rest > 0 or goes_past(outlooks[item], fallbacks, i, day))
+      }
+    }
+
     invariant is_routed(outlooks[item], fallbacks, outlooks, if rest > 0 { day - 1 } else { day })
 
     if rest == 0 { break }
@@ -143,7 +187,7 @@ fn pass_on(
 
     spec before = outlooks
     if rest > 0 { outlooks[fallback.item].shelf.turn_away(day) }
-    proof stays_routed(before, outlooks, item)
+    proof stays_routed(before, outlooks, item, day)
   }
 
   if rest > 0 and outlooks[item].unmet_from is none { outlooks[item].unmet_from = day }

@@ -13,6 +13,12 @@ spec fn rank(fallbacks: [Fallback], substitute: Int) -> Int {
 
 spec fn is_empty(all: [Outlook], item: Int) -> Bool { all.get(item)?.shelf.left == 0 }
 
+// Whether a shelf is empty and, if it stood in for anything, is said to have run out by this day.
+spec fn is_gone_by(all: [Outlook], item: Int, day: Int) -> Bool {
+  shelf = all.get(item)?.shelf else return false
+  shelf.left == 0 and (shelf.lent == 0 or (shelf.runs_out is some(it) and it <= day))
+}
+
 // Whether a transfer is from one of the fallbacks, with no better one left, and at its ratio. Each
 // day's quantity is rounded up to a thousandth, and what the last of a stock covers is rounded
 // down.
@@ -24,14 +30,16 @@ spec fn is_fair(transfer: Transfer, fallbacks: [Fallback], all: [Outlook], last_
   dregs = if is_empty(all, transfer.substitute) { ratio } else { 0 }
   transfer.quantity > 0
     and 0 <= rounding < days * ratio_of_one + dregs
-    and every better in 0..at { is_empty(all, fallbacks[better].item) }
+    and every better in 0..at { is_gone_by(all, fallbacks[better].item, transfer.first_day) }
 }
 
 // Whether an item's demand is only covered by fair transfers, and only unmet with no fallback left.
 spec fn is_routed(outlook: Outlook, fallbacks: [Fallback], all: [Outlook], last_day: Int) -> Bool {
   (every transfer in outlook.transfers { is_fair(transfer, fallbacks, all, last_day) })
     and outlook.shelf.covered == outlook.transfers.sum(it => it.covers)
-    and (outlook.unmet_from is none or every it in fallbacks { is_empty(all, it.item) })
+    and if outlook.unmet_from is some(day) {
+      every it in fallbacks { is_gone_by(all, it.item, day) }
+    }
 }
 
 // Whether `unmet_from` is set just if demand is unmet, apart from some that's still to be passed
@@ -56,10 +64,72 @@ spec fn loans_add_up(all: [Outlook]) -> Bool {
   every i in 0..all.size { all[i].shelf.lent == all.sum(it => taken_from(it, i)) }
 }
 
+// An item's own demand up to the end of a day.
+spec fn demand_by(supply: Supply, first_day: Int, people: [People], day: Int) -> Int {
+  days = min(max(day - first_day + 1, 0), people.size)
+  supply.rate * people[..days].sum() / rates.per_thousandth
+}
+
+// Whether some of an item's demand had gone past one of its fallbacks by this day, to a worse one
+// or to none.
+spec fn goes_past(outlook: Outlook, fallbacks: [Fallback], substitute: Int, day: Int) -> Bool {
+  at = rank(fallbacks, substitute)
+  (at < fallbacks.size and outlook.unmet_from is some(it) and it <= day)
+    or any transfer in outlook.transfers {
+      at < rank(fallbacks, transfer.substitute) and transfer.first_day <= day
+    }
+}
+
+spec fn turns_away(all: [Outlook], supplies: [Supply], item: Int, day: Int) -> Bool {
+  (all.get(item)?.shelf.lent else 0) > 0 and any i in 0..min(all.size, supplies.size) {
+    goes_past(all[i], supplies[i].fallbacks, item, day)
+  }
+}
+
+// Whether `runs_out_alone` is the first day by which an item's own demand is more than its stock.
+spec fn dates_own_shortage(shelf: Shelf, supply: Supply, first_day: Int, people: [People]) -> Bool {
+  day = shelf.runs_out_alone else return shelf.demand <= supply.stock
+  demand_by(supply, first_day, people, day - 1)
+    <= supply.stock
+    < demand_by(supply, first_day, people, day)
+}
+
+// Whether an item met all of its own demand before `runs_out` and none after it, and on that day
+// fell short of its own demand or of another's.
+spec fn dates_shortage(
+  all: [Outlook],
+  supplies: [Supply],
+  item: Int,
+  first_day: Int,
+  people: [People],
+) -> Bool {
+  require 0 <= item < all.size and all.size == supplies.size
+
+  shelf = all[item].shelf
+  day = shelf.runs_out else return shelf.used == shelf.demand
+  wanted = demand_by(supplies[item], first_day, people, day)
+  first_day <= day
+    and demand_by(supplies[item], first_day, people, day - 1) <= shelf.used <= wanted
+    and (shelf.used < wanted or turns_away(all, supplies, item, day))
+}
+
 // The rest are for the steps of the proof, and compare the outlooks before and after a change.
 
-spec fn only_falls(was: [Outlook], now: [Outlook]) -> Bool {
-  was.size == now.size and every i in 0..now.size { now[i].shelf.left <= was[i].shelf.left }
+// Whether stock only fell, and any shelf that ran out is dated `day`.
+spec fn only_falls(was: [Outlook], now: [Outlook], day: Int) -> Bool {
+  was.size == now.size and every i in 0..now.size {
+    (a, b) = (was[i].shelf, now[i].shelf)
+    b.left <= a.left
+      and (a.left > 0 or b.lent == a.lent)
+      and (b.runs_out == a.runs_out
+        or (a.runs_out is none and b.runs_out is some(it) and it == day))
+  }
+}
+
+spec fn is_dated_by(all: [Outlook], day: Int) -> Bool {
+  every it in all {
+    if it.shelf.runs_out is some(date) { date <= day }
+  }
 }
 
 spec fn has_same_transfers(a: Outlook, b: Outlook) -> Bool {
@@ -67,18 +137,48 @@ spec fn has_same_transfers(a: Outlook, b: Outlook) -> Bool {
 }
 
 // Whether no demand was added, and only one item's was passed on.
-spec fn only_passes_on(was: [Outlook], now: [Outlook], item: Int) -> Bool {
-  only_falls(was, now) and every i in 0..now.size {
+spec fn only_passes_on(was: [Outlook], now: [Outlook], item: Int, day: Int) -> Bool {
+  only_falls(was, now, day) and every i in 0..now.size {
     (a, b) = (was[i], now[i])
     a.shelf.opening == b.shelf.opening
       and a.shelf.demand == b.shelf.demand
+      and a.shelf.used == b.shelf.used
+      and a.shelf.runs_out_alone == b.shelf.runs_out_alone
       and (i == item or (has_same_transfers(a, b) and a.shelf.unmet == b.shelf.unmet))
   }
 }
 
+// Whether a shelf met what it could of a day's own demand.
+spec fn serves(was: Shelf, now: Shelf, day: Day) -> Bool {
+  is_first = was.runs_out_alone is none and now.demand > now.opening
+  now.demand >= was.demand
+    and now.used == was.used + min(now.demand - was.demand, was.left)
+    and now.runs_out_alone == if is_first { some(day) } else { was.runs_out_alone }
+}
+
+spec fn keeps_going_past(was: Outlook, now: Outlook, fallbacks: [Fallback]) -> Bool {
+  every other: Int {
+    every day: Int {
+      if goes_past(was, fallbacks, other, day) { goes_past(now, fallbacks, other, day) }
+    }
+  }
+}
+
+// Whether each shelf that has just run out had a reason to, and the older reasons still stand.
+spec fn has_reasons(was: [Outlook], now: [Outlook], supplies: [Supply], day: Int) -> Bool {
+  was.size == now.size and now.size == supplies.size and every i in 0..now.size {
+    keeps_going_past(was[i], now[i], supplies[i].fallbacks)
+      and (now[i].shelf.runs_out == was[i].shelf.runs_out
+        or now[i].shelf.used < now[i].shelf.demand
+        or turns_away(now, supplies, i, day))
+  }
+}
+
 // A shelf never fills again, so a transfer that was fair stays so.
-proof fn stays_routed(was: [Outlook], now: [Outlook], item: Int) {
-  require only_falls(was, now) and 0 <= item < now.size and has_same_transfers(was[item], now[item])
+proof fn stays_routed(was: [Outlook], now: [Outlook], item: Int, today: Int) {
+  require only_falls(was, now, today)
+    and 0 <= item < now.size
+    and has_same_transfers(was[item], now[item])
   claim every fallbacks: List<Fallback> {
     every day: Int {
       if is_routed(was[item], fallbacks, was, day) { is_routed(now[item], fallbacks, now, day) }

@@ -17,6 +17,7 @@ pub type Shelf {
   claim @opening == @used + @lent + @left
   claim @demand == @used + @covered + @unmet
   claim if @demand > @used { @runs_out is not none }
+  claim if @runs_out is not none { @left == 0 }
 
 pub fn Shelf.new(stock: Size) -> Shelf { Shelf { opening: stock, left: stock } }
 
@@ -46,6 +47,8 @@ pub fn Shelf.lend(edit self, quantity: Size) {
 // Notes that another item wanted more than was left. That's only a shortage of this item if it has
 // been standing in.
 pub fn Shelf.turn_away(edit self, day: Day) {
+  proved require @left == 0
+
   if @lent > 0 and @runs_out is none { @runs_out = day }
 }
 
