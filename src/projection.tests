@@ -80,3 +80,91 @@ test "the transfers account for all that's lent and covered" (
     }
   }
 }
+
+// What one item wanted from one shelf on one day, and what it got. An item asks its own shelf too.
+data Visit { day: Int, item: Size, shelf: Size, got: Int, covers: Int, still_wants: Int }
+
+// A plain version of the projection, which keeps every visit and works out no totals or dates.
+fn plain_visits(supplies: [Supply], people: [People]) -> List<Visit> {
+  var stocks = supplies.map(it => Int(it.stock)), visits = List<Visit>()
+  for day, present in people {
+    var wants = supplies.map(it => Int(it.rate / 1_000_000) * present)
+    for item in 0..supplies.size {
+      got = min(wants[item], stocks[item])
+      stocks[item] -= got
+      wants[item] -= got
+      visits.push(Visit { day, item, shelf: item, got, covers: got, still_wants: wants[item] })
+    }
+
+    for item, supply in supplies {
+      for fallback in supply.fallbacks {
+        if wants[item] == 0 { break }
+        var got = 0, covers = 0
+        while covers < wants[item] and got < stocks[fallback.item] {
+          got += 1
+          covers = min(got * 1_000_000 / fallback.ratio.units, wants[item])
+        }
+
+        stocks[fallback.item] -= got
+        wants[item] -= covers
+        visits.push(Visit {
+          day,
+          item,
+          shelf: fallback.item,
+          got,
+          covers,
+          still_wants: wants[item],
+        })
+      }
+    }
+  }
+
+  visits
+}
+
+fn plain_transfers(visits: [Visit], item: Size) -> List<Transfer> {
+  loans = visits.filter(it => it.item == item and it.shelf != item and it.got > 0)
+  loans.chunks_by(it => it.shelf).map(run => Transfer {
+    substitute: run[0].shelf,
+    first_day: run[0].day,
+    quantity: run.sum(it => it.got),
+    covers: run.sum(it => it.covers),
+  })
+}
+
+// An item's last visit of a day leaves it with that day's unmet demand.
+fn plain_unmet(visits: [Visit], item: Size) -> List<Int> {
+  own = visits.filter(it => it.item == item)
+  own.chunks_by(it => it.day).map(day => day[day.size - 1].still_wants)
+}
+
+type Station = List<Sample> where it.size <= 5
+
+test "the projection agrees with a plain version" (samples: Station, head_counts: List<Few>) {
+  supplies = supplies_of(samples)
+  people = head_counts.map(count => People(count))
+  visits = plain_visits(supplies, people)
+  outlooks = project(supplies, 0, people)
+  for item, outlook in outlooks {
+    expect outlook.transfers == plain_transfers(visits, item)
+    unmet = plain_unmet(visits, item)
+    expect outlook.shelf.unmet == unmet.sum()
+    expect outlook.unmet_from.map(day => Int(day))
+      == unmet.find_where(it => it > 0).map(day => Int(day))
+
+    here = visits.filter(it => it.shelf == item)
+    borrowers = here.filter(it => it.item != item and it.got > 0).map(it => it.item)
+    runs_out = here.first_where(
+      it => it.still_wants > 0 and (it.item == item or not borrowers.is_empty())
+    )?.day
+    expect outlook.shelf.runs_out.map(day => Int(day)) == runs_out
+
+    alone = plain_unmet(plain_visits([Supply { ..supplies[item], fallbacks: [] }], people), 0)
+    is_brought_on = runs_out != alone.find_where(it => it > 0).map(day => Int(day))
+    for other in 0..supplies.size {
+      is_cause = is_brought_on and borrowers.has(other)
+      expect causes(outlooks, item).has(other) == is_cause
+      expect effects(outlooks, other).has(item) == is_cause
+    }
+  }
+}
