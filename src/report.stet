@@ -101,22 +101,41 @@ fn report(state: State, today: Day, ship: Date) -> Report {
   people = List.filled_by(ship.day_number() - today, offset => roster.people_on(today + offset))
   items = survey.survey(state, roster, today)
   outlooks = projection.project(items.map(it => copy it.supply), today, people)
-
-  var shortages = List<Shortage>()
-  for position, outlook in outlooks {
-    if outlook.shelf.runs_out is some(day) {
-      shortages.push(shortage(position, day, items, outlooks))
-    }
-  }
-
   Report {
     today: date_of(today),
     ship,
     person_days: people.sum(count => Int(count)),
-    shortages: shortages.sorted_by(it => it.runs_out),
+    shortages: shortages(items, outlooks),
     no_known_use: items.filter(it => it.supply.rate == 0).map(it => copy it.code),
     items: List.filled_by(items.size, position => line(items[position], outlooks[position])),
   }
+}
+
+spec fn Shortage.is_of(self, surveyed: Surveyed, outlook: Outlook) -> Bool {
+  @item == surveyed.code
+    and outlook.shelf.runs_out == @runs_out.day_number()
+    and @unmet == figure(outlook.shelf.unmet)
+}
+
+fn shortages(items: [Surveyed], outlooks: [Outlook]) -> List<Shortage> {
+  require items.size == outlooks.size
+
+  // Every item that can't meet its demand is listed, and so is any other that runs out.
+  claim every i, outlook in outlooks {
+    if outlook.shelf.demand > outlook.shelf.used or outlook.shelf.runs_out is not none {
+      any it in result { it.is_of(items[i], outlook) }
+    }
+  }
+
+  claim result.size == outlooks.count(it => it.shelf.runs_out is not none)
+  claim every i in 1..result.size { result[i - 1].runs_out <= result[i].runs_out }
+
+  var found = List<Shortage>()
+  for position, outlook in outlooks {
+    if outlook.shelf.runs_out is some(day) { found.push(shortage(position, day, items, outlooks)) }
+  }
+
+  found.sorted_by(it => it.runs_out)
 }
 
 fn shortage(position: Size, runs_out: Day, items: [Surveyed], outlooks: [Outlook]) -> Shortage {

@@ -12,9 +12,16 @@ import ./usage
 type Presence = stocked | short | out
 
 // The little that's kept of each item's rows, which are too large to hold for all items at once.
-pub type History { first_day: Day, days: List<Presence>, whole_person_days: Int, rate: Rate }
+pub type History {
+  first_day: Day,
+  days: List<Presence>,
+  whole_person_days: Int,
+  pub readonly rate: Rate,
+}
 
 pub fn History.of(rows: [Row], rate: Rate, today: Day) -> History {
+  claim result.rate == rate
+
   History {
     first_day: rows.first()?.day else today,
     days: rows.map(row => presence(row)),
@@ -34,6 +41,10 @@ fn presence(row: Row) -> Presence {
 // The person-days for which `substitute` took all of `item`'s demand.
 data Cover { item: Size, substitute: Fallback, person_days: Int }
 
+pub spec fn is_fallback(fallbacks: [List<Fallback>], item: Int) -> Bool {
+  any list in fallbacks { list.any(it => it.item == item) }
+}
+
 // Returns each item's rate without the demand that it took over from others. `rows_of` returns the
 // rows that an item's History was made from.
 pub fn own_rates(
@@ -43,10 +54,18 @@ pub fn own_rates(
   today: Day,
   rows_of: fn(Size) -> List<Row>,
 ) -> List<Rate> {
+  claim result.size == histories.size
+  claim every item in 0..histories.size {
+    result[item] == histories[item].rate
+      or (result[item] < histories[item].rate and is_fallback(fallbacks, item))
+  }
+
   // For each item and day, whether another item's demand may have reached it.
   var is_shared = histories.map(history => List.filled(history.days.size, false))
   var covers = List<Cover>()
   for item in 0..histories.size {
+    invariant every cover in covers { is_fallback(fallbacks, cover.substitute.item) }
+
     covers.append(trace_demand(item, histories, fallbacks[item], roster, today, edit is_shared))
   }
 
@@ -60,6 +79,10 @@ pub fn own_rates(
 
   var taken_over = List.filled(histories.size, Rate(0))
   for cover in covers {
+    invariant every item in 0..histories.size {
+      taken_over[item] == 0 or is_fallback(fallbacks, item)
+    }
+
     Fallback { item: substitute, ratio } = cover.substitute
     rate = unshared_rates[cover.item] * ratio.units / catalog.ratio_of_one
     taken_over[substitute] += rate * cover.person_days / histories[substitute].whole_person_days
@@ -86,6 +109,8 @@ fn trace_demand(
   today: Day,
   edit is_shared: [List<Bool>],
 ) -> List<Cover> {
+  claim every cover in result { fallbacks.has(cover.substitute) }
+
   var covers = fallbacks.map(substitute => Cover { item, substitute, person_days: 0 })
   for offset, wanted in histories[item].days {
     if wanted is :stocked { continue }

@@ -11,10 +11,28 @@ pub data Surveyed { code: Text, item: Item, book_stock: Int, last_count: Moment?
 
 // The items are in order of code, and their fallbacks are positions in the same list.
 pub fn survey(state: State, roster: Roster, today: Day) -> List<Surveyed> {
+  claim result.size == state.items.entries().size
+  claim every i, it in result {
+    rows = usage.likely_rows(state.events(it.code), roster, today)
+    it.code == state.items.entries()[i].0
+      and it.supply.stock == (rows.last()?.likely_stock() else 0)
+      and (it.supply.rate == usage.learn(rows, today).total()
+        or any other in result { other.supply.fallbacks.any(fallback => fallback.item == i) })
+  }
+
   items = state.items.all().to_list()
   fallbacks = numbered_fallbacks(state.links(), items.map(((code, _)) => copy code))
   var surveyed = List<Surveyed>(), histories = List<History>()
   for position, (code, item) in items {
+    invariant surveyed.size == position and histories.size == position
+    invariant every i in 0..position {
+      its_rows = usage.likely_rows(state.events(items[i].0), roster, today)
+      surveyed[i].code == items[i].0
+        and surveyed[i].supply.fallbacks == fallbacks[i]
+        and surveyed[i].supply.stock == (its_rows.last()?.likely_stock() else 0)
+        and histories[i].rate == usage.learn(its_rows, today).total()
+    }
+
     events = state.events(code)
     rows = usage.likely_rows(events, roster, today)
     rate = usage.learn(rows, today).total()
@@ -41,6 +59,8 @@ pub fn survey(state: State, roster: Roster, today: Day) -> List<Surveyed> {
 }
 
 fn numbered_fallbacks(links: Links, codes: [Text]) -> List<List<Fallback>> {
+  claim result.size == codes.size
+
   var positions = Map<Text, Size>()
   for position, code in codes { positions[code] = position }
   codes.map(code => {
