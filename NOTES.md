@@ -18,6 +18,8 @@ SPEC.md leaves these open. Each has the answer that the program gives today.
   that no delay could lower has the whole shelf going in a day, which would report false shortages.
 - **How far back does learning go?** All the way, with every person-day weighed alike. There are no
   seasons, and a change of habit shows up slowly.
+- **How long may a client go on retrying?** For a day. An idempotency key is then forgotten, so
+  rule 6 doesn't cover a later retry, which posts the entry again.
 - **Whose days?** Days are UTC days.
 
 ## Rules that must always hold

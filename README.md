@@ -34,7 +34,7 @@ and runs out in 35.
 ## Routes
 
 Every route but `GET /healthz` needs a bearer token, and those marked Q need a quartermaster's. A
-write may carry an `Idempotency-Key` header, which makes it safe to retry.
+write may carry an `Idempotency-Key` header, which makes it safe to retry for a day.
 
 | Route | What it does |
 |-|-|

@@ -4,7 +4,7 @@ import json
 import tasks
 import server/access_test { Customer }
 import server/request_search
-import server/scenarios { Reply, TestClient, anonymous, as_user, kill, start, wait }
+import server/scenarios { Reply, TestClient, anonymous, as_user, kill, power_loss, start, wait }
 
 with scenarios
 
@@ -118,6 +118,21 @@ test "whatever fails, an acknowledged entry is kept and a retry doesn't post it 
 
     expect tasks.map_index(3, i => take_milk(i)).all(reply => reply.status() == 201)
     expect person("ann").get("/items/milk/entries").int_at("entries.size") == 3
+  })
+}
+
+test "a retry is known for a day, even if it overlaps the first try or follows a power loss" {
+  with_server(() => {
+    _ = put_item("milk")
+    _ = simulate(only: [], () => tasks.map_index(3, _ => take_milk(0)))
+    saved = person("ann").get("/items/milk/entries")
+    expect saved.int_at("entries.size") == 1
+
+    power_loss()
+    start([])
+    wait(23h)
+    expect take_milk(0).text_at("id") == saved.text_at("entries.0.id")
+    expect person("ann").get("/items/milk/entries").int_at("entries.size") == 1
   })
 }
 

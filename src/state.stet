@@ -111,7 +111,9 @@ pub State is saved_state.Stored {
       was.voided_by is none and now == Entry { ..was, voided_by: now.voided_by }
     })
 
-    tx.guard_rule("an entry is never removed or rewritten, only voided once", only_voided)
+    kept_only_voided =
+      tx.keeps_rule("an entry is never removed or rewritten, only voided once", only_voided)
+    proved require kept_only_voided
 
     has_item = entries.all_changes(before.entries, ((code, _, _), _, _) => items.has(code))
     tx.guard_rule("an entry is for a known item", has_item)
@@ -150,7 +152,8 @@ pub State is saved_state.Stored {
     tx.guard_rule("entries are within quota", has_room, message: "There are too many entries.")
 
     adds_up = movements.all_changes(before.movements, (_, _, _) => after.try_roster() is not none)
-    tx.guard_rule("every day has a possible number of people", adds_up)
+    kept_adds_up = tx.keeps_rule("every day has a possible number of people", adds_up)
+    proved require kept_adds_up
 
     tx.guard_rule(
       "movements are within quota",
