@@ -22,3 +22,38 @@ expect fallbacks(chain(33, 1), "0") is none
 expect fallbacks(chain(2, 1_000), "0") is not none
 expect fallbacks(chain(2, 1_001), "0") is none
 expect fallbacks(chain(2, 0.0001), "0") is none
+
+type Few = Int where 0 <= it <= 4
+type Halves = Int where 1 <= it <= 6
+
+// Five items, none of which lists itself or lists another twice.
+fn links_of(drawn: [(Few, Few, Halves)]) -> Links {
+  var links = Links()
+  for item in 0..5 { links["{item}"] = [] }
+  for (item, other, halves) in drawn {
+    edit own = links["{item}"]
+    if other != item and not own.any(it => it.item == "{other}") {
+      own.push(to("{other}", Ratio.units(halves * 500_000)))
+    }
+  }
+
+  links
+}
+
+test "each fallback is where the shortest and best chain to it leads" (
+  drawn: List<(Few, Few, Halves)>,
+) {
+  links = links_of(drawn)
+  var expected = List<Substitute>(), chain_ends: List<Substitute> = [to("0", 1)]
+  for _ in 0..4 {
+    chain_ends = chain_ends.flat_map(end => links[end.item].map(next => {
+      to(next.item, Ratio.units(end.ratio.units * next.ratio.units / 1_000_000))
+    }))
+
+    for end in chain_ends {
+      if end.item != "0" and not expected.any(it => it.item == end.item) { expected.push(end) }
+    }
+  }
+
+  expect fallbacks(links, "0") == expected
+}

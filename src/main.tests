@@ -229,10 +229,15 @@ test "an item's days show a surplus, and when the shelf was empty" {
   })
 }
 
-fn put_with_substitute(code: Str, substitute: Str, ratio: Str) -> Reply {
-  substitutes = `[{"item":` + json.quote(substitute) + `,"ratio":` + ratio + `}]`
+fn put_with_substitutes(code: Str, substitutes: [(Str, Str)]) -> Reply {
+  listed =
+    substitutes.map(((item, ratio)) => `{"item":` + json.quote(item) + `,"ratio":` + ratio + `}`)
   quartermaster()
-    .put("/items/{code}", `{"name":"Milk","unit":"L","substitutes":` + substitutes + `}`)
+    .put("/items/{code}", `{"name":"Milk","unit":"L","substitutes":[` + listed.join(",") + `]}`)
+}
+
+fn put_with_substitute(code: Str, substitute: Str, ratio: Str) -> Reply {
+  put_with_substitutes(code, [(substitute, ratio)])
 }
 
 test "a substitute is another item in the catalog, and stays there" {
@@ -241,6 +246,7 @@ test "a substitute is another item in the catalog, and stays there" {
     _ = put_item("powder")
     expect put_with_substitute("milk", "powder", "0").status() == 400
     expect put_with_substitute("milk", "milk", "1").status() == 400
+    expect put_with_substitutes("milk", [("powder", "1"), ("powder", "2")]).status() == 400
     expect put_with_substitute("milk", "powder", "0.125").status() == 201
     expect person("ann").get("/items/milk").json_at("substitutes.0.ratio") == "0.125000"
 
@@ -361,6 +367,30 @@ test "shortages come soonest first, and those of one day by code" {
     expect column(report, "shortages", "item") == `"milk" "jam" "tea" "flour"`
     expect column(report, "shortages", "runs_out")
       == `"2027-03-03" "2027-03-08" "2027-03-08" "2027-03-13"`
+  })
+}
+
+test "demand tries an item's substitutes as listed, then theirs, and skips an empty one" {
+  with_server(() => {
+    _ = move_people("2027-01-01", "arrival", 10)
+    count_twice("milk", 200)
+
+    // One code begins with another, so that their entries lie side by side in the store.
+    for (code, stock) in [("milk-tins", 6), ("oat", 15), ("powder", 0), ("soy", 40)] {
+      _ = put_item(code)
+      _ = post(code, "2027-03-01", "count", stock, hour: 8)
+    }
+
+    _ = put_with_substitute("powder", "milk-tins", "3")
+    _ = put_with_substitutes("milk", [("soy", "2"), ("powder", "0.1"), ("oat", "0.5")])
+    report = person("ann").get("/report?ship=2027-03-21")
+    expect column(report, "shortages", "item") == `"milk" "soy" "oat" "milk-tins"`
+    expect report.json_at("shortages.0.brings_on") == `["soy","oat","milk-tins"]`
+    expect column(report, "shortages.0.passes_to", "quantity") == "40.000 15.000 6.000"
+    expect column(report, "shortages.0.passes_to", "covers") == "20.000 30.000 20.000"
+    expect column(report, "shortages.0.passes_to", "first_day")
+      == `"2027-03-03" "2027-03-05" "2027-03-08"`
+    expect report.text_at("shortages.0.unmet_from") == "2027-03-10"
   })
 }
 
