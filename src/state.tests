@@ -51,3 +51,21 @@ test "nobody leaves who hasn't arrived" {
   is_saved = is_allowed(state => state.movements.put((time.date(Moment.epoch()), "1"), movement))
   expect is_saved == (movement.kind is :arrival)
 }
+
+test "movements have a quota" {
+  arrival = Movement { kind: :arrival, people: 1, note: "", posted_by: "ann" }
+  departure = Movement { ..arrival, kind: :departure }
+  count = each(20_000, 20_001)
+  var before = State {}, tx = saved_state.fake_tx("ann", Moment.epoch())
+  for i in 1..count {
+    before.movements.put(
+      (time.date(Moment.epoch()), "{i}"),
+      if i % 2 == 1 { arrival } else { departure },
+    )
+  }
+
+  var after = copy before
+  after.movements.put((time.date(Moment.epoch()), "0"), arrival)
+  saved_state.run_rules(before, after, edit tx)
+  expect (tx.broken_rule is none) == (count == 20_000)
+}
