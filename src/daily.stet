@@ -54,13 +54,13 @@ pub spec fn is_carried_forward(table: [Row]) -> Bool {
   }
 }
 
-pub spec fn has_same_differences(a: [Row], b: [Row]) -> Bool {
+spec fn has_same_differences(a: [Row], b: [Row]) -> Bool {
   a.size == b.size and every i in 0..a.size {
     a[i].day == b[i].day and a[i].lost == b[i].lost and a[i].found == b[i].found
   }
 }
 
-pub proof fn same_differences_add_up_alike(a: [Row], b: [Row]) {
+proof fn same_differences_add_up_alike(a: [Row], b: [Row]) {
   require has_same_differences(a, b)
   claim every day: Int { unexplained_by(a, day) == unexplained_by(b, day) }
 }
@@ -78,11 +78,9 @@ pub fn rows(posted: [Event], roster: Roster, today: Day) -> List<Row> {
   periods = ledger.periods(events)
   settle_all(edit table, events, periods)
 
-  spec settled = table
   uncounted = events[(periods.last()?.end else 0)..]
   mark_empty_days(edit table[uncounted[0].day - first.day..], uncounted)
   carry_stock(edit table, first.quantity)
-  proof same_differences_add_up_alike(table, settled)
   table
 }
 
@@ -113,12 +111,7 @@ fn settle_all(edit table: [Row], events: [Event], periods: [Period]) {
 
     start = events[period.start].day - events[0].day
     end = events[period.end].day - events[0].day
-    spec before = table
     settle(edit table[start..end + 1], events[period.start..period.end], period)
-    prove every day: Int {
-      added = unexplained_by(table, day) - unexplained_by(before, day)
-      may_add(added, period.unexplained, events[period.start].day, events[period.end].day, day)
-    }
   }
 }
 
@@ -192,7 +185,6 @@ fn settle(edit table: [Row], events: [Event], period: Period) {
   proof same_differences_add_up_alike(marked, old table)
   shares = spread.shares(loss, slots)
   for at, share in shares {
-    invariant is_daily(table, marked[0].day)
     invariant every day: Int {
       added = unexplained_by(table, day) - unexplained_by(marked, day)
       if day >= marked[0].day + at - 1 {

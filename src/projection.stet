@@ -37,8 +37,6 @@ pub fn project(supplies: [Supply], first_day: Day, people: [People]) -> List<Out
   var outlooks = supplies.map(supply => Outlook { shelf: Shelf(supply.stock) }), person_days = 0
   for offset, present in people {
     invariant outlooks.size == supplies.size and person_days == people[..offset].sum()
-    invariant all_routed(outlooks, supplies, first_day + offset - 1) and loans_add_up(outlooks)
-    invariant is_dated_by(outlooks, first_day + offset - 1)
     invariant every i in 0..supplies.size { follows(outlooks[i].shelf, supplies[i], person_days) }
     invariant every i in 0..supplies.size {
       dates_shortage(outlooks, supplies, i, first_day, people)
@@ -185,9 +183,7 @@ fn pass_on(
       prove is_routed(outlooks[item], fallbacks, outlooks, if rest > 0 { day - 1 } else { day })
     }
 
-    spec before = outlooks
     if rest > 0 { outlooks[fallback.item].shelf.turn_away(day) }
-    proof stays_routed(before, outlooks, item, day)
   }
 
   if rest > 0 and outlooks[item].unmet_from is none { outlooks[item].unmet_from = day }

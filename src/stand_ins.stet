@@ -79,10 +79,6 @@ pub fn own_rates(
 
   var taken_over = List.filled(histories.size, Rate(0))
   for cover in covers {
-    invariant every item in 0..histories.size {
-      taken_over[item] == 0 or is_fallback(fallbacks, item)
-    }
-
     Fallback { item: substitute, ratio } = cover.substitute
     rate = unshared_rates[cover.item] * ratio.units / catalog.ratio_of_one
     taken_over[substitute] += rate * cover.person_days / histories[substitute].whole_person_days

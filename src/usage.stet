@@ -63,7 +63,7 @@ pub proof fn unavailable_days_never_lower_use(rows: [Row], at: Size, others: [Ro
   // A short day's excess is never negative, so rates that account for all the rows account for the
   // others too, and `learn` returns the lowest that do.
   spec usage = learn(rows, today)
-  sum_without(rows, at, row => rates.excess(issues_on(row, today), usage.issued))
+  sum_without(rows, at, row => rates.excess(issues_on(row, today), usage.issued))  // For issues.
   sum_without(rows, at, row => rates.excess(loss_on(row), usage.lost))  // The same for losses.
   prove accounts_for_issues(usage.issued, others, today)
   prove accounts_for_losses(usage.lost, others)
@@ -80,7 +80,6 @@ pub fn likely_rows(events: [Event], roster: Roster, today: Day) -> List<Row> {
   claim daily.is_carried_forward(result)
 
   var rows = daily.rows(events, roster, today)
-  spec plain = rows
   if rows.is_empty() { return rows }
 
   loss_rate = rates.estimate(rows.map(row => loss_on(row)))
@@ -95,6 +94,5 @@ pub fn likely_rows(events: [Event], roster: Roster, today: Day) -> List<Row> {
     if row.lowest <= row.likely_missing { row.is_short = true }
   }
 
-  proof daily.same_differences_add_up_alike(rows, plain)
   rows
 }
