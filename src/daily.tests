@@ -65,3 +65,36 @@ test "the days agree with every count, and carry each loss exactly" (steps: List
     if plain_stock(events, row.day) >= 0 { expect row.closing >= 0 }
   }
 }
+
+// What the books hold just after each event, which begin with a count.
+fn plain_books(events: [Event]) -> List<Int> {
+  List.filled_by(events.size, at => plain_stock(events[..at + 1], events[at].day))
+}
+
+// The most that can have gone missing by just after an event. It's no more than the next count
+// finds missing, and leaves enough for all that's taken before then.
+fn most_missing(events: [Event], books: [Int], at: Size) -> Int {
+  end = at + 1 + (events[at + 1..].find_where(it => it.kind is :count) else return 0)
+  loss = books[end - 1] - books[end]
+  max(min(loss, books[at..end].min() else loss), 0)
+}
+
+test "a day is short just if the shelf may have been empty, and no loss comes too early" (
+  steps: List<Step>,
+) {
+  events = [event(0, :count, 20)] + events_of(steps)
+  books = plain_books(events)
+  today = events[events.size - 1].day + 2
+  for row in rows(events, roster_of([(0, 3), (4, -2)]), today)[1..] {
+    // The day opens as the last event before it left the shelf.
+    first = events.count(it => it.day < row.day) - 1
+    last = events.count(it => it.day <= row.day) - 1
+    var may_be_empty = false
+    for at in first..=last {
+      if books[at] <= most_missing(events, books, at) { may_be_empty = true }
+    }
+
+    expect row.is_short == may_be_empty
+    expect 0 <= books[last] - row.closing <= most_missing(events, books, last)
+  }
+}

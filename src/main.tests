@@ -98,6 +98,10 @@ test "an entry is voided once, by its poster or the quartermaster" {
     voiders = [person("ann"), quartermaster()]
     statuses = simulate(only: [], () => tasks.map_index(2, i => voiders[i].post(path, "").status()))
     expect statuses.has(200) and statuses.has(409)
+
+    other = post("milk", "2027-02-02", "issue", 3)
+    expect quartermaster().post("/items/milk/entries/{other}/void", "").status() == 200
+    expect person("bo").get("/items/milk/entries").text_at("entries.0.voided_by") == "quinn"
   })
 }
 
@@ -187,6 +191,18 @@ test "a period balances, and follows late and voided entries" {
     expect figures.join(" ") == "100.000 20.000 40.000 4.000 6.000 70.000"
     expect periods.text_at("periods.0.end").starts_with("2027-02-11T12:00:00")
     expect ann.get("/items/tea/periods").status() == 404
+  })
+}
+
+test "a period that begins with a delivery opens with an empty shelf" {
+  with_server(() => {
+    _ = put_item("milk")
+    _ = post("milk", "2027-02-03", "receipt", 20)
+    _ = post("milk", "2027-02-11", "count", 15)
+    periods = person("ann").get("/items/milk/periods")
+    expect periods.text_at("periods.0.start").starts_with("2027-02-03T12:00:00")
+    expect column(periods, "periods", "opening") == "0.000"
+    expect column(periods, "periods", "unexplained") == "5.000"
   })
 }
 
@@ -353,6 +369,19 @@ test "a shortage is dated from what's likely left, though the books would last u
     expect report.json_at("items.0.likely_stock") == "120.000"
     expect column(report, "shortages", "runs_out") == `"2027-03-13"`
     expect column(report, "shortages", "unmet") == "80.000"
+  })
+}
+
+test "an empty item that's wanted runs out today, and a full one may have no known use" {
+  with_server(() => {
+    _ = move_people("2027-01-01", "arrival", 10)
+    count_twice("milk", 0)
+    _ = put_item("tea")
+    _ = post("tea", "2027-02-03", "receipt", 20)
+    report = person("ann").get("/report?ship=2027-03-21")
+    expect column(report, "shortages", "runs_out") == `"2027-03-01"`
+    expect report.json_at("no_known_use") == `["tea"]`
+    expect report.json_at("items.1.last_count") == "null"
   })
 }
 

@@ -41,6 +41,33 @@ test "demand that skipped an empty substitute comes off the next" {
   expect own_use(items, [[to(1, 1), to(2, 0.25)], [], []], 41) == [80, 0, 5]
 }
 
+test "demand doesn't come off a substitute that it never reached" {
+  items = [
+    books(800, [(10, 80)]),
+    books(9_000, [(10, 5), (30, 15)]),
+    books(9_000, [(10, 5), (30, 25)]),
+  ]
+  expect own_use(items, [[to(1, 0.125), to(2, 0.25)], [], []], 41) == [80, 5, 20]
+}
+
+test "the demand of two items comes off the substitute that they shared" {
+  items = [books(800, [(10, 80)]), books(400, [(10, 40)]), books(9_000, [(10, 5), (30, 25)])]
+  expect own_use(items, [[to(2, 0.125)], [to(2, 0.25)], []], 41) == [80, 40, 5]
+}
+
+test "nothing comes off a substitute for days when the item was still going missing" {
+  fresh = [event(0, :count, 800), event(5, :count, 400), event(10, :count, 0)]
+  expect own_use([fresh, books(9_000, [(5, 5), (5, 15)])], [[to(1, 0.125)], []], 11) == [80, 10]
+}
+
+test "what an item passed on is judged without what it had taken over itself" {
+  // Butter's own 10 a day comes off margarine, and not the 14 that went while margarine was out.
+  butter = books(340, [(10, 10), (10, 14), (10, 10)])
+  restocked = books(0, [(20, 0), (10, 4), (500, 24)])
+  margarine = books(40, [(10, 4)]) + [event(21, :receipt, 90_000)] + restocked[1..]
+  expect own_use([butter, margarine], [[to(1, 1)], [to(0, 1)]], 531) == [10, 13]
+}
+
 test "of two items that stand in for each other, neither loses by being out" {
   // Margarine is out on days 11 to 20, and butter from day 31 on.
   days_out = each(1, 10, 500)

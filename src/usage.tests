@@ -50,6 +50,11 @@ test "an item that's only counted is learned from its losses" {
   expect stock_of(counts + [event(98, :receipt, 5_000)], 99) == 4_800
 }
 
+test "a day when the shelf was emptied just after a count doesn't lower the usual loss" {
+  counts = [event(0, :count, 3_000), event(10, :count, 2_000), event(11, :count, 2_000)]
+  expect use_of(counts + [event(11, :spoilage, 2_000)], 12) == 10
+}
+
 test "a shelf that losses have emptied doesn't lower use while it waits to be counted" {
   var events = [event(0, :count, 1_000)] + daily_issues(10, 70)
   events.insert(6, event(5, :count, 500))
