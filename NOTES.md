@@ -49,6 +49,7 @@ SPEC.md leaves these open. Each has the answer that the program gives today.
 - People count from the day that they arrive, and not on the day that they leave.
 - A substitute meets its own demand first. An item's own substitutes are tried before theirs. If two
   items want the last of one on the same day, the first by code gets it.
+- A substitute that's already empty, and isn't wanted for itself, has no shortage in the report.
 - Demand that a substitute took over in the past is taken out of its own rate, but not to below its
   rate on other days. If its use is only known from counts that span both, some is counted twice.
 - A report is refused with 409 once the ship's date has come, until the next one is set.

@@ -68,8 +68,8 @@ ship. `no_known_use` names those with no use to project. `shortages` come soones
 If you find a shelf empty, post a count of 0, with `at` set to when it ran out. Until then the
 service can only go by the books and the item's usual losses.
 
-Days that the entries show to be empty never lower an estimate. But two counts don't show when a
-shelf emptied between them, and the loss is spread as if it had lasted as long as it could have.
+Days that the entries show to be empty don't count against an item's use. But two counts don't show
+when a shelf emptied between them, and the loss is spread as if it had lasted as long as it could.
 With 10 people, a count of 300 and then one of 0 give 1.0 a person a day if they're 30 days apart,
 and 0.333 if they're 90 days apart, though all of those days are shown as unavailable. So:
 
@@ -83,29 +83,51 @@ and 0.333 if they're 90 days apart, though all of those days are shown as unavai
 
 ## What's proved
 
-These hold for every calculation that finishes.
+These hold for every calculation that finishes. The numbers are those of the rules in NOTES.md.
 
-- Each period runs from one count to the next, and none is missing. Its receipts, issues and
-  spoilage are the sums of the entries between them, and with the unexplained difference they take
-  the opening stock to the closing stock exactly.
-- The shares that a loss is split into add up to it exactly.
-- Adding a day that's marked unavailable to an item's daily books never lowers the use that's
-  learned from them. Marking the days, and the later allowance for standing in, are only tested.
-- In the projection, a substitute only gives stock that it still has, and a day's shortfall is only
-  left unmet once all of the item's substitutes are empty. Converting a shortfall at a ratio is right
-  to a thousandth. That the report's transfers match these draws is only tested.
-- Each item's projected demand is its rate times the person-days. All of it is met from stock,
-  covered or counted as unmet, and an item that can't meet it has a day when it runs out.
+- **The books balance (1).** Each period runs from one count to the next, and none is missing. Its
+  receipts, issues and spoilage are the sums of the entries between them, and with the unexplained
+  difference they take the opening stock to the closing stock exactly. The served figures balance
+  too. Reading the entries from the store, in order and without the voided ones, is only tested.
+- **The served days carry each difference exactly (2).** Up to any date, their `unexplained` adds up
+  to that of the periods that are over, plus no more than the loss of the one under way. Each day's
+  closing stock follows from the day before's. Which of a period's days get which share, and that a
+  day's other figures match its entries and counts, are only tested.
+- **A day that's marked unavailable never lowers learned use (3),** when it's added to an item's
+  daily books and the other days stay as they are. For an item that's nobody's substitute, the
+  survey that feeds the report gives just that use. The proof stops there: marking the days, and the
+  allowance for a substitute's standing in, are only tested. A longer period also thins the loss on
+  its other days, which is the limit under "When the entries can't tell".
+- **Demand passes only to substitutes with stock (4).** Whatever the ship's date, the projection
+  takes only from an item's own list of substitutes, and from one only if all the better ones end up
+  empty. It leaves demand unmet only if they all do. Each transfer is at its ratio, give or take
+  rounding to thousandths each day. The transfers add up to what each shelf lent, which is never
+  more than it had. Making that list from the catalog's chains is only tested.
+- **No shortage is hidden (5).** The survey has every item, with its likely stock. Each item's
+  projected demand is its rate times the person-days, and all of it is met from stock, covered or
+  unmet. Every item that can't meet it is among the shortages, soonest first, with its date and its
+  unmet demand. Working out likely stock and the population is only tested.
+- **The day when an item runs out.** It meets all of its own demand before `runs_out` and none after
+  it. By that day it has fallen short of its own demand, or has stood in and had demand go past it,
+  and neither happened sooner. Demand goes past it on a later substitute's `first_day`, or on
+  `unmet_from`. Those two days, and `brought_on_by` and `brings_on`, are only tested.
+  `runs_out_alone` is the first day by which its own demand is more than its stock.
+- **No route removes or rewrites an entry (6),** other than to void it once. This trusts the store.
 
 ## What's only tested, or checked as it runs
 
 - **Checked on every write:** entries are never removed or rewritten, no day's population is
-  negative, substitutes exist, and an item with entries keeps its unit.
-- **Tested:** reading entries from the store in order, which days get which share of a loss, likely
-  stock, following chains of substitutes, the population, the dates and causes of shortages, the
-  JSON, and who may call what. A generated station that keeps running out checks that the learned
-  use is never below the true demand.
+  negative (7), substitutes exist, an entry has an item, an item with entries keeps its unit, and
+  the quotas. Every route that changes the movements is proved to refuse a bad population itself.
+- **Tested against plain versions,** on generated data: which days are unavailable, how early a loss
+  may fall, the days' closing stock, the population, chains of substitutes, and the projection's
+  transfers, dates and causes.
+- **Tested from stored entries to the report's rates,** on generated data: a stretch of days when
+  every shelf is known to be empty changes no rate, and a station that runs out from its first day
+  never learns less than its entries show.
+- **Tested by examples:** likely stock, the allowance for standing in, how the routes join these
+  parts up, the JSON of the replies, and who may call what.
 - **Tested under simulated crashes, disk faults and races:** an acknowledged entry is kept, and a
-  retry doesn't post it twice.
+  retry within a day doesn't post it twice.
 - test/largest.py and slow/full_quotas.sh run the built server at its limits. With every quota full,
   it needs about 450 MB, and a report takes about 5 seconds.

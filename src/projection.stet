@@ -27,7 +27,7 @@ pub fn project(supplies: [Supply], first_day: Day, people: [People]) -> List<Out
   claim all_routed(result, supplies, first_day + people.size - 1)
   claim loans_add_up(result)
 
-  // A shortage is dated neither early nor late.
+  // An item runs out when it first fails its own demand, or has stood in and turns demand away.
   claim is_dated_by(result, first_day + people.size - 1)
   claim every i in 0..supplies.size {
     dates_shortage(result, supplies, i, first_day, people)
