@@ -92,3 +92,9 @@ test "whatever the books, more days with empty shelves lower no rate" (
   ]
   expect own_use(items, circle, end + 50) == own_use(items, circle, end + 1)
 }
+
+test "nothing comes off a substitute for the day when a full shelf was first counted" {
+  fresh = [event(5, :count, 5_000)] + books(0, [(5, 0), (5, 20)])[1..]
+  powder = books(30, [(4, 0), (1, 10)])
+  expect own_use([fresh, powder], [[to(1, 1)], []], 11) == [20, 1]
+}
