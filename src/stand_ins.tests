@@ -98,3 +98,25 @@ test "nothing comes off a substitute for the day when a full shelf was first cou
   powder = books(30, [(4, 0), (1, 10)])
   expect own_use([fresh, powder], [[to(1, 1)], []], 11) == [20, 1]
 }
+
+type Delay = Int where 0 <= it <= 10
+
+test "an item that ends every day with stock takes nothing off its substitute" (
+  fresh_steps: List<Step>,
+  powder_steps: List<Step>,
+  delay: Delay,
+) {
+  fresh = [event(delay, :count, 30)] + events_of(fresh_steps).flat_map(it => {
+    posted = event(delay + it.day, it.kind, it.quantity)
+
+    [posted, event(posted.day, :receipt, 40)]  // The shelf may empty, but it's refilled at once.
+  })
+
+  items = [fresh, [event(0, :count, 500)] + events_of(powder_steps)]
+  today = fresh[fresh.size - 1].day + 1
+  if usage.likely_rows(fresh, roster_of([(0, 1)]), today).any(row => row.likely_stock() == 0) {
+    return
+  }
+
+  expect own_use(items, [[to(1, 1)], []], today) == own_use(items, [[], []], today)
+}
