@@ -8,7 +8,7 @@ import ./rates { Rate }
 import ./roster { Roster }
 import ./usage
 
-// On a day that's `out`, the item was short and none of it was used.
+// On a day that's `out`, none of the item was used and none was left.
 type Presence = stocked | short | out
 
 // The little that's kept of each item's rows, which are too large to hold for all items at once.
@@ -35,7 +35,8 @@ pub fn History.of(rows: [Row], rate: Rate, today: Day) -> History {
 }
 
 fn presence(row: Row) -> Presence {
-  if not row.is_short { :stocked } else if row.issues + row.lost > 0 { :short } else { :out }
+  if not row.is_short { return :stocked }
+  if row.issues + row.lost + row.likely_stock() > 0 { :short } else { :out }
 }
 
 // The person-days for which `substitute` took all of `item`'s demand.
