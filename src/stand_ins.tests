@@ -120,3 +120,10 @@ test "an item that ends every day with stock takes nothing off its substitute" (
 
   expect own_use(items, [[to(1, 1)], []], today) == own_use(items, [[], []], today)
 }
+
+test "demand that passed after a substitute's last count doesn't come off its earlier losses" {
+  today = each(30, 60, 120)
+  fresh = [event(0, :count, 2_400), event(30, :count, 0)]
+  powder = [event(0, :count, 9_000), event(30, :count, 8_850)]
+  expect own_use([fresh, powder], [[to(1, 0.125)], []], today) == [80, 5]
+}

@@ -172,9 +172,9 @@ test "a station that runs out from the start never learns less than its entries 
   expect learned[1] >= shelves[1].evident_rate(days.filter(day => not tables[0][day].is_short))
 }
 
-// README.md gives this limit too. The powder's losses are thinned by days when it may have been
-// empty, while all that milk's drinkers would have taken still comes off its rate.
-test "a substitute that has only been seen standing in may be given too little use of its own" {
+// The powder's own 3 are all written down. What milk's drinkers took is in its losses, which are
+// thinned to 1 by days when it may have been empty.
+test "a substitute that has only been seen standing in keeps the use that its issues show" {
   legs = [
     Leg { days: 6, people: 4, crates: [0, 1], is_counted: [false, false] },
     Leg { days: 1, people: 1, crates: [1, 0], is_counted: [false, false] },
@@ -184,5 +184,5 @@ test "a substitute that has only been seen standing in may be given too little u
   (shelves, roster) = live_through(legs, appetites)
   milk = Stocked { events: shelves[0].events, substitutes: [(1, 2)] }
   expect rates_of([milk, Stocked { events: shelves[1].events }], roster, 8)
-    == [1_000_000, 2_000_000]
+    == [1_000_000, 4_000_000]
 }
