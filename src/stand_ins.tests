@@ -127,3 +127,16 @@ test "demand that passed after a substitute's last count doesn't come off its ea
   powder = [event(0, :count, 9_000), event(30, :count, 8_850)]
   expect own_use([fresh, powder], [[to(1, 0.125)], []], today) == [80, 5]
 }
+
+test "a substitute that's never issued keeps its rate until it's counted again" (
+  fresh_steps: List<Step>,
+  powder_steps: List<Step>,
+  delay: Delay,
+) {
+  fresh = events_of(fresh_steps)
+  powder = events_of(powder_steps).filter(it => it.kind is not :issue)
+  end = (fresh + powder).map(it => Int(it.day)).max() else 0
+  items = [fresh + [event(end, :count, 0)], powder + [event(end + 1, :receipt, 9_000)]]
+  links: List<List<Fallback>> = [[to(1, 1)], []]
+  expect own_use(items, links, end + 2 + delay)[1] >= own_use(items, links, end + 1)[1]
+}
