@@ -5,42 +5,72 @@ import ./catalog
 import ./daily { Row }
 import ./projection { Fallback }
 import ./rates { Rate }
-import ./roster { Roster }
-import ./usage
+import ./roster { People, Roster }
+import ./usage { Usage }
 
-// On a day that's `out`, none of the item was used and none was left.
-type Presence = stocked | short | out
+// A stocked day is `measured` if its loss is known too. On a day that's `out`, none of the item was
+// used and none was left.
+type Presence = measured | stocked | short | out
+
+// The person-days that an item's issues are learned from, and those that its losses are.
+data Basis { whole: Int = 0, measured: Int = 0 }
+
+fn Basis.add(edit self, presence: Presence, people: People, is_over: Bool) {
+  if presence is :measured | :stocked and is_over { @whole += people }
+  if presence is :measured { @measured += people }
+}
 
 // The little that's kept of each item's rows, which are too large to hold for all items at once.
 pub type History {
   first_day: Day,
   days: List<Presence>,
-  whole_person_days: Int,
-  pub readonly rate: Rate,
+  basis: Basis,
+  pub readonly observed: Usage,
 }
 
-pub fn History.of(rows: [Row], rate: Rate, today: Day) -> History {
-  claim result.rate == rate
+pub fn History.of(rows: [Row], today: Day) -> History {
+  claim result.observed == usage.learn(rows, today)
+
+  var basis = Basis {}
+  for row in rows {
+    basis.add(presence(row), row.people, is_over: row.day < today)
+  }
 
   History {
     first_day: rows.first()?.day else today,
     days: rows.map(row => presence(row)),
-    whole_person_days: rows.sum(row => if usage.is_whole_day(row, today) {
-      Int(row.people)
-    } else {
-      0
-    }),
-    rate,
+    basis,
+    observed: usage.learn(rows, today),
   }
 }
 
 fn presence(row: Row) -> Presence {
-  if not row.is_short { return :stocked }
+  if not row.is_short {
+    return if row.is_loss_measured { :measured } else { :stocked }
+  }
+
   if row.issues + row.lost + row.likely_stock() > 0 { :short } else { :out }
 }
 
-// The person-days for which `substitute` took all of `item`'s demand.
-data Cover { item: Size, substitute: Fallback, person_days: Int }
+// The part of a substitute's basis for which it took all of `item`'s demand.
+data Cover { item: Size, substitute: Fallback, basis: Basis = Basis {} }
+
+// The demand that a substitute took over, averaged over each of its two bases. `issued` is the part
+// of `whole` that used to be written down.
+data TakenOver { whole: Rate = 0, issued: Rate = 0, measured: Rate = 0 }
+
+fn TakenOver.add(edit self, wanted: Usage, cover: Cover, basis: Basis) {
+  total = wanted.total() * cover.substitute.ratio.units / catalog.ratio_of_one
+  issued = wanted.issued * cover.substitute.ratio.units / catalog.ratio_of_one
+  if cover.basis.measured > 0 { @measured += total * cover.basis.measured / basis.measured }
+  if cover.basis.whole > 0 {
+    @whole += total * cover.basis.whole / basis.whole
+    @issued += issued * cover.basis.whole / basis.whole
+  }
+}
+
+// An item's use on the days that no other's demand may have reached it.
+data Unshared { usage: Usage, has_whole_day: Bool }
 
 pub spec fn is_fallback(fallbacks: [List<Fallback>], item: Int) -> Bool {
   any list in fallbacks { list.any(it => it.item == item) }
@@ -57,8 +87,8 @@ pub fn own_rates(
 ) -> List<Rate> {
   claim result.size == histories.size
   claim every item in 0..histories.size {
-    result[item] == histories[item].rate
-      or (result[item] < histories[item].rate and is_fallback(fallbacks, item))
+    observed = histories[item].observed.total()
+    result[item] == observed or (result[item] < observed and is_fallback(fallbacks, item))
   }
 
   // For each item and day, whether another item's demand may have reached it.
@@ -72,29 +102,43 @@ pub fn own_rates(
 
   // What was taken over is judged by unshared days alone. Otherwise, of two items that stand in for
   // each other, one's empty days would raise the other's rate, and so lower its own.
-  unshared_rates = List.filled_by(histories.size, item => {
-    if not is_shared[item].has(true) { return histories[item].rate }
-    unshared = rows_of(item).filter(row => not is_shared[item][row.day - histories[item].first_day])
-    usage.learn(unshared, today).total()
+  unshared = List.filled_by(histories.size, item => {
+    history = histories[item]
+    if not is_shared[item].has(true) {
+      return Unshared { usage: history.observed, has_whole_day: history.basis.whole > 0 }
+    }
+
+    rows = rows_of(item).filter(row => not is_shared[item][row.day - history.first_day])
+    Unshared {
+      usage: usage.learn(rows, today),
+      has_whole_day: rows.any(row => usage.is_whole_day(row, today) and row.people > 0),
+    }
   })
 
-  var taken_over = List.filled(histories.size, Rate(0))
+  var taken_over = List.filled(histories.size, TakenOver {})
   for cover in covers {
-    Fallback { item: substitute, ratio } = cover.substitute
-    rate = unshared_rates[cover.item] * ratio.units / catalog.ratio_of_one
-    taken_over[substitute] += rate * cover.person_days / histories[substitute].whole_person_days
+    substitute = cover.substitute.item
+    taken_over[substitute].add(unshared[cover.item].usage, cover, histories[substitute].basis)
   }
 
   List.filled_by(
     histories.size,
-    item => own_rate(histories[item].rate, taken_over[item], unshared_rates[item]),
+    item => own_rate(histories[item].observed, taken_over[item], unshared[item]),
   )
 }
 
-// People may have gone without instead of switching, so the rate stays at least what it was on
-// unshared days.
-fn own_rate(observed: Rate, taken_over: Rate, unshared: Rate) -> Rate {
-  min(observed, max(observed - taken_over, unshared))
+// Takes off only what the observed rate can hold: demand that was written down, and the rest for
+// just those days whose loss was measured.
+fn own_rate(observed: Usage, taken: TakenOver, unshared: Unshared) -> Rate {
+  // Unshared days show how far the issues rose. Without any, it's taken that people wrote down no
+  // more than they used to.
+  rise = max(observed.issued - unshared.usage.issued, 0)
+  written = min(rise, if unshared.has_whole_day { taken.whole } else { taken.issued })
+  unwritten = taken.measured * (rates.all - rates.share(written, taken.whole)) / rates.all
+
+  // People may have gone without instead of switching, so the rate stays at least what it was on
+  // unshared days.
+  min(observed.total(), max(observed.total() - written - unwritten, unshared.usage.total()))
 }
 
 // Follows an item's demand, on each day when it was short, to the first fallback that had stock.
@@ -108,21 +152,24 @@ fn trace_demand(
 ) -> List<Cover> {
   claim every cover in result { fallbacks.has(cover.substitute) }
 
-  var covers = fallbacks.map(substitute => Cover { item, substitute, person_days: 0 })
+  var covers = fallbacks.map(substitute => Cover { item, substitute })
   for offset, wanted in histories[item].days {
-    if wanted is :stocked { continue }
+    if wanted is :measured | :stocked { continue }
     day = histories[item].first_day + offset
     for edit cover in covers {
       other = cover.substitute.item
       at = day - histories[other].first_day
       offered = histories[other].days.get(at) else continue
       is_shared[other][at] = true
-      if offered is :stocked {
-        if wanted is :out and day < today { cover.person_days += roster.people_on(day) }
+      if offered is :measured | :stocked {
+        if wanted is :out {
+          cover.basis.add(offered, roster.people_on(day), is_over: day < today)
+        }
+
         break
       }
     }
   }
 
-  covers.filter(cover => cover.person_days > 0)
+  covers.filter(cover => cover.basis != Basis {})
 }

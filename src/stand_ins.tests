@@ -18,7 +18,7 @@ fn books(stock: Int, runs: [(Int, Int)]) -> List<Event> {
 fn own_use(items: [List<Event>], fallbacks: [List<Fallback>], today: Day) -> List<Int> {
   roster = roster_of([(0, 1)])
   tables = items.map(events => usage.likely_rows(events, roster, today))
-  histories = tables.map(rows => History.of(rows, usage.learn(rows, today).total(), today))
+  histories = tables.map(rows => History.of(rows, today))
   own = own_rates(histories, fallbacks, roster, today, item => copy tables[item])
   own.map(rate => Int(rates.amount(rate, 1)))
 }
@@ -139,4 +139,14 @@ test "a substitute that's never issued keeps its rate until it's counted again" 
   items = [fresh + [event(end, :count, 0)], powder + [event(end + 1, :receipt, 9_000)]]
   links: List<List<Fallback>> = [[to(1, 1)], []]
   expect own_use(items, links, end + 2 + delay)[1] >= own_use(items, links, end + 1)[1]
+}
+
+test "demand comes off a substitute even if it's recorded in another way than the item was" {
+  counted_fresh = [event(0, :count, 800), event(5, :count, 400), event(10, :count, 0)]
+  issued_powder = books(9_000, [(10, 5), (30, 15)])
+  expect own_use([counted_fresh, issued_powder], [[to(1, 0.125)], []], 41) == [80, 5]
+
+  counted_powder = [event(10, :count, 9_000), event(40, :count, 8_550)]
+  today = each(40, 41, 100)
+  expect own_use([books(800, [(10, 80)]), counted_powder], [[to(1, 0.125)], []], today) == [80, 5]
 }

@@ -30,13 +30,14 @@ pub fn survey(state: State, roster: Roster, today: Day) -> List<Surveyed> {
       surveyed[i].code == items[i].0
         and surveyed[i].supply.fallbacks == fallbacks[i]
         and surveyed[i].supply.stock == (its_rows.last()?.likely_stock() else 0)
-        and histories[i].rate == usage.learn(its_rows, today).total()
+        and histories[i].observed == usage.learn(its_rows, today)
     }
 
     events = state.events(code)
     rows = usage.likely_rows(events, roster, today)
-    rate = usage.learn(rows, today).total()
-    histories.push(History.of(rows, rate, today))
+    history = History.of(rows, today)
+    rate = history.observed.total()
+    histories.push(history)
     surveyed.push(Surveyed {
       code,
       item,

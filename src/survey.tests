@@ -166,7 +166,13 @@ test "a station that runs out from the start never learns less than its entries 
   milk = Stocked { events: shelves[0].events, substitutes: [(1, 2)] }
   learned = rates_of([milk, Stocked { events: shelves[1].events }], roster, today)
   days = List.filled_by(today - 1, i => i + 1)
-  for i, shelf in shelves { expect learned[i] >= shelf.evident_rate(days) }
+  expect learned[0] >= shelves[0].evident_rate(days)
+  expect learned[1] >= shelves[1].evident_rate(days.filter(day => not tables[0][day].is_short))
+
+  // Lost dregs make the milk look more wanted than it is, so that much more of the powder's use
+  // looks like standing in. The projection passes it back.
+  overstated = max(learned[0] - appetites[0].total() * 1_000_000, 0)
+  expect learned[1] + 2 * overstated >= shelves[1].evident_rate(days)
 }
 
 // The powder's own 3 are all written down. What milk's drinkers took is in its losses, which are
