@@ -109,3 +109,12 @@ test "a station that keeps running out never learns less than people want" (legs
 
   expect use_of(events, day + 1) >= 10
 }
+
+test "a delivery that nobody posted doesn't hide the days when the shelf was empty" {
+  counts = [event(0, :count, 3_000), event(10, :count, 2_000)]
+  expect use_of(counts + [event(100, :count, 5_000)], 101) == 10
+
+  var events = [event(0, :count, 1_000)] + daily_issues(10, 70)
+  events.insert(6, event(5, :count, 500))
+  expect use_of(events + [event(100, :count, 5_000)], 101) == 10
+}
