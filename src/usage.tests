@@ -1,4 +1,4 @@
-import ./samples { event, roster_of }
+import ./samples { Step, event, events_of, roster_of }
 
 fn ten_people() -> Roster { roster_of([(0, 10)]) }
 
@@ -117,4 +117,27 @@ test "a delivery that nobody posted doesn't hide the days when the shelf was emp
   var events = [event(0, :count, 1_000)] + daily_issues(10, 70)
   events.insert(6, event(5, :count, 500))
   expect use_of(events + [event(100, :count, 5_000)], 101) == 10
+}
+
+type Wait = Int where 1 <= it <= 60
+
+test "a surplus leaves unavailable days so, and their period doesn't lower use" (
+  steps: List<Step>,
+  wait: Wait,
+  extra: Delivery,
+) {
+  events = [event(0, :count, 30), event(2, :count, 25)]
+    + events_of(steps).map(it => { event(it.day + 2, it.kind, it.quantity) })
+
+  day = events[events.size - 1].day + wait
+  before = likely_rows(events, ten_people(), day)
+  surplus = event(day, :count, max(before[day].closing, 0) + 1 + extra)
+  after = likely_rows(events + [surplus], ten_people(), day)
+  for at, row in before {
+    if row.is_short { expect after[at].is_short }
+  }
+
+  if before[day].is_short {
+    expect learn(after, day).total() >= learn(before, day).total()
+  }
 }
