@@ -17,10 +17,10 @@ pub data Row {
   has_count: Bool = false,
   is_short: Bool = false,          // The shelf was empty at some moment, or may have been.
   is_loss_measured: Bool = false,  // It lies between two counts with no short day between them.
+  lowest: Int = 0,                 // the least that the books held, before the day's first count
 
-  // These are only for the days since the last count.
-  lowest: Int = 0,           // the least that the books held
-  likely_missing: Size = 0,  // how much of `closing` has probably gone, which usage.stet fills in
+  // How much of `closing` has probably gone, where no count shows it. usage.stet fills this in.
+  likely_missing: Size = 0,
 }
 
 pub fn Row.likely_stock(self) -> Size { max(@closing - @likely_missing, 0) }
@@ -224,6 +224,7 @@ fn mark_counted_days(edit table: [Row], events: [Event], loss: Size) -> List<Slo
 
     // The first count's day belongs to the period before, so that no day is weighed twice.
     if at > 0 {
+      table[at].lowest = book[at].lowest
       slots[at] = Slot { people: table[at].people, room }
       if is_short { has_short_day = true }
     }
@@ -238,7 +239,7 @@ fn mark_empty_days(edit table: [Row], events: [Event]) {
   claim has_same_differences(table, old table)
 
   for at, level in levels(events, table.size) {
-    table[at].lowest = level.lowest
+    if at > 0 { table[at].lowest = level.lowest }
     if level.lowest <= 0 { table[at].is_short = true }
   }
 }

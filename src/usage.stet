@@ -69,8 +69,9 @@ pub proof fn unavailable_days_never_lower_use(rows: [Row], at: Size, others: [Ro
   prove accounts_for_losses(usage.lost, others)
 }
 
-// Returns the daily rows, supposing that stock has gone missing at its usual rate since the last
-// count. So a shelf that has probably emptied is short before anyone has counted it.
+// Returns the daily rows, supposing that stock has gone missing at its usual rate wherever no
+// count shows what went. So a shelf that has probably emptied is short before anyone has counted
+// it.
 pub fn likely_rows(events: [Event], roster: Roster, today: Day) -> List<Row> {
   claim daily.is_spread(
     result,
@@ -82,17 +83,50 @@ pub fn likely_rows(events: [Event], roster: Roster, today: Day) -> List<Row> {
   var rows = daily.rows(events, roster, today)
   if rows.is_empty() { return rows }
 
-  loss_rate = rates.estimate(rows.map(row => loss_on(row)))
+  doubt_surpluses(edit rows, ledger.opened(copy events))
   last_count = rows.find_last_where(row => row.has_count) else 0
+  loss_rate = usual_loss(rows)
+  _ = suppose_losses(edit rows[last_count + 1..], loss_rate)
+  rows
+}
 
+fn usual_loss(rows: [Row]) -> Rate { rates.estimate(rows.map(row => loss_on(row))) }
+
+// A surplus may be a delivery that nobody posted, which could have refilled an empty shelf. So its
+// period only shows that nothing was lost if the shelf would have outlasted the other periods'
+// loss.
+fn doubt_surpluses(edit rows: [Row], events: [Event]) {
+  spans = ledger.periods(events).filter(it => it.unexplained < 0).map(it => {
+    (events[it.start].day - events[0].day + 1, events[it.end].day - events[0].day + 1)
+  })
+
+  if spans.is_empty() { return }
+  for (start, end) in spans { set_measured(edit rows[start..end], false) }
+  loss_rate = usual_loss(rows)
+  for (start, end) in spans {
+    has_lasted = suppose_losses(edit rows[start..end], loss_rate)
+    set_measured(edit rows[start..end], has_lasted)
+  }
+}
+
+fn set_measured(edit rows: [Row], is_measured: Bool) {
+  for edit row in rows { row.is_loss_measured = is_measured }
+}
+
+// Has stock go missing on the days after a count, and returns whether the shelf lasts through them.
+fn suppose_losses(edit rows: [Row], loss_rate: Rate) -> Bool {
   // This is in billionths, so that days with an empty shelf leave no rounding for later ones.
-  var missing: i128 = 0
-  for edit row in rows[last_count + 1..] {
-    held = i128(max(row.closing, 0)) * rates.per_thousandth
-    missing = min(missing + loss_rate * row.people, held)
-    row.likely_missing = Int(missing / rates.per_thousandth)
-    if row.lowest <= row.likely_missing { row.is_short = true }
+  var missing: i128 = 0, has_lasted = true
+  for edit row in rows {
+    missing += loss_rate * row.people
+    if row.lowest <= missing / rates.per_thousandth {
+      row.is_short = true
+      has_lasted = false
+    }
+
+    missing = min(missing, i128(max(row.closing, 0)) * rates.per_thousandth)
+    if not row.has_count { row.likely_missing = Int(missing / rates.per_thousandth) }
   }
 
-  rows
+  has_lasted
 }

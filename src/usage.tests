@@ -141,3 +141,8 @@ test "a surplus leaves unavailable days so, and their period doesn't lower use" 
     expect learn(after, day).total() >= learn(before, day).total()
   }
 }
+
+test "a surplus on a shelf that would have lasted is a period with no loss" {
+  counts = [event(0, :count, 9_000), event(10, :count, 8_000), event(20, :count, 8_001)]
+  expect use_of(counts, 21) == 5 and stock_of(counts, 20) == 8_001
+}
