@@ -117,6 +117,10 @@ pub fn own_rates(
 
   var taken_over = List.filled(histories.size, TakenOver {})
   for cover in covers {
+    invariant every item in 0..taken_over.size {
+      taken_over[item] == TakenOver {} or is_fallback(fallbacks, item)
+    }
+
     substitute = cover.substitute.item
     taken_over[substitute].add(unshared[cover.item].usage, cover, histories[substitute].basis)
   }
@@ -130,6 +134,8 @@ pub fn own_rates(
 // Takes off only what the observed rate can hold: demand that was written down, and the rest for
 // just those days whose loss was measured.
 fn own_rate(observed: Usage, taken: TakenOver, unshared: Unshared) -> Rate {
+  claim result <= observed.total() and if taken == TakenOver {} { result == observed.total() }
+
   // Unshared days show how far the issues rose. Without any, it's taken that people wrote down no
   // more than they used to.
   rise = max(observed.issued - unshared.usage.issued, 0)
