@@ -168,3 +168,9 @@ test "the projection agrees with a plain version" (samples: Station, head_counts
     }
   }
 }
+
+test "a substitute that's stocked in large units isn't used up by rounding" {
+  // 0.04 L of soap a day takes 0.00002 of a drum of concentrate, and 0.1 of a drum is left.
+  drum = for_one_person([supply(0, 40, [(1, 0.0005)]), supply(100, 0)], 365)[1].shelf
+  expect drum.lent == 8 and drum.runs_out is none
+}
