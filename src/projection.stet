@@ -24,7 +24,7 @@ pub fn project(supplies: [Supply], first_day: Day, people: [People]) -> List<Out
 
   // Demand goes only to an item's own fallbacks, best first and at their ratios. It's only unmet
   // once they're all empty.
-  claim all_routed(result, supplies, first_day + people.size - 1)
+  claim all_routed(result, supplies)
   claim loans_add_up(result)
 
   // An item runs out when it first fails its own demand, or has stood in and turns demand away.
@@ -55,20 +55,18 @@ pub fn project(supplies: [Supply], first_day: Day, people: [People]) -> List<Out
 
 // `person_days` is the running total, so that rounding doesn't build up from day to day.
 fn run_day(edit outlooks: [Outlook], supplies: [Supply], day: Day, person_days: Int) {
-  proved require all_routed(outlooks, supplies, day - 1) and loans_add_up(outlooks)
+  proved require all_routed(outlooks, supplies) and loans_add_up(outlooks)
   proved require every i in 0..supplies.size { outlooks[i].shelf.opening == supplies[i].stock }
   proved require is_dated_by(outlooks, day - 1)
   claim only_falls(old outlooks, outlooks, day)
     and has_reasons(old outlooks, outlooks, supplies, day)
   claim every i in 0..supplies.size { serves((old outlooks)[i].shelf, outlooks[i].shelf, day) }
-  claim all_routed(outlooks, supplies, day) and loans_add_up(outlooks)
+  claim all_routed(outlooks, supplies) and loans_add_up(outlooks)
   claim every i in 0..supplies.size { follows(outlooks[i].shelf, supplies[i], person_days) }
 
   // Every item meets its own demand before it stands in for another.
   shortfalls = serve_all(edit outlooks, supplies, day, person_days)
-  prove every i in 0..supplies.size {
-    is_routed(outlooks[i], supplies[i].fallbacks, outlooks, day - 1)
-  } by {
+  prove every i in 0..supplies.size { is_routed(outlooks[i], supplies[i].fallbacks, outlooks) } by {
     stays_routed(old outlooks, outlooks, i, day)
   }
 
@@ -81,21 +79,14 @@ fn run_day(edit outlooks: [Outlook], supplies: [Supply], day: Day, person_days: 
 
     invariant every i in 0..supplies.size { follows(outlooks[i].shelf, supplies[i], person_days) }
     invariant every i in 0..supplies.size {
-      is_routed(outlooks[i], supplies[i].fallbacks, outlooks, if i < item { day } else { day - 1 })
+      is_routed(outlooks[i], supplies[i].fallbacks, outlooks)
         and dates_unmet(outlooks[i], if i < item { 0 } else { shortfalls[i] })
     }
 
     spec before = outlooks
     pass_on(edit outlooks, item, shortfall, supplies[item].fallbacks, day)
     prove every i in 0..supplies.size {
-      if i != item {
-        is_routed(
-          outlooks[i],
-          supplies[i].fallbacks,
-          outlooks,
-          if i < item { day } else { day - 1 },
-        )
-      }
+      if i != item { is_routed(outlooks[i], supplies[i].fallbacks, outlooks) }
     } by {
       stays_routed(before, outlooks, i, day)
     }
@@ -141,7 +132,7 @@ fn pass_on(
   day: Day,
 ) {
   require item < outlooks.size
-  proved require is_routed(outlooks[item], fallbacks, outlooks, day - 1)
+  proved require is_routed(outlooks[item], fallbacks, outlooks)
   proved require dates_unmet(outlooks[item], shortfall) and loans_add_up(outlooks)
   proved require is_dated_by(outlooks, day)
   claim keeps_going_past((old outlooks)[item], outlooks[item], fallbacks)
@@ -151,7 +142,7 @@ fn pass_on(
     }
   }
 
-  claim is_routed(outlooks[item], fallbacks, outlooks, day)
+  claim is_routed(outlooks[item], fallbacks, outlooks)
   claim dates_unmet(outlooks[item], 0) and loans_add_up(outlooks)
   claim only_passes_on(old outlooks, outlooks, item, day)
 
@@ -169,7 +160,7 @@ fn pass_on(
       }
     }
 
-    invariant is_routed(outlooks[item], fallbacks, outlooks, if rest > 0 { day - 1 } else { day })
+    invariant is_routed(outlooks[item], fallbacks, outlooks)
 
     if rest == 0 { break }
     left = outlooks[fallback.item].shelf.left
@@ -180,7 +171,7 @@ fn pass_on(
       outlooks[item].record(fallback.item, day, drawn)
       rest -= drawn.covers
       prove loans_add_up(outlooks)
-      prove is_routed(outlooks[item], fallbacks, outlooks, if rest > 0 { day - 1 } else { day })
+      prove is_routed(outlooks[item], fallbacks, outlooks)
     }
 
     if rest > 0 { outlooks[fallback.item].shelf.turn_away(day) }

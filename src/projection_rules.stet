@@ -19,23 +19,22 @@ spec fn is_gone_by(all: [Outlook], item: Int, day: Int) -> Bool {
   shelf.left == 0 and (shelf.lent == 0 or (shelf.runs_out is some(it) and it <= day))
 }
 
-// Whether a transfer is from one of the fallbacks, with no better one left, and at its ratio. Each
-// day's quantity is rounded up to a thousandth, and what the last of a stock covers is rounded
+// Whether a transfer is from one of the fallbacks, with no better one left, and at its ratio. Its
+// whole quantity is rounded up to a thousandth, and what the last of a stock covers is rounded
 // down.
-spec fn is_fair(transfer: Transfer, fallbacks: [Fallback], all: [Outlook], last_day: Int) -> Bool {
+spec fn is_fair(transfer: Transfer, fallbacks: [Fallback], all: [Outlook]) -> Bool {
   at = rank(fallbacks, transfer.substitute)
   ratio = fallbacks.get(at)?.ratio.units else return false
   rounding = transfer.quantity * ratio_of_one - transfer.covers * ratio
-  days = last_day - transfer.first_day + 1
   dregs = if is_empty(all, transfer.substitute) { ratio } else { 0 }
   transfer.quantity > 0
-    and 0 <= rounding < days * ratio_of_one + dregs
+    and 0 <= rounding < ratio_of_one + dregs
     and every better in 0..at { is_gone_by(all, fallbacks[better].item, transfer.first_day) }
 }
 
 // Whether an item's demand is only covered by fair transfers, and only unmet with no fallback left.
-spec fn is_routed(outlook: Outlook, fallbacks: [Fallback], all: [Outlook], last_day: Int) -> Bool {
-  (every transfer in outlook.transfers { is_fair(transfer, fallbacks, all, last_day) })
+spec fn is_routed(outlook: Outlook, fallbacks: [Fallback], all: [Outlook]) -> Bool {
+  (every transfer in outlook.transfers { is_fair(transfer, fallbacks, all) })
     and outlook.shelf.covered == outlook.transfers.sum(it => it.covers)
     and if outlook.unmet_from is some(day) {
       every it in fallbacks { is_gone_by(all, it.item, day) }
@@ -49,9 +48,9 @@ spec fn dates_unmet(outlook: Outlook, pending: Int) -> Bool {
     and (outlook.unmet_from is none) == (outlook.shelf.unmet == pending)
 }
 
-spec fn all_routed(all: [Outlook], supplies: [Supply], last_day: Int) -> Bool {
+spec fn all_routed(all: [Outlook], supplies: [Supply]) -> Bool {
   all.size == supplies.size and every i in 0..all.size {
-    is_routed(all[i], supplies[i].fallbacks, all, last_day) and dates_unmet(all[i], 0)
+    is_routed(all[i], supplies[i].fallbacks, all) and dates_unmet(all[i], 0)
   }
 }
 
@@ -180,8 +179,6 @@ proof fn stays_routed(was: [Outlook], now: [Outlook], item: Int, today: Int) {
     and 0 <= item < now.size
     and has_same_transfers(was[item], now[item])
   claim every fallbacks: List<Fallback> {
-    every day: Int {
-      if is_routed(was[item], fallbacks, was, day) { is_routed(now[item], fallbacks, now, day) }
-    }
+    if is_routed(was[item], fallbacks, was) { is_routed(now[item], fallbacks, now) }
   }
 }
