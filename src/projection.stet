@@ -61,7 +61,7 @@ fn run_day(edit outlooks: [Outlook], supplies: [Supply], day: Day, person_days: 
   claim only_falls(old outlooks, outlooks, day)
     and has_reasons(old outlooks, outlooks, supplies, day)
   claim every i in 0..supplies.size { serves((old outlooks)[i].shelf, outlooks[i].shelf, day) }
-  claim all_routed(outlooks, supplies) and loans_add_up(outlooks)
+  claim all_routed(outlooks, supplies) and loans_add_up(outlooks) and is_dated_by(outlooks, day)
   claim every i in 0..supplies.size { follows(outlooks[i].shelf, supplies[i], person_days) }
 
   // Every item meets its own demand before it stands in for another.
@@ -72,7 +72,7 @@ fn run_day(edit outlooks: [Outlook], supplies: [Supply], day: Day, person_days: 
 
   for item, shortfall in shortfalls {
     invariant loans_add_up(outlooks) and only_falls(old outlooks, outlooks, day)
-    invariant has_reasons(old outlooks, outlooks, supplies, day)
+    invariant has_reasons(old outlooks, outlooks, supplies, day) and is_dated_by(outlooks, day)
     invariant every i in 0..supplies.size {
       serves((old outlooks)[i].shelf, outlooks[i].shelf, day)
     }
@@ -143,12 +143,12 @@ fn pass_on(
   }
 
   claim is_routed(outlooks[item], fallbacks, outlooks)
-  claim dates_unmet(outlooks[item], 0) and loans_add_up(outlooks)
+  claim dates_unmet(outlooks[item], 0) and loans_add_up(outlooks) and is_dated_by(outlooks, day)
   claim only_passes_on(old outlooks, outlooks, item, day)
 
   var rest = shortfall
   for at, fallback in fallbacks {
-    invariant only_passes_on(old outlooks, outlooks, item, day)
+    invariant only_passes_on(old outlooks, outlooks, item, day) and is_dated_by(outlooks, day)
     invariant dates_unmet(outlooks[item], rest) and loans_add_up(outlooks)
     invariant rest == 0 or every k in 0..at { is_gone_by(outlooks, fallbacks[k].item, day) }
     invariant keeps_going_past((old outlooks)[item], outlooks[item], fallbacks)
@@ -166,7 +166,7 @@ fn pass_on(
     left = outlooks[fallback.item].shelf.left
     if left > 0 {
       prove rank(fallbacks, fallback.item) == at
-      drawn = draw(rest, fallback.ratio, left)
+      drawn = draw(rest, fallback.ratio, left, outlooks[item].spare(fallback))
       outlooks[fallback.item].shelf.lend(drawn.quantity)
       outlooks[item].record(fallback.item, day, drawn)
       rest -= drawn.covers
@@ -182,19 +182,28 @@ fn pass_on(
 
 data Draw { quantity: Size, covers: Demand }
 
-// Works out how much of a substitute's stock a shortfall takes. Rounding never flatters the stock.
-fn draw(shortfall: Demand, ratio: Ratio, stock: Size) -> Draw {
-  proved require shortfall > 0 and stock > 0
-  claim 0 < result.quantity <= stock and result.covers <= shortfall
-  claim result.covers == shortfall or result.quantity == stock
-  claim result.covers * ratio.units <= result.quantity * ratio_of_one
-  claim result.covers == shortfall
-    or (result.covers + 1) * ratio.units > result.quantity * ratio_of_one
-  claim (result.quantity - 1) * ratio_of_one < shortfall * ratio.units
+// What earlier days rounded up from this substitute and didn't use, in billionths of its unit.
+fn Outlook.spare(self, fallback: Fallback) -> i128 {
+  last = @transfers.last() else return 0
+  if last.substitute != fallback.item { return 0 }
+  i128(last.quantity) * ratio_of_one - last.covers * fallback.ratio.units
+}
 
-  wanted = (shortfall * ratio.units + ratio_of_one - 1) / ratio_of_one
+// Works out how much of a substitute's stock a shortfall takes. Rounding never flatters the stock,
+// and `spare` is used first, so that it doesn't build up from day to day.
+fn draw(shortfall: Demand, ratio: Ratio, stock: Size, spare: i128) -> Draw {
+  proved require shortfall > 0 and stock > 0 and 0 <= spare < ratio_of_one
+  claim result.quantity <= stock and result.covers <= shortfall
+  claim result.quantity > 0 or spare > 0
+  claim result.covers == shortfall or result.quantity == stock
+  claim result.covers * ratio.units <= result.quantity * ratio_of_one + spare
+  claim result.covers == shortfall
+    or (result.covers + 1) * ratio.units > result.quantity * ratio_of_one + spare
+  claim (result.quantity - 1) * ratio_of_one + spare < shortfall * ratio.units
+
+  wanted = (shortfall * ratio.units - spare + ratio_of_one - 1) / ratio_of_one
   if wanted <= stock { return Draw { quantity: Int(wanted), covers: shortfall } }
-  Draw { quantity: stock, covers: i128(stock) * ratio_of_one / ratio.units }
+  Draw { quantity: stock, covers: (i128(stock) * ratio_of_one + spare) / ratio.units }
 }
 
 fn Outlook.record(edit self, substitute: Size, day: Day, drawn: Draw) {

@@ -99,10 +99,13 @@ fn plain_visits(supplies: [Supply], people: [People]) -> List<Visit> {
     for item, supply in supplies {
       for fallback in supply.fallbacks {
         if wants[item] == 0 { break }
+        earlier = visits.filter(it => it.item == item and it.shelf == fallback.item)
         var got = 0, covers = 0
-        while covers < wants[item] and got < stocks[fallback.item] {
+        while stocks[fallback.item] > 0 {
+          worth = (earlier.sum(it => it.got) + got) * 1_000_000 / fallback.ratio.units
+          covers = min(worth - earlier.sum(it => it.covers), wants[item])
+          if covers == wants[item] or got == stocks[fallback.item] { break }
           got += 1
-          covers = min(got * 1_000_000 / fallback.ratio.units, wants[item])
         }
 
         stocks[fallback.item] -= got
@@ -123,7 +126,7 @@ fn plain_visits(supplies: [Supply], people: [People]) -> List<Visit> {
 }
 
 fn plain_transfers(visits: [Visit], item: Size) -> List<Transfer> {
-  loans = visits.filter(it => it.item == item and it.shelf != item and it.got > 0)
+  loans = visits.filter(it => it.item == item and it.shelf != item and it.got + it.covers > 0)
   loans.chunks_by(it => it.shelf).map(run => Transfer {
     substitute: run[0].shelf,
     first_day: run[0].day,

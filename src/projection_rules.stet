@@ -127,7 +127,8 @@ spec fn only_falls(was: [Outlook], now: [Outlook], day: Int) -> Bool {
 
 spec fn is_dated_by(all: [Outlook], day: Int) -> Bool {
   every it in all {
-    if it.shelf.runs_out is some(date) { date <= day }
+    (if it.shelf.runs_out is some(date) { date <= day })
+      and every transfer in it.transfers { transfer.first_day <= day }
   }
 }
 

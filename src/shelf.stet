@@ -38,7 +38,7 @@ pub fn Shelf.serve(edit self, day: Day, wanted: Demand) -> Demand {
 
 // Gives stock to another item's demand.
 pub fn Shelf.lend(edit self, quantity: Size) {
-  proved require 0 < quantity <= @left
+  proved require @left > 0 and quantity <= @left
 
   @left -= quantity
   @lent += quantity
