@@ -442,6 +442,23 @@ test "powder that stood in for fresh milk isn't charged for it twice" {
   })
 }
 
+test "the shortage that fresh milk brings on keeps its date while nobody counts the powder" {
+  with_server(() => {
+    _ = put_item("powder", unit: "kg")
+    _ = put_with_substitute("milk", "powder", "0.1")
+    _ = move_people("2027-01-01", "arrival", 10)
+    for (code, first, second) in [("milk", 200, 100), ("powder", 70, 60)] {
+      _ = post(code, "2027-01-20", "count", first)
+      _ = post(code, "2027-01-30", "count", second)
+    }
+
+    // The milk lasted 10 days from its count, and the powder will last 35, of which 30 have gone.
+    report = person("ann").get("/report?ship=2027-03-21")
+    expect column(report, "shortages", "runs_out") == `"2027-03-01" "2027-03-06"`
+    expect column(report, "items", "likely_stock") == "0.000 10.000"
+  })
+}
+
 // Everyone shares one station, so both of the access test's customers are the same crew.
 fn set_up_crew(_name: Str) -> Customer {
   stock_the_dairy()
