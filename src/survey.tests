@@ -1,15 +1,14 @@
-// These tests follow rule 3 all the way from stored entries to the rates that the report projects.
+// These tests go all the way from stored entries to the rates and stocks that the report projects.
 import ./amounts { Quantity }
 import ./catalog { Ratio, Substitute }
 import ./ledger { Event }
-import ./samples { Step, event, events_of, roster_of }
+import ./samples { Small, Step, event, events_of, roster_of }
 import ./state { Entry }
 
 // An item's entries and substitutes. Its code is its position in a list.
 data Stocked { events: List<Event>, substitutes: List<(Size, Ratio)> = [] }
 
-// Returns each item's rate in billionths.
-fn rates_of(items: [Stocked], roster: Roster, today: Day) -> List<i128> {
+fn supplies_of(items: [Stocked], roster: Roster, today: Day) -> List<Supply> {
   var state = State {}
   for code, item in items {
     substitutes = item.substitutes.map(((to, ratio)) => Substitute { item: "{to}", ratio })
@@ -26,7 +25,12 @@ fn rates_of(items: [Stocked], roster: Roster, today: Day) -> List<i128> {
     }
   }
 
-  survey(state, roster, today).map(it => i128(it.supply.rate))
+  survey(state, roster, today).map(it => copy it.supply)
+}
+
+// Returns each item's rate in billionths.
+fn rates_of(items: [Stocked], roster: Roster, today: Day) -> List<i128> {
+  supplies_of(items, roster, today).map(it => i128(it.rate))
 }
 
 // In thousandths for each of ten people and each day.
@@ -188,4 +192,36 @@ test "a substitute that has only been seen standing in keeps the use that its is
   milk = Stocked { events: shelves[0].events, substitutes: [(1, 2)] }
   expect rates_of([milk, Stocked { events: shelves[1].events }], roster, 8)
     == [1_000_000, 4_000_000]
+}
+
+type Position = Int where 0 <= it <= 3
+type Doubling = Int where 0 <= it <= 2
+
+// An item that's only ever counted. Each link is a substitute, at a ratio of 0.5, 1 or 2.
+data Counted { use: Few, stock: Small, links: List<(Position, Doubling)> }
+
+fn Counted.stocked(self, position: Int) -> Stocked {
+  var substitutes = List<(Size, Ratio)>()
+  for (to, doubling) in @links {
+    if to != position and not substitutes.any(it => it.0 == to) {
+      substitutes.push((to, Ratio.units(500_000 << doubling)))
+    }
+  }
+
+  unit = 1 << 14  // so that no halving has to be rounded
+  counts = [event(0, :count, (@stock + @use) * unit), event(1, :count, @stock * unit)]
+  Stocked { events: counts, substitutes }
+}
+
+test "if nothing is posted, a later report starts from just what an earlier one foresaw" (
+  counted: [Counted; 4],
+  wait: Pause,
+) {
+  items = List.filled_by(4, i => counted[i].stocked(i))
+  roster = roster_of([(0, 1), (4, 2), (7, -3), (9, 1)])
+  earlier = supplies_of(items, roster, 1)
+  foreseen = projection.project(earlier, 2, List.filled_by(wait, i => roster.people_on(2 + i)))
+  for i, later in supplies_of(items, roster, 1 + wait) {
+    expect later == Supply { ..earlier[i], stock: foreseen[i].shelf.left }
+  }
 }
