@@ -44,6 +44,13 @@ pub fn History.of(rows: [Row], today: Day) -> History {
   }
 }
 
+// On a day before an item's books begin, neither of these is true.
+pub fn History.was_out(self, day: Day) -> Bool { @days.get(day - @first_day) is some(:out) }
+
+pub fn History.had_some(self, day: Day) -> Bool {
+  @days.get(day - @first_day) is some(:measured | :stocked | :short)
+}
+
 fn presence(row: Row) -> Presence {
   if not row.is_short {
     return if row.is_loss_measured { :measured } else { :stocked }

@@ -5,6 +5,7 @@ import ./projection { Fallback, Supply }
 import ./roster { Roster }
 import ./stand_ins { History }
 import ./state { State }
+import ./uncounted { Tail }
 import ./usage
 
 pub data Surveyed { code: Text, item: Item, book_stock: Int, last_count: Moment?, supply: Supply }
@@ -14,15 +15,16 @@ pub fn survey(state: State, roster: Roster, today: Day) -> List<Surveyed> {
   claim result.size == state.items.entries().size
   claim every i, it in result {
     rows = usage.likely_rows(state.events(it.code), roster, today)
+    stock = rows.last()?.likely_stock() else 0
     it.code == state.items.entries()[i].0
-      and it.supply.stock == (rows.last()?.likely_stock() else 0)
-      and (it.supply.rate == usage.learn(rows, today).total()
+      and it.supply.stock <= stock
+      and ((it.supply.stock == stock and it.supply.rate == usage.learn(rows, today).total())
         or any other in result { other.supply.fallbacks.any(fallback => fallback.item == i) })
   }
 
   items = state.items.all().to_list()
   fallbacks = numbered_fallbacks(state.links(), items.map(((code, _)) => copy code))
-  var surveyed = List<Surveyed>(), histories = List<History>()
+  var surveyed = List<Surveyed>(), histories = List<History>(), tails = List<Tail>()
   for position, (code, item) in items {
     invariant surveyed.size == position and histories.size == position
     invariant every i in 0..position {
@@ -38,6 +40,7 @@ pub fn survey(state: State, roster: Roster, today: Day) -> List<Surveyed> {
     history = History.of(rows, today)
     rate = history.observed.total()
     histories.push(history)
+    tails.push(Tail.of(rows, today))
     surveyed.push(Surveyed {
       code,
       item,
@@ -56,6 +59,8 @@ pub fn survey(state: State, roster: Roster, today: Day) -> List<Surveyed> {
   })
 
   for position, own_rate in own_rates { surveyed[position].supply.rate = own_rate }
+  stocks = uncounted.stocks(surveyed.map(it => copy it.supply), histories, tails, roster, today)
+  for position, stock in stocks { surveyed[position].supply.stock = stock }
   surveyed
 }
 

@@ -225,3 +225,60 @@ test "if nothing is posted, a later report starts from just what an earlier one 
     expect later == Supply { ..earlier[i], stock: foreseen[i].shelf.left }
   }
 }
+
+// What's likely left of some powder on day 20, when one person has been without milk since day 10.
+fn powder_left(milk: [Event], powder: [Event]) -> Int {
+  items = [Stocked { events: copy milk, substitutes: [(1, 0.1)] }, Stocked { events: copy powder }]
+  supplies_of(items, roster_of([(0, 1)]), 20)[1].stock
+}
+
+fn issues(first_day: Int, last_day: Int, quantity: Int) -> List<Event> {
+  List.filled_by(last_day - first_day + 1, i => event(first_day + i, :issue, quantity))
+}
+
+test "standing in goes unwritten as far as the substitute's own use does" {
+  counted_milk: List<Event> = [event(0, :count, 1_000), event(5, :count, 500)]
+  issued_milk = [event(0, :count, 1_000)] + issues(1, 10, 100)
+  milk =
+    each(counted_milk, counted_milk + [event(10, :count, 0), event(20, :count, 0)], issued_milk)
+  full = [event(0, :count, 900)]
+  expect powder_left(milk, full + [event(5, :count, 880)]) == 900 - 20 * 4 - 10 * 10
+  expect powder_left(milk, full + issues(1, 10, 4) + issues(11, 20, 14)) == 900 - 20 * 4 - 10 * 10
+
+  half_written = full + issues(1, 5, 2) + [event(5, :count, 880)] + issues(6, 10, 2)
+  expect powder_left(milk, half_written + issues(11, 20, 2)) == 900 - 20 * 4 - 10 * 5
+
+  // With no use of its own to go by, it's taken to be recorded as the milk was.
+  expect powder_left(milk, full) == if milk == issued_milk { 900 } else { 800 }
+}
+
+test "standing in is only charged since the substitute's count, and while it had stock" {
+  milk = [event(0, :count, 1_000), event(5, :count, 500)]
+  expect powder_left(milk, [event(15, :count, 900)]) == 850
+  expect powder_left(milk, [event(20, :count, 900)]) == 900
+  expect powder_left(milk, [event(0, :count, 20), event(19, :receipt, 900)]) == 880
+  expect powder_left(milk + [event(14, :receipt, 900)], [event(0, :count, 900)]) == 870
+}
+
+test "demand that a counted substitute took isn't charged to the next" {
+  milk = Stocked {
+    events: [event(0, :count, 1_000), event(5, :count, 500)],
+    substitutes: [(1, 1), (2, 1)],
+  }
+
+  powder = Stocked { events: [event(0, :count, 500), event(15, :count, 0)] }
+  tins = Stocked { events: [event(0, :count, 9_000)] }
+  expect supplies_of([milk, powder, tins], roster_of([(0, 1)]), 15)[2].stock == 9_000
+}
+
+test "the largest use, ratio and population don't overflow while a substitute stands in" {
+  most = 100_000_000_000
+  milk = Stocked {
+    events: List.filled(99_999, event(0, :receipt, most)) + [event(0, :count, 0)],
+    substitutes: [(1, 1_000_000)],
+  }
+
+  powder = Stocked { events: [event(0, :count, most), event(9_000, :count, most)] }
+  supplies = supplies_of([milk, powder], roster_of([(0, 1), (1, 9_999)]), 10_000)
+  expect supplies.map(it => Int(it.stock)) == [0, 0]
+}
