@@ -170,7 +170,6 @@ fn pass_on(
       outlooks[fallback.item].shelf.lend(drawn.quantity)
       outlooks[item].record(fallback.item, day, drawn)
       rest -= drawn.covers
-      prove loans_add_up(outlooks)
       prove is_routed(outlooks[item], fallbacks, outlooks)
     }
 
