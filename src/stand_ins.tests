@@ -150,3 +150,15 @@ test "demand comes off a substitute even if it's recorded in another way than th
   today = each(40, 41, 100)
   expect own_use([books(800, [(10, 80)]), counted_powder], [[to(1, 0.125)], []], today) == [80, 5]
 }
+
+test "written demand comes off a substitute whose books begin when it took over" {
+  powder = [event(10, :count, 9_000)] + books(0, [(10, 0), (30, 15)])[1..]
+  expect own_use([books(800, [(10, 80)]), powder], [[to(1, 0.125)], []], 41) == [80, 5]
+}
+
+test "nothing comes off issues that didn't rise, or off losses from before the item was out" {
+  fresh = [event(0, :count, 2_400), event(30, :count, 0), event(60, :receipt, 9_000)]
+  var powder = books(9_000, [(90, 5)])
+  powder.insert(31, event(30, :count, 8_700))
+  expect own_use([fresh, powder], [[to(1, 0.125)], []], 91) == [80, 10]
+}

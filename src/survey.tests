@@ -260,15 +260,31 @@ test "standing in is only charged since the substitute's count, and while it had
   expect powder_left(milk + [event(14, :receipt, 900)], [event(0, :count, 900)]) == 870
 }
 
-test "demand that a counted substitute took isn't charged to the next" {
+test "standing in that a count has shown isn't charged again as the substitute's own loss" {
+  milk = [event(0, :count, 1_000), event(5, :count, 500)]
+  expect powder_left(milk, [event(10, :count, 900), event(15, :count, 830)]) == 830 - 5 * 14
+}
+
+// What's likely left of 9,000 tins, which one person takes after milk and powder. The milk goes at
+// 100 a day, and is gone after day 10.
+fn tins_left(powder: [Event], today: Day) -> Int {
   milk = Stocked {
     events: [event(0, :count, 1_000), event(5, :count, 500)],
     substitutes: [(1, 1), (2, 1)],
   }
 
-  powder = Stocked { events: [event(0, :count, 500), event(15, :count, 0)] }
-  tins = Stocked { events: [event(0, :count, 9_000)] }
-  expect supplies_of([milk, powder, tins], roster_of([(0, 1)]), 15)[2].stock == 9_000
+  items = [milk, Stocked { events: copy powder }, Stocked { events: [event(0, :count, 9_000)] }]
+  supplies_of(items, roster_of([(0, 1)]), today)[2].stock
+}
+
+test "the next substitute is charged for just the demand that a better one couldn't take" {
+  expect tins_left([event(0, :count, 500), event(15, :count, 0)], 15) == 9_000
+  expect tins_left([event(0, :count, 0), event(15, :count, 0)], 15) == 8_500
+  expect tins_left([event(0, :count, 900), event(13, :spoilage, 700)], 15) == 8_700
+
+  // Half of this powder's use is written down, so the 26 that are left to go missing cover 52.
+  half_written = [event(0, :count, 70)] + issues(1, 5, 2) + [event(5, :count, 50)]
+  expect tins_left(half_written + issues(6, 11, 2), 11) == 9_000 - 48
 }
 
 test "the largest use, ratio and population don't overflow while a substitute stands in" {
