@@ -7,7 +7,9 @@ SPEC.md leaves these open. Each has the answer that the program gives today.
   condensed milk, then fresh milk's demand skips the empty powder and goes to condensed milk, at the
   product of the ratios. Stopping at the powder would hide the run on condensed milk.
 - **Is an unexplained loss use?** Yes, it's taken to be use that nobody wrote down. A surplus at a
-  count is never taken off use, since it may be a delivery that nobody wrote down.
+  count is never taken off use, since it may be a delivery that nobody wrote down. So counts that
+  wobble around the true stock look like use. Netting surpluses against losses would end that, but
+  an unposted delivery would then cancel real use.
 - **Is spoilage use?** No, and future spoilage isn't projected. A perishable item may run out sooner
   than the report says.
 - **When was an item unavailable?** On any day when the books and the next count allow that its
@@ -16,10 +18,17 @@ SPEC.md leaves these open. Each has the answer that the program gives today.
   spread over all the days that it may have taken, so an item with no period of full stock gets a
   lower estimate the later its empty shelf is counted. README.md gives the limit. The only estimate
   that no delay could lower has the whole shelf going in a day, which would report false shortages.
+- **Do people write down a substitute when they take it in place of something?** As much as they
+  write down its own use, or if it has none, as much as they did the item's. The rest comes off its
+  likely stock until it's next counted. Charging all of it would be safer, but would give false
+  shortages at a station that writes everything down.
 - **How far back does learning go?** All the way, with every person-day weighed alike. There are no
   seasons, and a change of habit shows up slowly.
 - **How long may a client go on retrying?** For a day. An idempotency key is then forgotten, so
   rule 6 doesn't cover a later retry, which posts the entry again.
+- **What happens at the quota on entries?** Posting is refused for good, since no entry is ever
+  removed and voided ones count too. 500 entries a day reach it in 11 years. There's no way to
+  archive a year, and no share for each person.
 - **Whose days?** Days are UTC days.
 
 ## Rules that must always hold
@@ -41,17 +50,22 @@ SPEC.md leaves these open. Each has the answer that the program gives today.
   item counts as unavailable, and the projection starts from no stock.
 - A loss is spread over the days after one count through the day of the next, by people, but never
   so early that a later issue couldn't have been made. A surplus stays on the day of its count.
+- Through a period that ends in a surplus, the usual loss is supposed to have gone on. If that would
+  have emptied the shelf, those days are unavailable. Otherwise it's a period with no loss.
 - Today's issues, and an item's first day, can raise its estimate but not lower it. A count made
   today can do either. Use on a day with nobody at the station isn't learned from.
 - If all of an item's days were short, its estimate is that of its busiest day.
 - The projection starts from `likely_stock`: the books, less the item's usual unexplained loss since
-  its last count. It charges the whole of today's demand, even if some has been issued already.
+  its last count, and less any unwritten standing in. It charges the whole of today's demand, even
+  if some has been issued already.
 - People count from the day that they arrive, and not on the day that they leave.
 - A substitute meets its own demand first. An item's own substitutes are tried before theirs. If two
   items want the last of one on the same day, the first by code gets it.
 - A substitute that's already empty, and isn't wanted for itself, has no shortage in the report.
 - Demand that a substitute took over in the past is taken out of its own rate, but not to below its
-  rate on other days. If its use is only known from counts that span both, some is counted twice.
+  rate on other days. That's only for days when the item was neither used nor left on the shelf, and
+  unwritten demand only comes out once the substitute's counts have measured it. If its use is only
+  known from counts that span both kinds of day, some is counted twice.
 - A report is refused with 409 once the ship's date has come, until the next one is set.
 - Quantities have three decimal places and go up to 100,000,000. Ratios have six, and go from
   0.000001 to 1,000,000, also when multiplied along a chain. An item may lead to 32 substitutes.

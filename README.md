@@ -75,11 +75,15 @@ and 0.333 if they're 90 days apart, though all of those days are shown as unavai
 
 - **Until an item has been counted twice without running out in between,** its use that isn't
   written down can be estimated too low, and its shortage reported late or not at all. After that,
-  a late count can't take the estimate below what those periods show.
-- A substitute that has only been seen while it stood in for something can be given too little use
-  of its own.
-- A shelf that emptied and was refilled by a delivery that nobody posted looks stocked throughout,
-  so those days do lower the estimate.
+  a late count of 0 can't take the estimate below what those periods show.
+- Demand isn't charged to a substitute's likely stock for days that the item's loss is spread over.
+  So when you count an item as empty, count its substitutes too.
+- A substitute that has only been seen while it stood in for something is taken to have met all of
+  that demand. If people went without instead, it's given too little use of its own.
+- If a shelf emptied and was refilled by a delivery that nobody posted, those days lower the
+  estimate, unless the next count finds a surplus and the item's usual losses would have emptied it.
+- Days when a substitute had been emptied by unwritten standing in can lower the rate of its issues,
+  until it's counted.
 
 ## What's proved
 
@@ -100,13 +104,14 @@ These hold for every calculation that finishes. The numbers are those of the rul
   its other days, which is the limit under "When the entries can't tell".
 - **Demand passes only to substitutes with stock (4).** Whatever the ship's date, the projection
   takes only from an item's own list of substitutes, and from one only if all the better ones end up
-  empty. It leaves demand unmet only if they all do. Each transfer is at its ratio, give or take
-  rounding to thousandths each day. The transfers add up to what each shelf lent, which is never
-  more than it had. Making that list from the catalog's chains is only tested.
-- **No shortage is hidden (5).** The survey has every item, with its likely stock. Each item's
-  projected demand is its rate times the person-days, and all of it is met from stock, covered or
-  unmet. Every item that can't meet it is among the shortages, soonest first, with its date and its
-  unmet demand. Working out likely stock and the population is only tested.
+  empty. It leaves demand unmet only if they all do. Each whole transfer is at its ratio, give or
+  take a thousandth of each item. The transfers add up to what each shelf lent, which is never more
+  than it had. Making that list from the catalog's chains is only tested.
+- **No shortage is hidden (5).** The survey has every item, with the likely stock that its own
+  books give, or for a substitute no more than that. Each item's projected demand is its rate times
+  the person-days, and all of it is met from stock, covered or unmet. Every item that can't meet it
+  is among the shortages, soonest first, with its date and its unmet demand. Working out likely
+  stock, how much standing in takes off it, and the population are only tested.
 - **The day when an item runs out.** It meets all of its own demand before `runs_out` and none after
   it. By that day it has fallen short of its own demand, or has stood in and had demand go past it,
   and neither happened sooner. Demand goes past it on a later substitute's `first_day`, or on
@@ -124,9 +129,10 @@ These hold for every calculation that finishes. The numbers are those of the rul
   transfers, dates and causes.
 - **Tested from stored entries to the report's rates,** on generated data: a stretch of days when
   every shelf is known to be empty changes no rate, and a station that runs out from its first day
-  never learns less than its entries show.
-- **Tested by examples:** likely stock, the allowance for standing in, how the routes join these
-  parts up, the JSON of the replies, and who may call what.
+  never learns less than its entries show. For items that are only counted, a later report starts
+  from just the stock that an earlier one foresaw.
+- **Tested by examples:** other cases of likely stock and of the allowance for standing in, how the
+  routes join these parts up, the JSON of the replies, and who may call what.
 - **Tested under simulated crashes, disk faults and races:** an acknowledged entry is kept, and a
   retry within a day doesn't post it twice.
 - test/largest.py and slow/full_quotas.sh run the built server at its limits. With every quota full,
