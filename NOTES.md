@@ -1,35 +1,7 @@
 # Notes
 
 ## Open questions
-SPEC.md leaves these open. Each has the answer that the program gives today.
-
-- **Does demand pass along a chain?** Yes. If fresh milk's substitute is powder, and powder's is
-  condensed milk, then fresh milk's demand skips the empty powder and goes to condensed milk, at the
-  product of the ratios. Stopping at the powder would hide the run on condensed milk.
-- **Is an unexplained loss use?** Yes, it's taken to be use that nobody wrote down. A surplus at a
-  count is never taken off use, since it may be a delivery that nobody wrote down. So counts that
-  wobble around the true stock look like use. Netting surpluses against losses would end that, but
-  an unposted delivery would then cancel real use.
-- **Is spoilage use?** No, and future spoilage isn't projected. A perishable item may run out sooner
-  than the report says.
-- **When was an item unavailable?** On any day when the books and the next count allow that its
-  shelf was empty for a moment. What was used on such a day can raise the estimate, but not lower it.
-- **What if the entries can't tell when a shelf emptied?** Then rule 3 can fall short. The loss is
-  spread over all the days that it may have taken, so an item with no period of full stock gets a
-  lower estimate the later its empty shelf is counted. README.md gives the limit. The only estimate
-  that no delay could lower has the whole shelf going in a day, which would report false shortages.
-- **Do people write down a substitute when they take it in place of something?** As much as they
-  write down its own use, or if it has none, as much as they did the item's. The rest comes off its
-  likely stock until it's next counted. Charging all of it would be safer, but would give false
-  shortages at a station that writes everything down.
-- **How far back does learning go?** All the way, with every person-day weighed alike. There are no
-  seasons, and a change of habit shows up slowly.
-- **How long may a client go on retrying?** For a day. An idempotency key is then forgotten, so
-  rule 6 doesn't cover a later retry, which posts the entry again.
-- **What happens at the quota on entries?** Posting is refused for good, since no entry is ever
-  removed and voided ones count too. 500 entries a day reach it in 11 years. There's no way to
-  archive a year, and no share for each person.
-- **Whose days?** Days are UTC days.
+None.
 
 ## Rules that must always hold
 1. Between two counts, opening stock plus receipts, minus issues, spoilage and the unexplained
@@ -42,8 +14,34 @@ SPEC.md leaves these open. Each has the answer that the program gives today.
 6. An entry that was acknowledged is never lost or rewritten, and a retry with the same idempotency
    key doesn't post it twice.
 7. The station never has fewer than no people, on any day past or planned.
+8. A substitute starts from just the likely stock that its own books give, if nothing that leads to
+   it has been unavailable since its last count.
 
 ## Other rules
+The owner has settled these, which SPEC.md leaves open:
+
+- **Demand passes along a chain.** If fresh milk's substitute is powder, and powder's is condensed
+  milk, then fresh milk's demand skips the empty powder and goes to condensed milk, at the product
+  of the ratios.
+- **An unexplained loss is use** that nobody wrote down.
+- **Spoilage isn't use,** and future spoilage isn't projected.
+- **An item was unavailable** on any day when the books and the next count allow that its shelf was
+  empty for a moment. What was used on such a day can raise the estimate, but not lower it.
+- **Rule 3 can fall short if the entries can't tell when a shelf emptied.** The loss is spread over
+  all the days that it may have taken, so an item with no period of full stock gets a lower estimate
+  the later its empty shelf is counted. README.md gives the limit.
+- **People write down a substitute that stands in** as much as they write down its own use, or if it
+  has none, as much as they did the item's. The rest comes off its likely stock until it's next
+  counted.
+- **Learning goes all the way back,** with every person-day weighed alike. There are no seasons.
+- **A client may go on retrying for a day.** An idempotency key is then forgotten, so rule 6 doesn't
+  cover a later retry, which posts the entry again.
+- **At the quota on entries, posting is refused for good,** since no entry is ever removed and
+  voided ones count too. There's no way to archive a year, and no share for each person.
+- **Days are UTC days.**
+
+The rest:
+
 - Entries take effect in order of their times, and those with the same time in the order posted.
 - An item whose first entry isn't a count opens with an empty shelf.
 - An issue of more than the books hold is accepted. The books go negative until the next count, the
@@ -66,6 +64,8 @@ SPEC.md leaves these open. Each has the answer that the program gives today.
   rate on other days. That's only for days when the item was neither used nor left on the shelf, and
   unwritten demand only comes out once the substitute's counts have measured it. If its use is only
   known from counts that span both kinds of day, some is counted twice.
+- Each of the report's items lists its `doubts`, which change no figure. They go by the same periods
+  and available days that the item's own routes show.
 - A report is refused with 409 once the ship's date has come, until the next one is set.
 - Quantities have three decimal places and go up to 100,000,000. Ratios have six, and go from
   0.000001 to 1,000,000, also when multiplied along a chain. An item may lead to 32 substitutes.

@@ -11,8 +11,9 @@ follow as substitutes take over.
     QUARTERMASTER_TOKENS=quinn:[REDACTED] tmp/main
 
 `QUARTERMASTER_TOKENS` and the optional `STAFF_TOKENS` are lists of `name:token`, with commas
-between. It listens on `HOST` (127.0.0.1) and `PORT` (8080), and keeps its data in the folder `DATA`
-(data). If it's called by a host name, list that in `HOSTS`.
+between. A name in both lists is one person, so its staff token can void or withdraw what it posted
+as quartermaster. The service listens on `HOST` (127.0.0.1) and `PORT` (8080), and keeps its data in
+the folder `DATA` (data). If it's called by a host name, list that in `HOSTS`.
 
 In another shell, with GNU date:
 
