@@ -2,6 +2,7 @@
 // 2027-03-01, just after 09:00 UTC.
 import json
 import tasks
+import time
 import server/access_test { Customer }
 import server/request_search
 import server/scenarios { Reply, TestClient, anonymous, as_user, kill, power_loss, start, wait }
@@ -456,6 +457,66 @@ test "the shortage that fresh milk brings on keeps its date while nobody counts 
     report = person("ann").get("/report?ship=2027-03-21")
     expect column(report, "shortages", "runs_out") == `"2027-03-01" "2027-03-06"`
     expect column(report, "items", "likely_stock") == "0.000 10.000"
+  })
+}
+
+// The rest count their days from today.
+fn date(day: Int) -> Text {
+  "{time.Date.from_day_number(time.date(Clock.now()).day_number() + day)}"
+}
+
+// Ten people arrived 400 days ago, and the ship comes in 300.
+fn with_station(scenario: fn()) {
+  with_server(() => {
+    _ = move_people(date(-400), "arrival", 10)
+    _ = set_ship(date(300))
+    scenario()
+  })
+}
+
+// Each is a day and what was counted, after any issue of that day.
+fn post_counts(code: Str, counts: [(Int, Int)]) {
+  for (day, quantity) in counts { _ = post(code, date(day), "count", quantity, hour: 8) }
+}
+
+fn post_issues(code: Str, first_day: Int, last_day: Int, quantity: Int) {
+  for day in first_day..=last_day { _ = post(code, date(day), "issue", quantity, hour: 7) }
+}
+
+fn add_counted(code: Str, counts: [(Int, Int)]) {
+  _ = put_item(code)
+  post_counts(code, counts)
+}
+
+// One field of each of the report's items.
+fn reported(field: Str) -> Text { column(person("ann").get("/report"), "items", field) }
+
+test "counts that come out low and then right again aren't learned as use" {
+  with_station(() => {
+    add_counted("flour", [(-41, 1_000), (-31, 950), (-21, 960), (-11, 910), (-1, 920)])
+    post_issues("flour", -40, -1, 2)
+    periods = person("ann").get("/items/flour/periods")
+    expect column(periods, "periods", "unexplained") == "30.000 -30.000 30.000 -30.000"
+    expect reported("per_person_day") == "0.200000000"
+    expect reported("likely_stock") == "920.000" and reported("left_at_ship") == "320.000"
+    expect person("ann").get("/report").int_at("shortages.size") == 0
+  })
+}
+
+test "a surplus comes off losses if it's at most a tenth of the count" {
+  with_station(() => {
+    add_counted("tea", [(-20, 1_200), (-10, 900), (0, 1_000)])
+    add_counted("tea-2", [(-20, 1_200), (-10, 899), (0, 1_000)])
+    expect reported("per_person_day") == "1.000000000 1.505000000"
+  })
+}
+
+test "a surplus cancels no issue, and no loss if the shelf would have emptied" {
+  with_station(() => {
+    add_counted("juice", [(-100, 300), (-90, 200), (0, 210)])
+    add_counted("oil", [(-11, 1_000), (-1, 1_000)])
+    post_issues("oil", -10, -1, 2)
+    expect reported("per_person_day") == "1.000000000 0.200000000"
   })
 }
 
