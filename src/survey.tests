@@ -194,6 +194,42 @@ test "a substitute that has only been seen standing in keeps the use that its is
     == [1_000_000, 4_000_000]
 }
 
+type Miscount = Int where -400 <= it <= 400
+type Legs = List<(Leg, Miscount)> where 1 <= it.size <= 20
+
+// Books for a shelf that never falls below 10,000. Each leg ends with a count that's off by its
+// miscount, apart from the last.
+fn miscounted_books(legs: Legs, appetite: Appetite) -> (List<Event>, Roster) {
+  var shelf = RealShelf { appetite, stock: 20_000, events: [event(0, :count, 20_000)] }
+  var moves = List<(Int, Int)>(), day = 0, people = 0
+  for at, (leg, miscount) in legs {
+    moves.push((day + 1, leg.people - people))
+    people = leg.people
+    for _ in 0..leg.days {
+      day += 1
+      _ = shelf.serve(day, people, appetite)
+    }
+
+    shelf.events.push(
+      event(day, :count, shelf.stock + if at < legs.size - 1 { miscount } else { 0 })
+    )
+  }
+
+  (shelf.events, roster_of(moves))
+}
+
+test "small counting errors that a later count puts right change no rate or likely stock" (
+  appetite: Appetite,
+  legs: Legs,
+) {
+  if appetite.total() == 0 { return }
+  (events, roster) = miscounted_books(legs, appetite)
+  last = events[events.size - 1]
+  supply = supplies_of([Stocked { events }], roster, last.day + 1)[0]
+  expect supply.rate == appetite.total() * 1_000_000
+  expect supply.stock == last.quantity - appetite.unwritten * roster.people_on(last.day)
+}
+
 type Position = Int where 0 <= it <= 3
 type Doubling = Int where 0 <= it <= 2
 
