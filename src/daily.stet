@@ -19,8 +19,9 @@ pub data Row {
   is_loss_measured: Bool = false,  // It lies between two counts with no short day between them.
   lowest: Int = 0,                 // the least that the books held, before the day's first count
 
-  // How much of `closing` has probably gone, where no count shows it. usage.stet fills this in.
-  likely_missing: Size = 0,
+  // usage.stet fills these in.
+  likely_missing: Size = 0,  // how much of `closing` has probably gone, where no count shows it
+  miscounted: Size = 0,      // how much of `found` is taken for an error in counting
 }
 
 pub fn Row.likely_stock(self) -> Size { max(@closing - @likely_missing, 0) }

@@ -34,6 +34,9 @@ pub data Period {
   closing: Int,
 }
 
+// A small surplus may be an error in counting. It's at most a tenth of the quantity counted.
+pub fn Period.has_small_surplus(self) -> Bool { 0 < -@unexplained <= @closing / 10 }
+
 spec fn total_of(events: [Event], kind: Kind) -> Int {
   events.sum(event => if event.kind == kind { event.quantity } else { 0 })
 }

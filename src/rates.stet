@@ -16,16 +16,16 @@ pub spec fn excess(day: Observation, rate: Int) -> Int {
   if day.people > 0 and (day.is_complete or gap > 0) { gap } else { 0 }
 }
 
-pub spec fn accounts_for(rate: Int, days: [Observation]) -> Bool {
-  days.sum(day => excess(day, rate)) <= 0
+pub spec fn accounts_for(rate: Int, days: [Observation], returned: Int) -> Bool {
+  days.sum(day => excess(day, rate)) <= returned * per_thousandth
 }
 
-// Returns the lowest rate that accounts for the use. That's the average of the complete days, and
-// of those others that are above that same average.
-pub fn estimate(days: [Observation]) -> Rate {
-  claim accounts_for(result, days)
+// Returns the lowest rate that accounts for the use, less what was `returned`. That's the average
+// of the complete days, and of those others that are above that same average.
+pub fn estimate(days: [Observation], returned: Size = 0) -> Rate {
+  claim accounts_for(result, days, returned)
   claim every lower: i128 {
-    if 0 <= lower < result { not accounts_for(lower, days) }
+    if 0 <= lower < result { not accounts_for(lower, days, returned) }
   }
 
   // Each round can only drop days from the average, so a few rounds settle it.
@@ -33,10 +33,11 @@ pub fn estimate(days: [Observation]) -> Rate {
   loop {
     // The new rate is the lowest that fits this round's days, so it never skips the answer.
     invariant every lower: i128 {
-      if 0 <= lower < rate { not accounts_for(lower, days) }
+      if 0 <= lower < rate { not accounts_for(lower, days, returned) }
     }
 
-    (used, person_days) = evidence(days, rate)
+    (taken, person_days) = evidence(days, rate)
+    used = taken - i128(returned) * per_thousandth
     if used <= rate * person_days { return rate }
     rate = (used + person_days - 1) / person_days
   }

@@ -1,7 +1,7 @@
 // What an item's daily books say about how fast it goes.
 import ./calendar { Day }
 import ./daily { Row }
-import ./ledger { Event }
+import ./ledger { Event, Period }
 import ./rates { Observation, Rate }
 import ./roster { Roster }
 
@@ -16,7 +16,8 @@ spec fn accounts_for_issues(rate: Int, rows: [Row], today: Day) -> Bool {
 }
 
 spec fn accounts_for_losses(rate: Int, rows: [Row]) -> Bool {
-  rows.sum(row => rates.excess(loss_on(row), rate)) <= 0
+  rows.sum(row => rates.excess(loss_on(row), rate))
+    <= rows.sum(row => miscounted_on(row)) * rates.per_thousandth
 }
 
 pub fn learn(rows: [Row], today: Day) -> Usage {
@@ -29,10 +30,7 @@ pub fn learn(rows: [Row], today: Day) -> Usage {
     if 0 <= lower < result.lost { not accounts_for_losses(lower, rows) }
   }
 
-  Usage {
-    issued: rates.estimate(rows.map(row => issues_on(row, today))),
-    lost: rates.estimate(rows.map(row => loss_on(row))),
-  }
+  Usage { issued: rates.estimate(rows.map(row => issues_on(row, today))), lost: usual_loss(rows) }
 }
 
 // Whether the day is over, and the item was on the shelf all through it.
@@ -52,6 +50,15 @@ fn loss_on(row: Row) -> Observation {
   }
 }
 
+// Miscounts come off losses, but not on a day that's short, since that mustn't lower the rate.
+fn miscounted_on(row: Row) -> Size {
+  if row.is_short { 0 } else { row.miscounted }
+}
+
+fn usual_loss(rows: [Row]) -> Rate {
+  rates.estimate(rows.map(row => loss_on(row)), returned: rows.sum(row => miscounted_on(row)))
+}
+
 // Taking an unavailable day out of the books never raises the estimate. So putting one in, or any
 // number of them, never lowers it.
 pub proof fn unavailable_days_never_lower_use(rows: [Row], at: Size, others: [Row], today: Day) {
@@ -65,6 +72,7 @@ pub proof fn unavailable_days_never_lower_use(rows: [Row], at: Size, others: [Ro
   spec usage = learn(rows, today)
   sum_without(rows, at, row => rates.excess(issues_on(row, today), usage.issued))  // For issues.
   sum_without(rows, at, row => rates.excess(loss_on(row), usage.lost))  // The same for losses.
+  sum_without(rows, at, row => miscounted_on(row))
   prove accounts_for_issues(usage.issued, others, today)
   prove accounts_for_losses(usage.lost, others)
 }
@@ -83,29 +91,42 @@ pub fn likely_rows(events: [Event], roster: Roster, today: Day) -> List<Row> {
   var rows = daily.rows(events, roster, today)
   if rows.is_empty() { return rows }
 
-  doubt_surpluses(edit rows, ledger.opened(copy events))
+  opened = ledger.opened(copy events)
+  surpluses = ledger.periods(opened).filter(it => it.unexplained < 0)
+  doubt_surpluses(edit rows, surpluses, opened)
+  mark_miscounts(edit rows, surpluses, opened)
   last_count = rows.find_last_where(row => row.has_count) else 0
   loss_rate = usual_loss(rows)
   _ = suppose_losses(edit rows[last_count + 1..], loss_rate)
   rows
 }
 
-fn usual_loss(rows: [Row]) -> Rate { rates.estimate(rows.map(row => loss_on(row))) }
+// The rows of the days after a period's opening count, through the day of its closing one.
+pub fn span(period: Period, events: [Event]) -> (Int, Int) {
+  (events[period.start].day - events[0].day + 1, events[period.end].day - events[0].day + 1)
+}
 
 // A surplus may be a delivery that nobody posted, which could have refilled an empty shelf. So its
 // period only shows that nothing was lost if the shelf would have outlasted the other periods'
 // loss.
-fn doubt_surpluses(edit rows: [Row], events: [Event]) {
-  spans = ledger.periods(events).filter(it => it.unexplained < 0).map(it => {
-    (events[it.start].day - events[0].day + 1, events[it.end].day - events[0].day + 1)
-  })
-
+fn doubt_surpluses(edit rows: [Row], surpluses: [Period], events: [Event]) {
+  spans = surpluses.map(period => span(period, events))
   if spans.is_empty() { return }
   for (start, end) in spans { set_measured(edit rows[start..end], false) }
   loss_rate = usual_loss(rows)
   for (start, end) in spans {
     has_lasted = suppose_losses(edit rows[start..end], loss_rate)
     set_measured(edit rows[start..end], has_lasted)
+  }
+}
+
+// Takes each small surplus for a miscount, if the item was available all through its period.
+fn mark_miscounts(edit rows: [Row], surpluses: [Period], events: [Event]) {
+  for period in surpluses {
+    (start, end) = span(period, events)
+    if period.has_small_surplus() and rows[start..end].all(row => not row.is_short) {
+      rows[end - 1].miscounted += -period.unexplained
+    }
   }
 }
 

@@ -143,6 +143,32 @@ test "a surplus leaves unavailable days so, and their period doesn't lower use" 
 }
 
 test "a surplus on a shelf that would have lasted is a period with no loss" {
-  counts = [event(0, :count, 9_000), event(10, :count, 8_000), event(20, :count, 8_001)]
-  expect use_of(counts, 21) == 5 and stock_of(counts, 20) == 8_001
+  counts = [event(0, :count, 9_000), event(10, :count, 8_000), event(20, :count, 9_001)]
+  expect use_of(counts, 21) == 5 and stock_of(counts, 20) == 9_001
+}
+
+test "a small surplus comes off earlier or later losses, and so off the usual loss" {
+  (first, last) = (event(0, :count, 9_000), event(20, :count, 8_200))
+  counts = [first, event(10, :count, each(8_000, 9_200)), last]
+  expect use_of(counts, 30) == 4 and stock_of(counts, 30) == 7_800
+}
+
+test "a small surplus isn't a miscount if the shelf was empty since the count before" {
+  counts = [event(0, :count, 9_000), event(10, :count, 8_000)]
+  emptied: List<Event> = [event(14, :spoilage, 8_000), event(15, :receipt, 8_000)]
+  expect use_of(counts + emptied + [event(20, :count, 8_200)], 21) == 10
+}
+
+test "a recount on the same day comes off losses, unless that day was unavailable" {
+  recounted = [event(0, :count, 9_000), event(10, :count, 8_000), event(10, :count, 8_200)]
+  expect use_of(recounted, 11) == 8
+
+  delivered = [event(0, :receipt, 8_800), event(0, :count, 9_000), event(10, :count, 8_000)]
+  expect use_of(delivered, 11) == 10
+}
+
+test "a small surplus comes off losses even if everyone left on the day of its count" {
+  counts = [event(0, :count, 9_000), event(10, :count, 8_000), event(21, :count, 8_200)]
+  rows = likely_rows(counts, roster_of([(0, 10), (21, -10)]), 22)
+  expect rates.amount(learn(rows, 22).total(), 1) == 4
 }
