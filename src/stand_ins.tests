@@ -162,3 +162,33 @@ test "nothing comes off issues that didn't rise, or off losses from before the i
   powder.insert(31, event(30, :count, 8_700))
   expect own_use([fresh, powder], [[to(1, 0.125)], []], 91) == [80, 10]
 }
+
+// Fresh milk that's never written down, goes at 80 a day, and is out after day 10.
+fn counted_fresh() -> List<Event> {
+  [event(0, :count, 800), event(5, :count, 400), event(10, :count, 0)]
+}
+
+type Daily = Int where 0 <= it <= 30
+type Surplus = Int where 1 <= it <= 700
+
+test "a small surplus doesn't let unwritten standing in come off a substitute's issues" (
+  issued: Daily,
+  surplus: Surplus,
+) {
+  var powder = [event(10, :count, 9_000)] + books(0, [(10, 0), (30, issued)])[1..]
+  left = 9_000 - 30 * issued - 300
+  powder.append([event(40, :count, left), event(40, :count, left + surplus)])
+  expect own_use([counted_fresh(), powder], [[to(1, 0.125)], []], 41) == [80, Int(issued)]
+}
+
+test "a miscount that's put right while a substitute stands in isn't learned as its own use" {
+  var powder = books(9_000, [(9, 5)]) + [event(9, :count, 8_955 - 90)]
+  powder.append(books(0, [(9, 0), (1, 5), (30, 15)])[1..] + [event(40, :count, 8_500)])
+  expect own_use([books(800, [(10, 80)]), powder], [[to(1, 0.125)], []], 41) == [80, 5]
+}
+
+test "a miscount that's made and put right while an item is out leaves its substitute's use" {
+  counts = [(0, 9_000), (9, 8_955), (20, 8_900 - 300), (40, 8_800)]
+  powder = counts.map(((day, quantity)) => event(day, :count, quantity))
+  expect own_use([books(800, [(10, 80)]), powder], [[to(1, 0.125)], []], 41) == [80, 5]
+}
