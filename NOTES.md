@@ -1,7 +1,11 @@
 # Notes
 
 ## Open questions
-None.
+Each has the answer that the program gives today.
+
+- **Does a small surplus at a recount on the same day come off losses?** Yes, if the item was
+  available on that day. Otherwise an unavailable day would lower its rate, against rule 3. So a
+  surplus on an item's first day never does.
 
 ## Rules that must always hold
 1. Between two counts, opening stock plus receipts, minus issues, spoilage and the unexplained
@@ -16,6 +20,7 @@ None.
 7. The station never has fewer than no people, on any day past or planned.
 8. A substitute starts from just the likely stock that its own books give, if nothing that leads to
    it has been unavailable since its last count.
+9. A surplus never takes an item's rate below what its issues show.
 
 ## Other rules
 The owner has settled these, which SPEC.md leaves open:
@@ -23,7 +28,8 @@ The owner has settled these, which SPEC.md leaves open:
 - **Demand passes along a chain.** If fresh milk's substitute is powder, and powder's is condensed
   milk, then fresh milk's demand skips the empty powder and goes to condensed milk, at the product
   of the ratios.
-- **An unexplained loss is use** that nobody wrote down.
+- **An unexplained loss is use** that nobody wrote down, less the small surpluses that README.md
+  describes.
 - **Spoilage isn't use,** and future spoilage isn't projected.
 - **An item was unavailable** on any day when the books and the next count allow that its shelf was
   empty for a moment. What was used on such a day can raise the estimate, but not lower it.
@@ -49,7 +55,8 @@ The rest:
 - A loss is spread over the days after one count through the day of the next, by people, but never
   so early that a later issue couldn't have been made. A surplus stays on the day of its count.
 - Through a period that ends in a surplus, the usual loss is supposed to have gone on. If that would
-  have emptied the shelf, those days are unavailable. Otherwise it's a period with no loss.
+  have emptied the shelf, those days are unavailable. Otherwise it's a period with no loss. The
+  loss that's supposed there is that of the periods with no surplus, with nothing taken off it.
 - Today's issues, and an item's first day, can raise its estimate but not lower it. A count made
   today can do either. Use on a day with nobody at the station isn't learned from.
 - If all of an item's days were short, its estimate is that of its busiest day.

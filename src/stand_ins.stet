@@ -25,6 +25,7 @@ pub type History {
   first_day: Day,
   days: List<Presence>,
   basis: Basis,
+  has_miscount: Bool,
   pub readonly observed: Usage,
 }
 
@@ -40,6 +41,7 @@ pub fn History.of(rows: [Row], today: Day) -> History {
     first_day: rows.first()?.day else today,
     days: rows.map(row => presence(row)),
     basis,
+    has_miscount: rows.any(row => usage.miscounted_on(row) > 0),
     observed: usage.learn(rows, today),
   }
 }
@@ -115,9 +117,11 @@ pub fn own_rates(
       return Unshared { usage: history.observed, has_whole_day: history.basis.whole > 0 }
     }
 
-    rows = rows_of(item).filter(row => not is_shared[item][row.day - history.first_day])
+    all_rows = rows_of(item)
+    rows = all_rows.filter(row => not is_shared[item][row.day - history.first_day])
+    others = all_rows.filter(row => is_shared[item][row.day - history.first_day])
     Unshared {
-      usage: usage.learn(rows, today),
+      usage: usage.learn_apart(rows, others, today),
       has_whole_day: rows.any(row => usage.is_whole_day(row, today) and row.people > 0),
     }
   })
@@ -134,20 +138,26 @@ pub fn own_rates(
 
   List.filled_by(
     histories.size,
-    item => own_rate(histories[item].observed, taken_over[item], unshared[item]),
+    item => own_rate(histories[item], taken_over[item], unshared[item]),
   )
 }
 
 // Takes off only what the observed rate can hold: demand that was written down, and the rest for
 // just those days whose loss was measured.
-fn own_rate(observed: Usage, taken: TakenOver, unshared: Unshared) -> Rate {
-  claim result <= observed.total() and if taken == TakenOver {} { result == observed.total() }
+fn own_rate(history: History, taken: TakenOver, unshared: Unshared) -> Rate {
+  claim result <= history.observed.total()
+  claim if taken == TakenOver {} { result == history.observed.total() }
+
+  observed = history.observed
 
   // Unshared days show how far the issues rose. Without any, it's taken that people wrote down no
   // more than they used to.
   rise = max(observed.issued - unshared.usage.issued, 0)
   written = min(rise, if unshared.has_whole_day { taken.whole } else { taken.issued })
-  unwritten = taken.measured * (rates.all - rates.share(written, taken.whole)) / rates.all
+  var unwritten = taken.measured * (rates.all - rates.share(written, taken.whole)) / rates.all
+
+  // A miscount may have cancelled the losses that held this demand, and mustn't cancel issues too.
+  if history.has_miscount { unwritten = min(unwritten, observed.lost) }
 
   // People may have gone without instead of switching, so the rate stays at least what it was on
   // unshared days.

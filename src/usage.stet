@@ -30,7 +30,13 @@ pub fn learn(rows: [Row], today: Day) -> Usage {
     if 0 <= lower < result.lost { not accounts_for_losses(lower, rows) }
   }
 
-  Usage { issued: rates.estimate(rows.map(row => issues_on(row, today))), lost: usual_loss(rows) }
+  Usage { issued: usual_issues(rows, today), lost: usual_loss(rows) }
+}
+
+// Learns from `rows` alone. The other days' miscounts come off their own losses, and then these.
+pub fn learn_apart(rows: [Row], others: [Row], today: Day) -> Usage {
+  spare = max(others.sum(row => miscounted_on(row) - row.lost), 0)
+  Usage { issued: usual_issues(rows, today), lost: usual_loss(rows, spare) }
 }
 
 // Whether the day is over, and the item was on the shelf all through it.
@@ -51,12 +57,16 @@ fn loss_on(row: Row) -> Observation {
 }
 
 // Miscounts come off losses, but not on a day that's short, since that mustn't lower the rate.
-fn miscounted_on(row: Row) -> Size {
+pub fn miscounted_on(row: Row) -> Size {
   if row.is_short { 0 } else { row.miscounted }
 }
 
-fn usual_loss(rows: [Row]) -> Rate {
-  rates.estimate(rows.map(row => loss_on(row)), returned: rows.sum(row => miscounted_on(row)))
+fn usual_issues(rows: [Row], today: Day) -> Rate {
+  rates.estimate(rows.map(row => issues_on(row, today)))
+}
+
+fn usual_loss(rows: [Row], spare: Size = 0) -> Rate {
+  rates.estimate(rows.map(row => loss_on(row)), spare + rows.sum(row => miscounted_on(row)))
 }
 
 // Taking an unavailable day out of the books never raises the estimate. So putting one in, or any
