@@ -520,6 +520,24 @@ test "a surplus cancels no issue, and no loss if the shelf would have emptied" {
   })
 }
 
+// The milk is gone on the day of the powder's last count, and the powder is gone 6 days later.
+fn empty_the_powder(counted: Int) {
+  add_counted("powder", [(counted - 10, 60), (counted, 40)])
+  post_issues("powder", counted - 9, counted, 1)
+  _ = put_with_substitute("milk", "powder", "1")
+  post_counts("milk", [(counted - 20, 200), (counted - 10, 100)])
+}
+
+test "a substitute that standing in has emptied keeps its rate" {
+  // The longer that nothing is written down, the sooner it's taken to have run out.
+  (counted, rate) = each((-6, "0.166666667"), (-40, "0.171428572"), (-70, "0.171428572"))
+  with_station(() => {
+    empty_the_powder(counted)
+    expect reported("likely_stock") == "0.000 0.000"
+    expect reported("per_person_day") == "1.000000000 {rate}"
+  })
+}
+
 // Everyone shares one station, so both of the access test's customers are the same crew.
 fn set_up_crew(_name: Str) -> Customer {
   stock_the_dairy()
