@@ -262,6 +262,34 @@ test "if nothing is posted, a later report starts from just what an earlier one 
   }
 }
 
+// An item that's counted on days 0 and 4 and issued in between, and then has nothing posted.
+data Abandoned { counted: Counted, issued: Few }
+
+fn Abandoned.stocked(self, position: Int) -> Stocked {
+  left = @counted.stock * 1_000
+  opening = left + 4 * (@counted.use + @issued) * 100
+  events = [event(0, :count, opening)] + issues(1, 4, @issued * 100) + [event(4, :count, left)]
+  Stocked { ..@counted.stocked(position), events }
+}
+
+test "while nothing is posted, an empty shelf stays so and its rate doesn't fall" (
+  abandoned: [Abandoned; 4],
+  waits: [Pause; 3],
+) {
+  items = List.filled_by(4, i => abandoned[i].stocked(i))
+  roster = roster_of([(0, 1), (5, 4), (30, 3), (50, -5)])
+  var today = 4, earlier = supplies_of(items, roster, 5)
+  for wait in waits {
+    today += wait
+    later = supplies_of(items, roster, today)
+    for i, supply in earlier {
+      if supply.stock == 0 { expect later[i].stock == 0 and later[i].rate >= supply.rate }
+    }
+
+    earlier = later
+  }
+}
+
 // What's likely left of some powder on day 20, when one person has been without milk since day 10.
 fn powder_left(milk: [Event], powder: [Event]) -> Int {
   items = [Stocked { events: copy milk, substitutes: [(1, 0.1)] }, Stocked { events: copy powder }]
