@@ -11,7 +11,8 @@ Each has the answer that the program gives today.
 1. Between two counts, opening stock plus receipts, minus issues, spoilage and the unexplained
    difference, is the closing stock exactly.
 2. Spreading a loss over days neither adds to it nor drops any of it.
-3. Days when an item was unavailable never lower its estimated demand.
+3. Days when an item was unavailable never lower its estimated demand, also when standing in
+   emptied it.
 4. Demand passes only to substitutes that still have stock, and takes no more than they have.
 5. No shortage is hidden: all projected demand is met from stock, met by a substitute, or reported
    as unmet.
@@ -63,6 +64,9 @@ The rest:
 - The projection starts from `likely_stock`: the books, less the item's usual unexplained loss since
   its last count, and less any unwritten standing in. It charges the whole of today's demand, even
   if some has been issued already.
+- The day when unwritten standing in emptied a shelf is worked out afresh each time. The share that
+  goes unwritten comes from the item's own books, so it grows while nothing is issued. That day can
+  then move earlier, and the rate rise.
 - People count from the day that they arrive, and not on the day that they leave.
 - A substitute meets its own demand first. An item's own substitutes are tried before theirs. If two
   items want the last of one on the same day, the first by code gets it.
@@ -70,7 +74,8 @@ The rest:
 - Demand that a substitute took over in the past is taken out of its own rate, but not to below its
   rate on other days. That's only for days when the item was neither used nor left on the shelf, and
   unwritten demand only comes out once the substitute's counts have measured it. If its use is only
-  known from counts that span both kinds of day, some is counted twice.
+  known from counts that span both kinds of day, some is counted twice. If unwritten use has emptied
+  it, nothing is taken out for the days since its last issue or count.
 - Each of the report's items lists its `doubts`, which change no figure. They go by the same periods
   and available days that the item's own routes show.
 - A report is refused with 409 once the ship's date has come, until the next one is set.

@@ -10,7 +10,7 @@ import ./usage { Usage }
 
 // A stocked day is `measured` if its loss is known too. On a day that's `out`, none of the item was
 // used and none was left.
-type Presence = measured | stocked | short | out
+pub type Presence = measured | stocked | short | out
 
 // The person-days that an item's issues are learned from, and those that its losses are.
 data Basis { whole: Int = 0, measured: Int = 0 }
@@ -26,6 +26,7 @@ pub type History {
   days: List<Presence>,
   basis: Basis,
   has_miscount: Bool,
+  last_seen: Day?,  // the day of its last issue or count
   pub readonly observed: Usage,
 }
 
@@ -41,9 +42,57 @@ pub fn History.of(rows: [Row], today: Day) -> History {
     first_day: rows.first()?.day else today,
     days: rows.map(row => presence(row)),
     basis,
+    last_seen: rows.last_where(row => row.has_count or row.issues > 0)?.day,
     has_miscount: rows.any(row => usage.miscounted_on(row) > 0),
     observed: usage.learn(rows, today),
   }
+}
+
+// Whether it knows of all that a replay found about the days from `first_day` on.
+pub fn History.knows(self, first_day: Day, found: [Presence]) -> Bool {
+  for offset, seen in found {
+    known = @days[first_day - @first_day + offset]
+    if scarcer(known, seen) != known { return false }
+  }
+
+  true
+}
+
+// Adds what a replay found, and learns from the item's own rows again.
+pub fn History.revise(
+  edit self,
+  first_day: Day,
+  found: [Presence],
+  take rows: List<Row>,
+  today: Day,
+) {
+  for offset, seen in found {
+    at = first_day - @first_day + offset
+    @days[at] = scarcer(@days[at], seen)
+  }
+
+  self = History { ..History.of(@marked(rows), today), days: @days }
+}
+
+// Returns the item's own rows, on which the days that standing in had emptied it are short too.
+pub fn History.marked(self, take rows: List<Row>) -> List<Row> {
+  for at, edit row in rows {
+    if @days[at] is :short | :out { row.is_short = true }
+  }
+
+  rows
+}
+
+// If unwritten use has emptied the shelf, it may have done so on any day after it was last seen.
+fn History.may_have_been_out(self, day: Day) -> Bool {
+  @days.last() is some(:out) and @observed.lost > 0 and @last_seen is some(last) and day > last
+}
+
+table scarcer(known: Presence, seen: Presence) -> Presence {
+  :out | _      => :out
+  _    | :out   => :out
+  _    | :short => :short
+  _    | _      => known
 }
 
 // On a day before an item's books begin, neither of these is true.
@@ -86,7 +135,7 @@ pub spec fn is_fallback(fallbacks: [List<Fallback>], item: Int) -> Bool {
 }
 
 // Returns each item's rate without the demand that it took over from others. `rows_of` returns the
-// rows that an item's History was made from.
+// rows of an item's own books.
 pub fn own_rates(
   histories: [History],
   fallbacks: [List<Fallback>],
@@ -117,7 +166,7 @@ pub fn own_rates(
       return Unshared { usage: history.observed, has_whole_day: history.basis.whole > 0 }
     }
 
-    all_rows = rows_of(item)
+    all_rows = history.marked(rows_of(item))
     rows = all_rows.filter(row => not is_shared[item][row.day - history.first_day])
     others = all_rows.filter(row => is_shared[item][row.day - history.first_day])
     Unshared {
@@ -185,7 +234,7 @@ fn trace_demand(
       offered = histories[other].days.get(at) else continue
       is_shared[other][at] = true
       if offered is :measured | :stocked {
-        if wanted is :out {
+        if wanted is :out and not histories[other].may_have_been_out(day) {
           cover.basis.add(offered, roster.people_on(day), is_over: day < today)
         }
 

@@ -39,8 +39,8 @@ pub fn survey(state: State, roster: Roster, today: Day) -> List<Surveyed> {
     rows = usage.likely_rows(events, roster, today)
     history = History.of(rows, today)
     rate = history.observed.total()
+    tails.push(Tail.of(rows, history.observed, today))
     histories.push(history)
-    tails.push(Tail.of(rows, today))
     surveyed.push(Surveyed {
       code,
       item,
@@ -54,13 +54,12 @@ pub fn survey(state: State, roster: Roster, today: Day) -> List<Surveyed> {
     })
   }
 
-  own_rates = stand_ins.own_rates(histories, fallbacks, roster, today, position => {
+  var supplies = surveyed.map(it => copy it.supply)
+  uncounted.allow_for_standing_in(edit supplies, edit histories, tails, roster, today, position => {
     usage.likely_rows(state.events(items[position].0), roster, today)
   })
 
-  for position, own_rate in own_rates { surveyed[position].supply.rate = own_rate }
-  stocks = uncounted.stocks(surveyed.map(it => copy it.supply), histories, tails, roster, today)
-  for position, stock in stocks { surveyed[position].supply.stock = stock }
+  for position, supply in supplies { surveyed[position].supply = supply }
   surveyed
 }
 

@@ -351,6 +351,48 @@ test "the next substitute is charged for just the demand that a better one could
   expect tins_left(half_written + issues(6, 11, 2), 11) == 9_000 - 48
 }
 
+// One person's milk goes at 100 a day, and is gone after day 10. Their powder goes at 20 a day, and
+// half of that is written down. Standing in takes the last of it on day 13.
+fn milk_and_powder(later: [Event]) -> List<Stocked> {
+  milk = [event(0, :count, 1_000), event(5, :count, 500)]
+  powder = [event(0, :count, 350)] + issues(1, 10, 10) + [event(10, :count, 150)] + later
+  [Stocked { events: milk, substitutes: [(1, 1)] }, Stocked { events: powder }]
+}
+
+test "the days before a delivery don't lower the rate of a shelf that standing in emptied" {
+  day = each(14, 20)
+  items = milk_and_powder([event(day, :receipt, 9_000)] + issues(day + 1, day + 8, 10))
+  expect rates_of(items, roster_of([(0, 1)]), day + 9) == [100_000_000, 19_000_000]
+}
+
+test "an emptied substitute's demand passes on at the rate that it had" {
+  var items = milk_and_powder([])
+  items[1].substitutes = [(2, 1)]
+  items.push(Stocked { events: [event(0, :count, 90_010), event(1, :count, 90_000)] })
+  stocks = [100, 101].map(today => supplies_of(items, roster_of([(0, 1)]), today)[2].stock)
+  expect 129 <= stocks[0] - stocks[1] <= 130  // 10 of its own, 100 for milk and 19.09 for powder
+}
+
+test "demand that went past an emptied substitute isn't learned as the next one's own" {
+  var items = milk_and_powder([])
+  items[0].substitutes.push((2, 1))
+  items.push(Stocked { events: [event(0, :count, 9_000)] + issues(1, 12, 5) + issues(13, 20, 105) })
+  expect rates_of(items, roster_of([(0, 1)]), 21)[2] == 5_000_000
+}
+
+// Because of the third item, the powder has only been seen while it may have been standing in.
+test "the day that emptied a substitute takes nothing off its rate on the day after" {
+  powder = [event(0, :count, 3_600)] + issues(1, 4, 100) + [event(4, :count, 2_000)]
+  milk = [event(0, :count, 1_200)] + issues(1, 4, 200) + [event(4, :count, 0)]
+  items = [
+    Stocked { events: powder },
+    Stocked { events: milk, substitutes: [(0, 0.5)] },
+    Stocked { events: [event(0, :count, 0)], substitutes: [(0, 1)] },
+  ]
+
+  expect rates_of(items, roster_of([(0, 1), (5, 4)]), each(5, 6))[0] == 400_000_000
+}
+
 test "the largest use, ratio and population don't overflow while a substitute stands in" {
   most = 100_000_000_000
   milk = Stocked {

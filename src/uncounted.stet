@@ -6,22 +6,68 @@ import ./daily { Row }
 import ./projection { Fallback, Supply }
 import ./rates { Rate, per_thousandth }
 import ./roster { People, Roster }
-import ./stand_ins { History }
+import ./stand_ins { History, Presence }
+import ./usage { Usage }
 
-data Posted { day: Day, issues: Size, closing: Int }
+data Posted { day: Day, issues: Size, lowest: Int, closing: Int }
 
 // An item's books for the day of its last count, and for each later day that has entries.
-pub type Tail { days: List<Posted> }
+// `unwritten` is the share of its use that isn't written down, if it has any known use.
+pub type Tail { days: List<Posted>, unwritten: Int? }
 
-pub fn Tail.of(rows: [Row], today: Day) -> Tail {
+pub fn Tail.of(rows: [Row], observed: Usage, today: Day) -> Tail {
   if rows.is_empty() {
-    return Tail { days: [Posted { day: today, issues: 0, closing: 0 }] }
+    return Tail { days: [Posted { day: today, issues: 0, lowest: 0, closing: 0 }], unwritten: none }
   }
 
   since = rows[(rows.find_last_where(row => row.has_count) else 0)..]
   kept =
     since.filter(row => row.day == since[0].day or row.receipts + row.issues + row.spoilage > 0)
-  Tail { days: kept.map(row => Posted { day: row.day, issues: row.issues, closing: row.closing }) }
+  Tail {
+    days: kept.map(row => Posted {
+      day: row.day,
+      issues: row.issues,
+      lowest: row.lowest,
+      closing: row.closing,
+    }),
+    unwritten: if observed.total() > 0 {
+      rates.share(observed.lost, observed.total())
+    } else {
+      none
+    },
+  }
+}
+
+// Takes standing in off the supplies' rates and stocks, and adds the days when it had emptied a
+// shelf to the histories. `rows_of` returns the rows of an item's own books.
+pub fn allow_for_standing_in(
+  edit supplies: [Supply],
+  edit histories: [History],
+  tails: [Tail],
+  roster: Roster,
+  today: Day,
+  rows_of: fn(Size) -> List<Row>,
+) {
+  fallbacks = supplies.map(supply => copy supply.fallbacks)
+
+  // An item's empty days change its rate, and so the demand that it passes on, which may empty
+  // another. No round takes back a day, so they come to an end. The tails' shares stay as they are,
+  // or a day that's found empty would make the shelf seem to have lasted past it.
+  loop {
+    own_rates = stand_ins.own_rates(histories, fallbacks, roster, today, rows_of)
+    for item, own_rate in own_rates { supplies[item].rate = own_rate }
+    shelves = replay(supplies, histories, tails, roster, today)
+    for item, stock in stocks(supplies, tails, shelves) { supplies[item].stock = stock }
+
+    var is_settled = true
+    for item, shelf in shelves {
+      if histories[item].knows(shelf.counted + 1, shelf.days) { continue }
+      histories[item].revise(shelf.counted + 1, shelf.days, rows_of(item), today)
+      is_settled = false
+    }
+
+    if is_settled { return }
+  }
 }
 
 // One item's shelf during the replay. Its amounts are in billionths.
@@ -29,31 +75,24 @@ data Replayed {
   counted: Day,
   rate: Rate,
   loss_rate: Rate,
-  unwritten: Int?,  // the share of its use that isn't written down, if it has any known use
+  unwritten: Int?,
 
-  latest: Size = 0,   // where the replay has got to in the item's tail
-  missing: i128 = 0,  // how much of what the books hold has gone
+  days: List<Presence> = [],  // one for each day since its count
+  latest: Size = 0,           // where the replay has got to in the item's tail
+  missing: i128 = 0,          // how much of what the books hold has gone
   left: i128 = 0,
   has_stock: Bool = false,
   shortfall: i128 = 0,  // the day's own demand that it couldn't meet
 }
 
-// Returns each item's stock, less what has gone unwritten while it stood in for others. The
-// supplies have each item's own rate, and its stock as if nothing had passed to it.
-pub fn stocks(
-  supplies: [Supply],
-  histories: [History],
-  tails: [Tail],
-  roster: Roster,
-  today: Day,
-) -> List<Size> {
+// Returns each item's stock, less what has gone unwritten while it stood in for others.
+fn stocks(supplies: [Supply], tails: [Tail], shelves: [Replayed]) -> List<Size> {
   claim result.size == supplies.size
   claim every item in 0..supplies.size {
     result[item] == supplies[item].stock
       or (result[item] < supplies[item].stock and is_substitute(supplies, item))
   }
 
-  shelves = replay(supplies, histories, tails, roster, today)
   var found = supplies.map(supply => supply.stock)
   for supply in supplies {
     for fallback in supply.fallbacks {
@@ -78,13 +117,15 @@ fn replay(
   today: Day,
 ) -> List<Replayed> {
   var shelves = List.filled_by(supplies.size, item => {
-    observed = histories[item].observed
-    unwritten = rates.share(observed.lost, observed.total())
+    unwritten = tails[item].unwritten
     Replayed {
       counted: tails[item].days[0].day,
       rate: supplies[item].rate,
-      loss_rate: min(observed.lost, supplies[item].rate * unwritten / rates.all),
-      unwritten: if observed.total() > 0 { unwritten } else { none },
+      loss_rate: min(
+        histories[item].observed.lost,
+        supplies[item].rate * (unwritten else 0) / rates.all,
+      ),
+      unwritten,
     }
   })
 
@@ -102,6 +143,9 @@ fn replay(
     }
 
     for item, supply in supplies { pass_on(edit shelves, item, supply.fallbacks, day) }
+    for item, edit shelf in shelves {
+      if day > shelf.counted { shelf.days.push(shelf.presence(tails[item], day)) }
+    }
   }
 
   shelves
@@ -124,6 +168,19 @@ fn Replayed.serve(edit self, tail: Tail, day: Day, people: People) {
   @left = held - @missing
   @has_stock = @left > 0
   @shortfall = if @has_stock { 0 } else { max(@rate * people - issued - left, 0) }
+}
+
+// As with an item's own losses, a delivery doesn't hide that the shelf was empty before it came.
+fn Replayed.presence(self, tail: Tail, day: Day) -> Presence {
+  posted = tail.days[@latest]
+  (issues, lowest) = if posted.day == day {
+    (posted.issues, posted.lowest)
+  } else {
+    (0, posted.closing)
+  }
+
+  if i128(lowest) * per_thousandth > @missing { return :stocked }
+  if @has_stock or issues > 0 { :short } else { :out }
 }
 
 // Passes an item's shortfall to those of its fallbacks that have stock.
