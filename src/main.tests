@@ -538,6 +538,17 @@ test "a substitute that standing in has emptied keeps its rate" {
   })
 }
 
+test "the days since standing in emptied a shelf are shown as unavailable" {
+  with_station(() => {
+    empty_the_powder(-40)
+    days = person("ann").get("/items/powder/days")
+    expect days.text_at("days.15.date") == date(-35)
+    expect column(days, "days", "available") + " "
+      == "false " + "true ".repeat(14) + "false ".repeat(36)
+    expect days.json_at("days.50.closing") == "40.000"
+  })
+}
+
 // Everyone shares one station, so both of the access test's customers are the same crew.
 fn set_up_crew(_name: Str) -> Customer {
   stock_the_dairy()
