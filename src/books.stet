@@ -9,12 +9,17 @@ import ./calendar { Day }
 import ./daily { Row }
 import ./ledger { Event, Period }
 import ./roster { Roster }
-import ./state { database }
-import ./usage
+import ./state { database, State }
+import ./survey
 
 pub fn add_routes(edit router: http.Router<Text>) {
   router.read("GET /items/:code/periods", list_periods)
-  router.read("GET /items/:code/days", list_days)
+
+  // A substitute's days can take as long as the report, if it's joined to every other item.
+  router.with(
+    http.Options { time_limit: 120s },
+    group => group.read("GET /items/:code/days", list_days),
+  )
 }
 
 data PeriodView is Json {
@@ -96,11 +101,11 @@ spec fn DayView.follows(self, before: DayView) -> Bool {
     and @closing.units == before.closing.units + @receipts.units - gone
 }
 
-fn day_views(posted: [Event], roster: Roster, today: Day) -> List<DayView> {
+fn day_views(state: State, code: Str, roster: Roster, today: Day) -> List<DayView> {
   // Up to any date, the days show the whole difference of each period that's over, and no more than
   // the loss of the one that's under way. So no loss grows, shrinks or strays from its period.
   claim every day: Int {
-    events = ledger.opened(copy posted)
+    events = ledger.opened(state.events(code))
     periods = ledger.periods(events)
     extra = shown_by(result, day) - ledger.settled_by(periods, events, day)
     0 <= extra <= ledger.pending_on(periods, events, day)
@@ -108,7 +113,7 @@ fn day_views(posted: [Event], roster: Roster, today: Day) -> List<DayView> {
 
   claim every i in 1..result.size { result[i].follows(result[i - 1]) }
 
-  rows = usage.likely_rows(posted, roster, today)
+  rows = survey.rows_of(state, code, roster, today)
   views = rows.map(day_view)
   prove every day: Int { shown_by(views, day) == daily.unexplained_by(rows, day) }
   views
@@ -120,6 +125,6 @@ fn list_days(_: SignedIn<Text>, request: Request, code: Str) -> Days {
   today = calendar.today()
   database.read(request, state => {
     if not state.items.has(code) { fail error.not_found() }
-    Days { days: day_views(state.events(code), state.roster(), today) }
+    Days { days: day_views(state, code, state.roster(), today) }
   })
 }

@@ -47,4 +47,25 @@ pub fn fallbacks(links: Links, code: Str) -> List<Substitute>? {
   found
 }
 
+// Returns an item, and all that are joined to it by substitutes in either direction. No others
+// have a bearing on its stock or use.
+pub fn family(links: Links, code: Str) -> Set<Text> {
+  var neighbors = Map<Text, List<Text>>()
+  for item, substitutes in links {
+    for it in substitutes {
+      neighbors.get_or_insert(item, []).push(it.item)
+      neighbors.get_or_insert(it.item, []).push(item)
+    }
+  }
+
+  var found = Set<Text>(), waiting: List<Text> = [code]
+  while waiting.pop() is some(item) {
+    if found.has(item) { continue }
+    found.add(item)
+    if neighbors.get(item) is some(others) { waiting.extend(others) }
+  }
+
+  found
+}
+
 fn chained(first: Ratio, second: Ratio) -> Ratio? { Ratio.of(try first.mul(second, :half_even)) }

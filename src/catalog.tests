@@ -23,6 +23,14 @@ expect fallbacks(chain(2, 1_000), "0") is not none
 expect fallbacks(chain(2, 1_001), "0") is none
 expect fallbacks(chain(2, 0.0001), "0") is none
 
+test "a family has an item's substitutes, and what else they stand in for" {
+  var links = chain(2, 1)
+  links["soy"] = [to("2", 1)]
+  links["tea"] = []
+  expect family(links, "1") == Set.of(["0", "1", "2", "soy"])
+  expect family(links, "tea") == Set.of(["tea"])
+}
+
 type Few = Int where 0 <= it <= 4
 type Halves = Int where 1 <= it <= 6
 

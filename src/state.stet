@@ -63,6 +63,14 @@ pub fn State.links(self) -> Links {
   links
 }
 
+pub fn State.is_substitute(self, code: Str) -> Bool {
+  for row in @items.all() {
+    if row.value().substitutes.any(it => it.item == code) { return true }
+  }
+
+  false
+}
+
 // Returns an item's entries that haven't been voided, in order of time.
 pub fn State.events(self, code: Str) -> List<Event> {
   var events = List<Event>()

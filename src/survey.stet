@@ -1,6 +1,8 @@
 // Gathers what the projection needs to know about every item from the stored data.
 import ./calendar { Day }
 import ./catalog { Item, Links }
+import ./daily { Row }
+import ./ledger
 import ./projection { Fallback, Supply }
 import ./roster { Roster }
 import ./stand_ins { History }
@@ -8,7 +10,14 @@ import ./state { State }
 import ./uncounted { Tail }
 import ./usage
 
-pub data Surveyed { code: Text, item: Item, book_stock: Int, last_count: Moment?, supply: Supply }
+pub data Surveyed {
+  code: Text,
+  item: Item,
+  book_stock: Int,
+  last_count: Moment?,
+  supply: Supply,
+  history: History,
+}
 
 // The items are in order of code, and their fallbacks are positions in the same list.
 pub fn survey(state: State, roster: Roster, today: Day) -> List<Surveyed> {
@@ -22,17 +31,40 @@ pub fn survey(state: State, roster: Roster, today: Day) -> List<Surveyed> {
         or any other in result { other.supply.fallbacks.any(fallback => fallback.item == i) })
   }
 
-  items = state.items.all().to_list()
+  survey_items(state, state.items.all().to_list(), roster, today)
+}
+
+// Returns an item's daily rows, with the same days short as in a survey.
+pub fn rows_of(state: State, code: Str, roster: Roster, today: Day) -> List<Row> {
+  claim daily.is_spread(
+    result,
+    ledger.periods(ledger.opened(state.events(code))),
+    ledger.opened(state.events(code)),
+  )
+  claim daily.is_carried_forward(result)
+
+  rows = usage.likely_rows(state.events(code), roster, today)
+  if not state.is_substitute(code) { return rows }
+
+  family = catalog.family(state.links(), code)
+  items = state.items.all().to_list().filter(((other, _)) => family.has(other))
+  surveyed = survey_items(state, items, roster, today)
+  found = surveyed.first_where(it => it.code == code) else panic("an item is in its own family")
+  found.history.marked(rows)
+}
+
+// The items have to include all of their substitutes.
+fn survey_items(state: State, items: [(Text, Item)], roster: Roster, today: Day) -> List<Surveyed> {
   fallbacks = numbered_fallbacks(state.links(), items.map(((code, _)) => copy code))
-  var surveyed = List<Surveyed>(), histories = List<History>(), tails = List<Tail>()
+  var surveyed = List<Surveyed>(), tails = List<Tail>()
   for position, (code, item) in items {
-    invariant surveyed.size == position and histories.size == position
+    invariant surveyed.size == position
     invariant every i in 0..position {
       its_rows = usage.likely_rows(state.events(items[i].0), roster, today)
       surveyed[i].code == items[i].0
         and surveyed[i].supply.fallbacks == fallbacks[i]
         and surveyed[i].supply.stock == (its_rows.last()?.likely_stock() else 0)
-        and histories[i].observed == usage.learn(its_rows, today)
+        and surveyed[i].history.observed == usage.learn(its_rows, today)
     }
 
     events = state.events(code)
@@ -40,7 +72,6 @@ pub fn survey(state: State, roster: Roster, today: Day) -> List<Surveyed> {
     history = History.of(rows, today)
     rate = history.observed.total()
     tails.push(Tail.of(rows, history.observed, today))
-    histories.push(history)
     surveyed.push(Surveyed {
       code,
       item,
@@ -51,15 +82,20 @@ pub fn survey(state: State, roster: Roster, today: Day) -> List<Surveyed> {
         rate,
         fallbacks: fallbacks[position],
       },
+      history,
     })
   }
 
-  var supplies = surveyed.map(it => copy it.supply)
+  var supplies = surveyed.map(it => copy it.supply), histories = surveyed.map(it => copy it.history)
   uncounted.allow_for_standing_in(edit supplies, edit histories, tails, roster, today, position => {
     usage.likely_rows(state.events(items[position].0), roster, today)
   })
 
-  for position, supply in supplies { surveyed[position].supply = supply }
+  for position, edit it in surveyed {
+    it.supply = supplies[position]
+    it.history = histories[position]
+  }
+
   surveyed
 }
 

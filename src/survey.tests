@@ -8,7 +8,7 @@ import ./state { Entry }
 // An item's entries and substitutes. Its code is its position in a list.
 data Stocked { events: List<Event>, substitutes: List<(Size, Ratio)> = [] }
 
-fn supplies_of(items: [Stocked], roster: Roster, today: Day) -> List<Supply> {
+fn state_of(items: [Stocked]) -> State {
   var state = State {}
   for code, item in items {
     substitutes = item.substitutes.map(((to, ratio)) => Substitute { item: "{to}", ratio })
@@ -25,7 +25,11 @@ fn supplies_of(items: [Stocked], roster: Roster, today: Day) -> List<Supply> {
     }
   }
 
-  survey(state, roster, today).map(it => copy it.supply)
+  state
+}
+
+fn supplies_of(items: [Stocked], roster: Roster, today: Day) -> List<Supply> {
+  survey(state_of(items), roster, today).map(it => copy it.supply)
 }
 
 // Returns each item's rate in billionths.
@@ -287,6 +291,35 @@ test "while nothing is posted, an empty shelf stays so and its rate doesn't fall
     }
 
     earlier = later
+  }
+}
+
+// An item that's counted on days 0 and 2, and then has any entries at all.
+data Drawn { counted: Counted, steps: List<Step> }
+
+// Returns the items, and the day of their last entry.
+fn drawn_station(drawn: [Drawn]) -> (List<Stocked>, Day) {
+  items = List.filled_by(drawn.size, i => {
+    Drawn { counted, steps } = drawn[i]
+    left = counted.stock * 4
+    events = [event(0, :count, left + 2 * counted.use), event(2, :count, left)][..]
+      + events_of(steps).map(it => event(it.day + 2, it.kind, it.quantity))
+    Stocked { ..counted.stocked(i), events }
+  })
+
+  (items, items.map(it => it.events[it.events.size - 1].day).max() else 0)
+}
+
+test "an item's days are those that the report learns from, and are short if it has no stock" (
+  drawn: [Drawn; 4],
+  wait: Pause,
+) {
+  (items, last_day) = drawn_station(drawn)
+  (state, roster, today) = (state_of(items), roster_of([(0, 1), (5, 2)]), last_day + wait - 1)
+  for it in survey(state, roster, today) {
+    rows = rows_of(state, it.code, roster, today)
+    expect usage.learn(rows, today) == it.history.observed
+    if it.supply.stock == 0 { expect rows[rows.size - 1].is_short }
   }
 }
 
