@@ -22,7 +22,8 @@ pub spec fn accounts_for(rate: Int, days: [Observation], returned: Int) -> Bool 
 
 // Returns the lowest rate that accounts for the use, less what was `returned`. That's the average
 // of the complete days, and of those others that are above that same average.
-pub fn estimate(days: [Observation], returned: Size = 0) -> Rate {
+pub fn estimate(days: [Observation], returned: i128 = 0) -> Rate {
+  require returned >= 0
   claim accounts_for(result, days, returned)
   claim every lower: i128 {
     if 0 <= lower < result { not accounts_for(lower, days, returned) }
@@ -37,7 +38,7 @@ pub fn estimate(days: [Observation], returned: Size = 0) -> Rate {
     }
 
     (taken, person_days) = evidence(days, rate)
-    used = taken - i128(returned) * per_thousandth
+    used = taken - returned * per_thousandth
     if used <= rate * person_days { return rate }
     rate = (used + person_days - 1) / person_days
   }

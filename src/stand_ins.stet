@@ -71,7 +71,9 @@ pub fn History.revise(
     @days[at] = scarcer(@days[at], seen)
   }
 
-  self = History { ..History.of(@marked(rows), today), days: @days }
+  learned = History.of(@marked(rows), today)
+  @basis = learned.basis
+  @observed = learned.observed
 }
 
 // Returns the item's own rows, on which the days that standing in had emptied it are short too.

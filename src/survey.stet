@@ -19,42 +19,29 @@ pub data Surveyed {
   history: History,
 }
 
-// The items are in order of code, and their fallbacks are positions in the same list.
-pub fn survey(state: State, roster: Roster, today: Day) -> List<Surveyed> {
-  claim result.size == state.items.entries().size
+// The items are in order of code, and their fallbacks are positions in the same list. One family
+// can be surveyed by itself, with the same results.
+pub fn survey(
+  state: State,
+  roster: Roster,
+  today: Day,
+  family: Set<Text>? = none,
+) -> List<Surveyed> {
+  claim if family is none {
+    result.size == state.items.entries().size
+      and every i, it in result { it.code == state.items.entries()[i].0 }
+  }
+
   claim every i, it in result {
     rows = usage.likely_rows(state.events(it.code), roster, today)
     stock = rows.last()?.likely_stock() else 0
-    it.code == state.items.entries()[i].0
-      and it.supply.stock <= stock
+    it.supply.stock <= stock
       and ((it.supply.stock == stock and it.supply.rate == usage.learn(rows, today).total())
         or any other in result { other.supply.fallbacks.any(fallback => fallback.item == i) })
   }
 
-  survey_items(state, state.items.all().to_list(), roster, today)
-}
-
-// Returns an item's daily rows, with the same days short as in a survey.
-pub fn rows_of(state: State, code: Str, roster: Roster, today: Day) -> List<Row> {
-  claim daily.is_spread(
-    result,
-    ledger.periods(ledger.opened(state.events(code))),
-    ledger.opened(state.events(code)),
-  )
-  claim daily.is_carried_forward(result)
-
-  rows = usage.likely_rows(state.events(code), roster, today)
-  if not state.is_substitute(code) { return rows }
-
-  family = catalog.family(state.links(), code)
-  items = state.items.all().to_list().filter(((other, _)) => family.has(other))
-  surveyed = survey_items(state, items, roster, today)
-  found = surveyed.first_where(it => it.code == code) else panic("an item is in its own family")
-  found.history.marked(rows)
-}
-
-// The items have to include all of their substitutes.
-fn survey_items(state: State, items: [(Text, Item)], roster: Roster, today: Day) -> List<Surveyed> {
+  var items = state.items.all().to_list()
+  if family is some(codes) { items.retain(((code, _)) => codes.has(code)) }
   fallbacks = numbered_fallbacks(state.links(), items.map(((code, _)) => copy code))
   var surveyed = List<Surveyed>(), tails = List<Tail>()
   for position, (code, item) in items {
@@ -97,6 +84,23 @@ fn survey_items(state: State, items: [(Text, Item)], roster: Roster, today: Day)
   }
 
   surveyed
+}
+
+// Returns an item's daily rows, with the same days short as in a survey.
+pub fn rows_of(state: State, code: Str, roster: Roster, today: Day) -> List<Row> {
+  claim daily.is_spread(
+    result,
+    ledger.periods(ledger.opened(state.events(code))),
+    ledger.opened(state.events(code)),
+  )
+  claim daily.is_carried_forward(result)
+
+  rows = usage.likely_rows(state.events(code), roster, today)
+  if not state.is_substitute(code) { return rows }
+
+  surveyed = survey(state, roster, today, family: catalog.family(state.links(), code))
+  found = surveyed.first_where(it => it.code == code) else panic("an item is in its own family")
+  found.history.marked(rows)
 }
 
 fn numbered_fallbacks(links: Links, codes: [Text]) -> List<List<Fallback>> {

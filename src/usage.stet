@@ -66,7 +66,8 @@ fn usual_issues(rows: [Row], today: Day) -> Rate {
 }
 
 fn usual_loss(rows: [Row], spare: Size = 0) -> Rate {
-  rates.estimate(rows.map(row => loss_on(row)), spare + rows.sum(row => miscounted_on(row)))
+  miscounted = rows.sum(row => i128(miscounted_on(row)))
+  rates.estimate(rows.map(row => loss_on(row)), returned: miscounted + spare)
 }
 
 // Taking an unavailable day out of the books never raises the estimate. So putting one in, or any
