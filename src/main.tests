@@ -549,6 +549,16 @@ test "the days since standing in emptied a shelf are shown as unavailable" {
   })
 }
 
+test "a substitute that hasn't been needed has the likely stock of its own books" {
+  with_station(() => {
+    add_counted("powder", [(-20, 70), (-10, 60)])
+    add_counted("milk", [(-20, 1_000), (-10, 900)])
+    expect reported("likely_stock") == "800.000 50.000"
+    _ = put_with_substitute("milk", "powder", "0.1")
+    expect reported("likely_stock") == "800.000 50.000"
+  })
+}
+
 // Everyone shares one station, so both of the access test's customers are the same crew.
 fn set_up_crew(_name: Str) -> Customer {
   stock_the_dairy()

@@ -32,6 +32,10 @@ pub type History {
 
 pub fn History.of(rows: [Row], today: Day) -> History {
   claim result.observed == usage.learn(rows, today)
+  claim every day: Int {
+    at = day - (rows.first()?.day else today)
+    result.was_short(day) == (0 <= at < rows.size and rows[at].is_short)
+  }
 
   var basis = Basis {}
   for row in rows {
@@ -66,6 +70,10 @@ pub fn History.revise(
   take rows: List<Row>,
   today: Day,
 ) {
+  claim every day: Int {
+    if (old self).was_short(day) { @was_short(day) }
+  }
+
   for offset, seen in found {
     at = first_day - @first_day + offset
     @days[at] = scarcer(@days[at], seen)
@@ -95,6 +103,16 @@ table scarcer(known: Presence, seen: Presence) -> Presence {
   _    | :out   => :out
   _    | :short => :short
   _    | _      => known
+}
+
+pub spec fn History.was_short(self, day: Int) -> Bool {
+  @days.get(day - @first_day) is some(:short | :out)
+}
+
+pub fn History.last_short_day(self) -> Int? {
+  claim if result is some(day) { @was_short(day) }
+
+  @first_day + try @days.find_last_where(it => it is :short | :out)
 }
 
 // On a day before an item's books begin, neither of these is true.

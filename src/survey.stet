@@ -19,6 +19,8 @@ pub data Surveyed {
   history: History,
 }
 
+spec fn Surveyed.leads_to(self, item: Int) -> Bool { @supply.fallbacks.any(it => it.item == item) }
+
 // The items are in order of code, and their fallbacks are positions in the same list. One family
 // can be surveyed by itself, with the same results.
 pub fn survey(
@@ -32,12 +34,19 @@ pub fn survey(
       and every i, it in result { it.code == state.items.entries()[i].0 }
   }
 
+  // An item is as its own books have it, unless something leads to it. Even then only its rate may
+  // differ, unless something that leads to it has been unavailable since its last count.
   claim every i, it in result {
     rows = usage.likely_rows(state.events(it.code), roster, today)
     stock = rows.last()?.likely_stock() else 0
+    counted = uncounted.last_count_day(rows, today)
     it.supply.stock <= stock
-      and ((it.supply.stock == stock and it.supply.rate == usage.learn(rows, today).total())
-        or any other in result { other.supply.fallbacks.any(fallback => fallback.item == i) })
+      and (it.supply.rate == usage.learn(rows, today).total()
+        or any other in result { other.leads_to(i) })
+      and ((it.supply.stock == stock and it.history == History.of(rows, today))
+        or any other in result {
+          other.leads_to(i) and any day: Int { day > counted and other.history.was_short(day) }
+        })
   }
 
   var items = state.items.all().to_list()
@@ -45,13 +54,15 @@ pub fn survey(
   fallbacks = numbered_fallbacks(state.links(), items.map(((code, _)) => copy code))
   var surveyed = List<Surveyed>(), tails = List<Tail>()
   for position, (code, item) in items {
-    invariant surveyed.size == position
+    invariant surveyed.size == position and tails.size == position
     invariant every i in 0..position {
       its_rows = usage.likely_rows(state.events(items[i].0), roster, today)
       surveyed[i].code == items[i].0
         and surveyed[i].supply.fallbacks == fallbacks[i]
         and surveyed[i].supply.stock == (its_rows.last()?.likely_stock() else 0)
+        and surveyed[i].history == History.of(its_rows, today)
         and surveyed[i].history.observed == usage.learn(its_rows, today)
+        and tails[i].counted == uncounted.last_count_day(its_rows, today)
     }
 
     events = state.events(code)
@@ -74,13 +85,40 @@ pub fn survey(
   }
 
   var supplies = surveyed.map(it => copy it.supply), histories = surveyed.map(it => copy it.history)
-  uncounted.allow_for_standing_in(edit supplies, edit histories, tails, roster, today, position => {
-    usage.likely_rows(state.events(items[position].0), roster, today)
-  })
+  uncounted.allow_for_standing_in(
+    edit supplies,
+    edit histories,
+    fallbacks,
+    tails,
+    roster,
+    today,
+    position => {
+      usage.likely_rows(state.events(items[position].0), roster, today)
+    },
+  )
 
   for position, edit it in surveyed {
     it.supply = supplies[position]
     it.history = histories[position]
+  }
+
+  prove every i in 0..surveyed.size {
+    surveyed[i].supply.fallbacks == fallbacks[i] and surveyed[i].history == histories[i]
+  }
+
+  prove every i in 0..surveyed.size {
+    if stand_ins.is_fallback(fallbacks, i) {
+      any other in surveyed { other.leads_to(i) }
+    }
+  }
+
+  prove every i in 0..surveyed.size {
+    if uncounted.is_wanted(i, tails[i].counted, fallbacks, histories) {
+      stand_ins.is_fallback(fallbacks, i) and any other in surveyed {
+        other.leads_to(i)
+          and any day: Int { day > tails[i].counted and other.history.was_short(day) }
+      }
+    }
   }
 
   surveyed

@@ -323,6 +323,27 @@ test "an item's days are those that the report learns from, and are short if it 
   }
 }
 
+test "a substitute starts from its own books if nothing was unavailable since its last count" (
+  drawn: [Drawn; 4],
+  wait: Pause,
+) {
+  (items, last_day) = drawn_station(drawn)
+  (state, roster, today) = (state_of(items), roster_of([(0, 1), (5, 2)]), last_day + wait - 1)
+  supplies = supplies_of(items, roster, today)
+  alone = supplies_of(items.map(it => Stocked { events: it.events }), roster, today)
+  tables = List.filled_by(4, i => rows_of(state, "{i}", roster, today))
+  for i, item in items {
+    counted = item.events.last_where(it => it.kind is :count)?.day else 0
+    var is_wanted = false
+    for other, supply in supplies {
+      was_unavailable = tables[other].any(row => row.is_short and row.day > counted)
+      if was_unavailable and supply.fallbacks.any(it => it.item == i) { is_wanted = true }
+    }
+
+    if not is_wanted { expect supplies[i].stock == alone[i].stock }
+  }
+}
+
 // What's likely left of some powder on day 20, when one person has been without milk since day 10.
 fn powder_left(milk: [Event], powder: [Event]) -> Int {
   items = [Stocked { events: copy milk, substitutes: [(1, 0.1)] }, Stocked { events: copy powder }]

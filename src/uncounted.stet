@@ -13,17 +13,29 @@ data Posted { day: Day, issues: Size, lowest: Int, closing: Int }
 
 // An item's books for the day of its last count, and for each later day that has entries.
 // `unwritten` is the share of its use that isn't written down, if it has any known use.
-pub type Tail { days: List<Posted>, unwritten: Int? }
+pub type Tail { pub readonly counted: Day, days: List<Posted>, unwritten: Int? }
+
+// With no count, it's the day when the books open.
+pub spec fn last_count_day(rows: [Row], today: Day) -> Int {
+  rows.get(rows.find_last_where(row => row.has_count) else 0)?.day else today
+}
 
 pub fn Tail.of(rows: [Row], observed: Usage, today: Day) -> Tail {
+  claim result.counted == last_count_day(rows, today)
+
   if rows.is_empty() {
-    return Tail { days: [Posted { day: today, issues: 0, lowest: 0, closing: 0 }], unwritten: none }
+    return Tail {
+      counted: today,
+      days: [Posted { day: today, issues: 0, lowest: 0, closing: 0 }],
+      unwritten: none,
+    }
   }
 
   since = rows[(rows.find_last_where(row => row.has_count) else 0)..]
   kept =
     since.filter(row => row.day == since[0].day or row.receipts + row.issues + row.spoilage > 0)
   Tail {
+    counted: since[0].day,
     days: kept.map(row => Posted {
       day: row.day,
       issues: row.issues,
@@ -38,36 +50,104 @@ pub fn Tail.of(rows: [Row], observed: Usage, today: Day) -> Tail {
   }
 }
 
+// Whether something that leads to an item was unavailable on a day after `counted`.
+pub spec fn is_wanted(
+  item: Int,
+  counted: Int,
+  fallbacks: [List<Fallback>],
+  histories: [History],
+) -> Bool {
+  any other in 0..min(fallbacks.size, histories.size) {
+    fallbacks[other].any(it => it.item == item)
+      and any day: Int { day > counted and histories[other].was_short(day) }
+  }
+}
+
 // Takes standing in off the supplies' rates and stocks, and adds the days when it had emptied a
 // shelf to the histories. `rows_of` returns the rows of an item's own books.
 pub fn allow_for_standing_in(
   edit supplies: [Supply],
   edit histories: [History],
+  fallbacks: [List<Fallback>],
   tails: [Tail],
   roster: Roster,
   today: Day,
   rows_of: fn(Size) -> List<Row>,
 ) {
-  fallbacks = supplies.map(supply => copy supply.fallbacks)
+  require supplies.size == histories.size == fallbacks.size == tails.size
+  claim every item in 0..supplies.size {
+    (was, now) = ((old supplies)[item], supplies[item])
+    now.fallbacks == was.fallbacks
+      and now.stock <= was.stock
+      and (now.rate == histories[item].observed.total() or stand_ins.is_fallback(fallbacks, item))
+      and ((now.stock == was.stock and histories[item] == (old histories)[item])
+        or is_wanted(item, tails[item].counted, fallbacks, histories))
+  }
 
   // An item's empty days change its rate, and so the demand that it passes on, which may empty
   // another. No round takes back a day, so they come to an end. The tails' shares stay as they are,
   // or a day that's found empty would make the shelf seem to have lasted past it.
   loop {
-    own_rates = stand_ins.own_rates(histories, fallbacks, roster, today, rows_of)
-    for item, own_rate in own_rates { supplies[item].rate = own_rate }
-    shelves = replay(supplies, histories, tails, roster, today)
-    for item, stock in stocks(supplies, tails, shelves) { supplies[item].stock = stock }
-
-    var is_settled = true
-    for item, shelf in shelves {
-      if histories[item].knows(shelf.counted + 1, shelf.days) { continue }
-      histories[item].revise(shelf.counted + 1, shelf.days, rows_of(item), today)
-      is_settled = false
+    invariant every item in 0..supplies.size {
+      (was, now) = ((old supplies)[item], supplies[item])
+      now.fallbacks == was.fallbacks
+        and now.stock <= was.stock
+        and ((now.stock == was.stock and histories[item] == (old histories)[item])
+          or is_wanted(item, tails[item].counted, fallbacks, histories))
     }
 
-    if is_settled { return }
+    own_rates = stand_ins.own_rates(histories, fallbacks, roster, today, rows_of)
+    for item, own_rate in own_rates { supplies[item].rate = own_rate }
+    wanted = wanted_items(fallbacks, histories, tails)
+    shelves = replay(supplies, wanted, histories, tails, roster, today)
+    for item, stock in stocks(supplies, wanted, tails, shelves) { supplies[item].stock = stock }
+    if not revise(edit histories, wanted, shelves, today, rows_of) { return }
   }
+}
+
+// Returns whether each item may have stood in since its last count. The others' own books stand.
+fn wanted_items(fallbacks: [List<Fallback>], histories: [History], tails: [Tail]) -> List<Bool> {
+  claim result.size == tails.size
+  claim every item in 0..tails.size {
+    if result[item] { is_wanted(item, tails[item].counted, fallbacks, histories) }
+  }
+
+  var found = List.filled(tails.size, false)
+  for other, list in fallbacks {
+    day = histories[other].last_short_day() else continue
+    for fallback in list {
+      if day > tails[fallback.item].counted { found[fallback.item] = true }
+    }
+  }
+
+  found
+}
+
+// Adds the empty days that a replay found to the histories, and returns whether any were new.
+fn revise(
+  edit histories: [History],
+  wanted: [Bool],
+  shelves: [Replayed],
+  today: Day,
+  rows_of: fn(Size) -> List<Row>,
+) -> Bool {
+  require wanted.size == histories.size
+  claim every item in 0..histories.size {
+    (was, now) = ((old histories)[item], histories[item])
+    (now == was or (result and wanted[item])) and every day: Int {
+      if was.was_short(day) { now.was_short(day) }
+    }
+  }
+
+  var has_news = false
+  for item, edit history in histories {
+    shelf = shelves[item]
+    if not wanted[item] or history.knows(shelf.counted + 1, shelf.days) { continue }
+    history.revise(shelf.counted + 1, shelf.days, rows_of(item), today)
+    has_news = true
+  }
+
+  has_news
 }
 
 // One item's shelf during the replay. Its amounts are in billionths.
@@ -77,7 +157,7 @@ data Replayed {
   loss_rate: Rate,
   unwritten: Int?,
 
-  days: List<Presence> = [],  // one for each day since its count
+  days: List<Presence> = [],  // one for each day since its count, if it's wanted
   latest: Size = 0,           // where the replay has got to in the item's tail
   missing: i128 = 0,          // how much of what the books hold has gone
   left: i128 = 0,
@@ -86,31 +166,23 @@ data Replayed {
 }
 
 // Returns each item's stock, less what has gone unwritten while it stood in for others.
-fn stocks(supplies: [Supply], tails: [Tail], shelves: [Replayed]) -> List<Size> {
+fn stocks(supplies: [Supply], wanted: [Bool], tails: [Tail], shelves: [Replayed]) -> List<Size> {
   claim result.size == supplies.size
   claim every item in 0..supplies.size {
-    result[item] == supplies[item].stock
-      or (result[item] < supplies[item].stock and is_substitute(supplies, item))
+    result[item] == supplies[item].stock or (result[item] < supplies[item].stock and wanted[item])
   }
 
-  var found = supplies.map(supply => supply.stock)
-  for supply in supplies {
-    for fallback in supply.fallbacks {
-      days = tails[fallback.item].days
-      left = days[days.size - 1].closing - Int(shelves[fallback.item].missing / per_thousandth)
-      found[fallback.item] = min(found[fallback.item], max(left, 0))
-    }
-  }
-
-  found
-}
-
-spec fn is_substitute(supplies: [Supply], item: Int) -> Bool {
-  any supply in supplies { supply.fallbacks.any(it => it.item == item) }
+  List.filled_by(supplies.size, item => {
+    if not wanted[item] { return supplies[item].stock }
+    days = tails[item].days
+    left = days[days.size - 1].closing - Int(shelves[item].missing / per_thousandth)
+    min(supplies[item].stock, max(left, 0))
+  })
 }
 
 fn replay(
   supplies: [Supply],
+  wanted: [Bool],
   histories: [History],
   tails: [Tail],
   roster: Roster,
@@ -119,7 +191,7 @@ fn replay(
   var shelves = List.filled_by(supplies.size, item => {
     unwritten = tails[item].unwritten
     Replayed {
-      counted: tails[item].days[0].day,
+      counted: tails[item].counted,
       rate: supplies[item].rate,
       loss_rate: min(
         histories[item].observed.lost,
@@ -144,7 +216,7 @@ fn replay(
 
     for item, supply in supplies { pass_on(edit shelves, item, supply.fallbacks, day) }
     for item, edit shelf in shelves {
-      if day > shelf.counted { shelf.days.push(shelf.presence(tails[item], day)) }
+      if wanted[item] and day > shelf.counted { shelf.days.push(shelf.presence(tails[item], day)) }
     }
   }
 
