@@ -499,7 +499,7 @@ test "counts that come out low and then right again aren't learned as use" {
     expect column(periods, "periods", "unexplained") == "30.000 -30.000 30.000 -30.000"
     expect reported("per_person_day") == "0.200000000"
     expect reported("likely_stock") == "920.000" and reported("left_at_ship") == "320.000"
-    expect person("ann").get("/report").int_at("shortages.size") == 0
+    expect person("ann").get("/report").int_at("shortages.size") == 0 and reported("doubts") == "[]"
   })
 }
 
@@ -508,6 +508,7 @@ test "a surplus comes off losses if it's at most a tenth of the count" {
     add_counted("tea", [(-20, 1_200), (-10, 900), (0, 1_000)])
     add_counted("tea-2", [(-20, 1_200), (-10, 899), (0, 1_000)])
     expect reported("per_person_day") == "1.000000000 1.505000000"
+    expect reported("doubts") == `[] ["large_surplus"]`
   })
 }
 
@@ -516,7 +517,7 @@ test "a surplus cancels no issue, and no loss if the shelf would have emptied" {
     add_counted("juice", [(-100, 300), (-90, 200), (0, 210)])
     add_counted("oil", [(-11, 1_000), (-1, 1_000)])
     post_issues("oil", -10, -1, 2)
-    expect reported("per_person_day") == "1.000000000 0.200000000"
+    expect reported("per_person_day") == "1.000000000 0.200000000" and reported("doubts") == "[] []"
   })
 }
 
@@ -556,6 +557,42 @@ test "a substitute that hasn't been needed has the likely stock of its own books
     expect reported("likely_stock") == "800.000 50.000"
     _ = put_with_substitute("milk", "powder", "0.1")
     expect reported("likely_stock") == "800.000 50.000"
+  })
+}
+
+test "a large surplus is doubted until the wrong count is voided" {
+  with_station(() => {
+    add_counted("rice", [(-61, 1_000), (-1, 940)])
+    post_issues("rice", -60, -1, 1)
+    slip = post("rice", date(-31), "count", 470)
+    expect reported("doubts") == `["large_surplus"]`
+    _ = person("ann").post("/items/rice/entries/{slip}/void", "")
+    expect reported("per_person_day") == "0.100000000" and reported("doubts") == "[]"
+  })
+}
+
+test "a rate that no day of full stock has shown is doubted" {
+  with_station(() => {
+    add_counted("cocoa", [(-90, 300), (0, 0)])
+    _ = put_item("salt")
+    add_counted("sugar", [(-1, 300)])
+    for day in [-100, -75, -50, -25] { post_issues("sugar", day, day, 25) }
+    expect reported("doubts")
+      == `["no_whole_day","loss_unmeasured"] [] ["no_whole_day","large_surplus"]`
+  })
+}
+
+test "spoilage is doubted if it's more than a tenth of the issues" {
+  with_station(() => {
+    for (code, quantity) in [("apples", "10"), ("pears", "10.001")] {
+      add_counted(code, [(-11, 600)])
+      post_issues(code, -10, -1, 10)
+      at = json.quote("{date(-5)}T12:00:00Z")
+      spoiled = `{"kind":"spoilage","quantity":` + quantity + `,"at":` + at + `}`
+      expect person("ann").post("/items/{code}/entries", spoiled).status() == 201
+    }
+
+    expect reported("doubts") == `[] ["spoilage"]`
   })
 }
 

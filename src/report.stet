@@ -7,6 +7,7 @@ import server/verbs { Verbs }
 import ./access { Quartermaster }
 import ./amounts { figure, rate_figure }
 import ./calendar { Day, date_of }
+import ./doubts { Doubt }
 import ./projection { Outlook }
 import ./state { database, State }
 import ./survey { Surveyed }
@@ -78,6 +79,7 @@ data Line {
   demand: Number,
   used_as_substitute: Number,
   left_at_ship: Number,
+  doubts: List<Doubt>,
 }
 
 Line is Json { writes_null = true }
@@ -169,5 +171,6 @@ fn line(surveyed: Surveyed, outlook: Outlook) -> Line {
     demand: figure(outlook.shelf.demand),
     used_as_substitute: figure(outlook.shelf.lent),
     left_at_ship: figure(outlook.shelf.left),
+    doubts: surveyed.doubts,
   }
 }

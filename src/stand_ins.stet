@@ -105,6 +105,9 @@ table scarcer(known: Presence, seen: Presence) -> Presence {
   _    | _      => known
 }
 
+// Whether the item was available on any day before today, with people there.
+pub fn History.has_whole_day(self) -> Bool { @basis.whole > 0 }
+
 pub spec fn History.was_short(self, day: Int) -> Bool {
   @days.get(day - @first_day) is some(:short | :out)
 }
@@ -183,7 +186,7 @@ pub fn own_rates(
   unshared = List.filled_by(histories.size, item => {
     history = histories[item]
     if not is_shared[item].has(true) {
-      return Unshared { usage: history.observed, has_whole_day: history.basis.whole > 0 }
+      return Unshared { usage: history.observed, has_whole_day: history.has_whole_day() }
     }
 
     all_rows = history.marked(rows_of(item))

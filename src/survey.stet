@@ -2,6 +2,7 @@
 import ./calendar { Day }
 import ./catalog { Item, Links }
 import ./daily { Row }
+import ./doubts { Doubt }
 import ./ledger
 import ./projection { Fallback, Supply }
 import ./roster { Roster }
@@ -17,6 +18,7 @@ pub data Surveyed {
   last_count: Moment?,
   supply: Supply,
   history: History,
+  doubts: List<Doubt>,
 }
 
 spec fn Surveyed.leads_to(self, item: Int) -> Bool { @supply.fallbacks.any(it => it.item == item) }
@@ -81,6 +83,7 @@ pub fn survey(
         fallbacks: fallbacks[position],
       },
       history,
+      doubts: doubts.in_books(events, rows),
     })
   }
 
@@ -100,6 +103,7 @@ pub fn survey(
   for position, edit it in surveyed {
     it.supply = supplies[position]
     it.history = histories[position]
+    if it.supply.rate > 0 and not it.history.has_whole_day() { it.doubts.insert(0, :no_whole_day) }
   }
 
   prove every i in 0..surveyed.size {

@@ -344,6 +344,51 @@ test "a substitute starts from its own books if nothing was unavailable since it
   }
 }
 
+// The doubts as README.md words them, from an item's periods and days.
+fn plain_doubts(posted: [Event], rows: [Row], rate: i128, today: Day) -> List<Doubt> {
+  events = ledger.opened(copy posted)
+  available = rows.filter(row => not row.is_short)
+  var has_loss = false, has_full_period = false, has_large_surplus = false
+  for period in ledger.periods(events) {
+    (start, end) = (events[period.start].day, events[period.end].day)
+    if period.unexplained > 0 { has_loss = true }
+    if -period.unexplained * 10 > events[period.end].quantity { has_large_surplus = true }
+    if start != end and available.count(row => start < row.day <= end) == end - start {
+      has_full_period = true
+    }
+  }
+
+  spoiled = events.filter(it => it.kind is :spoilage).sum(it => it.quantity)
+  issued = events.filter(it => it.kind is :issue).sum(it => it.quantity)
+  Doubt.all.filter(doubt => match doubt {
+    :no_whole_day => rate > 0 and not available.any(row => row.day < today and row.people > 0)
+    :loss_unmeasured => has_loss and not has_full_period
+    :large_surplus => has_large_surplus
+    :spoilage => spoiled * 10 > issued
+  })
+}
+
+test "the doubts agree with a plain version" (drawn: [Drawn; 4], arrival: Pause, wait: Pause) {
+  (items, last_day) = drawn_station(drawn)
+  (state, roster, today) = (state_of(items), roster_of([(arrival - 1, 2)]), last_day + wait - 1)
+  for i, it in survey(state, roster, today) {
+    rows = rows_of(state, it.code, roster, today)
+    expect it.doubts == plain_doubts(items[i].events, rows, it.supply.rate, today)
+  }
+}
+
+test "a day when standing in had emptied the shelf isn't a whole one" {
+  milk = Stocked { events: [event(0, :count, 900), event(1, :count, 0)], substitutes: [(1, 1)] }
+  powder = [
+    event(0, :count, 60),
+    event(1, :count, 50),
+    event(1, :issue, 50),
+    event(1, :receipt, 50),
+  ]
+  state = state_of([milk, Stocked { events: powder }])
+  expect survey(state, roster_of([(0, 1)]), 4)[1].doubts == [:no_whole_day, :loss_unmeasured]
+}
+
 // What's likely left of some powder on day 20, when one person has been without milk since day 10.
 fn powder_left(milk: [Event], powder: [Event]) -> Int {
   items = [Stocked { events: copy milk, substitutes: [(1, 0.1)] }, Stocked { events: copy powder }]

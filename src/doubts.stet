@@ -1,0 +1,29 @@
+// Reasons to doubt an item's rate. README.md says how each can mislead.
+import ./daily { Row }
+import ./ledger { Event, Period }
+import ./usage
+
+pub type Doubt = no_whole_day | loss_unmeasured | large_surplus | spoilage
+
+// Returns those that an item's own books settle. `no_whole_day` has to wait for its final rate.
+pub fn in_books(posted: [Event], rows: [Row]) -> List<Doubt> {
+  events = ledger.opened(copy posted)
+  periods = ledger.periods(events)
+  var found = List<Doubt>()
+  if periods.any(it => it.unexplained > 0)
+      and not periods.any(it => is_measured(it, events, rows)) {
+    found.push(:loss_unmeasured)
+  }
+
+  if periods.any(it => it.unexplained < 0 and not it.has_small_surplus()) {
+    found.push(:large_surplus)
+  }
+
+  if rows.sum(row => row.spoilage) > rows.sum(row => row.issues) / 10 { found.push(:spoilage) }
+  found
+}
+
+fn is_measured(period: Period, events: [Event], rows: [Row]) -> Bool {
+  (start, end) = usage.span(period, events)
+  start < end and rows[start..end].all(row => not row.is_short)
+}
