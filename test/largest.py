@@ -89,34 +89,40 @@ def movement(day, kind, people):
     return "POST", "/movements", {"date": date, "kind": kind, "people": people, "note": "n" * 500}
 
 
-server = start()
-try:
-    send_all(ITEMS, lambda i: item(i, []))
-    send_all(ITEMS, lambda i: item(i, substitutes(i)))
-    call(connect(), *movement(0, "arrival", 5_000))
-    send_all(MOVEMENTS - 2, lambda n: movement(n // 2, "departure" if n % 2 else "arrival", 1))
-    call(connect(), *movement(0, "arrival", 5_000))
-
-    # Most items end with nothing, so that their demand has to search the whole family.
-    send_all(ITEMS, lambda i: entry(i, 0, "count", 100_000_000 if i % 2 == 0 else 0))
-    send_all(ITEMS, lambda i: entry(i, DAYS, "count", 50_000_000 if i % FAMILY == 32 else 0))
-    send_all(ENTRIES, extra_entry)
-    call(connect(), "PUT", "/ship", {"date": str(TODAY + datetime.timedelta(1096))})
-
-    server.kill()
-    server.wait()
+def main():
     server = start()
+    try:
+        send_all(ITEMS, lambda i: item(i, []))
+        send_all(ITEMS, lambda i: item(i, substitutes(i)))
+        call(connect(), *movement(0, "arrival", 5_000))
+        send_all(MOVEMENTS - 2, lambda n: movement(n // 2, "departure" if n % 2 else "arrival", 1))
+        call(connect(), *movement(0, "arrival", 5_000))
 
-    assert len(timed("/items")["items"]) == ITEMS
-    assert len(timed("/movements")["movements"]) == MOVEMENTS
-    assert len(timed("/items/i0/days")["days"]) > DAYS
-    assert timed("/items/i0/entries?limit=1000")["entries"]
-    assert timed("/items/i0/periods")["periods"][0]["opening"] == 100_000_000
-    report = timed("/report")
-    assert len(report["items"]) == ITEMS
-    assert any(shortage["brought_on_by"] for shortage in report["shortages"])
+        # Most items end with nothing, so that their demand has to search the whole family.
+        send_all(ITEMS, lambda i: entry(i, 0, "count", 100_000_000 if i % 2 == 0 else 0))
+        send_all(ITEMS, lambda i: entry(i, DAYS, "count", 50_000_000 if i % FAMILY == 32 else 0))
+        send_all(ENTRIES, extra_entry)
+        call(connect(), "PUT", "/ship", {"date": str(TODAY + datetime.timedelta(1096))})
 
-    server.terminate()
-    assert server.wait(30) == 0, "the server didn't stop cleanly"
-finally:
-    server.kill()
+        server.kill()
+        server.wait()
+        server = start()
+
+        assert len(timed("/items")["items"]) == ITEMS
+        assert len(timed("/movements")["movements"]) == MOVEMENTS
+        assert len(timed("/items/i0/days")["days"]) > DAYS
+        assert len(timed("/items/i32/days")["days"]) > DAYS
+        assert timed("/items/i0/entries?limit=1000")["entries"]
+        assert timed("/items/i0/periods")["periods"][0]["opening"] == 100_000_000
+        report = timed("/report")
+        assert len(report["items"]) == ITEMS
+        assert any(shortage["brought_on_by"] for shortage in report["shortages"])
+
+        server.terminate()
+        assert server.wait(30) == 0, "the server didn't stop cleanly"
+    finally:
+        server.kill()
+
+
+if __name__ == "__main__":
+    main()
