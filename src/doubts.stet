@@ -1,12 +1,19 @@
 // Reasons to doubt an item's rate. README.md says how each can mislead.
 import ./daily { Row }
 import ./ledger { Event, Period }
+import ./rates { Rate }
+import ./stand_ins { History }
 import ./usage
 
 pub type Doubt = no_whole_day | loss_unmeasured | large_surplus | spoilage
 
-// Returns those that an item's own books settle. `no_whole_day` has to wait for its final rate.
-pub fn in_books(posted: [Event], rows: [Row]) -> List<Doubt> {
+// This one depends on standing in, so it needs an item's final rate and history.
+pub fn of_rate(rate: Rate, history: History) -> List<Doubt> {
+  if rate > 0 and not history.has_whole_day() { [:no_whole_day] } else { [] }
+}
+
+// Returns the rest, which an item's own books settle.
+pub fn of_books(posted: [Event], rows: [Row]) -> List<Doubt> {
   events = ledger.opened(copy posted)
   periods = ledger.periods(events)
   var found = List<Doubt>()

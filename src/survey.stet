@@ -3,7 +3,7 @@ import ./calendar { Day }
 import ./catalog { Item, Links }
 import ./daily { Row }
 import ./doubts { Doubt }
-import ./ledger
+import ./ledger { Event }
 import ./projection { Fallback, Supply }
 import ./roster { Roster }
 import ./stand_ins { History }
@@ -19,6 +19,17 @@ pub data Surveyed {
   supply: Supply,
   history: History,
   doubts: List<Doubt>,
+}
+
+// What's reported of an item's own books, which standing in doesn't change.
+data Books { stock: Int, last_count: Moment?, doubts: List<Doubt> }
+
+fn Books.of(events: [Event], rows: [Row]) -> Books {
+  Books {
+    stock: rows.last()?.closing else 0,
+    last_count: events.last_where(event => event.kind is :count)?.at,
+    doubts: doubts.of_books(events, rows),
+  }
 }
 
 spec fn Surveyed.leads_to(self, item: Int) -> Bool { @supply.fallbacks.any(it => it.item == item) }
@@ -54,40 +65,33 @@ pub fn survey(
   var items = state.items.all().to_list()
   if family is some(codes) { items.retain(((code, _)) => codes.has(code)) }
   fallbacks = numbered_fallbacks(state.links(), items.map(((code, _)) => copy code))
-  var surveyed = List<Surveyed>(), tails = List<Tail>()
-  for position, (code, item) in items {
-    invariant surveyed.size == position and tails.size == position
+  var books = List<Books>(), supplies = List<Supply>()
+  var histories = List<History>(), tails = List<Tail>()
+  for position, (code, _) in items {
+    invariant supplies.size == histories.size == tails.size == position
     invariant every i in 0..position {
       its_rows = usage.likely_rows(state.events(items[i].0), roster, today)
-      surveyed[i].code == items[i].0
-        and surveyed[i].supply.fallbacks == fallbacks[i]
-        and surveyed[i].supply.stock == (its_rows.last()?.likely_stock() else 0)
-        and surveyed[i].history == History.of(its_rows, today)
-        and surveyed[i].history.observed == usage.learn(its_rows, today)
+      supplies[i].fallbacks == fallbacks[i]
+        and supplies[i].stock == (its_rows.last()?.likely_stock() else 0)
+        and histories[i] == History.of(its_rows, today)
+        and histories[i].observed == usage.learn(its_rows, today)
         and tails[i].counted == uncounted.last_count_day(its_rows, today)
     }
 
     events = state.events(code)
     rows = usage.likely_rows(events, roster, today)
     history = History.of(rows, today)
-    rate = history.observed.total()
-    tails.push(Tail.of(rows, history.observed, today))
-    surveyed.push(Surveyed {
-      code,
-      item,
-      book_stock: rows.last()?.closing else 0,
-      last_count: events.last_where(event => event.kind is :count)?.at,
-      supply: Supply {
-        stock: rows.last()?.likely_stock() else 0,
-        rate,
-        fallbacks: fallbacks[position],
-      },
-      history,
-      doubts: doubts.in_books(events, rows),
+    books.push(Books.of(events, rows))
+    supplies.push(Supply {
+      stock: rows.last()?.likely_stock() else 0,
+      rate: history.observed.total(),
+      fallbacks: fallbacks[position],
     })
+
+    tails.push(Tail.of(rows, history.observed, today))
+    histories.push(history)
   }
 
-  var supplies = surveyed.map(it => copy it.supply), histories = surveyed.map(it => copy it.history)
   uncounted.allow_for_standing_in(
     edit supplies,
     edit histories,
@@ -95,16 +99,18 @@ pub fn survey(
     tails,
     roster,
     today,
-    position => {
-      usage.likely_rows(state.events(items[position].0), roster, today)
-    },
+    position => usage.likely_rows(state.events(items[position].0), roster, today),
   )
 
-  for position, edit it in surveyed {
-    it.supply = supplies[position]
-    it.history = histories[position]
-    if it.supply.rate > 0 and not it.history.has_whole_day() { it.doubts.insert(0, :no_whole_day) }
-  }
+  surveyed = List.filled_by(items.size, i => Surveyed {
+    code: items[i].0,
+    item: items[i].1,
+    book_stock: books[i].stock,
+    last_count: books[i].last_count,
+    supply: supplies[i],
+    history: histories[i],
+    doubts: doubts.of_rate(supplies[i].rate, histories[i]) + books[i].doubts,
+  })
 
   prove every i in 0..surveyed.size {
     surveyed[i].supply.fallbacks == fallbacks[i] and surveyed[i].history == histories[i]
