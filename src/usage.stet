@@ -83,7 +83,6 @@ pub proof fn unavailable_days_never_lower_use(rows: [Row], at: Size, others: [Ro
   spec usage = learn(rows, today)
   sum_without(rows, at, row => rates.excess(issues_on(row, today), usage.issued))  // For issues.
   sum_without(rows, at, row => rates.excess(loss_on(row), usage.lost))  // The same for losses.
-  sum_without(rows, at, row => miscounted_on(row))
   prove accounts_for_issues(usage.issued, others, today)
   prove accounts_for_losses(usage.lost, others)
 }
