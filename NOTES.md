@@ -6,6 +6,10 @@ Each has the answer that the program gives today.
 - **Does a small surplus at a recount on the same day come off losses?** Yes, if the item was
   available on that day. Otherwise an unavailable day would lower its rate, against rule 3. So a
   surplus on an item's first day never does.
+- **Was a substitute empty, if standing in would have emptied it but the next count finds a
+  surplus?** No. The count is believed, so those days become available, its rate can fall, and a
+  small surplus comes off its losses. That's right if people went without, and too low if a delivery
+  wasn't posted.
 
 ## Rules that must always hold
 1. Between two counts, opening stock plus receipts, minus issues, spoilage and the unexplained

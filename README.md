@@ -53,8 +53,9 @@ write may carry an `Idempotency-Key` header, which makes it safe to retry for a 
 | `PUT /ship` (Q), `GET /ship` | The next ship's `date` |
 | `GET /report` | Projects from today through the day before the ship. `?ship=DATE` tries another date |
 
-The report's `items` give each item's stock, use `per_person_day`, `demand` and what's left at the
-ship. `no_known_use` names those with no use to project. `shortages` come soonest first:
+The report's `items` give each item's stock, use `per_person_day`, `demand`, what's left at the
+ship, and any `doubts`. `no_known_use` names those with no use to project. `shortages` come soonest
+first:
 
 | Field | Meaning |
 |-|-|
@@ -63,6 +64,30 @@ ship. `no_known_use` names those with no use to project. `shortages` come soones
 | `passes_to` | Each substitute that takes over, its `first_day`, the `quantity` taken from it, and how much of this item that `covers` |
 | `brought_on_by`, `brings_on` | The items that made it run out sooner, and those that it does that to |
 | `unmet`, `unmet_from` | The demand that nothing covers, and the day when that starts |
+
+## Which rates to doubt
+
+An item's `doubts` has each of these that applies, in this order. They change no figure, and voided
+entries don't count.
+
+| Doubt | When | How it can mislead | What to do |
+|-|-|-|-|
+| `no_whole_day` | Its rate is above 0, but it wasn't available on any day before today with people there | The rate is that of its busiest day. That's far too high if one issue lasts for weeks, and too low if people went short | Post its opening count or missing receipt, with `at` set to before the issues. If it's really out, wait for some days with stock |
+| `loss_unmeasured` | A count found a loss, but it has no period in which it was available on every day after the opening count's through the closing count's. A period within one day doesn't qualify | Usually too low, since the loss is spread over days when the shelf may have been empty. Too high if it was all found within a day | Post a count of 0 for when it ran out, or count it on two days without running out in between |
+| `large_surplus` | A count found a surplus of more than a tenth of the quantity counted | Too high if an earlier count missed some stock, since that's learned as use. Too low if a delivery wasn't posted, since that hides what went | Void the wrong count, or post the missing receipt with its `at` |
+| `spoilage` | Its spoilage adds up to more than a tenth of its issues | Spoilage isn't projected, so it may run out sooner than the report says | Allow for that when you order, and count it often. Void any spoilage that was really an issue, and post it as one |
+
+## Counting errors
+
+No count is exact, so a small surplus is taken off the item's unexplained losses, earlier or later,
+when its use is learned. A surplus is small if it's at most a tenth of the quantity counted. The
+item also has to have been available on every day after the previous count, through this count's
+day. Losses never go below nothing, so a surplus never cancels an issue. The usual loss that comes
+off likely stock is this net one, but periods and days keep their quantities.
+
+The entries can't tell a miscount from a delivery that nobody posted. So **a small unposted delivery
+cancels real use that wasn't written down,** and no doubt is listed. A miscount of more than a tenth
+is still learned as use, until it's voided.
 
 ## When the entries can't tell
 
@@ -83,8 +108,11 @@ and 0.333 if they're 90 days apart, though all of those days are shown as unavai
   that demand. If people went without instead, it's given too little use of its own.
 - If a shelf emptied and was refilled by a delivery that nobody posted, those days lower the
   estimate, unless the next count finds a surplus and the item's usual losses would have emptied it.
-- Days when a substitute had been emptied by unwritten standing in can lower the rate of its issues,
-  until it's counted.
+  Standing in is only supposed since the last count, so it plays no part in that.
+- The day when unwritten standing in emptied a substitute is an estimate, and it's unavailable from
+  then on. A later report may put that day elsewhere, and so put more or less of its issues down to
+  standing in. What's taken off for that never brings it below its rate on the days when it wasn't
+  standing in. A count settles it.
 
 ## What's proved
 
@@ -100,9 +128,13 @@ These hold for every calculation that finishes. The numbers are those of the rul
   day's other figures match its entries and counts, are only tested.
 - **A day that's marked unavailable never lowers learned use (3),** when it's added to an item's
   daily books and the other days stay as they are. For an item that's nobody's substitute, the
-  survey that feeds the report gives just that use. The proof stops there: marking the days, and the
-  allowance for a substitute's standing in, are only tested. A longer period also thins the loss on
-  its other days, which is the limit under "When the entries can't tell".
+  survey that feeds the report gives just that use. The proof stops there: marking the days, also
+  when standing in emptied the shelf, and the allowance for a substitute's standing in, are only
+  tested. A longer period also thins the loss on its other days, which is the limit under "When the
+  entries can't tell".
+- **A surplus cancels no issue (9).** Learned use is enough to account for the issues by themselves,
+  and on top of that for the losses less the miscounts. Which surpluses are miscounts is only
+  tested, and so is this rule for a substitute's own rate.
 - **Demand passes only to substitutes with stock (4).** Whatever the ship's date, the projection
   takes only from an item's own list of substitutes, and from one only if all the better ones end up
   empty. It leaves demand unmet only if they all do. Each whole transfer is at its ratio, give or
@@ -113,6 +145,10 @@ These hold for every calculation that finishes. The numbers are those of the rul
   the person-days, and all of it is met from stock, covered or unmet. Every item that can't meet it
   is among the shortages, soonest first, with its date and its unmet demand. Working out likely
   stock, how much standing in takes off it, and the population are only tested.
+- **A substitute that hasn't been needed starts from its own books (8).** It has just the likely
+  stock and the available days that they give, unless the survey has something that leads to it as
+  unavailable on a day after its last count. That those are the days that the route shows is only
+  tested.
 - **The day when an item runs out.** It meets all of its own demand before `runs_out` and none after
   it. By that day it has fallen short of its own demand, or has stood in and had demand go past it,
   and neither happened sooner. Demand goes past it on a later substitute's `first_day`, or on
@@ -126,15 +162,19 @@ These hold for every calculation that finishes. The numbers are those of the rul
   negative (7), substitutes exist, an entry has an item, an item with entries keeps its unit, and
   the quotas. Every route that changes the movements is proved to refuse a bad population itself.
 - **Tested against plain versions,** on generated data: which days are unavailable, how early a loss
-  may fall, the days' closing stock, the population, chains of substitutes, and the projection's
-  transfers, dates and causes.
+  may fall, the days' closing stock, the population, chains of substitutes, the doubts, and the
+  projection's transfers, dates and causes.
 - **Tested from stored entries to the report's rates,** on generated data: a stretch of days when
   every shelf is known to be empty changes no rate, and a station that runs out from its first day
   never learns less than its entries show. For items that are only counted, a later report starts
-  from just the stock that an earlier one foresaw.
+  from just the stock that an earlier one foresaw. Small counting errors that are put right change
+  no rate. An empty shelf's rate doesn't fall while nothing has been posted since the last counts.
+  An item's days are those that the report learns from.
 - **Tested by examples:** other cases of likely stock and of the allowance for standing in, how the
   routes join these parts up, the JSON of the replies, and who may call what.
 - **Tested under simulated crashes, disk faults and races:** an acknowledged entry is kept, and a
   retry within a day doesn't post it twice.
 - test/largest.py and slow/full_quotas.sh run the built server at its limits. With every quota full,
-  it needs about 450 MB, and a report takes about 5 seconds.
+  it needs about 450 MB, and a report takes about 5 seconds. It takes several times as long if
+  standing in has emptied long chains of substitutes, as in test/longest_chains.py. A substitute's
+  days take as long as a report on the items that it's joined to.
