@@ -192,3 +192,9 @@ test "a miscount that's made and put right while an item is out leaves its subst
   powder = counts.map(((day, quantity)) => event(day, :count, quantity))
   expect own_use([books(800, [(10, 80)]), powder], [[to(1, 0.125)], []], 41) == [80, 5]
 }
+
+test "demand comes off a substitute with stock for the days that one large issue lasted" {
+  powder =
+    books(9_000, [(9, 5)]) + [event(9, :count, 8_937), event(10, :issue, 5), event(11, :issue, 450)]
+  expect own_use([books(800, [(10, 80)]), powder], [[to(1, 0.125)], []], 41) == [80, 7]
+}

@@ -479,6 +479,21 @@ test "demand that went past an emptied substitute isn't learned as the next one'
   expect rates_of(items, roster_of([(0, 1)]), 21)[2] == 5_000_000
 }
 
+test "a substitute that's still being issued isn't taken to have passed its own demand on" {
+  var items = milk_and_powder(issues(11, 20, 10))
+  items[1].substitutes = [(2, 1)]
+  items.push(Stocked { events: [event(0, :count, 9_000)] + issues(1, 12, 5) + issues(13, 20, 155) })
+
+  // Only the milk's 100 a day comes off the rise of 150.
+  expect rates_of(items, roster_of([(0, 1)]), 21)[2] == 25_000_000
+}
+
+test "a substitute that stays empty after the item is back keeps its rate" {
+  var items = milk_and_powder(issues(11, 12, 10))
+  items[0].events.push(event(15, :receipt, 90_000))
+  expect rates_of(items, roster_of([(0, 1)]), each(16, 60))[1] == 20_000_000
+}
+
 // Because of the third item, the powder has only been seen while it may have been standing in.
 test "the day that emptied a substitute takes nothing off its rate on the day after" {
   powder = [event(0, :count, 3_600)] + issues(1, 4, 100) + [event(4, :count, 2_000)]
