@@ -87,7 +87,9 @@ off likely stock is this net one, but periods and days keep their quantities.
 
 The entries can't tell a miscount from a delivery that nobody posted. So **a small unposted delivery
 cancels real use that wasn't written down,** and no doubt is listed. A miscount of more than a tenth
-is still learned as use, until it's voided.
+is still learned as use, until it's voided. So is a smaller one if use at that pace would have
+emptied the shelf in the period with the surplus, as when a low count comes a day after the one
+before and the next is months later. That period's days are then shown as unavailable.
 
 ## When the entries can't tell
 

@@ -201,10 +201,10 @@ test "a substitute that has only been seen standing in keeps the use that its is
 type Miscount = Int where -400 <= it <= 400
 type Legs = List<(Leg, Miscount)> where 1 <= it.size <= 20
 
-// Books for a shelf that never falls below 10,000. Each leg ends with a count that's off by its
-// miscount, apart from the last.
+// Each leg ends with a count that's off by its miscount, apart from the last. The shelf would last
+// through any leg even if the worst miscount were a day's usual loss.
 fn miscounted_books(legs: Legs, appetite: Appetite) -> (List<Event>, Roster) {
-  var shelf = RealShelf { appetite, stock: 20_000, events: [event(0, :count, 20_000)] }
+  var shelf = RealShelf { appetite, stock: 60_000, events: [event(0, :count, 60_000)] }
   var moves = List<(Int, Int)>(), day = 0, people = 0
   for at, (leg, miscount) in legs {
     moves.push((day + 1, leg.people - people))
@@ -232,6 +232,13 @@ test "small counting errors that a later count puts right change no rate or like
   supply = supplies_of([Stocked { events }], roster, last.day + 1)[0]
   expect supply.rate == appetite.total() * 1_000_000
   expect supply.stock == last.quantity - appetite.unwritten * roster.people_on(last.day)
+}
+
+// README.md gives this limit. The 417 that seem to go on day 13 would have emptied the first leg.
+test "a miscount is learned as use if that much use would have emptied the shelf" {
+  counts = [(0, 20_000), (12, 20_299), (13, 19_882), (14, 19_950)]
+  events = counts.map(((day, quantity)) => event(day, :count, quantity))
+  expect rates_of([Stocked { events }], roster_of([(1, 4), (13, -3)]), 15) == [174_500_000]
 }
 
 type Position = Int where 0 <= it <= 3
