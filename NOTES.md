@@ -3,13 +3,11 @@
 ## Open questions
 Each has the answer that the program gives today.
 
-- **Does a small surplus at a recount on the same day come off losses?** Yes, if the item was
-  available on that day. Otherwise an unavailable day would lower its rate, against rule 3. So a
-  surplus on an item's first day never does.
-- **Was a substitute empty, if standing in would have emptied it but the next count finds a
-  surplus?** No. The count is believed, so those days become available, its rate can fall, and a
-  small surplus comes off its losses. That's right if people went without, and too low if a delivery
-  wasn't posted.
+- **Is a shelf empty while some of its last thousandth is unused?** What's taken from a substitute is
+  rounded up to a thousandth, which can cover several days. The report gives up the rest of a
+  shelf's last thousandth. If the order did that too, packs that cover just what's taken could leave
+  demand unmet, against rule 10. So the order uses that rest, unless the item is used up at
+  `max_packs`. The other way would be to order one more pack, of which nothing is taken.
 
 ## Rules that must always hold
 1. Between two counts, opening stock plus receipts, minus issues, spoilage and the unexplained
@@ -25,7 +23,15 @@ Each has the answer that the program gives today.
 7. The station never has fewer than no people, on any day past or planned.
 8. A substitute starts from just the likely stock that its own books give, if nothing that leads to
    it has been unavailable since its last count.
-9. A surplus never takes an item's rate below what its issues show.
+9. A surplus never takes an item's learned rate below what its issues show.
+10. The order is enough, with no pack to spare. Demand goes unmet only when the item and all that it
+    leads to have expired or are used up at `max_packs`. Some of every pack ordered is needed, and
+    `max_packs` is never passed.
+11. The order balances exactly: `left_at_ship` plus `quantity` is `used` plus `used_as_substitute`
+    plus `expired` plus `left_at_end`. All demand is used, covered or unmet, and none passes to an
+    empty or expired shelf.
+12. No setting changes the past: a planned rate, `pack`, `max_packs` and `keeps_days` leave every
+    item's periods, days, likely stock, learned rate and doubts as they were.
 
 ## Other rules
 The owner has settled these, which SPEC.md leaves open:
@@ -50,6 +56,12 @@ The owner has settled these, which SPEC.md leaves open:
 - **At the quota on entries, posting is refused for good,** since no entry is ever removed and
   voided ones count too. There's no way to archive a year, and no share for each person.
 - **Days are UTC days.**
+- **A small surplus at a recount on the same day comes off losses** only if the item was available
+  on that day. Otherwise an unavailable day would lower its rate, against rule 3. So a surplus on an
+  item's first day never does.
+- **A count that finds a surplus is believed,** even if standing in would have emptied the
+  substitute. Those days become available, its rate can fall, and a small surplus comes off its
+  losses. That's right if people went without, and too low if a delivery wasn't posted.
 
 The rest:
 
@@ -82,7 +94,13 @@ The rest:
   it, nothing is taken out for the days since its last issue or count.
 - Each of the report's items lists its `doubts`, which change no figure. They go by the same periods
   and available days that the item's own routes show.
-- A report is refused with 409 once the ship's date has come, until the next one is set.
+- A report or an order is refused with 409 once the ship's date has come, until the next one is set.
+  An order with no `until` gets 400 first.
+- A setting that's null is cleared, like one that's left out. A `pack` has the limits of a quantity.
+- An item's `doubts` are about its learned rate, and are listed even if it has a planned one.
+- The order's rounding starts afresh on the ship's day.
+- Nothing expires before the ship, and what keeps through the day before `until` and no longer is
+  `expired`.
 - Quantities have three decimal places and go up to 100,000,000. Ratios have six, and go from
   0.000001 to 1,000,000, also when multiplied along a chain. An item may lead to 32 substitutes.
 - Dates start in 2000, and the ship may be 1,096 days ahead. The quotas are 10,000 people, 2,000
