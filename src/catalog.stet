@@ -1,5 +1,6 @@
 // What the station stocks, and what stands in for what.
 import json { Json }
+import ./amounts { Quantity }
 
 const code_characters = ascii_set("abcdefghijklmnopqrstuvwxyz0123456789-_")
 
@@ -20,7 +21,23 @@ pub const max_fallbacks = 32
 // The best comes first.
 pub type Substitutes = List<Substitute> where it.size <= max_fallbacks
 
-pub data Item { name: Label, unit: Label, substitutes: Substitutes = [] }
+// Its `units` are billionths, as a learned rate's are.
+pub type PlannedRate = Decimal(9) where 0 <= it <= 1_000_000
+
+pub type Pack = Quantity where it > 0
+pub type MaxPacks = Int where 0 <= it <= 100_000_000
+pub type KeepsDays = Int where 1 <= it <= 1_096
+
+// The quartermaster sets all of these fields, and everyone is shown them.
+pub data Item is Json {
+  name: Label,
+  unit: Label,
+  substitutes: Substitutes = [],
+  planned_per_person_day: PlannedRate? = none,
+  pack: Pack? = none,
+  max_packs: MaxPacks? = none,
+  keeps_days: KeepsDays? = none,
+}
 
 // Each item's own substitutes, by its code.
 pub type Links = Map<Text, List<Substitute>>

@@ -596,6 +596,56 @@ test "spoilage is doubted if it's more than a tenth of the issues" {
   })
 }
 
+// `fields` are the JSON members that follow its name and unit.
+fn put_with(code: Str, fields: Str) -> Reply {
+  quartermaster()
+    .put("/items/{code}", `{"name":` + json.quote(code) + `,"unit":"L",` + fields + `}`)
+}
+
+test "an item's settings are stored, shown when set, and cleared when left out" {
+  settings = each(
+    `"planned_per_person_day":0.000000000,"pack":0.001,"max_packs":0,"keeps_days":1`,
+    `"planned_per_person_day":1000000.000000000,"pack":100000000.000`,
+    `"planned_per_person_day":0.000000001,"max_packs":100000000,"keeps_days":1096`,
+  )
+
+  with_server(() => {
+    plain = `{"code":"milk","name":"milk","unit":"L","substitutes":[]`
+    shown = plain + "," + settings + `}`
+    expect put_with("milk", settings).body == shown
+    kill()
+    start([])
+    expect person("ann").get("/items/milk").body == shown
+    expect person("ann").get("/items").json_at("items.0") == shown
+
+    expect put_with("milk", `"pack":null`).status() == 200
+    expect person("ann").get("/items/milk").body == plain + `}`
+  })
+}
+
+test "a bad setting is refused, and leaves the item as it was" {
+  with_server(() => {
+    saved = put_with("milk", `"pack":18,"keeps_days":30`)
+    settings = [
+      `"planned_per_person_day":-1`,
+      `"planned_per_person_day":0.0000000001`,
+      `"planned_per_person_day":1000000.000000001`,
+      `"pack":0`,
+      `"pack":0.0015`,
+      `"pack":100000000.001`,
+      `"max_packs":-1`,
+      `"max_packs":1.5`,
+      `"max_packs":100000001`,
+      `"keeps_days":0`,
+      `"keeps_days":1.5`,
+      `"keeps_days":1097`,
+    ]
+
+    for setting in settings { expect put_with("milk", setting).status() == 400 }
+    expect person("ann").get("/items/milk").body == saved.body
+  })
+}
+
 // Everyone shares one station, so both of the access test's customers are the same crew.
 fn set_up_crew(_name: Str) -> Customer {
   stock_the_dairy()
