@@ -646,6 +646,65 @@ test "a bad setting is refused, and leaves the item as it was" {
   })
 }
 
+// Sugar's books put a whole sack down to one day, so it has a planned rate. Forty more people come.
+fn plan_the_sugar() {
+  _ = put_with("sugar", `"planned_per_person_day":0.05,"pack":25`)
+  for day in [-100, -75, -50, -25] { post_issues("sugar", day, day, 25) }
+  post_counts("sugar", [(-1, 300)])
+  _ = move_people(date(70), "arrival", 40)
+}
+
+fn with_ship_on_day_20(scenario: fn()) {
+  with_station(() => {
+    _ = set_ship(date(20))
+    scenario()
+  })
+}
+
+test "a planned rate replaces the learned one in the report, until it's cleared" {
+  with_ship_on_day_20(() => {
+    plan_the_sugar()
+    expect person("ann").get("/report").int_at("shortages.size") == 0
+    expect reported("per_person_day") == "0.050000000"
+    expect reported("learned_per_person_day") == "2.500000000"
+    expect reported("doubts") == `["no_whole_day","large_surplus"]`
+
+    _ = put_item("sugar")
+    expect person("ann").get("/report").text_at("shortages.0.runs_out") == date(12)
+  })
+}
+
+test "a planned rate starts today, and is a known use even if it's 0" {
+  with_ship_on_day_20(() => {
+    _ = put_with("juice", `"planned_per_person_day":2,"keeps_days":10`)
+    post_counts("juice", [(-20, 1_000), (-10, 900)])
+    _ = put_with("salt", `"planned_per_person_day":0`)
+    _ = put_with("tea", `"pack":2`)
+    expect reported("likely_stock") == "800.000 0.000 0.000"
+    expect reported("left_at_ship") == "400.000 0.000 0.000"
+    expect person("ann").get("/report").json_at("no_known_use") == `["tea"]`
+  })
+}
+
+fn the_dairys_past() -> List<Text> {
+  paths = ["milk/periods", "milk/days", "powder/periods", "powder/days"]
+  fields = ["book_stock", "likely_stock", "learned_per_person_day", "doubts"]
+  paths.map(path => copy person("ann").get("/items/{path}").body) + fields.map(reported)
+}
+
+test "no setting changes the past, even where one item has stood in for another" {
+  rate = each("0", "7")
+  with_station(() => {
+    empty_the_powder(each(-3, -40))
+    before = the_dairys_past()
+    settings = `"pack":3,"max_packs":0,"keeps_days":1,"planned_per_person_day":` + rate
+    expect put_with("powder", settings).status() == 200
+    expect put_with("milk", settings + `,"substitutes":[{"item":"powder","ratio":1}]`).status()
+      == 200
+    expect the_dairys_past() == before
+  })
+}
+
 // Everyone shares one station, so both of the access test's customers are the same crew.
 fn set_up_crew(_name: Str) -> Customer {
   stock_the_dairy()

@@ -76,6 +76,7 @@ data Line {
   book_stock: Number,
   likely_stock: Number,
   per_person_day: Number,
+  learned_per_person_day: Number,
   demand: Number,
   used_as_substitute: Number,
   left_at_ship: Number,
@@ -102,13 +103,13 @@ fn report(state: State, today: Day, ship: Date) -> Report {
   roster = state.roster()
   people = List.filled_by(ship.day_number() - today, offset => roster.people_on(today + offset))
   items = survey.survey(state, roster, today)
-  outlooks = projection.project(items.map(it => copy it.supply), today, people)
+  outlooks = projection.project(items.map(it => it.planned()), today, people)
   Report {
     today: date_of(today),
     ship,
     person_days: people.sum(count => Int(count)),
     shortages: shortages(items, outlooks),
-    no_known_use: items.filter(it => it.supply.rate == 0).map(it => copy it.code),
+    no_known_use: items.filter(it => not it.has_known_use()).map(it => copy it.code),
     items: List.filled_by(items.size, position => line(items[position], outlooks[position])),
   }
 }
@@ -167,7 +168,8 @@ fn line(surveyed: Surveyed, outlook: Outlook) -> Line {
     last_count: surveyed.last_count,
     book_stock: figure(surveyed.book_stock),
     likely_stock: figure(outlook.shelf.opening),
-    per_person_day: rate_figure(surveyed.supply.rate),
+    per_person_day: rate_figure(surveyed.planned().rate),
+    learned_per_person_day: rate_figure(surveyed.supply.rate),
     demand: figure(outlook.shelf.demand),
     used_as_substitute: figure(outlook.shelf.lent),
     left_at_ship: figure(outlook.shelf.left),

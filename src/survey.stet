@@ -16,9 +16,19 @@ pub data Surveyed {
   item: Item,
   book_stock: Int,
   last_count: Moment?,
-  supply: Supply,
+  supply: Supply,  // at the learned rate, since no setting changes the past
   history: History,
   doubts: List<Doubt>,
+}
+
+// The supply to project from today on, in which a planned rate replaces the learned one.
+pub fn Surveyed.planned(self) -> Supply {
+  planned = @item.planned_per_person_day else return @supply
+  Supply { ..@supply, rate: planned.units }
+}
+
+pub fn Surveyed.has_known_use(self) -> Bool {
+  @supply.rate > 0 or @item.planned_per_person_day is not none
 }
 
 // What's reported of an item's own books, which standing in doesn't change.

@@ -1,6 +1,6 @@
 // These tests go all the way from stored entries to the rates and stocks that the report projects.
 import ./amounts { Quantity }
-import ./catalog { Ratio, Substitute }
+import ./catalog { KeepsDays, MaxPacks, Pack, PlannedRate, Ratio, Substitute }
 import ./ledger { Event }
 import ./samples { Small, Step, event, events_of, roster_of }
 import ./state { Entry }
@@ -348,6 +348,26 @@ test "a substitute starts from its own books if nothing was unavailable since it
     }
 
     if not is_wanted { expect supplies[i].stock == alone[i].stock }
+  }
+}
+
+test "no setting changes an item's days, stock, learned rate or doubts" (
+  drawn: [Drawn; 4],
+  settings: [(PlannedRate?, Pack?, MaxPacks?, KeepsDays?); 4],
+  wait: Pause,
+) {
+  (items, last_day) = drawn_station(drawn)
+  (plain, roster, today) = (state_of(items), roster_of([(0, 1), (5, 2)]), last_day + wait - 1)
+  before = survey(plain, roster, today)
+  var state = copy plain
+  for i, (planned_per_person_day, pack, max_packs, keeps_days) in settings {
+    item = Item { ..before[i].item, planned_per_person_day, pack, max_packs, keeps_days }
+    state.items.put("{i}", item)
+  }
+
+  for i, it in survey(state, roster, today) {
+    expect it == Surveyed { ..before[i], item: it.item }
+    expect rows_of(state, it.code, roster, today) == rows_of(plain, it.code, roster, today)
   }
 }
 
