@@ -4,16 +4,16 @@ import ./calendar { Day }
 import ./catalog { Ratio, ratio_of_one }
 import ./rates { Rate }
 import ./roster { People }
-import ./shelf { Demand, Shelf }
+import ./shelf { Amount, Shelf }
 
 part projection_rules
 
 pub data Fallback { item: Size, ratio: Ratio }
 
-pub data Supply { stock: Size, rate: Rate, fallbacks: List<Fallback> }
+pub data Supply { stock: Amount, rate: Rate, fallbacks: List<Fallback> }
 
 // `quantity` is in the substitute's unit, and `covers` is in that of the item it stands in for.
-pub data Transfer { substitute: Size, first_day: Day, quantity: Size = 0, covers: Demand = 0 }
+pub data Transfer { substitute: Size, first_day: Day, quantity: Amount = 0, covers: Amount = 0 }
 
 pub data Outlook { shelf: Shelf, transfers: List<Transfer> = [], unmet_from: Day? = none }
 
@@ -99,7 +99,7 @@ fn serve_all(
   supplies: [Supply],
   day: Day,
   person_days: Int,
-) -> List<Demand> {
+) -> List<Amount> {
   proved require outlooks.size == supplies.size and loans_add_up(outlooks)
   proved require every i in 0..supplies.size { outlooks[i].shelf.opening == supplies[i].stock }
   claim result.size == supplies.size
@@ -114,7 +114,7 @@ fn serve_all(
       and now.shelf.unmet == was.shelf.unmet + result[i]
   }
 
-  var shortfalls = List<Demand>()
+  var shortfalls = List<Amount>()
   for item, supply in supplies {
     edit shelf = outlooks[item].shelf
     shortfalls.push(shelf.serve(day, rates.amount(supply.rate, person_days) - shelf.demand))
@@ -127,7 +127,7 @@ fn serve_all(
 fn pass_on(
   edit outlooks: [Outlook],
   item: Size,
-  shortfall: Demand,
+  shortfall: Amount,
   fallbacks: [Fallback],
   day: Day,
 ) {
@@ -179,18 +179,18 @@ fn pass_on(
   if rest > 0 and outlooks[item].unmet_from is none { outlooks[item].unmet_from = day }
 }
 
-data Draw { quantity: Size, covers: Demand }
+data Draw { quantity: Amount, covers: Amount }
 
 // What earlier days rounded up from this substitute and didn't use, in billionths of its unit.
 fn Outlook.spare(self, fallback: Fallback) -> i128 {
   last = @transfers.last() else return 0
   if last.substitute != fallback.item { return 0 }
-  i128(last.quantity) * ratio_of_one - last.covers * fallback.ratio.units
+  last.quantity * ratio_of_one - last.covers * fallback.ratio.units
 }
 
 // Works out how much of a substitute's stock a shortfall takes. Rounding never flatters the stock,
 // and `spare` is used first, so that it doesn't build up from day to day.
-fn draw(shortfall: Demand, ratio: Ratio, stock: Size, spare: i128) -> Draw {
+fn draw(shortfall: Amount, ratio: Ratio, stock: Amount, spare: i128) -> Draw {
   proved require shortfall > 0 and stock > 0 and 0 <= spare < ratio_of_one
   claim result.quantity <= stock and result.covers <= shortfall
   claim result.quantity > 0 or spare > 0
@@ -201,8 +201,8 @@ fn draw(shortfall: Demand, ratio: Ratio, stock: Size, spare: i128) -> Draw {
   claim (result.quantity - 1) * ratio_of_one + spare < shortfall * ratio.units
 
   wanted = (shortfall * ratio.units - spare + ratio_of_one - 1) / ratio_of_one
-  if wanted <= stock { return Draw { quantity: Int(wanted), covers: shortfall } }
-  Draw { quantity: stock, covers: (i128(stock) * ratio_of_one + spare) / ratio.units }
+  if wanted <= stock { return Draw { quantity: wanted, covers: shortfall } }
+  Draw { quantity: stock, covers: (stock * ratio_of_one + spare) / ratio.units }
 }
 
 fn Outlook.record(edit self, substitute: Size, day: Day, drawn: Draw) {

@@ -1,5 +1,5 @@
 // `use` is in thousandths for each person and day.
-fn supply(stock: Size, use: Int, fallbacks: [(Size, Ratio)] = []) -> Supply {
+fn supply(stock: Amount, use: Int, fallbacks: [(Size, Ratio)] = []) -> Supply {
   Supply {
     stock,
     rate: use * rates.per_thousandth,
@@ -176,4 +176,11 @@ test "a substitute that's stocked in large units isn't used up by rounding" {
   // 0.04 L of soap a day takes 0.00002 of a drum of concentrate, and 0.1 of a drum is left.
   drum = for_one_person([supply(0, 40, [(1, 0.0005)]), supply(100, 0)], 365)[1].shelf
   expect drum.lent == 8 and drum.runs_out is none
+}
+
+test "a shelf can hold and lend more than fits in an Int" {
+  stock: Amount = 3_000_000_000_000_000_000_000
+  wanted = supply(0, 1_000_000_000_000_000, [(1, 1_000_000)])
+  shelf = for_one_person([wanted, supply(stock, 0)], 2)[1].shelf
+  expect shelf.lent == stock / 3 * 2 and shelf.left == stock / 3
 }

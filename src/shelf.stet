@@ -1,16 +1,17 @@
 // One item's projected stock and demand. Its totals are private, so that they always add up.
 import ./calendar { Day }
 
-pub type Demand = i128 where it >= 0
+// Thousandths of a unit. An order can be too large for an Int.
+pub type Amount = i128 where it >= 0
 
 pub type Shelf {
-  pub readonly opening: Size,
-  pub readonly left: Size,
-  pub readonly used: Size = 0,       // for its own demand
-  pub readonly lent: Size = 0,       // for other items' demand
-  pub readonly demand: Demand = 0,   // its own
-  pub readonly covered: Demand = 0,  // by substitutes
-  pub readonly unmet: Demand = 0,
+  pub readonly opening: Amount,
+  pub readonly left: Amount,
+  pub readonly used: Amount = 0,     // for its own demand
+  pub readonly lent: Amount = 0,     // for other items' demand
+  pub readonly demand: Amount = 0,   // its own
+  pub readonly covered: Amount = 0,  // by substitutes
+  pub readonly unmet: Amount = 0,
   pub readonly runs_out: Day? = none,        // the first day when more is wanted than is left
   pub readonly runs_out_alone: Day? = none,  // the same, if no demand had passed to it
 }
@@ -19,14 +20,14 @@ pub type Shelf {
   claim if @demand > @used { @runs_out is not none }
   claim if @runs_out is not none { @left == 0 }
 
-pub fn Shelf.new(stock: Size) -> Shelf { Shelf { opening: stock, left: stock } }
+pub fn Shelf.new(stock: Amount) -> Shelf { Shelf { opening: stock, left: stock } }
 
 // Meets a day's own demand, and returns the shortfall, which is unmet until it's covered.
-pub fn Shelf.serve(edit self, day: Day, wanted: Demand) -> Demand {
+pub fn Shelf.serve(edit self, day: Day, wanted: Amount) -> Amount {
   claim @demand == old @demand + wanted
   claim result == max(wanted - old @left, 0) and @unmet == old @unmet + result
 
-  taken = Int(min(wanted, @left))
+  taken = min(wanted, @left)
   @demand += wanted
   @left -= taken
   @used += taken
@@ -37,7 +38,7 @@ pub fn Shelf.serve(edit self, day: Day, wanted: Demand) -> Demand {
 }
 
 // Gives stock to another item's demand.
-pub fn Shelf.lend(edit self, quantity: Size) {
+pub fn Shelf.lend(edit self, quantity: Amount) {
   proved require @left > 0 and quantity <= @left
 
   @left -= quantity
@@ -53,7 +54,7 @@ pub fn Shelf.turn_away(edit self, day: Day) {
 }
 
 // Counts some of the shortfall as met by a substitute.
-pub fn Shelf.cover(edit self, amount: Demand) {
+pub fn Shelf.cover(edit self, amount: Amount) {
   require amount <= @unmet
 
   @unmet -= amount

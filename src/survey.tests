@@ -417,7 +417,7 @@ test "a day when standing in had emptied the shelf isn't a whole one" {
 }
 
 // What's likely left of some powder on day 20, when one person has been without milk since day 10.
-fn powder_left(milk: [Event], powder: [Event]) -> Int {
+fn powder_left(milk: [Event], powder: [Event]) -> i128 {
   items = [Stocked { events: copy milk, substitutes: [(1, 0.1)] }, Stocked { events: copy powder }]
   supplies_of(items, roster_of([(0, 1)]), 20)[1].stock
 }
@@ -457,7 +457,7 @@ test "standing in that a count has shown isn't charged again as the substitute's
 
 // What's likely left of 9,000 tins, which one person takes after milk and powder. The milk goes at
 // 100 a day, and is gone after day 10.
-fn tins_left(powder: [Event], today: Day) -> Int {
+fn tins_left(powder: [Event], today: Day) -> i128 {
   milk = Stocked {
     events: [event(0, :count, 1_000), event(5, :count, 500)],
     substitutes: [(1, 1), (2, 1)],

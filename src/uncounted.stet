@@ -6,6 +6,7 @@ import ./daily { Row }
 import ./projection { Fallback, Supply }
 import ./rates { Rate, per_thousandth }
 import ./roster { People, Roster }
+import ./shelf { Amount }
 import ./stand_ins { History, Presence }
 import ./usage { Usage }
 
@@ -166,7 +167,7 @@ data Replayed {
 }
 
 // Returns each item's stock, less what has gone unwritten while it stood in for others.
-fn stocks(supplies: [Supply], wanted: [Bool], tails: [Tail], shelves: [Replayed]) -> List<Size> {
+fn stocks(supplies: [Supply], wanted: [Bool], tails: [Tail], shelves: [Replayed]) -> List<Amount> {
   claim result.size == supplies.size
   claim every item in 0..supplies.size {
     result[item] == supplies[item].stock or (result[item] < supplies[item].stock and wanted[item])
