@@ -10,7 +10,7 @@ part projection_rules
 
 pub data Fallback { item: Size, ratio: Ratio }
 
-pub data Supply { stock: Amount, rate: Rate, fallbacks: List<Fallback> }
+pub data Supply { stock: Amount, rate: Rate, fallbacks: List<Fallback>, use_by: Day? = none }
 
 // `quantity` is in the substitute's unit, and `covers` is in that of the item it stands in for.
 pub data Transfer { substitute: Size, first_day: Day, quantity: Amount = 0, covers: Amount = 0 }
@@ -34,7 +34,8 @@ pub fn project(supplies: [Supply], first_day: Day, people: [People]) -> List<Out
       and dates_own_shortage(result[i].shelf, supplies[i], first_day, people)
   }
 
-  var outlooks = supplies.map(supply => Outlook { shelf: Shelf(supply.stock) }), person_days = 0
+  var outlooks = supplies.map(supply => Outlook { shelf: Shelf(supply.stock, supply.use_by) })
+  var person_days = 0
   for offset, present in people {
     invariant outlooks.size == supplies.size and person_days == people[..offset].sum()
     invariant every i in 0..supplies.size { follows(outlooks[i].shelf, supplies[i], person_days) }
@@ -48,6 +49,7 @@ pub fn project(supplies: [Supply], first_day: Day, people: [People]) -> List<Out
 
     person_days += present
     run_day(edit outlooks, supplies, first_day + offset, person_days)
+    end_day(edit outlooks, first_day + offset)
   }
 
   outlooks
@@ -91,6 +93,10 @@ fn run_day(edit outlooks: [Outlook], supplies: [Supply], day: Day, person_days: 
       stays_routed(before, outlooks, i, day)
     }
   }
+}
+
+fn end_day(edit outlooks: [Outlook], day: Day) {
+  for edit outlook in outlooks { outlook.shelf.end_day(day) }
 }
 
 // Meets each item's own demand as far as it can, and returns the shortfalls.

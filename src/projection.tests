@@ -44,6 +44,16 @@ test "a substitute meets its own demand first" {
   expect outlooks.map(it => it.shelf.unmet) == [6, 0]
 }
 
+test "an item lasts through its last day, and then passes its demand on and stands in for nothing" {
+  oranges = Supply { ..supply(100, 10, [(2, 1)]), use_by: 2 }
+  outlooks = for_one_person([supply(0, 1, [(1, 1)]), oranges, supply(99, 0)], 5)
+  shelf = outlooks[1].shelf
+  expect [shelf.used, shelf.lent, shelf.expired, shelf.left] == [30, 3, 67, 0]
+  expect outlooks[1].transfers
+    == [Transfer { substitute: 2, first_day: 3, quantity: 20, covers: 20 }]
+  expect outlooks[0].unmet_from == 3
+}
+
 type Stock = Int where 0 <= it <= 200
 type Use = Int where 0 <= it <= 12
 type Quarters = Int where 1 <= it <= 12
@@ -90,6 +100,7 @@ fn plain_visits(supplies: [Supply], people: [People]) -> List<Visit> {
   for day, present in people {
     var wants = supplies.map(it => Int(it.rate / 1_000_000) * present)
     for item in 0..supplies.size {
+      if supplies[item].use_by is some(last) and day > last { stocks[item] = 0 }
       got = min(wants[item], stocks[item])
       stocks[item] -= got
       wants[item] -= got
@@ -169,6 +180,24 @@ test "the projection agrees with a plain version" (samples: Station, head_counts
       expect causes(outlooks, item).has(other) == is_cause
       expect effects(outlooks, other).has(item) == is_cause
     }
+  }
+}
+
+test "the projection agrees with a plain version when items expire" (
+  samples: Station,
+  last_days: [Few?; 5],
+  head_counts: List<Few>,
+) {
+  var supplies = supplies_of(samples)
+  for item, edit it in supplies { it.use_by = last_days[item].map(day => Day(day)) }
+  people = head_counts.map(count => People(count))
+  visits = plain_visits(supplies, people)
+  for item, outlook in project(supplies, 0, people) {
+    expect outlook.transfers == plain_transfers(visits, item)
+    expect outlook.shelf.unmet == plain_unmet(visits, item).sum()
+    rest = supplies[item].stock - visits.filter(it => it.shelf == item).sum(it => it.got)
+    has_expired = last_days[item] is some(last) and last < people.size
+    expect outlook.shelf.expired == if has_expired { rest } else { 0 }
   }
 }
 

@@ -7,6 +7,8 @@ pub type Amount = i128 where it >= 0
 pub type Shelf {
   pub readonly opening: Amount,
   pub readonly left: Amount,
+  pub readonly use_by: Day?,  // the last day when it can be used
+  pub readonly expired: Amount = 0,
   pub readonly used: Amount = 0,     // for its own demand
   pub readonly lent: Amount = 0,     // for other items' demand
   pub readonly demand: Amount = 0,   // its own
@@ -15,12 +17,15 @@ pub type Shelf {
   pub readonly runs_out: Day? = none,        // the first day when more is wanted than is left
   pub readonly runs_out_alone: Day? = none,  // the same, if no demand had passed to it
 }
-  claim @opening == @used + @lent + @left
+  claim @opening == @used + @lent + @expired + @left
+  claim if @expired > 0 { @use_by is not none and @left == 0 }
   claim @demand == @used + @covered + @unmet
   claim if @demand > @used { @runs_out is not none }
   claim if @runs_out is not none { @left == 0 }
 
-pub fn Shelf.new(stock: Amount) -> Shelf { Shelf { opening: stock, left: stock } }
+pub fn Shelf.new(stock: Amount, use_by: Day?) -> Shelf {
+  Shelf { opening: stock, left: stock, use_by }
+}
 
 // Meets a day's own demand, and returns the shortfall, which is unmet until it's covered.
 pub fn Shelf.serve(edit self, day: Day, wanted: Amount) -> Amount {
@@ -59,6 +64,14 @@ pub fn Shelf.cover(edit self, amount: Amount) {
 
   @unmet -= amount
   @covered += amount
+}
+
+// All that's left expires at the end of its last day.
+pub fn Shelf.end_day(edit self, day: Day) {
+  if @use_by == day {
+    @expired += @left
+    @left = 0
+  }
 }
 
 // Whether standing in for other items made it run out, or run out sooner.
