@@ -8,11 +8,12 @@ import ./access { Quartermaster }
 import ./amounts { figure, rate_figure }
 import ./calendar { Day, date_of }
 import ./doubts { Doubt }
-import ./projection { Outlook }
+import ./projection { Outlook, Transfer }
+import ./roster { People }
 import ./state { database, State }
 import ./survey { Surveyed }
 
-const max_days_ahead = 1_096  // three years, so that two ships can be missed
+pub const max_days_ahead = 1_096  // three years, so that two ships can be missed
 
 pub fn add_routes(edit router: http.Router<Text>) {
   router.write("PUT /ship", set_ship)
@@ -24,7 +25,9 @@ pub fn add_routes(edit router: http.Router<Text>) {
 
 data Ship is Json { date: Date }
 
-fn is_ahead(ship: Date, today: Day) -> Bool { today < ship.day_number() <= today + max_days_ahead }
+pub fn is_ahead(ship: Date, today: Day) -> Bool {
+  today < ship.day_number() <= today + max_days_ahead
+}
 
 fn check_ahead(ship: Date, today: Day) {
   if not is_ahead(ship, today) {
@@ -66,7 +69,7 @@ data Shortage {
 
 Shortage is Json { writes_null = true }
 
-data Passed is Json { item: Text, first_day: Date, quantity: Number, covers: Number }
+pub data Passed is Json { item: Text, first_day: Date, quantity: Number, covers: Number }
 
 data Line {
   item: Text,
@@ -90,26 +93,40 @@ data WhatIf is http.Query { ship: Date? = none }
 
 fn show_report(_: SignedIn<Text>, request: Request, what_if: WhatIf) -> Report {
   today = calendar.today()
-  if what_if.ship is some(date) { check_ahead(date, today) }
-  database.read(request, state => {
-    ship = what_if.ship else state.ship
-    if ship is some(date) and is_ahead(date, today) { return report(state, today, date) }
-    fail error.conflict("Set the date of the next ship first.", code: "no_ship")
-  })
+  database.read(request, state => report(state, today, next_ship(state, today, what_if.ship)))
 }
 
+// Returns the date that was asked about, or else the saved one.
+pub fn next_ship(state: State, today: Day, asked: Date?) -> Date {
+  if asked is some(date) { check_ahead(date, today) }
+  ship = asked else state.ship
+  if ship is some(date) and is_ahead(date, today) { return date }
+  fail error.conflict("Set the date of the next ship first.", code: "no_ship")
+}
+
+pub data Forecast { people: List<People>, items: List<Surveyed>, outlooks: List<Outlook> }
+
 // The stores have to last from today through the day before the ship.
-fn report(state: State, today: Day, ship: Date) -> Report {
+pub fn forecast(state: State, today: Day, ship: Date) -> Forecast {
   roster = state.roster()
-  people = List.filled_by(ship.day_number() - today, offset => roster.people_on(today + offset))
+  people = roster.people_from(today, until: ship.day_number())
   items = survey.survey(state, roster, today)
   outlooks = projection.project(items.map(it => it.planned()), today, people)
+  Forecast { people, items, outlooks }
+}
+
+pub fn no_known_use(items: [Surveyed]) -> List<Text> {
+  items.filter(it => not it.has_known_use()).map(it => copy it.code)
+}
+
+fn report(state: State, today: Day, ship: Date) -> Report {
+  Forecast { people, items, outlooks } = forecast(state, today, ship)
   Report {
     today: date_of(today),
     ship,
     person_days: people.sum(count => Int(count)),
     shortages: shortages(items, outlooks),
-    no_known_use: items.filter(it => not it.has_known_use()).map(it => copy it.code),
+    no_known_use: no_known_use(items),
     items: List.filled_by(items.size, position => line(items[position], outlooks[position])),
   }
 }
@@ -148,15 +165,19 @@ fn shortage(position: Size, runs_out: Day, items: [Surveyed], outlooks: [Outlook
     runs_out: date_of(runs_out),
     runs_out_alone: outlook.shelf.runs_out_alone.map(date_of),
     brought_on_by: projection.causes(outlooks, position).map(other => copy items[other].code),
-    passes_to: outlook.transfers.map(it => Passed {
-      item: items[it.substitute].code,
-      first_day: date_of(it.first_day),
-      quantity: figure(it.quantity),
-      covers: figure(it.covers),
-    }),
+    passes_to: outlook.transfers.map(it => passed(it, items)),
     brings_on: projection.effects(outlooks, position).map(other => copy items[other].code),
     unmet: figure(outlook.shelf.unmet),
     unmet_from: outlook.unmet_from.map(date_of),
+  }
+}
+
+pub fn passed(transfer: Transfer, items: [Surveyed]) -> Passed {
+  Passed {
+    item: items[transfer.substitute].code,
+    first_day: date_of(transfer.first_day),
+    quantity: figure(transfer.quantity),
+    covers: figure(transfer.covers),
   }
 }
 

@@ -29,3 +29,8 @@ pub fn Roster.people_on(self, day: Int) -> People {
   begun = @steps.partition_point(step => step.first_day <= day)
   if begun == 0 { 0 } else { @steps[begun - 1].people }
 }
+
+// The population on each day from `first_day` through the one before `until`.
+pub fn Roster.people_from(self, first_day: Day, until: Day) -> List<People> {
+  List.filled_by(until - first_day, offset => @people_on(first_day + offset))
+}
