@@ -12,6 +12,10 @@ pub fn figure(thousandths: i128) -> json.Number { decimal_number(thousandths, pl
 
 pub fn rate_figure(billionths: i128) -> json.Number { decimal_number(billionths, places: 9) }
 
+pub fn whole_figure(count: i128) -> json.Number {
+  json.Number.of(count.text()) else panic("these are digits")
+}
+
 fn decimal_number(units: i128, places: Size) -> json.Number {
   digits = units.abs().text().pad_start(places + 1, '0')
   point = digits.size - places

@@ -12,6 +12,7 @@ import ./books
 import ./entries
 import ./items
 import ./movements
+import ./order
 import ./report
 import ./state { database }
 
@@ -21,6 +22,7 @@ fn add_routes(edit router: http.Router<Text>) {
   movements.add_routes(edit router)
   books.add_routes(edit router)
   report.add_routes(edit router)
+  order.add_routes(edit router)
   router.health("/healthz", () => true)
 }
 
