@@ -52,11 +52,11 @@ def send_all(count, request):
         list(pool.map(work, range(WORKERS)))
 
 
-def timed(path):
+def timed(path, fraction=float):
     began = time.monotonic()
     text = call(connect(), "GET", path)
     print(f"{path}: {len(text)} bytes in {time.monotonic() - began:.2f} s", flush=True)
-    return json.loads(text)
+    return json.loads(text, parse_float=fraction)
 
 
 def substitutes(i):
@@ -117,6 +117,9 @@ def main():
         report = timed("/report")
         assert len(report["items"]) == ITEMS
         assert any(shortage["brought_on_by"] for shortage in report["shortages"])
+        order = timed(f"/order?until={TODAY + datetime.timedelta(2 * 1096)}")
+        for ordered, reported in zip(order["items"], report["items"], strict=True):
+            assert ordered["left_at_ship"] == reported["left_at_ship"] and ordered["unmet"] == 0
 
         server.terminate()
         assert server.wait(30) == 0, "the server didn't stop cleanly"
