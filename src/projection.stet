@@ -19,6 +19,7 @@ pub data Outlook { shelf: Shelf, transfers: List<Transfer> = [], unmet_from: Day
 
 // `people` has the population on each day, starting with `first_day`.
 pub fn project(supplies: [Supply], first_day: Day, people: [People]) -> List<Outlook> {
+  require supplies.all(it => (it.use_by else first_day) >= first_day)
   claim result.size == supplies.size
   claim every i in 0..supplies.size { follows(result[i].shelf, supplies[i], people.sum()) }
 
@@ -26,6 +27,7 @@ pub fn project(supplies: [Supply], first_day: Day, people: [People]) -> List<Out
   // once they're all empty.
   claim all_routed(result, supplies)
   claim loans_add_up(result)
+  claim expires_on_time(result, first_day + people.size)
 
   // An item runs out when it first fails its own demand, or has stood in and turns demand away.
   claim is_dated_by(result, first_day + people.size - 1)
@@ -38,6 +40,7 @@ pub fn project(supplies: [Supply], first_day: Day, people: [People]) -> List<Out
   var person_days = 0
   for offset, present in people {
     invariant outlooks.size == supplies.size and person_days == people[..offset].sum()
+    invariant expires_on_time(outlooks, first_day + offset)
     invariant every i in 0..supplies.size { follows(outlooks[i].shelf, supplies[i], person_days) }
     invariant every i in 0..supplies.size {
       dates_shortage(outlooks, supplies, i, first_day, people)
@@ -49,7 +52,9 @@ pub fn project(supplies: [Supply], first_day: Day, people: [People]) -> List<Out
 
     person_days += present
     run_day(edit outlooks, supplies, first_day + offset, person_days)
+    spec before = outlooks
     end_day(edit outlooks, first_day + offset)
+    proof outlasts_expiry(before, outlooks, supplies, first_day + offset)
   }
 
   outlooks
@@ -58,13 +63,20 @@ pub fn project(supplies: [Supply], first_day: Day, people: [People]) -> List<Out
 // `person_days` is the running total, so that rounding doesn't build up from day to day.
 fn run_day(edit outlooks: [Outlook], supplies: [Supply], day: Day, person_days: Int) {
   proved require all_routed(outlooks, supplies) and loans_add_up(outlooks)
-  proved require every i in 0..supplies.size { outlooks[i].shelf.opening == supplies[i].stock }
-  proved require is_dated_by(outlooks, day - 1)
+  proved require every i in 0..supplies.size { began_as(outlooks[i].shelf, supplies[i]) }
+  proved require is_dated_by(outlooks, day - 1) and expires_on_time(outlooks, day)
   claim only_falls(old outlooks, outlooks, day)
     and has_reasons(old outlooks, outlooks, supplies, day)
   claim every i in 0..supplies.size { serves((old outlooks)[i].shelf, outlooks[i].shelf, day) }
   claim all_routed(outlooks, supplies) and loans_add_up(outlooks) and is_dated_by(outlooks, day)
   claim every i in 0..supplies.size { follows(outlooks[i].shelf, supplies[i], person_days) }
+  claim expires_on_time(outlooks, day)
+
+  // Nothing is taken from a shelf after its last day.
+  claim every i in 0..supplies.size {
+    (was, now) = ((old outlooks)[i].shelf, outlooks[i].shelf)
+    if was.is_expired_on(day) { now.used == was.used and now.lent == was.lent }
+  }
 
   // Every item meets its own demand before it stands in for another.
   shortfalls = serve_all(edit outlooks, supplies, day, person_days)
@@ -74,6 +86,7 @@ fn run_day(edit outlooks: [Outlook], supplies: [Supply], day: Day, person_days: 
 
   for item, shortfall in shortfalls {
     invariant loans_add_up(outlooks) and only_falls(old outlooks, outlooks, day)
+    invariant expires_on_time(outlooks, day)
     invariant has_reasons(old outlooks, outlooks, supplies, day) and is_dated_by(outlooks, day)
     invariant every i in 0..supplies.size {
       serves((old outlooks)[i].shelf, outlooks[i].shelf, day)
@@ -96,6 +109,10 @@ fn run_day(edit outlooks: [Outlook], supplies: [Supply], day: Day, person_days: 
 }
 
 fn end_day(edit outlooks: [Outlook], day: Day) {
+  proved require expires_on_time(outlooks, day) and loans_add_up(outlooks)
+  claim expires_on_time(outlooks, day + 1) and loans_add_up(outlooks)
+  claim only_expires(old outlooks, outlooks, day)
+
   for edit outlook in outlooks { outlook.shelf.end_day(day) }
 }
 
@@ -107,7 +124,7 @@ fn serve_all(
   person_days: Int,
 ) -> List<Amount> {
   proved require outlooks.size == supplies.size and loans_add_up(outlooks)
-  proved require every i in 0..supplies.size { outlooks[i].shelf.opening == supplies[i].stock }
+  proved require every i in 0..supplies.size { began_as(outlooks[i].shelf, supplies[i]) }
   claim result.size == supplies.size
     and only_falls(old outlooks, outlooks, day)
     and loans_add_up(outlooks)
@@ -117,6 +134,7 @@ fn serve_all(
       and serves(was.shelf, now.shelf, day)
       and (now.shelf.runs_out == was.shelf.runs_out or now.shelf.used < now.shelf.demand)
       and has_same_transfers(was, now)
+      and now.shelf.expired == was.shelf.expired
       and now.shelf.unmet == was.shelf.unmet + result[i]
   }
 
@@ -140,7 +158,7 @@ fn pass_on(
   require item < outlooks.size
   proved require is_routed(outlooks[item], fallbacks, outlooks)
   proved require dates_unmet(outlooks[item], shortfall) and loans_add_up(outlooks)
-  proved require is_dated_by(outlooks, day)
+  proved require is_dated_by(outlooks, day) and expires_on_time(outlooks, day)
   claim keeps_going_past((old outlooks)[item], outlooks[item], fallbacks)
   claim every i in 0..outlooks.size {
     if outlooks[i].shelf.runs_out != (old outlooks)[i].shelf.runs_out {

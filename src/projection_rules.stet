@@ -1,22 +1,38 @@
 // The terms that the projection's claims are made in. None of this runs.
 part of projection
 
+spec fn began_as(shelf: Shelf, supply: Supply) -> Bool {
+  shelf.opening == supply.stock and shelf.use_by == supply.use_by
+}
+
 // Whether a shelf began with the item's stock, and has been asked for all of its demand so far.
 spec fn follows(shelf: Shelf, supply: Supply, person_days: Int) -> Bool {
-  shelf.opening == supply.stock and shelf.demand == supply.rate * person_days / rates.per_thousandth
+  began_as(shelf, supply) and shelf.demand == supply.rate * person_days / rates.per_thousandth
 }
 
 // Where a substitute comes in an item's fallbacks, or their size if it isn't one of them.
-spec fn rank(fallbacks: [Fallback], substitute: Int) -> Int {
+pub spec fn rank(fallbacks: [Fallback], substitute: Int) -> Int {
   fallbacks.find_where(it => it.item == substitute) else fallbacks.size
 }
 
-spec fn is_empty(all: [Outlook], item: Int) -> Bool { all.get(item)?.shelf.left == 0 }
+spec fn is_used_up(all: [Outlook], item: Int) -> Bool {
+  shelf = all.get(item)?.shelf else return false
+  shelf.left == 0 and shelf.expired == 0
+}
+
+// Whether, as this day begins, the shelves that are past their last day have expired, and no
+// others.
+spec fn expires_on_time(all: [Outlook], day: Int) -> Bool {
+  every i in 0..all.size {
+    shelf = all[i].shelf
+    if shelf.is_expired_on(day) { shelf.left == 0 } else { shelf.expired == 0 }
+  }
+}
 
 // Whether a shelf is empty and, if it stood in for anything, is said to have run out by this day.
 spec fn is_gone_by(all: [Outlook], item: Int, day: Int) -> Bool {
   shelf = all.get(item)?.shelf else return false
-  shelf.left == 0 and (shelf.lent == 0 or (shelf.runs_out is some(it) and it <= day))
+  shelf.is_spent_by(day) and (shelf.lent == 0 or (shelf.runs_out is some(it) and it <= day))
 }
 
 // Whether a transfer is from one of the fallbacks, with no better one left, and at its ratio. Its
@@ -26,7 +42,7 @@ spec fn is_fair(transfer: Transfer, fallbacks: [Fallback], all: [Outlook]) -> Bo
   at = rank(fallbacks, transfer.substitute)
   ratio = fallbacks.get(at)?.ratio.units else return false
   rounding = transfer.quantity * ratio_of_one - transfer.covers * ratio
-  dregs = if is_empty(all, transfer.substitute) { ratio } else { 0 }
+  dregs = if is_used_up(all, transfer.substitute) { ratio } else { 0 }
   transfer.quantity > 0
     and 0 <= rounding < ratio_of_one + dregs
     and every better in 0..at { is_gone_by(all, fallbacks[better].item, transfer.first_day) }
@@ -34,10 +50,12 @@ spec fn is_fair(transfer: Transfer, fallbacks: [Fallback], all: [Outlook]) -> Bo
 
 // Whether an item's demand is only covered by fair transfers, and only unmet with no fallback left.
 spec fn is_routed(outlook: Outlook, fallbacks: [Fallback], all: [Outlook]) -> Bool {
-  (every transfer in outlook.transfers { is_fair(transfer, fallbacks, all) })
+  (every transfer in outlook.transfers {
+    is_fair(transfer, fallbacks, all) and outlook.shelf.is_spent_by(transfer.first_day)
+  })
     and outlook.shelf.covered == outlook.transfers.sum(it => it.covers)
     and if outlook.unmet_from is some(day) {
-      every it in fallbacks { is_gone_by(all, it.item, day) }
+      outlook.shelf.is_spent_by(day) and every it in fallbacks { is_gone_by(all, it.item, day) }
     }
 }
 
@@ -119,7 +137,8 @@ spec fn only_falls(was: [Outlook], now: [Outlook], day: Int) -> Bool {
   was.size == now.size and every i in 0..now.size {
     (a, b) = (was[i].shelf, now[i].shelf)
     b.left <= a.left
-      and (a.left > 0 or b.lent == a.lent)
+      and b.use_by == a.use_by
+      and (a.left > 0 or (b.lent == a.lent and b.expired == a.expired))
       and (b.runs_out == a.runs_out
         or (a.runs_out is none and b.runs_out is some(it) and it == day))
   }
@@ -143,8 +162,19 @@ spec fn only_passes_on(was: [Outlook], now: [Outlook], item: Int, day: Int) -> B
     a.shelf.opening == b.shelf.opening
       and a.shelf.demand == b.shelf.demand
       and a.shelf.used == b.shelf.used
+      and a.shelf.expired == b.shelf.expired
       and a.shelf.runs_out_alone == b.shelf.runs_out_alone
       and (i == item or (has_same_transfers(a, b) and a.shelf.unmet == b.shelf.unmet))
+  }
+}
+
+// Whether nothing changed but for stock that expired.
+spec fn only_expires(was: [Outlook], now: [Outlook], day: Int) -> Bool {
+  only_falls(was, now, day) and every i in 0..now.size {
+    (a, b) = (was[i].shelf, now[i].shelf)
+    has_same_transfers(was[i], now[i])
+      and (a.opening, a.demand, a.used, a.lent) == (b.opening, b.demand, b.used, b.lent)
+      and (a.runs_out, a.runs_out_alone) == (b.runs_out, b.runs_out_alone)
   }
 }
 
@@ -181,5 +211,20 @@ proof fn stays_routed(was: [Outlook], now: [Outlook], item: Int, today: Int) {
     and has_same_transfers(was[item], now[item])
   claim every fallbacks: List<Fallback> {
     if is_routed(was[item], fallbacks, was) { is_routed(now[item], fallbacks, now) }
+  }
+}
+
+// What's known of the transfers still holds once stock has expired.
+proof fn outlasts_expiry(was: [Outlook], now: [Outlook], supplies: [Supply], today: Int) {
+  require only_expires(was, now, today) and all_routed(was, supplies) and is_dated_by(was, today)
+  claim all_routed(now, supplies) and is_dated_by(now, today)
+  claim every i in 0..now.size {
+    every day: Int {
+      if turns_away(was, supplies, i, day) { turns_away(now, supplies, i, day) }
+    }
+  }
+
+  prove every i in 0..now.size { is_routed(now[i], supplies[i].fallbacks, now) } by {
+    stays_routed(was, now, i, today)
   }
 }

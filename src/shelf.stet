@@ -66,6 +66,13 @@ pub fn Shelf.cover(edit self, amount: Amount) {
   @covered += amount
 }
 
+pub spec fn Shelf.is_expired_on(self, day: Int) -> Bool { @use_by is some(last) and last < day }
+
+// Whether it's empty, because all of it was taken or because it had expired by this day.
+pub spec fn Shelf.is_spent_by(self, day: Int) -> Bool {
+  @left == 0 and (@expired == 0 or @is_expired_on(day))
+}
+
 // All that's left expires at the end of its last day.
 pub fn Shelf.end_day(edit self, day: Day) {
   if @use_by == day {
