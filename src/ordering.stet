@@ -3,8 +3,11 @@
 import ./calendar { Day }
 import ./catalog { MaxPacks, Pack }
 import ./projection { Outlook, Supply, Transfer }
+import ./rates
 import ./roster { People }
 import ./shelf { Amount }
+
+part ordering_rules
 
 // An item as it is when the ship comes, and how it can be bought.
 pub data Orderable { supply: Supply, pack: Pack, max_packs: MaxPacks? }
@@ -25,6 +28,24 @@ pub data Ordered {
 
 // `people` has the population on each day, starting with the ship's.
 pub fn plan(items: [Orderable], ship: Day, people: [People]) -> List<Ordered> {
+  claim result.size == items.size
+  claim every i in 0..items.size { has_no_spare_pack(items[i], result[i]) }
+  claim every i in 0..items.size { balances(items[i], result[i], ship + people.size) }
+  claim every i in 0..items.size { accounts_for_demand(items[i], result[i], people.sum()) }
+  claim every i in 0..items.size { result[i].lent == result.sum(it => taken_from(it, i)) }
+
+  // Demand is only unmet once the item and all of its fallbacks are exhausted.
+  claim every i in 0..items.size {
+    if result[i].unmet_from is some(day) {
+      is_exhausted(items, result, i, day)
+        and every it in items[i].supply.fallbacks { is_exhausted(items, result, it.item, day) }
+    }
+  }
+
+  claim every i in 0..items.size {
+    every transfer in result[i].transfers { is_called_for(transfer, items, result, i) }
+  }
+
   // Leaving out the packs that nothing is taken from changes only what's left over. Projecting the
   // order again would also give up the rounded-up end of a shelf, and leave that demand unmet.
   outlooks = projection.project(items.map(it => it.fullest()), ship, people)

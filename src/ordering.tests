@@ -82,7 +82,7 @@ fn delivered(items: [Orderable], packs: [Amount], people: [People]) -> List<Outl
 
 // A day's demand takes at least a thousandth of any substitute here, so no shelf's rounded-up end
 // can cover it. The test above has that case.
-test "the order tells what happens if just it comes, and a pack less would fail someone" (
+test "the order tells what happens if just it comes, and some of every pack is taken" (
   samples: [Sample; 4],
   head_counts: [Few; 7],
 ) {

@@ -9,6 +9,7 @@ import ./amounts { figure, rate_figure }
 import ./calendar { Day, date_of }
 import ./doubts { Doubt }
 import ./projection { Outlook, Transfer }
+import ./rates
 import ./roster { People }
 import ./state { database, State }
 import ./survey { Surveyed }
@@ -108,6 +109,23 @@ pub data Forecast { people: List<People>, items: List<Surveyed>, outlooks: List<
 
 // The stores have to last from today through the day before the ship.
 pub fn forecast(state: State, today: Day, ship: Date) -> Forecast {
+  claim result.outlooks.size == result.items.size
+
+  // Each item goes from its likely stock at its planned rate, or else its learned one. None
+  // expires.
+  claim every i in 0..result.items.size {
+    (it, shelf) = (result.items[i], result.outlooks[i].shelf)
+    rate = if it.item.planned_per_person_day is some(planned) {
+      planned.units
+    } else {
+      it.supply.rate
+    }
+
+    shelf.opening == it.supply.stock
+      and shelf.demand == rate * result.people.sum() / rates.per_thousandth
+      and shelf.expired == 0
+  }
+
   roster = state.roster()
   people = roster.people_from(today, until: ship.day_number())
   items = survey.survey(state, roster, today)

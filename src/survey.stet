@@ -23,8 +23,11 @@ pub data Surveyed {
 
 // The supply to project from today on, in which a planned rate replaces the learned one.
 pub fn Surveyed.planned(self) -> Supply {
-  planned = @item.planned_per_person_day else return @supply
-  Supply { ..@supply, rate: planned.units }
+  Supply {
+    stock: @supply.stock,
+    rate: if @item.planned_per_person_day is some(rate) { rate.units } else { @supply.rate },
+    fallbacks: @supply.fallbacks,
+  }
 }
 
 pub fn Surveyed.has_known_use(self) -> Bool {
