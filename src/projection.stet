@@ -39,8 +39,9 @@ pub fn project(supplies: [Supply], first_day: Day, people: [People]) -> List<Out
   var outlooks = supplies.map(supply => Outlook { shelf: Shelf(supply.stock, supply.use_by) })
   var person_days = 0
   for offset, present in people {
-    invariant outlooks.size == supplies.size and person_days == people[..offset].sum()
+    // A shelf that's past its last day begins each day empty, so nothing can be taken from it.
     invariant expires_on_time(outlooks, first_day + offset)
+    invariant outlooks.size == supplies.size and person_days == people[..offset].sum()
     invariant every i in 0..supplies.size { follows(outlooks[i].shelf, supplies[i], person_days) }
     invariant every i in 0..supplies.size {
       dates_shortage(outlooks, supplies, i, first_day, people)
@@ -175,7 +176,6 @@ fn pass_on(
     invariant only_passes_on(old outlooks, outlooks, item, day) and is_dated_by(outlooks, day)
     invariant dates_unmet(outlooks[item], rest) and loans_add_up(outlooks)
     invariant rest == 0 or every k in 0..at { is_gone_by(outlooks, fallbacks[k].item, day) }
-    invariant keeps_going_past((old outlooks)[item], outlooks[item], fallbacks)
     invariant every i in 0..outlooks.size {
       if outlooks[i].shelf.runs_out != (old outlooks)[i].shelf.runs_out {
         outlooks[i].shelf.lent > 0

@@ -224,7 +224,5 @@ proof fn outlasts_expiry(was: [Outlook], now: [Outlook], supplies: [Supply], tod
     }
   }
 
-  prove every i in 0..now.size { is_routed(now[i], supplies[i].fallbacks, now) } by {
-    stays_routed(was, now, i, today)
-  }
+  prove every i in 0..now.size { is_routed(now[i], supplies[i].fallbacks, now) }
 }
