@@ -3,7 +3,7 @@
 An HTTP service for an Antarctic station's stores. Staff post what's received, taken, spoiled and
 counted, and who arrives and leaves. It spreads unexplained losses between counts, learns use per
 person per day, and reports what will run out before the next ship, including the shortages that
-follow as substitutes take over.
+follow as substitutes take over. It also works out what that ship should bring.
 
 ## Running it
 
@@ -32,6 +32,24 @@ In another shell, with GNU date:
 The report says that fresh milk runs out in 10 days. Powder alone would have lasted, but takes over
 and runs out in 35.
 
+To order for the 100 days from the ship's, say how each item is packed and how long it keeps. A PUT
+replaces the whole item, so send all of it again:
+
+    api /items/powder -X PUT --json '{"name":"Powdered milk","unit":"kg","pack":25}'
+    api /items/milk -X PUT --json '{"name":"Fresh milk","unit":"L","substitutes":[{"item":"powder","ratio":0.1}],"pack":18,"keeps_days":30}'
+    api "/order?until=$(day 150)"
+
+That's 17 packs of fresh milk, of which 300 L are used and 6 expire, and 7 of powder: 100 kg for
+itself, 70 for the milk's other 70 days, and 5 left over. Look through `no_known_use` and each
+item's `doubts`, and overrule any rate that you don't believe. Say that powder's is really 0.05, and
+that the ship has room for only 4 packs:
+
+    api /items/powder -X PUT --json '{"name":"Powdered milk","unit":"kg","pack":25,"planned_per_person_day":0.05,"max_packs":4}'
+    api "/order?until=$(day 150)"
+
+Now the powder runs out in 136 days, and `unmet` shows 135 L of milk and 6.5 kg of powder. An order
+isn't stored. When the ship comes, post what it brought as receipts, and set the next one's date.
+
 ## Routes
 
 Every route but `GET /healthz` needs a bearer token, and those marked Q need a quartermaster's. A
@@ -39,7 +57,7 @@ write may carry an `Idempotency-Key` header, which makes it safe to retry for a 
 
 | Route | What it does |
 |-|-|
-| `PUT /items/:code` (Q) | Saves `name`, `unit` and `substitutes`, best first. Each has an `item` and a `ratio`, which is how many of its units replace one of this item's |
+| `PUT /items/:code` (Q) | Saves `name`, `unit` and `substitutes`, best first. Each has an `item` and a `ratio`, which is how many of its units replace one of this item's. It also takes the settings below |
 | `GET /items`, `GET /items/:code` | Shows the catalog |
 | `DELETE /items/:code` (Q) | Removes an item that has no entries and is nobody's substitute |
 | `POST /items/:code/entries` | Posts a `kind` (`receipt`, `issue`, `spoilage` or `count`) and a `quantity`, with an optional `note` and past time `at` |
@@ -52,10 +70,11 @@ write may carry an `Idempotency-Key` header, which makes it safe to retry for a 
 | `DELETE /movements/:id` | Withdraws one. For its poster or Q |
 | `PUT /ship` (Q), `GET /ship` | The next ship's `date` |
 | `GET /report` | Projects from today through the day before the ship. `?ship=DATE` tries another date |
+| `GET /order?until=DATE` | What the ship should bring, to last from its day through the day before `until`, which is 1 to 1,096 days later. It takes `ship=DATE` too |
 
-The report's `items` give each item's stock, use `per_person_day`, `demand`, what's left at the
-ship, and any `doubts`. `no_known_use` names those with no use to project. `shortages` come soonest
-first:
+The report's `items` give each item's stock, the use `per_person_day` that's projected, its
+`learned_per_person_day`, `demand`, what's left at the ship, and any `doubts`. `no_known_use` names
+those with no learned use and no planned rate. `shortages` come soonest first:
 
 | Field | Meaning |
 |-|-|
@@ -65,17 +84,44 @@ first:
 | `brought_on_by`, `brings_on` | The items that made it run out sooner, and those that it does that to |
 | `unmet`, `unmet_from` | The demand that nothing covers, and the day when that starts |
 
+## The order
+
+An item has four optional settings, which are shown when they're set. Leaving one out clears it.
+None of them changes the past, and only the first affects the report.
+
+| Setting | Meaning |
+|-|-|
+| `planned_per_person_day` | Its own use from today on, before any standing in, in place of the learned rate. 0 to 1,000,000, with up to nine decimal places |
+| `pack` | The quantity in one pack, above 0. It's 1 if it isn't set |
+| `max_packs` | The most that can be ordered, 0 to 100,000,000. There's no limit if it isn't set |
+| `keeps_days` | How many days it can be used, counting the ship's, 1 to 1,096. Then all that's left expires, old stock included, and its demand passes on |
+
+Each item starts with the report's `left_at_ship` and its delivery, and goes on by the report's
+rules. The order is the fewest packs that cover what would be taken from each shelf if every item
+came in the most packs allowed. So a substitute is bought for an item only once that item, and every
+better substitute, has expired or reached its limit.
+
+The reply has `ship`, `until`, `person_days`, `no_known_use`, and `items` in order of code:
+
+| Field | Meaning |
+|-|-|
+| `item`, `name`, `unit`, `per_person_day`, `doubts`, `left_at_ship` | As in the report |
+| `packs`, `quantity` | What to order |
+| `demand` | Its own demand from the ship's day on. What went unmet before then isn't made up |
+| `used`, `used_as_substitute`, `expired`, `left_at_end` | Where `left_at_ship` and `quantity` go |
+| `passes_to`, `unmet`, `unmet_from` | As in a shortage, or empty, 0 and null |
+
 ## Which rates to doubt
 
-An item's `doubts` has each of these that applies, in this order. They change no figure, and voided
-entries don't count.
+An item's `doubts` has each of these that applies, in this order. They're about its learned rate and
+change no figure, and voided entries don't count.
 
 | Doubt | When | How it can mislead | What to do |
 |-|-|-|-|
 | `no_whole_day` | Its rate is above 0, but it wasn't available on any day before today with people there | The rate is that of its busiest day. That's far too high if one issue lasts for weeks, and too low if people went short | Post its opening count or missing receipt, with `at` set to before the issues. If it's really out, wait for some days with stock |
 | `loss_unmeasured` | A count found a loss, but it has no period in which it was available on every day after the opening count's through the closing count's. A period within one day doesn't qualify | Usually too low, since the loss is spread over days when the shelf may have been empty. Too high if it was all found within a day | Post a count of 0 for when it ran out, or count it on two days without running out in between |
 | `large_surplus` | A count found a surplus of more than a tenth of the quantity counted | Too high if an earlier count missed some stock, since that's learned as use. Too low if a delivery wasn't posted, since that hides what went | Void the wrong count, or post the missing receipt with its `at` |
-| `spoilage` | Its spoilage adds up to more than a tenth of its issues | Spoilage isn't projected, so it may run out sooner than the report says | Allow for that when you order, and count it often. Void any spoilage that was really an issue, and post it as one |
+| `spoilage` | Its spoilage adds up to more than a tenth of its issues | Spoilage isn't projected, so it may run out sooner than the report says | Allow for that with a planned rate, and count it often. Void any spoilage that was really an issue, and post it as one |
 
 ## Counting errors
 
@@ -143,10 +189,11 @@ These hold for every calculation that finishes. The numbers are those of the rul
   take a thousandth of each item. The transfers add up to what each shelf lent, which is never more
   than it had. Making that list from the catalog's chains is only tested.
 - **No shortage is hidden (5).** The survey has every item, with the likely stock that its own
-  books give, or for a substitute no more than that. Each item's projected demand is its rate times
-  the person-days, and all of it is met from stock, covered or unmet. Every item that can't meet it
-  is among the shortages, soonest first, with its date and its unmet demand. Working out likely
-  stock, how much standing in takes off it, and the population are only tested.
+  books give, or for a substitute no more than that. Each item's projected demand is its planned
+  rate, or else its learned one, times the person-days. All of it is met from stock, covered or
+  unmet, and nothing expires before the ship. Every item that can't meet it is among the shortages,
+  soonest first, with its date and its unmet demand. Working out likely stock, how much standing in
+  takes off it, and the population are only tested.
 - **A substitute that hasn't been needed starts from its own books (8).** It has just the likely
   stock and the available days that they give, unless the survey has something that leads to it as
   unavailable on a day after its last count. That those are the days that the route shows is only
@@ -156,6 +203,18 @@ These hold for every calculation that finishes. The numbers are those of the rul
   and neither happened sooner. Demand goes past it on a later substitute's `first_day`, or on
   `unmet_from`. Those two days, and `brought_on_by` and `brings_on`, are only tested.
   `runs_out_alone` is the first day by which its own demand is more than its stock.
+- **The order is enough, with no pack to spare (10).** An item's demand is unmet only if it and all
+  of its substitutes have expired by `unmet_from`, or are ordered at `max_packs` and wholly used.
+  The same holds of an item and its better substitutes wherever demand passes to a worse one. One
+  pack fewer wouldn't cover what's taken, and `max_packs` is never passed. An item with no limit is
+  tried with a vast stock, and that this is enough is checked on every call.
+- **The order balances (11).** What's left at the ship and what's ordered add up to what's used,
+  lent, expired and left. Demand is the rate times the person-days, and all of it is used, covered
+  or unmet. The transfers add up to what each shelf lent. An item has nothing left once its last day
+  is over, nothing expires sooner, and nothing is taken from an empty or expired shelf. Both of
+  these proofs are about the calculation. Feeding it the report's stock and the settings, and
+  writing its reply, are only tested. So is that projecting just this order gives the same figures,
+  apart from the case of rounding at the top of NOTES.md.
 - **No route removes or rewrites an entry (6),** other than to void it once. This trusts the store.
 
 ## What's only tested, or checked as it runs
@@ -171,12 +230,16 @@ These hold for every calculation that finishes. The numbers are those of the rul
   never learns less than its entries show. For items that are only counted, a later report starts
   from just the stock that an earlier one foresaw. Small counting errors that are put right change
   no rate. An empty shelf's rate doesn't fall while nothing has been posted since the last counts.
-  An item's days are those that the report learns from.
+  An item's days are those that the report learns from. No setting changes an item's days, likely
+  stock, learned rate or doubts (12).
 - **Tested by examples:** other cases of likely stock and of the allowance for standing in, how the
   routes join these parts up, the JSON of the replies, and who may call what.
 - **Tested under simulated crashes, disk faults and races:** an acknowledged entry is kept, and a
   retry within a day doesn't post it twice.
-- test/largest.py and slow/full_quotas.sh run the built server at its limits. With every quota full,
-  it needs about 450 MB, and a report takes about 5 seconds. It takes several times as long if
-  standing in has emptied long chains of substitutes, as in test/longest_chains.py. A substitute's
-  days take as long as a report on the items that it's joined to.
+- test/old_data.py opens data that was saved before items had settings. A build from before then
+  won't open data in which a setting has been saved.
+- test/largest.py, test/largest_order.py and slow/full_quotas.sh run the built server at its limits.
+  With every quota full, it needs about 450 MB, and a report or an order takes about 5 seconds. It
+  takes several times as long if standing in has emptied long chains of substitutes, as in
+  test/longest_chains.py. A substitute's days take as long as a report on the items that it's joined
+  to.
