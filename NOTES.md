@@ -3,26 +3,26 @@
 ## Open questions
 Each has the answer that the program gives today.
 
-- **Is a shelf empty while some of its last thousandth is unused?** What's taken from a substitute is
-  rounded up to a thousandth, which can cover several days. The report gives up the rest of a
-  shelf's last thousandth. If the order did that too, packs that cover just what's taken could leave
-  demand unmet, against rule 10. So the order uses that rest, unless the item is used up at
-  `max_packs`. The other way would be to order one more pack, of which nothing is taken.
+- **Does use that nobody writes down go on during a hold?** No. A day with a hold is unavailable, so
+  by rule 3 it mustn't thin a loss, and the loss goes to the period's other days. Likely stock stops
+  falling, and the substitutes are taken to have stood in. If people did go on using the item, as
+  when a hold is dated back to before anyone knew, its rate is too high unless that use is posted as
+  issues, and so is its likely stock until it's counted.
 
 ## Rules that must always hold
 1. Between two counts, opening stock plus receipts, minus issues, spoilage and the unexplained
    difference, is the closing stock exactly.
 2. Spreading a loss over days neither adds to it nor drops any of it.
 3. Days when an item was unavailable never lower its estimated demand, also when standing in
-   emptied it.
+   emptied it or it was on hold.
 4. Demand passes only to substitutes that still have stock, and takes no more than they have.
 5. No shortage is hidden: all projected demand is met from stock, met by a substitute, or reported
    as unmet.
 6. An entry that was acknowledged is never lost or rewritten, and a retry with the same idempotency
    key doesn't post it twice.
 7. The station never has fewer than no people, on any day past or planned.
-8. A substitute starts from just the likely stock that its own books give, if nothing that leads to
-   it has been unavailable since its last count.
+8. A substitute has just the likely stock that its own books and holds give, if nothing that leads
+   to it has been unavailable since its last count. It starts from that, unless it's on hold.
 9. A surplus never takes an item's learned rate below what its issues show.
 10. The order is enough, with no pack to spare. Demand goes unmet only when the item and all that it
     leads to have expired or are used up at `max_packs`. Some of every pack ordered is needed, and
@@ -32,6 +32,9 @@ Each has the answer that the program gives today.
     empty or expired shelf.
 12. No setting changes the past: a planned rate, `pack`, `max_packs` and `keeps_days` leave every
     item's periods, days, likely stock, learned rate and doubts as they were.
+13. Neither the report nor the order meets any demand from held stock. So rules 4, 10 and 11 leave
+    that stock out.
+14. A hold or a release changes no entry and no period, and once acknowledged it survives a restart.
 
 ## Other rules
 The owner has settled these, which SPEC.md leaves open:
@@ -62,6 +65,10 @@ The owner has settled these, which SPEC.md leaves open:
 - **A count that finds a surplus is believed,** even if standing in would have emptied the
   substitute. Those days become available, its rate can fall, and a small surplus comes off its
   losses. That's right if people went without, and too low if a delivery wasn't posted.
+- **The order uses the rest of a shelf's last thousandth,** unless the item is used up at
+  `max_packs`. What's taken from a substitute is rounded up to a thousandth, which can cover several
+  days. The report gives up that rest. If the order did too, packs that cover just what's taken
+  could leave demand unmet, against rule 10.
 
 The rest:
 
@@ -71,6 +78,14 @@ The rest:
   item counts as unavailable, and the projection starts from no stock.
 - A loss is spread over the days after one count through the day of the next, by people, but never
   so early that a later issue couldn't have been made. A surplus stays on the day of its count.
+- A day with a hold gets no share of a loss, unless the hold began after the count that found it.
+  What no other day can take goes on the day of that count.
+- A hold lasts from its time up to its release's, so a release at the same time undoes it. An item
+  is unavailable on every day with a moment of that.
+- On a day that's held from start to end, no usual loss is supposed, the item stands in for nothing,
+  and its demand passes on as an empty shelf's does. A day that's partly held is charged as usual.
+- A hold or a release gets 404 for its item before 400 for its time, and that before 409. An item's
+  holds are kept until it's removed, and have no quota.
 - Through a period that ends in a surplus, the usual loss is supposed to have gone on. If that would
   have emptied the shelf, those days are unavailable. Otherwise it's a period with no loss. The
   loss that's supposed there is that of the periods with no surplus, with nothing taken off it.
@@ -88,8 +103,8 @@ The rest:
   items want the last of one on the same day, the first by code gets it.
 - A substitute that's already empty, and isn't wanted for itself, has no shortage in the report.
 - Demand that a substitute took over in the past is taken out of its own rate, but not to below its
-  rate on other days. That's only for days when the item was neither used nor left on the shelf, and
-  unwritten demand only comes out once the substitute's counts have measured it. If its use is only
+  rate on other days. That's only for days when the item wasn't used, and was gone or held all day.
+  Unwritten demand only comes out once the substitute's counts have measured it. If its use is only
   known from counts that span both kinds of day, some is counted twice. If unwritten use has emptied
   it, nothing is taken out for the days since its last issue or count.
 - Each of the report's items lists its `doubts`, which change no figure. They go by the same periods
