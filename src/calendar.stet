@@ -14,3 +14,6 @@ pub fn day_of(moment: Moment) -> Day { time.date(moment).day_number() }
 pub fn date_of(day: Day) -> time.Date { time.Date.from_day_number(day) }
 
 pub fn today() -> Day { day_of(Clock.now()) }
+
+// Whether something may be posted as having happened at this time.
+pub fn is_past(at: Moment, now: Moment) -> Bool { at <= now and time.date(at).year >= first_year }

@@ -1,7 +1,6 @@
 // The routes for what staff post about an item: receipts, issues, spoilage and shelf counts.
 import error
 import json { Json }
-import time
 import server/http { Request, Response, SignedIn }
 import server/verbs { Verbs }
 import ./access
@@ -42,7 +41,7 @@ fn post(caller: SignedIn<Text>, request: Request, code: Str, new: NewEntry) -> R
   database.write(request, caller, (state, tx) => {
     if not state.items.has(code) { fail error.not_found() }
     at: Moment = new.at else tx.now
-    if at > tx.now or time.date(at).year < calendar.first_year {
+    if not calendar.is_past(at, tx.now) {
       fail error.bad_request("An entry's time must be in 2000 or later, and not in the future.")
     }
 

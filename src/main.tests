@@ -865,6 +865,95 @@ test "an order may be far more than an entry can hold" {
   })
 }
 
+// `action` is "hold" or "release".
+fn act_now(action: Str, code: Str) -> Reply { quartermaster().post("/items/{code}/{action}", `{}`) }
+
+fn act_at(action: Str, code: Str, at: Str) -> Reply {
+  quartermaster().post("/items/{code}/{action}", json.object().put("at", at).finish())
+}
+
+fn noon(day: Int) -> Text { "{date(day)}T12:00:00.000Z" }
+
+fn is_shown_held(code: Str) -> Bool { person("ann").get("/items/{code}").contains("held_since") }
+
+test "only the quartermaster holds or releases an item, at a time that an entry could have" {
+  action = each("hold", "release")
+  with_server(() => {
+    expect act_now(action, "tea").status() == 404
+    _ = put_item("tea")
+    expect person("ann").post("/items/tea/{action}", `{}`).status() == 403
+    expect anonymous().post("/items/tea/{action}", `{}`).status() == 401
+    for at in [noon(1), noon(0), "1999-12-31T23:59:59Z", "soon"] {
+      expect act_at(action, "tea", at).status() == 400
+    }
+
+    expect not is_shown_held("tea")
+  })
+}
+
+test "holds and releases take turns, in order of time" {
+  with_server(() => {
+    plain = put_item("tea").body
+    _ = put_item("tea-2")
+    expect act_now("release", "tea").status() == 409
+    held = act_at("hold", "tea", noon(-3))
+    expect held.status() == 200 and held.text_at("held_since") == noon(-3)
+    expect person("ann").get("/items/tea").body == held.body
+    expect person("ann").get("/items").json_at("items.0") == held.body
+      and not is_shown_held("tea-2")
+
+    expect act_now("hold", "tea").status() == 409
+    expect act_at("release", "tea", noon(-4)).status() == 409
+    released = act_at("release", "tea", noon(-2))
+    expect released.status() == 200 and released.body == plain
+    expect act_now("release", "tea").status() == 409
+    expect act_at("hold", "tea", noon(-3)).status() == 409
+
+    // The same time as the latest isn't before it.
+    for action in ["hold", "release"] { expect act_at(action, "tea", noon(-2)).status() == 200 }
+    expect act_now("hold", "tea").text_at("held_since").starts_with("{date(0)}T09:")
+  })
+}
+
+test "saving an item leaves its holds alone, and removing it removes them" {
+  with_server(() => {
+    for code in ["tea", "tea-2"] {
+      _ = put_item(code)
+      for (action, day) in [("hold", -5), ("release", -4), ("hold", -3)] {
+        _ = act_at(action, code, noon(day))
+      }
+    }
+
+    expect put_item("tea", unit: "kg").text_at("held_since") == noon(-3)
+    expect quartermaster().delete("/items/tea").status() == 204
+    expect not put_item("tea").contains("held_since") and is_shown_held("tea-2")
+    expect act_at("hold", "tea", noon(-9)).status() == 200
+  })
+}
+
+test "when an item is held or released twice at once, only one is saved" {
+  with_server(() => {
+    _ = put_item("tea")
+    for action in ["hold", "release"] {
+      statuses = simulate(only: [], () => tasks.map_index(2, _ => act_now(action, "tea").status()))
+      expect statuses.has(200) and statuses.has(409)
+    }
+  })
+}
+
+test "whatever fails, an acknowledged hold or release is kept" {
+  with_server(() => {
+    for code in ["jam", "tea"] { _ = put_item(code) }
+    _ = act_now("hold", "tea")
+    actions = [("hold", "jam"), ("release", "tea")]
+    replies = simulate(() => tasks.map_index(2, i => act_now(actions[i].0, actions[i].1)))
+    power_loss()
+    start([])
+    if replies[0].end is :status(200) { expect is_shown_held("jam") }
+    if replies[1].end is :status(200) { expect not is_shown_held("tea") }
+  })
+}
+
 // Everyone shares one station, so both of the access test's customers are the same crew.
 fn set_up_crew(_name: Str) -> Customer {
   stock_the_dairy()
@@ -872,9 +961,15 @@ fn set_up_crew(_name: Str) -> Customer {
   _ = quartermaster().post("/items/milk/entries/{slip}/void", "")
   _ = put_item("coffee")
   _ = quartermaster().delete("/items/coffee")
+  for action in ["hold", "release"] { _ = act_now(action, "tea") }
   Customer {
     people: [quartermaster(), person("ann")],
-    refused: [(person("ann"), "PUT DELETE /items/:code"), (person("ann"), "PUT /ship")],
+    refused: [
+      (person("ann"), "PUT DELETE /items/:code"),
+      (person("ann"), "PUT /ship"),
+      (person("ann"), "POST /items/:code/hold"),
+      (person("ann"), "POST /items/:code/release"),
+    ],
   }
 }
 

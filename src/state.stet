@@ -5,6 +5,7 @@ import server/store
 import ./amounts { Quantity }
 import ./calendar
 import ./catalog { Item, Links }
+import ./hold { Hold }
 import ./ledger { Event, Kind }
 import ./roster { Change, Roster, max_people }
 
@@ -45,11 +46,14 @@ MovementIndexes is store.Indexes<MovementKey, Movement> {
   fn add_keys(edit self, key: MovementKey, _movement: Movement) { @id.add_unique(key.1) }
 }
 
+pub type HoldKey = (Text, Int)  // its item, and how many holds that had before it
+
 pub type State {
   pub items: store.Table<Text, Item> = store.Table(),  // by code
   pub entries: store.Table<EntryKey, Entry, store.InMemory, EntryIndexes> = store.Table(),
   pub movements: store.Table<MovementKey, Movement, store.InMemory, MovementIndexes> =
     store.Table(),
+  pub holds: store.Table<HoldKey, Hold> = store.Table(),
   pub ship: time.Date? = none,  // when the next one comes
 }
 
@@ -89,6 +93,16 @@ pub fn State.events(self, code: Str) -> List<Event> {
   events
 }
 
+pub fn State.latest_hold(self, code: Str) -> Hold? {
+  @holds.get((code, @holds.count_under(code) - 1))
+}
+
+// Returns none unless the item is on hold.
+pub fn State.held_since(self, code: Str) -> Moment? {
+  latest = try @latest_hold(code)
+  if latest.until is none { latest.since } else { none }
+}
+
 // Returns none if the movements don't add up, which they only can partway through a change.
 pub fn State.try_roster(self) -> Roster? {
   var changes = List<Change>()
@@ -111,7 +125,7 @@ pub State is saved_state.Stored {
   // A rule with a message is one that a request may break, which gets 409 and that text.
   fn rules(before: State, after: State, edit tx: Tx) {
     // A new table won't compile until it's listed here.
-    State { items, entries, movements, ship: _ } = after
+    State { items, entries, movements, holds, ship: _ } = after
 
     only_voided = entries.all_changes(before.entries, (_, old_entry, new_entry) => {
       was = old_entry else return true
@@ -135,6 +149,26 @@ pub State is saved_state.Stored {
       keeps_meaning,
       message: "An item with entries can't be removed or change its unit.",
     )
+
+    tx.guard_rule(
+      "a hold is for a known item",
+      holds.all_changes(
+        before.holds,
+        ((code, _), _, new_hold) => new_hold is none or items.has(code),
+      )
+        and items.all_changes(
+          before.items,
+          (code, _, _) => items.has(code) or holds.count_under(code) == 0,
+        ),
+    )
+
+    in_order = holds.all_changes(before.holds, ((code, number), old_hold, new_hold) => {
+      now = new_hold else return not items.has(code)
+      if old_hold is some(was) { return was.until is none and now.since == was.since }
+      number == 0 or (holds.get((code, number - 1)) is some(last) and last.is_over_by(now.since))
+    })
+
+    tx.guard_rule("an item's holds follow each other, and only change by a release", in_order)
 
     same_links = items.all_changes(before.items, (_, old_item, new_item) => {
       item = new_item else return false

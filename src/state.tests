@@ -8,12 +8,20 @@ fn issue() -> Entry {
 
 fn voided() -> Entry { Entry { ..issue(), voided_by: "ann" } }
 
-// Returns whether the rules allow this edit of a State in which milk has an entry and a voided one.
+fn hold_of(since: Int, until: Int?) -> Hold {
+  Hold { since: Moment.from_seconds(since), until: until.map(it => Moment.from_seconds(it)) }
+}
+
+// Returns whether the rules allow this edit of a State in which milk has an entry and a voided one,
+// and jam is on its second hold.
 fn is_allowed(make_edit: fn(edit State)) -> Bool {
   var before = State {}
   before.items.put("milk", Item { name: "Milk", unit: "L" })
   before.entries.put(key("milk", 0), issue())
   before.entries.put(key("milk", 1), voided())
+  before.items.put("jam", Item { name: "Jam", unit: "kg" })
+  before.holds.put(("jam", 0), hold_of(1, 2))
+  before.holds.put(("jam", 1), hold_of(3, none))
   var after = copy before, tx = saved_state.fake_tx("ann", Moment.epoch())
   make_edit(edit after)
   saved_state.run_rules(before, after, edit tx)
@@ -38,10 +46,22 @@ test "entries have an item, which keeps its unit" {
   expect not is_allowed(state => state.entries.put(key("tea", 2), issue()))
 }
 
+test "holds have an item, follow each other, and only change by a release" {
+  expect is_allowed(state => state.holds.put(("milk", 0), hold_of(1, none)))
+  expect not is_allowed(state => state.holds.put(("tea", 0), hold_of(1, none)))
+  expect not is_allowed(state => state.items.remove("jam"))
+
+  expect is_allowed(state => state.holds.put(("jam", 1), hold_of(3, 4)))
+  expect not is_allowed(state => state.holds.put(("jam", 1), hold_of(2, 4)))
+  expect not is_allowed(state => state.holds.put(("jam", 0), hold_of(1, 3)))
+  expect not is_allowed(state => state.holds.put(("jam", 2), hold_of(5, none)))
+  expect not is_allowed(state => state.holds.remove(("jam", 1)))
+}
+
 test "items and entries have quotas" {
   tea = Item { name: "Tea", unit: "kg" }
-  expect is_allowed(state => for i in 1..2_000 { state.items.put("{i}", tea) })
-  expect not is_allowed(state => for i in 1..2_001 { state.items.put("{i}", tea) })
+  expect is_allowed(state => for i in 2..2_000 { state.items.put("{i}", tea) })
+  expect not is_allowed(state => for i in 2..2_001 { state.items.put("{i}", tea) })
   expect is_allowed(state => for i in 2..100_000 { state.entries.put(key("milk", i), issue()) })
   expect not is_allowed(state => for i in 2..100_001 { state.entries.put(key("milk", i), issue()) })
 }
