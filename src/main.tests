@@ -764,10 +764,10 @@ test "milk is ordered for as long as it keeps, and powder for the rest" {
     (items, order) = (ann.get("/items"), order_until())
     expect order.json_at("items.0")
       == `{"item":"milk","name":"milk","unit":"L","per_person_day":1.000000000,"doubts":[],`
-        + `"left_at_ship":0.000,"packs":17,"quantity":306.000,"demand":1000.000,"used":300.000,`
-        + `"used_as_substitute":0.000,"expired":6.000,"left_at_end":0.000,"passes_to":[{"item":`
-        + `"powder","first_day":"2027-04-20","quantity":70.000,"covers":700.000}],"unmet":0.000,`
-        + `"unmet_from":null}`
+        + `"held":0.000,"left_at_ship":0.000,"packs":17,"quantity":306.000,"demand":1000.000,`
+        + `"used":300.000,"used_as_substitute":0.000,"expired":6.000,"left_at_end":0.000,`
+        + `"passes_to":[{"item":"powder","first_day":"2027-04-20","quantity":70.000,`
+        + `"covers":700.000}],"unmet":0.000,"unmet_from":null}`
 
     expect ordered("packs") == "17 6" and ordered("used") == "300.000 100.000"
     expect ordered("used_as_substitute") == "0.000 70.000"
@@ -951,6 +951,132 @@ test "whatever fails, an acknowledged hold or release is kept" {
     start([])
     if replies[0].end is :status(200) { expect is_shown_held("jam") }
     if replies[1].end is :status(200) { expect not is_shown_held("tea") }
+  })
+}
+
+// Ten people are issued 10 L of milk and 1 kg of powder a day, and have 100 L and 60 kg left. The
+// ship comes in 50 days.
+fn with_issued_dairy(scenario: fn()) {
+  with_station(() => {
+    _ = set_ship(date(50))
+    add_counted("powder", [(-11, 70)])
+    _ = put_with("milk", to_powder)
+    post_counts("milk", [(-11, 200)])
+    post_issues("milk", -10, -1, 10)
+    post_issues("powder", -10, -1, 1)
+    scenario()
+  })
+}
+
+// One field of each of the report's shortages.
+fn short(field: Str) -> Text { column(person("ann").get("/report"), "shortages", field) }
+
+fn dates(days: [Int]) -> Text { days.map(day => json.quote(date(day))).join(" ") }
+
+// A shortage's `passes_to`, if it has one substitute.
+fn passed_to(code: Str, day: Int, quantity: Int, covers: Int) -> Text {
+  "[\{\"item\":\"{code}\",\"first_day\":{dates([day])},\"quantity\":{quantity}.000,"
+    + "\"covers\":{covers}.000}]"
+}
+
+test "nothing is held until it's put on hold" {
+  with_issued_dairy(() => {
+    expect short("runs_out") == dates([10, 35]) and reported("held") == "0.000 0.000"
+    expect not is_shown_held("milk") and not is_shown_held("powder")
+  })
+}
+
+test "a held item runs out today and passes its demand on, though it's still on the shelf" {
+  with_issued_dairy(() => {
+    _ = act_now("hold", "milk")
+    for field in ["book_stock", "likely_stock"] { expect reported(field) == "100.000 60.000" }
+    expect reported("held") == "100.000 0.000" and reported("left_at_ship") == "0.000 0.000"
+    expect short("runs_out") == dates([0, 30]) and short("runs_out_alone") == "{dates([0])} null"
+    expect short("passes_to") == "{passed_to("powder", 0, 30, 300)} []"
+    expect short("brought_on_by") == `[] ["milk"]`
+    expect short("unmet") == "200.000 20.000" and short("unmet_from") == dates([30, 30])
+  })
+}
+
+test "a held substitute stands in for nothing" {
+  with_issued_dairy(() => {
+    _ = act_now("hold", "powder")
+    expect reported("held") == "0.000 60.000" and reported("used_as_substitute") == "0.000 0.000"
+    expect short("item") == `"powder" "milk"` and short("runs_out") == dates([0, 10])
+    expect short("passes_to") == "[] []" and short("brings_on") == "[] []"
+    expect short("unmet") == "50.000 400.000" and short("unmet_from") == dates([0, 10])
+  })
+}
+
+test "demand goes past a held substitute to the next in its chain" {
+  with_issued_dairy(() => {
+    _ = act_now("hold", "powder")
+    add_counted("condensed", [(-1, 500)])
+    _ = put_with_substitute("powder", "condensed", "2.5")
+    expect short("passes_to")
+      == passed_to("condensed", 0, 125, 50) + " " + passed_to("condensed", 10, 100, 400)
+    expect reported("left_at_ship") == "275.000 0.000 0.000" and short("unmet") == "0.000 0.000"
+  })
+}
+
+test "a held item runs out on the first day with any demand, and not at all without" {
+  with_server(() => {
+    _ = set_ship(date(50))
+    _ = move_people(date(7), "arrival", 10)
+    _ = put_with("jam", `"planned_per_person_day":1`)
+    post_counts("jam", [(-1, 900)])
+    add_counted("salt", [(-1, 5)])
+    _ = put_item("tea")
+    for code in ["jam", "salt", "tea"] { _ = act_at("hold", code, noon(-3)) }
+    expect reported("held") == "900.000 5.000 0.000"
+    expect reported("left_at_ship") == "0.000 0.000 0.000"
+    expect short("runs_out") == dates([7]) and short("runs_out_alone") == dates([7])
+  })
+}
+
+test "the order counts on no held stock, but does on what the ship brings" {
+  with_issued_dairy(() => {
+    _ = set_ship(date(5))
+    expect ordered("packs", until: 105) == "950 45" and ordered("held", until: 105) == "0.000 0.000"
+    expect ordered("unmet", until: 105) == "0.000 0.000"
+
+    _ = act_now("hold", "milk")
+    expect ordered("packs", until: 105) == "1000 50"
+    expect ordered("held", until: 105) == "100.000 0.000"
+    expect ordered("left_at_ship", until: 105) == "0.000 50.000"
+    expect ordered("unmet", until: 105) == "0.000 0.000"
+
+    _ = act_now("release", "milk")
+    _ = act_now("hold", "powder")
+    _ = put_with("milk", `"keeps_days":30,` + to_powder)
+    expect ordered("packs", until: 105) == "250 170"
+    expect ordered("used_as_substitute", until: 105) == "0.000 70.000"
+    expect ordered("unmet", until: 105) == "0.000 0.000"
+  })
+}
+
+fn the_milks_books() -> List<Text> {
+  ["entries", "periods"].map(path => copy person("ann").get("/items/milk/{path}").body)
+}
+
+test "a held item keeps its books and takes entries, and its stock counts again once released" {
+  is_recounted = each(false, true)
+  with_issued_dairy(() => {
+    if is_recounted { post_counts("milk", [(-1, 100)]) }
+    books = the_milks_books()
+    since = act_now("hold", "milk").text_at("held_since")
+    expect put_with_substitute("milk", "powder", "0.1").text_at("name") == "Milk"
+    kill()
+    start([])
+    expect person("ann").get("/items/milk").text_at("held_since") == since
+    expect the_milks_books() == books
+
+    spoiled = person("ann").post("/items/milk/entries", `{"kind":"spoilage","quantity":40}`)
+    expect spoiled.status() == 201 and reported("held") == "60.000 0.000"
+    later = the_milks_books()
+    _ = act_now("release", "milk")
+    expect reported("held") == "0.000 0.000" and not is_shown_held("milk")
+    expect short("runs_out").starts_with(dates([6])) and the_milks_books() == later
   })
 }
 

@@ -32,6 +32,7 @@ data Line {
   unit: Text,
   per_person_day: Number,
   doubts: List<Doubt>,
+  held: Number,
   left_at_ship: Number,
   packs: Number,
   quantity: Number,
@@ -93,6 +94,7 @@ fn line(surveyed: Surveyed, at_ship: Orderable, ordered: Ordered, items: [Survey
     unit: surveyed.item.unit,
     per_person_day: rate_figure(at_ship.supply.rate),
     doubts: surveyed.doubts,
+    held: figure(surveyed.held()),
     left_at_ship: figure(at_ship.supply.stock),
     packs: whole_figure(ordered.packs),
     quantity: figure(ordered.quantity),

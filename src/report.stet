@@ -79,6 +79,7 @@ data Line {
   last_count: Moment?,
   book_stock: Number,
   likely_stock: Number,
+  held: Number,
   per_person_day: Number,
   learned_per_person_day: Number,
   demand: Number,
@@ -111,8 +112,8 @@ pub data Forecast { people: List<People>, items: List<Surveyed>, outlooks: List<
 pub fn forecast(state: State, today: Day, ship: Date) -> Forecast {
   claim result.outlooks.size == result.items.size
 
-  // Each item goes from its likely stock at its planned rate, or else its learned one. None
-  // expires.
+  // Each item goes from its likely stock, or from none if it's on hold, at its planned rate, or
+  // else its learned one. None expires.
   claim every i in 0..result.items.size {
     (it, shelf) = (result.items[i], result.outlooks[i].shelf)
     rate = if it.item.planned_per_person_day is some(planned) {
@@ -121,7 +122,7 @@ pub fn forecast(state: State, today: Day, ship: Date) -> Forecast {
       it.supply.rate
     }
 
-    shelf.opening == it.supply.stock
+    shelf.opening == (if it.is_held { 0 } else { it.supply.stock })
       and shelf.demand == rate * result.people.sum() / rates.per_thousandth
       and shelf.expired == 0
   }
@@ -206,7 +207,8 @@ fn line(surveyed: Surveyed, outlook: Outlook) -> Line {
     unit: surveyed.item.unit,
     last_count: surveyed.last_count,
     book_stock: figure(surveyed.book_stock),
-    likely_stock: figure(outlook.shelf.opening),
+    likely_stock: figure(surveyed.supply.stock),
+    held: figure(surveyed.held()),
     per_person_day: rate_figure(surveyed.planned().rate),
     learned_per_person_day: rate_figure(surveyed.supply.rate),
     demand: figure(outlook.shelf.demand),

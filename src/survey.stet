@@ -6,6 +6,7 @@ import ./doubts { Doubt }
 import ./ledger { Event }
 import ./projection { Fallback, Supply }
 import ./roster { Roster }
+import ./shelf { Amount }
 import ./stand_ins { History }
 import ./state { State }
 import ./uncounted { Tail }
@@ -16,18 +17,24 @@ pub data Surveyed {
   item: Item,
   book_stock: Int,
   last_count: Moment?,
-  supply: Supply,  // at the learned rate, since no setting changes the past
+  is_held: Bool,
+  supply: Supply,  // all that's likely on the shelf, at the learned rate
   history: History,
   doubts: List<Doubt>,
 }
 
-// The supply to project from today on, in which a planned rate replaces the learned one.
+// The supply to project from today on, in which a planned rate replaces the learned one. Nobody
+// knows when a hold will end, so it has no held stock.
 pub fn Surveyed.planned(self) -> Supply {
   Supply {
-    stock: @supply.stock,
+    stock: @supply.stock - @held(),
     rate: if @item.planned_per_person_day is some(rate) { rate.units } else { @supply.rate },
     fallbacks: @supply.fallbacks,
   }
+}
+
+pub fn Surveyed.held(self) -> Amount {
+  if @is_held { @supply.stock } else { 0 }
 }
 
 pub fn Surveyed.has_known_use(self) -> Bool {
@@ -120,6 +127,7 @@ pub fn survey(
     item: items[i].1,
     book_stock: books[i].stock,
     last_count: books[i].last_count,
+    is_held: state.held_since(items[i].0) is not none,
     supply: supplies[i],
     history: histories[i],
     doubts: doubts.of_rate(supplies[i].rate, histories[i]) + books[i].doubts,
