@@ -13,6 +13,8 @@ pub fn day_of(moment: Moment) -> Day { time.date(moment).day_number() }
 
 pub fn date_of(day: Day) -> time.Date { time.Date.from_day_number(day) }
 
+pub fn start_of(day: Day) -> Moment { date_of(day).start_of_day() }
+
 pub fn today() -> Day { day_of(Clock.now()) }
 
 // Whether something may be posted as having happened at this time.

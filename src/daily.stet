@@ -1,6 +1,7 @@
 // One item's books day by day, with each unexplained loss spread over the days that it may have
 // happened on.
 import ./calendar { Day }
+import ./hold { Hold }
 import ./ledger { Event, Period }
 import ./roster { People, Roster }
 import ./spread { Slot }
@@ -15,8 +16,10 @@ pub data Row {
   found: Size = 0,   // the surplus at this day's counts
   closing: Int = 0,  // negative if more was issued than the books held
   has_count: Bool = false,
-  is_short: Bool = false,          // The shelf was empty at some moment, or may have been.
-  is_loss_measured: Bool = false,  // It lies between two counts with no short day between them.
+  held_since: Moment? = none,  // when the first hold that it had began
+  is_held_all_day: Bool = false,
+  is_short: Bool = false,          // At some moment the shelf may have been empty, or was on hold.
+  is_loss_measured: Bool = false,  // It lies between two counts, and the shelf can't have emptied.
   lowest: Int = 0,                 // the least that the books held, before the day's first count
 
   // usage.stet fills these in.
@@ -67,7 +70,7 @@ proof fn same_differences_add_up_alike(a: [Row], b: [Row]) {
 }
 
 // Returns a row for each day from the first event's through today, or none if there are no events.
-pub fn rows(posted: [Event], roster: Roster, today: Day) -> List<Row> {
+pub fn rows(posted: [Event], roster: Roster, today: Day, holds: [Hold] = []) -> List<Row> {
   claim is_spread(result, ledger.periods(ledger.opened(copy posted)), ledger.opened(copy posted))
   claim is_carried_forward(result)
 
@@ -76,6 +79,7 @@ pub fn rows(posted: [Event], roster: Roster, today: Day) -> List<Row> {
 
   // An event is only later than today if the clock has been set back.
   var table = posted_rows(events, roster, max(today, events[events.size - 1].day))
+  mark_held_days(edit table, holds)
   periods = ledger.periods(events)
   settle_all(edit table, events, periods)
 
@@ -101,6 +105,25 @@ fn posted_rows(events: [Event], roster: Roster, last_day: Day) -> List<Row> {
   table
 }
 
+fn mark_held_days(edit table: [Row], holds: [Hold]) {
+  require not table.is_empty()
+  claim has_same_differences(table, old table)
+
+  (first_day, last_day) = (table[0].day, table[table.size - 1].day)
+  for hold in holds {
+    until = hold.until else calendar.start_of(last_day + 1)
+    for day in max(calendar.day_of(hold.since), first_day)..=min(calendar.day_of(until), last_day) {
+      midnight = calendar.start_of(day)
+      (start, end) = (max(hold.since, midnight), min(until, midnight + 24h))
+      if start >= end { continue }
+      edit row = table[day - first_day]
+      row.is_short = true
+      row.held_since = row.held_since else hold.since
+      if end - start == 24h { row.is_held_all_day = true }
+    }
+  }
+}
+
 fn settle_all(edit table: [Row], events: [Event], periods: [Period]) {
   require not events.is_empty()
   proved require is_daily(table, events[0].day)
@@ -112,7 +135,12 @@ fn settle_all(edit table: [Row], events: [Event], periods: [Period]) {
 
     start = events[period.start].day - events[0].day
     end = events[period.end].day - events[0].day
-    settle(edit table[start..end + 1], events[period.start..period.end], period)
+    settle(
+      edit table[start..end + 1],
+      events[period.start..period.end],
+      period,
+      events[period.end].at,
+    )
   }
 }
 
@@ -171,8 +199,8 @@ spec fn may_add(added: Int, unexplained: Int, start: Int, end: Int, day: Int) ->
 }
 
 // Enters a period's unexplained difference in `table`, whose rows run from the day of one count
-// through the day of the next. `events` leaves out that second count.
-fn settle(edit table: [Row], events: [Event], period: Period) {
+// through the day of the next. `events` leaves out that second count, which is at `counted_at`.
+fn settle(edit table: [Row], events: [Event], period: Period, counted_at: Moment) {
   proved require table.is_empty() or is_daily(table, table[0].day)
   claim not table.is_empty() and is_daily(table, (old table)[0].day)
   claim every day: Int {
@@ -181,7 +209,7 @@ fn settle(edit table: [Row], events: [Event], period: Period) {
   }
 
   loss = max(period.unexplained, 0)
-  slots = mark_counted_days(edit table, events, loss)
+  slots = mark_counted_days(edit table, events, loss, counted_at)
   spec marked = table
   proof same_differences_add_up_alike(marked, old table)
   shares = spread.shares(loss, slots)
@@ -205,7 +233,12 @@ fn settle(edit table: [Row], events: [Event], period: Period) {
 
 // Marks which of a period's days may have been short, and returns the room that each has for its
 // loss.
-fn mark_counted_days(edit table: [Row], events: [Event], loss: Size) -> List<Slot> {
+fn mark_counted_days(
+  edit table: [Row],
+  events: [Event],
+  loss: Size,
+  counted_at: Moment,
+) -> List<Slot> {
   require not table.is_empty()
   claim has_same_differences(table, old table)
   claim result.size == table.size and result[0].room == 0
@@ -216,7 +249,7 @@ fn mark_counted_days(edit table: [Row], events: [Event], loss: Size) -> List<Slo
   // then, or a later issue couldn't have been made. If all that could have gone is all that there
   // was, the shelf may have been empty.
   var slots = List.filled(table.size, Slot { people: 0, room: 0 })
-  var later_lowest = Int(loss), has_short_day = false
+  var later_lowest = Int(loss), may_have_emptied = false
   for at in reverse 0..table.size {
     room = max(min(book[at].closing, later_lowest), 0)
     later_lowest = min(later_lowest, book[at].lowest)
@@ -226,12 +259,15 @@ fn mark_counted_days(edit table: [Row], events: [Event], loss: Size) -> List<Slo
     // The first count's day belongs to the period before, so that no day is weighed twice.
     if at > 0 {
       table[at].lowest = book[at].lowest
-      slots[at] = Slot { people: table[at].people, room }
-      if is_short { has_short_day = true }
+
+      // A share for a day on hold would thin the loss on the others, and so lower the rate.
+      was_held = table[at].held_since is some(since) and since < counted_at
+      slots[at] = Slot { people: if was_held { 0 } else { table[at].people }, room }
+      if is_short { may_have_emptied = true }
     }
   }
 
-  for at in 1..table.size { table[at].is_loss_measured = not has_short_day }
+  for at in 1..table.size { table[at].is_loss_measured = not may_have_emptied }
   slots
 }
 

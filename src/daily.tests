@@ -1,4 +1,4 @@
-import ./samples { Step, event, events_of, roster_of }
+import ./samples { QuarterDays, Step, event, events_of, hold_of, holds_of, roster_of }
 
 fn short_days(table: [Row]) -> List<Int> {
   table.filter(row => row.is_short).map(row => Int(row.day))
@@ -97,4 +97,43 @@ test "a day is short just if the shelf may have been empty, and no loss comes to
     expect row.is_short == may_be_empty
     expect 0 <= books[last] - row.closing <= most_missing(events, books, last)
   }
+}
+
+test "a day is short just if it has a moment on hold, or would be without holds" (
+  steps: List<Step>,
+  waits: List<QuarterDays>,
+) {
+  (events, holds, roster) = (events_of(steps), holds_of(waits), roster_of([(0, 3)]))
+  today = (events.last()?.day else 0) + 2
+  plain = rows(events, roster, today)
+  table = rows(events, roster, today, holds)
+  for at, row in table {
+    quarters = List.filled_by(4, i => Moment.from_seconds((row.day * 4 + i) * 21_600))
+    counts = holds.map(hold => quarters.count(it => hold.since <= it and not hold.is_over_by(it)))
+    expect row.is_short == (plain[at].is_short or counts.sum() > 0)
+    expect row.is_held_all_day == counts.has(4)
+    if row.has_count { expect row.closing == plain[at].closing }
+  }
+}
+
+test "a day with a hold gets no share of a loss, unless the hold began after the count" {
+  (holds, losses) = each(
+    ([hold_of(36, 72)][..], [0, 0, 0, 30, 30]),
+    ([hold_of(36, 73)][..], [0, 0, 0, 0, 60]),
+    ([hold_of(36, 36)][..], [0, 15, 15, 15, 15]),
+    ([hold_of(103, none)][..], [0, 20, 20, 20, 0]),
+    ([hold_of(104, none)][..], [0, 15, 15, 15, 15]),
+    ([hold_of(97, 98), hold_of(105, none)][..], [0, 20, 20, 20, 0]),
+    ([hold_of(-48, none)][..], [0, 0, 0, 0, 60]),
+  )
+
+  at_eight = Event { ..event(4, :count, 40), at: Moment.from_seconds(104 * 3_600) }
+  table = rows([event(0, :count, 100), at_eight], roster_of([(0, 1)]), 4, holds)
+  expect table.map(row => Int(row.lost)) == losses
+}
+
+test "a count at midnight, during a hold, puts no loss on its day" {
+  events = [event(0, :count, 100), event(3, :count, 40)]
+  table = rows(events, roster_of([(0, 1)]), 3, [hold_of(48, none)])
+  expect table.map(row => row.lost) == [0, 60, 0, 0]
 }

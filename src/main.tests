@@ -1080,6 +1080,44 @@ test "a held item keeps its books and takes entries, and its stock counts again 
   })
 }
 
+test "days on hold are unavailable, and lower no rate even after the release" {
+  with_station(() => {
+    add_counted("milk", [(-11, 200)])
+    post_issues("milk", -10, -6, 10)
+    _ = act_at("hold", "milk", noon(-6))
+    expect reported("per_person_day") == "1.000000000"
+
+    _ = act_at("release", "milk", noon(-2))
+    post_issues("milk", -1, -1, 10)
+    kill()
+    start([])
+    expect reported("per_person_day") == "1.000000000"
+    expect column(person("ann").get("/items/milk/days"), "days", "available")
+      == "false true true true true false false false false false true true"
+  })
+}
+
+test "an item that's only counted keeps its rate and its stock through a hold" {
+  with_station(() => {
+    add_counted("meat", [(-50, 300), (-40, 200)])
+    _ = act_at("hold", "meat", noon(-35))
+    expect reported("held") == "150.000" and reported("per_person_day") == "1.000000000"
+
+    post_counts("meat", [(0, 160)])
+    expect reported("held") == "160.000" and reported("per_person_day") == "1.000000000"
+  })
+}
+
+test "a hold that begins now changes nobody's rate or likely stock" {
+  with_station(() => {
+    count_the_dairy()
+    wait(each(0h, 72h))
+    before = ["likely_stock", "per_person_day"].map(reported)
+    _ = act_now("hold", each("milk", "powder"))
+    expect ["likely_stock", "per_person_day"].map(reported) == before
+  })
+}
+
 // Everyone shares one station, so both of the access test's customers are the same crew.
 fn set_up_crew(_name: Str) -> Customer {
   stock_the_dairy()

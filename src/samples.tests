@@ -1,9 +1,18 @@
 // Helpers for the tests of the calculations, in which days are counted from 0.
+import ./hold { Hold }
 import ./ledger { Event, Kind }
 import ./roster { Change, Roster }
 
 pub fn event(day: Int, kind: Kind, quantity: Int) -> Event {
   Event { at: Moment.from_seconds(day * 86_400), day, kind, quantity }
+}
+
+// Its times are in hours from the start of day 0.
+pub fn hold_of(since: Int, until: Int?) -> Hold {
+  Hold {
+    since: Moment.from_seconds(since * 3_600),
+    until: until.map(hour => Moment.from_seconds(hour * 3_600)),
+  }
 }
 
 // Each change is a day and the people who arrive on it.
@@ -24,4 +33,12 @@ pub fn events_of(steps: [Step]) -> List<Event> {
   }
 
   events
+}
+
+pub type QuarterDays = Int where 0 <= it <= 12
+
+// Turns generated waits into holds and releases, by turns.
+pub fn holds_of(waits: [QuarterDays]) -> List<Hold> {
+  hours = List.filled_by(waits.size, i => waits[..i + 1].sum(wait => Int(wait)) * 6)
+  hours.chunks(2).map(pair => hold_of(pair[0], pair.get(1)))
 }

@@ -93,6 +93,8 @@ pub fn State.events(self, code: Str) -> List<Event> {
   events
 }
 
+pub fn State.holds_of(self, code: Str) -> List<Hold> { @holds.all().under(code).values() }
+
 pub fn State.latest_hold(self, code: Str) -> Hold? {
   @holds.get((code, @holds.count_under(code) - 1))
 }

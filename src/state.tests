@@ -1,4 +1,5 @@
 // These tests break rules in `State.rules` on purpose, so that it's noticed if one is weakened.
+import ./samples { hold_of }
 
 fn key(code: Str, id: Int) -> EntryKey { (code, Moment.epoch(), "{id}") }
 
@@ -7,10 +8,6 @@ fn issue() -> Entry {
 }
 
 fn voided() -> Entry { Entry { ..issue(), voided_by: "ann" } }
-
-fn hold_of(since: Int, until: Int?) -> Hold {
-  Hold { since: Moment.from_seconds(since), until: until.map(it => Moment.from_seconds(it)) }
-}
 
 // Returns whether the rules allow this edit of a State in which milk has an entry and a voided one,
 // and jam is on its second hold.

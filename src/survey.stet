@@ -52,6 +52,11 @@ fn Books.of(events: [Event], rows: [Row]) -> Books {
   }
 }
 
+// An item's days as its own entries and holds have them, before any standing in.
+fn own_rows(state: State, code: Str, roster: Roster, today: Day) -> List<Row> {
+  usage.likely_rows(state.events(code), roster, today, state.holds_of(code))
+}
+
 spec fn Surveyed.leads_to(self, item: Int) -> Bool { @supply.fallbacks.any(it => it.item == item) }
 
 // The items are in order of code, and their fallbacks are positions in the same list. One family
@@ -70,7 +75,7 @@ pub fn survey(
   // An item is as its own books have it, unless something leads to it. Even then only its rate may
   // differ, unless something that leads to it has been unavailable since its last count.
   claim every i, it in result {
-    rows = usage.likely_rows(state.events(it.code), roster, today)
+    rows = own_rows(state, it.code, roster, today)
     stock = rows.last()?.likely_stock() else 0
     counted = uncounted.last_count_day(rows, today)
     it.supply.stock <= stock
@@ -90,7 +95,7 @@ pub fn survey(
   for position, (code, _) in items {
     invariant supplies.size == histories.size == tails.size == position
     invariant every i in 0..position {
-      its_rows = usage.likely_rows(state.events(items[i].0), roster, today)
+      its_rows = own_rows(state, items[i].0, roster, today)
       supplies[i].fallbacks == fallbacks[i]
         and supplies[i].stock == (its_rows.last()?.likely_stock() else 0)
         and histories[i] == History.of(its_rows, today)
@@ -99,7 +104,7 @@ pub fn survey(
     }
 
     events = state.events(code)
-    rows = usage.likely_rows(events, roster, today)
+    rows = usage.likely_rows(events, roster, today, state.holds_of(code))
     history = History.of(rows, today)
     books.push(Books.of(events, rows))
     supplies.push(Supply {
@@ -119,7 +124,7 @@ pub fn survey(
     tails,
     roster,
     today,
-    position => usage.likely_rows(state.events(items[position].0), roster, today),
+    position => own_rows(state, items[position].0, roster, today),
   )
 
   surveyed = List.filled_by(items.size, i => Surveyed {
@@ -164,7 +169,7 @@ pub fn rows_of(state: State, code: Str, roster: Roster, today: Day) -> List<Row>
   )
   claim daily.is_carried_forward(result)
 
-  rows = usage.likely_rows(state.events(code), roster, today)
+  rows = own_rows(state, code, roster, today)
   if not state.is_substitute(code) { return rows }
 
   surveyed = survey(state, roster, today, family: catalog.family(state.links(), code))

@@ -1,6 +1,7 @@
 // What an item's daily books say about how fast it goes.
 import ./calendar { Day }
 import ./daily { Row }
+import ./hold { Hold }
 import ./ledger { Event, Period }
 import ./rates { Observation, Rate }
 import ./roster { Roster }
@@ -90,7 +91,7 @@ pub proof fn unavailable_days_never_lower_use(rows: [Row], at: Size, others: [Ro
 // Returns the daily rows, supposing that stock has gone missing at its usual rate wherever no
 // count shows what went. So a shelf that has probably emptied is short before anyone has counted
 // it.
-pub fn likely_rows(events: [Event], roster: Roster, today: Day) -> List<Row> {
+pub fn likely_rows(events: [Event], roster: Roster, today: Day, holds: [Hold] = []) -> List<Row> {
   claim daily.is_spread(
     result,
     ledger.periods(ledger.opened(copy events)),
@@ -98,7 +99,7 @@ pub fn likely_rows(events: [Event], roster: Roster, today: Day) -> List<Row> {
   )
   claim daily.is_carried_forward(result)
 
-  var rows = daily.rows(events, roster, today)
+  var rows = daily.rows(events, roster, today, holds)
   if rows.is_empty() { return rows }
 
   opened = ledger.opened(copy events)
@@ -149,7 +150,7 @@ fn suppose_losses(edit rows: [Row], loss_rate: Rate) -> Bool {
   // This is in billionths, so that days with an empty shelf leave no rounding for later ones.
   var missing: i128 = 0, has_lasted = true
   for edit row in rows {
-    missing += loss_rate * row.people
+    if not row.is_held_all_day { missing += loss_rate * row.people }
     if row.lowest <= missing / rates.per_thousandth {
       row.is_short = true
       has_lasted = false

@@ -1,4 +1,4 @@
-import ./samples { Step, event, events_of, roster_of }
+import ./samples { Step, event, events_of, hold_of, roster_of }
 
 fn ten_people() -> Roster { roster_of([(0, 10)]) }
 
@@ -171,4 +171,51 @@ test "a small surplus comes off losses even if everyone left on the day of its c
   counts = [event(0, :count, 9_000), event(10, :count, 8_000), event(21, :count, 8_200)]
   rows = likely_rows(counts, roster_of([(0, 10), (21, -10)]), 22)
   expect rates.amount(learn(rows, 22).total(), 1) == 4
+}
+
+// A stretch of days on hold, which begins and ends at any hour and has no use. Then a `Leg`.
+data Spell { days: Days, hours: [Hour; 2], is_counted: Bool, leg: Leg }
+type Hour = Int where 0 <= it <= 23
+
+// As above, but the shelf never runs out, and no period need be free of holds.
+test "a station that keeps putting an item on hold learns just what people want" (
+  spells: List<Spell>,
+) {
+  var events = [event(0, :count, 900_000)] + daily_issues(1, 70), holds = List<Hold>()
+  var shelf = 899_900, day = 1
+  for Spell { days, hours, is_counted, leg } in spells {
+    holds.push(hold_of((day + 1) * 24 + hours[0], (day + days + 2) * 24 - hours[1]))
+    day += days + 1
+    if is_counted { events.push(event(day, :count, shelf)) }
+    for _ in 0..leg.days {
+      day += 1
+      events.push(event(day, :issue, 70))
+      shelf -= 100
+    }
+
+    if leg.ends_with_count { events.push(event(day, :count, shelf)) }
+  }
+
+  events.push(event(day, :count, shelf))
+  rows = likely_rows(events, ten_people(), day + 1, holds)
+  expect learn(rows, day + 1) == Usage { issued: 7_000_000, lost: 3_000_000 }
+}
+
+test "held stock isn't supposed to go missing, but a day that's partly held is charged" {
+  (hold, stock) = each(
+    (hold_of(12 * 24, none), 1_900),
+    (hold_of(12 * 24 + 1, none), 1_800),
+    (hold_of(12 * 24, 98 * 24), 1_700),
+    (hold_of(12 * 24, 97 * 24 + 23), 1_600),
+  )
+
+  rows = likely_rows([event(0, :count, 3_000), event(10, :count, 2_000)], ten_people(), 99, [hold])
+  expect rows[99].likely_stock() == stock and learn(rows, 99).total() == 10_000_000
+}
+
+test "what's issued during a hold can raise use, but not lower it" {
+  (quantity, use) = each((10, 10), (600, 20))
+  events = [event(0, :count, 5_000)] + daily_issues(4, 100) + [event(7, :issue, quantity)]
+  rows = likely_rows(events, ten_people(), 30, [hold_of(5 * 24, none)])
+  expect rates.amount(learn(rows, 30).total(), 1) == use
 }
