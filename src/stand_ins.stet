@@ -9,8 +9,9 @@ import ./roster { People, Roster }
 import ./usage { Usage }
 
 // A stocked day is `measured` if its loss is known too. On a day that's `out`, none of the item was
-// used and none was left.
-pub type Presence = measured | stocked | short | out
+// used and none was left. On one that's `held`, none was used and what was left was on hold all
+// day.
+pub type Presence = measured | stocked | short | held | out
 
 // The person-days that an item's issues are learned from, and those that its losses are.
 data Basis { whole: Int = 0, measured: Int = 0 }
@@ -87,7 +88,7 @@ pub fn History.revise(
 // Returns the item's own rows, on which the days that standing in had emptied it are short too.
 pub fn History.marked(self, take rows: List<Row>) -> List<Row> {
   for at, edit row in rows {
-    if @days[at] is :short | :out { row.is_short = true }
+    if @days[at] is :short | :held | :out { row.is_short = true }
   }
 
   rows
@@ -99,27 +100,30 @@ fn History.may_have_been_out(self, day: Day) -> Bool {
 }
 
 table scarcer(known: Presence, seen: Presence) -> Presence {
-  :out | _      => :out
-  _    | :out   => :out
-  _    | :short => :short
-  _    | _      => known
+  :out  | _      => :out
+  _     | :out   => :out
+  :held | _      => :held
+  _     | :short => :short
+  _     | _      => known
 }
 
 // Whether the item was available on any day before today, with people there.
 pub fn History.has_whole_day(self) -> Bool { @basis.whole > 0 }
 
 pub spec fn History.was_short(self, day: Int) -> Bool {
-  @days.get(day - @first_day) is some(:short | :out)
+  @days.get(day - @first_day) is some(:short | :held | :out)
 }
 
 pub fn History.last_short_day(self) -> Int? {
   claim if result is some(day) { @was_short(day) }
 
-  @first_day + try @days.find_last_where(it => it is :short | :out)
+  @first_day + try @days.find_last_where(it => it is :short | :held | :out)
 }
 
 // On a day before an item's books begin, neither of these is true.
-pub fn History.was_out(self, day: Day) -> Bool { @days.get(day - @first_day) is some(:out) }
+pub fn History.had_none(self, day: Day) -> Bool {
+  @days.get(day - @first_day) is some(:held | :out)
+}
 
 pub fn History.had_some(self, day: Day) -> Bool {
   @days.get(day - @first_day) is some(:measured | :stocked | :short)
@@ -130,7 +134,9 @@ fn presence(row: Row) -> Presence {
     return if row.is_loss_measured { :measured } else { :stocked }
   }
 
-  if row.issues + row.lost + row.likely_stock() > 0 { :short } else { :out }
+  if row.issues + row.lost > 0 { return :short }
+  if row.likely_stock() == 0 { return :out }
+  if row.is_held_all_day { :held } else { :short }
 }
 
 // The part of a substitute's basis for which it took all of `item`'s demand.
@@ -257,7 +263,7 @@ fn trace_demand(
       offered = histories[other].days.get(at) else continue
       is_shared[other][at] = true
       if offered is :measured | :stocked {
-        if wanted is :out and not histories[other].may_have_been_out(day) {
+        if wanted is :held | :out and not histories[other].may_have_been_out(day) {
           cover.basis.add(offered, roster.people_on(day), is_over: day < today)
         }
 

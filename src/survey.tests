@@ -1,18 +1,20 @@
 // These tests go all the way from stored entries to the rates and stocks that the report projects.
 import ./amounts { Quantity }
 import ./catalog { KeepsDays, MaxPacks, Pack, PlannedRate, Ratio, Substitute }
+import ./hold { Hold }
 import ./ledger { Event }
-import ./samples { Small, Step, event, events_of, roster_of }
+import ./samples { QuarterDays, Small, Step, event, events_of, hold_of, holds_of, roster_of }
 import ./state { Entry }
 
-// An item's entries and substitutes. Its code is its position in a list.
-data Stocked { events: List<Event>, substitutes: List<(Size, Ratio)> = [] }
+// An item's entries, substitutes and holds. Its code is its position in a list.
+data Stocked { events: List<Event>, substitutes: List<(Size, Ratio)> = [], holds: List<Hold> = [] }
 
 fn state_of(items: [Stocked]) -> State {
   var state = State {}
   for code, item in items {
     substitutes = item.substitutes.map(((to, ratio)) => Substitute { item: "{to}", ratio })
     state.items.put("{code}", Item { name: "Milk", unit: "L", substitutes })
+    for number, hold in item.holds { state.holds.put(("{code}", number), hold) }
     for id, it in item.events {
       entry = Entry {
         kind: it.kind,
@@ -273,6 +275,27 @@ test "if nothing is posted, a later report starts from just what an earlier one 
   }
 }
 
+test "if nothing is posted during a hold, a later report starts from what an earlier one foresaw" (
+  counted: [Counted; 4],
+  is_held: [Bool; 4],
+  wait: Pause,
+) {
+  items = List.filled_by(4, i => Stocked {
+    ..counted[i].stocked(i),
+    holds: if is_held[i] { [hold_of(48, none)] } else { [] },
+  })
+
+  (state, roster) = (state_of(items), roster_of([(0, 1), (4, 2), (7, -3), (9, 1)]))
+  earlier = survey(state, roster, 1)
+  people = List.filled_by(wait, i => roster.people_on(2 + i))
+  foreseen = projection.project(earlier.map(it => it.planned()), 2, people)
+  for i, later in survey(state, roster, 1 + wait) {
+    was = earlier[i].supply
+    expect later.supply
+      == Supply { ..was, stock: if is_held[i] { was.stock } else { foreseen[i].shelf.left } }
+  }
+}
+
 // An item that's counted on days 0 and 4 and issued in between, and then has nothing posted.
 data Abandoned { counted: Counted, issued: Few }
 
@@ -301,17 +324,17 @@ test "while nothing is posted, an empty shelf stays so and its rate doesn't fall
   }
 }
 
-// An item that's counted on days 0 and 2, and then has any entries at all.
-data Drawn { counted: Counted, steps: List<Step> }
+// An item that's counted on days 0 and 2, and then has any entries at all. It may have holds.
+data Drawn { counted: Counted, steps: List<Step>, waits: List<QuarterDays>? }
 
 // Returns the items, and the day of their last entry.
 fn drawn_station(drawn: [Drawn]) -> (List<Stocked>, Day) {
   items = List.filled_by(drawn.size, i => {
-    Drawn { counted, steps } = drawn[i]
+    Drawn { counted, steps, waits } = drawn[i]
     left = counted.stock * 4
     events = [event(0, :count, left + 2 * counted.use), event(2, :count, left)][..]
       + events_of(steps).map(it => event(it.day + 2, it.kind, it.quantity))
-    Stocked { ..counted.stocked(i), events }
+    Stocked { ..counted.stocked(i), events, holds: holds_of(waits else []) }
   })
 
   (items, items.map(it => it.events[it.events.size - 1].day).max() else 0)
@@ -337,7 +360,7 @@ test "a substitute starts from its own books if nothing was unavailable since it
   (items, last_day) = drawn_station(drawn)
   (state, roster, today) = (state_of(items), roster_of([(0, 1), (5, 2)]), last_day + wait - 1)
   supplies = supplies_of(items, roster, today)
-  alone = supplies_of(items.map(it => Stocked { events: it.events }), roster, today)
+  alone = supplies_of(items.map(it => Stocked { ..it, substitutes: [] }), roster, today)
   tables = List.filled_by(4, i => rows_of(state, "{i}", roster, today))
   for i, item in items {
     counted = item.events.last_where(it => it.kind is :count)?.day else 0
@@ -544,4 +567,102 @@ test "the largest use, ratio and population don't overflow while a substitute st
   powder = Stocked { events: [event(0, :count, most), event(9_000, :count, most)] }
   supplies = supplies_of([milk, powder], roster_of([(0, 1), (1, 9_999)]), 10_000)
   expect supplies.map(it => Int(it.stock)) == [0, 0]
+}
+
+fn evening_count(day: Int, quantity: Int) -> Event {
+  count = event(day, :count, quantity)
+  Event { ..count, at: count.at + 23h }
+}
+
+type Fate = stocked | milk_held | powder_held | both_held
+data Stint { days: Days, fate: Fate, is_counted: [Bool; 3] }
+
+// One person takes milk, or else twice as much powder, or else three times as much from tins. Each
+// item's use is either all written down or not at all, and no shelf runs out.
+test "holds never take an item's rate, or its substitutes', below the true one" (
+  stints: List<Stint>,
+  is_written: [Bool; 3],
+) {
+  var items = List.filled(3, Stocked { events: [event(0, :count, 900_000)] })
+  items[0].substitutes = [(1, 2)]
+  items[1].substitutes = [(2, 3)]
+  var stocks = List.filled(3, 900_000), day = 0
+  usual = Stint { days: 2, fate: :stocked, is_counted: [true; 3] }
+  for stint in [usual] + stints + [usual] {
+    (is_held, uses) = match stint.fate {
+      :stocked => ([false, false, false], [10, 4, 1])
+      :milk_held => ([true, false, false], [0, 24, 1])
+      :powder_held => ([false, true, false], [10, 0, 13])
+      :both_held => ([true, true, false], [0, 0, 73])
+    }
+
+    for i, edit item in items {
+      if is_held[i] {
+        item.holds.push(hold_of((day + 1) * 24, (day + 1 + stint.days) * 24))
+      }
+
+      if is_written[i] and uses[i] > 0 {
+        item.events.append(issues(day + 1, day + stint.days, uses[i]))
+      }
+
+      stocks[i] -= uses[i] * stint.days
+      if stint.is_counted[i] { item.events.push(evening_count(day + stint.days, stocks[i])) }
+    }
+
+    day += stint.days
+  }
+
+  for i, rate in rates_of(items, roster_of([(0, 1)]), day + 1) {
+    truth = [10_000_000, 4_000_000, 1_000_000][i]
+    expect rate >= truth
+
+    // Otherwise a period may span both kinds of day, and some standing in is counted twice.
+    if is_written[i] or stints.all(it => it.is_counted[i]) { expect rate < truth + 1_000 }
+  }
+}
+
+test "what a substitute took over during a hold isn't learned as its own" {
+  milk = [event(0, :count, 9_000)] + issues(1, 10, 80)
+  powder = each([event(0, :count, 9_000)] + issues(1, 10, 5) + issues(11, 40, 15), [
+    event(0, :count, 9_000),
+    event(10, :count, 8_950),
+    event(40, :count, 8_500),
+  ])
+
+  held = Stocked { events: milk, substitutes: [(1, 0.125)], holds: [hold_of(11 * 24, none)] }
+  expect rates_of([held, Stocked { events: powder }], roster_of([(0, 1)]), 41)
+    == [80_000_000, 5_000_000]
+}
+
+test "a substitute's own hold doesn't stop its earlier standing in from coming off its rate" {
+  milk = Stocked { events: [event(0, :count, 800)] + issues(1, 10, 80), substitutes: [(1, 0.125)] }
+  powder = [event(0, :count, 9_000), event(9, :count, 8_982), event(11, :issue, 450)]
+  held = Stocked { events: powder, holds: [hold_of(41 * 24, none)] }
+  roster = roster_of([(0, 1)])
+  expect rates_of([milk, held], roster, 60)
+    == rates_of([milk, Stocked { events: powder }], roster, 41)
+}
+
+test "unwritten demand passes on during a hold, and comes back after it" {
+  milk = [event(0, :count, 9_000), event(5, :count, 8_500)]
+  (milk_holds, powder_holds, stocks) = each<(List<Hold>, List<Hold>, List<Int>)>(
+    ([hold_of(11 * 24, 16 * 24)], [], [7_500, 8_500, 9_000]),
+    ([hold_of(11 * 24, 16 * 24)], [hold_of(14 * 24, none)], [7_500, 8_700, 8_800]),
+    ([], [hold_of(14 * 24, none)], [7_000, 9_000, 9_000]),
+  )
+
+  items = [
+    Stocked { events: milk, substitutes: [(1, 1), (2, 1)], holds: milk_holds },
+    Stocked { events: [event(0, :count, 9_000)], holds: powder_holds },
+    Stocked { events: [event(0, :count, 9_000)] },
+  ]
+
+  expect supplies_of(items, roster_of([(0, 1)]), 20).map(it => Int(it.stock)) == stocks
+}
+
+test "a hold from before an item's last count passes its demand on too" {
+  counts = [event(0, :count, 9_000), event(5, :count, 8_500), event(20, :count, 8_000)]
+  milk = Stocked { events: counts, substitutes: [(1, 1)], holds: [hold_of(11 * 24, none)] }
+  powder = Stocked { events: [event(0, :count, 9_000)] }
+  expect supplies_of([milk, powder], roster_of([(0, 1)]), 20)[1].stock == 8_000
 }

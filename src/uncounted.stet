@@ -10,10 +10,11 @@ import ./shelf { Amount }
 import ./stand_ins { History, Presence }
 import ./usage { Usage }
 
-data Posted { day: Day, issues: Size, lowest: Int, closing: Int }
+data Posted { day: Day, issues: Size, lowest: Int, closing: Int, is_held: Bool }
 
-// An item's books for the day of its last count, and for each later day that has entries.
-// `unwritten` is the share of its use that isn't written down, if it has any known use.
+// An item's books for the day of its last count, and for each later day that has entries or
+// begins or ends a run of days on hold. `unwritten` is the share of its use that isn't written
+// down, if it has any known use.
 pub type Tail { pub readonly counted: Day, days: List<Posted>, unwritten: Int? }
 
 // With no count, it's the day when the books open.
@@ -27,14 +28,17 @@ pub fn Tail.of(rows: [Row], observed: Usage, today: Day) -> Tail {
   if rows.is_empty() {
     return Tail {
       counted: today,
-      days: [Posted { day: today, issues: 0, lowest: 0, closing: 0 }],
+      days: [Posted { day: today, issues: 0, lowest: 0, closing: 0, is_held: false }],
       unwritten: none,
     }
   }
 
   since = rows[(rows.find_last_where(row => row.has_count) else 0)..]
-  kept =
-    since.filter(row => row.day == since[0].day or row.receipts + row.issues + row.spoilage > 0)
+  kept = since.filter(row => {
+    before = since.get(row.day - since[0].day - 1) else return true
+    row.receipts + row.issues + row.spoilage > 0 or row.is_held_all_day != before.is_held_all_day
+  })
+
   Tail {
     counted: since[0].day,
     days: kept.map(row => Posted {
@@ -42,6 +46,7 @@ pub fn Tail.of(rows: [Row], observed: Usage, today: Day) -> Tail {
       issues: row.issues,
       lowest: row.lowest,
       closing: row.closing,
+      is_held: row.is_held_all_day,
     }),
     unwritten: if observed.total() > 0 {
       rates.share(observed.lost, observed.total())
@@ -224,23 +229,23 @@ fn replay(
   shelves
 }
 
-// Up to its last count, an item's own books say whether it was out.
+// Up to its last count, an item's own books say whether it could be had.
 fn Replayed.recall(edit self, history: History, day: Day, people: People) {
   @has_stock = history.had_some(day)
-  @shortfall = if history.was_out(day) { @rate * people } else { 0 }
+  @shortfall = if history.had_none(day) { @rate * people } else { 0 }
 }
 
 fn Replayed.serve(edit self, tail: Tail, day: Day, people: People) {
   if tail.days.get(@latest + 1)?.day == day { @latest += 1 }
   posted = tail.days[@latest]
   issued = if posted.day == day { i128(posted.issues) * per_thousandth } else { 0 }
-  held = i128(max(posted.closing, 0)) * per_thousandth
-  wanted = @loss_rate * people
-  left = max(held - @missing, 0)
-  @missing = min(@missing + wanted, held)
-  @left = held - @missing
-  @has_stock = @left > 0
-  @shortfall = if @has_stock { 0 } else { max(@rate * people - issued - left, 0) }
+  booked = i128(max(posted.closing, 0)) * per_thousandth
+  wanted = if posted.is_held { 0 } else { @loss_rate * people }
+  usable = if posted.is_held { 0 } else { max(booked - @missing, 0) }
+  @missing = min(@missing + wanted, booked)
+  @left = booked - @missing
+  @has_stock = @left > 0 and not posted.is_held
+  @shortfall = if @has_stock { 0 } else { max(@rate * people - issued - usable, 0) }
 }
 
 // As with an item's own losses, a delivery doesn't hide that the shelf was empty before it came.
