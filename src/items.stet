@@ -87,6 +87,8 @@ fn post_release(caller: Quartermaster, request: Request, code: Str, when: When) 
 }
 
 fn put_on_hold(edit state: State, code: Str, at: Moment) {
+  claim identical(state, State { ..old state, holds: state.holds })
+
   if state.latest_hold(code) is some(latest) {
     if latest.until is none { fail error.conflict(code: "already_held") }
     if not latest.is_over_by(at) { fail too_early() }
@@ -96,6 +98,8 @@ fn put_on_hold(edit state: State, code: Str, at: Moment) {
 }
 
 fn release(edit state: State, code: Str, at: Moment) {
+  claim identical(state, State { ..old state, holds: state.holds })
+
   since = state.held_since(code) else fail error.conflict(code: "not_held")
   if at < since { fail too_early() }
   state.holds.put((code, state.holds.count_under(code) - 1), Hold { since, until: at })

@@ -65,6 +65,11 @@ fn show_order(_: SignedIn<Text>, request: Request, dates: Dates) -> Order {
 
 // The order has to last from the ship's day through the day before `until`.
 fn order(state: State, today: Day, ship: Date, until: Date) -> Order {
+  // A held item starts from nothing, so its demand and others' can only be met by what's ordered.
+  claim every it in result.items {
+    if state.held_since(it.item) is not none { it.left_at_ship == figure(0) }
+  }
+
   Forecast { items, outlooks, .. } = report.forecast(state, today, ship)
   first_day = ship.day_number()
   people = state.roster().people_from(first_day, until.day_number())

@@ -127,6 +127,14 @@ pub fn forecast(state: State, today: Day, ship: Date) -> Forecast {
       and shelf.expired == 0
   }
 
+  // No demand is met from held stock, and none of it is left for the order.
+  claim every i, it in result.items {
+    if state.held_since(it.code) is not none {
+      shelf = result.outlooks[i].shelf
+      shelf.used == 0 and shelf.lent == 0 and shelf.left == 0
+    }
+  }
+
   roster = state.roster()
   people = roster.people_from(today, until: ship.day_number())
   items = survey.survey(state, roster, today)

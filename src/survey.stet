@@ -72,6 +72,8 @@ pub fn survey(
       and every i, it in result { it.code == state.items.entries()[i].0 }
   }
 
+  claim every it in result { it.is_held == (state.held_since(it.code) is not none) }
+
   // An item is as its own books have it, unless something leads to it. Even then only its rate may
   // differ, unless something that leads to it has been unavailable since its last count.
   claim every i, it in result {
