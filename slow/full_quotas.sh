@@ -6,4 +6,4 @@ script=$(cd "$(dirname "$0")/../test" && pwd)/largest.py
 folder=$(mktemp -d)
 trap 'rm -r "$folder"' EXIT
 cd "$folder"
-ENTRIES=1996000 MOVEMENTS=20000 DIRECT_FAMILIES=61 "$script"
+ENTRIES=1996000 MOVEMENTS=20000 HOLDS=10000 DIRECT_FAMILIES=61 "$script"

@@ -1,6 +1,7 @@
 #!/usr/bin/env python3
 """Runs the built server with the most items, days, substitutes and people that it allows.
 
+It then puts every item on hold for all of those days, and one of them on and off many times.
 slow/full_quotas.sh runs it with the most entries and movements too.
 """
 import datetime
@@ -15,6 +16,7 @@ ITEMS, FAMILY, WORKERS = 2000, 33, 32
 ENTRIES = int(os.environ.get("ENTRIES", 2000))
 MOVEMENTS = int(os.environ.get("MOVEMENTS", 200))
 DIRECT_FAMILIES = int(os.environ.get("DIRECT_FAMILIES", 1))
+HOLDS = int(os.environ.get("HOLDS", 200))
 TOKEN = "a-token-for-the-largest-test"
 FIRST = datetime.date(2000, 1, 1)
 TODAY = datetime.datetime.now(datetime.timezone.utc).date()
@@ -89,6 +91,28 @@ def movement(day, kind, people):
     return "POST", "/movements", {"date": date, "kind": kind, "people": people, "note": "n" * 500}
 
 
+def act(i, action, minutes):
+    at = datetime.datetime(2000, 1, 1) + datetime.timedelta(minutes=minutes)
+    return "POST", f"/items/i{i}/{action}", {"at": f"{at.isoformat()}Z"}
+
+
+def hold_everything():
+    connection = connect()
+    for n in range(2 * HOLDS - 1):
+        call(connection, *act(0, "release" if n % 2 else "hold", n * DAYS * 720 // HOLDS))
+    send_all(ITEMS - 1, lambda i: act(i + 1, "hold", 0))
+
+    assert all("held_since" in it for it in timed("/items")["items"])
+    assert not any(day["available"] for day in timed("/items/i32/days")["days"])
+    lines = timed("/report")["items"]
+    assert any(line["held"] > 0 for line in lines)
+    for line in lines:
+        assert line["held"] == line["likely_stock"]
+        assert line["used_as_substitute"] == line["left_at_ship"] == 0
+    for line in timed(f"/order?until={TODAY + datetime.timedelta(2 * 1096)}")["items"]:
+        assert line["left_at_ship"] == line["unmet"] == 0 and line["quantity"] >= line["demand"]
+
+
 def main():
     server = start()
     try:
@@ -120,6 +144,7 @@ def main():
         order = timed(f"/order?until={TODAY + datetime.timedelta(2 * 1096)}")
         for ordered, reported in zip(order["items"], report["items"], strict=True):
             assert ordered["left_at_ship"] == reported["left_at_ship"] and ordered["unmet"] == 0
+        hold_everything()
 
         server.terminate()
         assert server.wait(30) == 0, "the server didn't stop cleanly"
