@@ -32,6 +32,15 @@ In another shell, with GNU date:
 The report says that fresh milk runs out in 10 days. Powder alone would have lasted, but takes over
 and runs out in 35.
 
+If the milk is recalled, put it on hold, and release it once it's cleared:
+
+    api /items/milk/hold --json '{}'
+    api /report
+    api /items/milk/release --json '{}'
+
+That report has 100 L `held`. Fresh milk runs out today, and powder in 30 days. After the release,
+they're back to 10 and 35.
+
 To order for the 100 days from the ship's, say how each item is packed and how long it keeps. A PUT
 replaces the whole item, so send all of it again:
 
@@ -60,6 +69,8 @@ write may carry an `Idempotency-Key` header, which makes it safe to retry for a 
 | `PUT /items/:code` (Q) | Saves `name`, `unit` and `substitutes`, best first. Each has an `item` and a `ratio`, which is how many of its units replace one of this item's. It also takes the settings below |
 | `GET /items`, `GET /items/:code` | Shows the catalog |
 | `DELETE /items/:code` (Q) | Removes an item that has no entries and is nobody's substitute |
+| `POST /items/:code/hold` (Q) | Puts all of its stock on hold, from now or a past time `at`. The item is then shown with `held_since` |
+| `POST /items/:code/release` (Q) | Lifts that, now or `at` a past time |
 | `POST /items/:code/entries` | Posts a `kind` (`receipt`, `issue`, `spoilage` or `count`) and a `quantity`, with an optional `note` and past time `at` |
 | `GET /items/:code/entries` | Lists them, newest first. Pass `limit`, and a page's `next` as `from` |
 | `POST /items/:code/entries/:id/void` | Strikes out a mistake, which stays in the list. For its poster or Q |
@@ -72,9 +83,9 @@ write may carry an `Idempotency-Key` header, which makes it safe to retry for a 
 | `GET /report` | Projects from today through the day before the ship. `?ship=DATE` tries another date |
 | `GET /order?until=DATE` | What the ship should bring, to last from its day through the day before `until`, which is 1 to 1,096 days later. It takes `ship=DATE` too |
 
-The report's `items` give each item's stock, the use `per_person_day` that's projected, its
-`learned_per_person_day`, `demand`, what's left at the ship, and any `doubts`. `no_known_use` names
-those with no learned use and no planned rate. `shortages` come soonest first:
+The report's `items` give each item's stock, how much of it is `held`, the use `per_person_day`
+that's projected, its `learned_per_person_day`, `demand`, what's left at the ship, and any `doubts`.
+`no_known_use` names those with no learned use and no planned rate. `shortages` come soonest first:
 
 | Field | Meaning |
 |-|-|
@@ -105,11 +116,27 @@ The reply has `ship`, `until`, `person_days`, `no_known_use`, and `items` in ord
 
 | Field | Meaning |
 |-|-|
-| `item`, `name`, `unit`, `per_person_day`, `doubts`, `left_at_ship` | As in the report |
+| `item`, `name`, `unit`, `per_person_day`, `doubts`, `held`, `left_at_ship` | As in the report |
 | `packs`, `quantity` | What to order |
 | `demand` | Its own demand from the ship's day on. What went unmet before then isn't made up |
 | `used`, `used_as_substitute`, `expired`, `left_at_end` | Where `left_at_ship` and `quantity` go |
 | `passes_to`, `unmet`, `unmet_from` | As in a shortage, or empty, 0 and null |
+
+## Holds
+
+Nobody knows when a hold will end, so the report and the order count on none of a held item's stock.
+Its demand passes on from today, it stands in for nothing, and its `left_at_ship` is 0. `held` is its
+likely stock, and is 0 for other items. What the ship brings can be used as usual.
+
+A held item still takes entries, and saving it leaves the hold alone. Holding it again, releasing an
+item that isn't held, or an `at` before its latest hold or release gets 409. To undo a hold that was
+a mistake, release it with `at` set to its `held_since`.
+
+A day with any time on hold is unavailable, so it can't lower the item's rate, even after the
+release. What its substitutes took over is allowed for as if its shelf had been empty. Held stock is
+taken to have been left alone, so **post anything that's used or thrown out during a hold.**
+Otherwise the next count's loss is learned as use on the days without a hold, and the rate is too
+high.
 
 ## Which rates to doubt
 
@@ -119,7 +146,7 @@ change no figure, and voided entries don't count.
 | Doubt | When | How it can mislead | What to do |
 |-|-|-|-|
 | `no_whole_day` | Its rate is above 0, but it wasn't available on any day before today with people there | The rate is that of its busiest day. That's far too high if one issue lasts for weeks, and too low if people went short | Post its opening count or missing receipt, with `at` set to before the issues. If it's really out, wait for some days with stock |
-| `loss_unmeasured` | A count found a loss, but it has no period in which it was available on every day after the opening count's through the closing count's. A period within one day doesn't qualify | Usually too low, since the loss is spread over days when the shelf may have been empty. Too high if it was all found within a day | Post a count of 0 for when it ran out, or count it on two days without running out in between |
+| `loss_unmeasured` | A count found a loss, but it has no period in which it was available on every day after the opening count's through the closing count's. A period within one day doesn't qualify | Usually too low, since the loss is spread over days when the shelf may have been empty. Too high if it was all found within a day, or went during a hold | Post a count of 0 for when it ran out, or count it on two days without running out in between |
 | `large_surplus` | A count found a surplus of more than a tenth of the quantity counted | Too high if an earlier count missed some stock, since that's learned as use. Too low if a delivery wasn't posted, since that hides what went | Void the wrong count, or post the missing receipt with its `at` |
 | `spoilage` | Its spoilage adds up to more than a tenth of its issues | Spoilage isn't projected, so it may run out sooner than the report says | Allow for that with a planned rate, and count it often. Void any spoilage that was really an issue, and post it as one |
 
@@ -177,9 +204,9 @@ These hold for every calculation that finishes. The numbers are those of the rul
 - **A day that's marked unavailable never lowers learned use (3),** when it's added to an item's
   daily books and the other days stay as they are. For an item that's nobody's substitute, the
   survey that feeds the report gives just that use. The proof stops there: marking the days, also
-  when standing in emptied the shelf, and the allowance for a substitute's standing in, are only
-  tested. A longer period also thins the loss on its other days, which is the limit under "When the
-  entries can't tell".
+  when standing in emptied the shelf or it was on hold, keeping losses off held days, and the
+  allowance for a substitute's standing in, are only tested. A longer period also thins the loss on
+  its other days, which is the limit under "When the entries can't tell".
 - **A surplus cancels no issue (9).** Learned use is enough to account for the issues by themselves,
   and on top of that for the losses less the miscounts. Which surpluses are miscounts is only
   tested, and so is this rule for a substitute's own rate.
@@ -189,15 +216,15 @@ These hold for every calculation that finishes. The numbers are those of the rul
   take a thousandth of each item. The transfers add up to what each shelf lent, which is never more
   than it had. Making that list from the catalog's chains is only tested.
 - **No shortage is hidden (5).** The survey has every item, with the likely stock that its own
-  books give, or for a substitute no more than that. Each item's projected demand is its planned
-  rate, or else its learned one, times the person-days. All of it is met from stock, covered or
-  unmet, and nothing expires before the ship. Every item that can't meet it is among the shortages,
-  soonest first, with its date and its unmet demand. Working out likely stock, how much standing in
-  takes off it, and the population are only tested.
-- **A substitute that hasn't been needed starts from its own books (8).** It has just the likely
-  stock and the available days that they give, unless the survey has something that leads to it as
-  unavailable on a day after its last count. That those are the days that the route shows is only
-  tested.
+  books and holds give, or for a substitute no more than that. Each item's projected demand is its
+  planned rate, or else its learned one, times the person-days. All of it is met from stock, covered
+  or unmet, and nothing expires before the ship. Every item that can't meet it is among the
+  shortages, soonest first, with its date and its unmet demand. Working out likely stock, how much
+  standing in takes off it, and the population are only tested.
+- **A substitute that hasn't been needed goes by its own books (8).** It has just the likely stock
+  and the available days that they and its holds give, unless the survey has something that leads to
+  it as unavailable on a day after its last count. That those are the days that the route shows is
+  only tested.
 - **The day when an item runs out.** It meets all of its own demand before `runs_out` and none after
   it. By that day it has fallen short of its own demand, or has stood in and had demand go past it,
   and neither happened sooner. Demand goes past it on a later substitute's `first_day`, or on
@@ -215,13 +242,19 @@ These hold for every calculation that finishes. The numbers are those of the rul
   these proofs are about the calculation. Feeding it the report's stock and the settings, and
   writing its reply, are only tested. So is that projecting just this order gives the same figures,
   apart from the case of rounding at the top of NOTES.md.
+- **No demand is met from held stock (13).** In the report's projection, a held item uses, lends and
+  has left nothing, and every other item starts from its likely stock. The order's `left_at_ship` is
+  0 for a held item. Finding an item's current hold in the store, and the `held` figure, are only
+  tested.
+- **Saving a hold or a release changes no other stored data (14),** and so no entry or period.
 - **No route removes or rewrites an entry (6),** other than to void it once. This trusts the store.
 
 ## What's only tested, or checked as it runs
 
 - **Checked on every write:** entries are never removed or rewritten, no day's population is
-  negative (7), substitutes exist, an entry has an item, an item with entries keeps its unit, and
-  the quotas. Every route that changes the movements is proved to refuse a bad population itself.
+  negative (7), substitutes exist, an entry has an item, an item with entries keeps its unit, a hold
+  has an item and follows its last release, and the quotas. Every route that changes the movements
+  is proved to refuse a bad population itself.
 - **Tested against plain versions,** on generated data: which days are unavailable, how early a loss
   may fall, the days' closing stock, the population, chains of substitutes, the doubts, and the
   projection's transfers, dates and causes.
@@ -231,13 +264,14 @@ These hold for every calculation that finishes. The numbers are those of the rul
   from just the stock that an earlier one foresaw. Small counting errors that are put right change
   no rate. An empty shelf's rate doesn't fall while nothing has been posted since the last counts.
   An item's days are those that the report learns from. No setting changes an item's days, likely
-  stock, learned rate or doubts (12).
+  stock, learned rate or doubts (12). Days on hold take no item's rate below what people really
+  wanted, and held stock stays as it was while nothing is posted.
 - **Tested by examples:** other cases of likely stock and of the allowance for standing in, how the
   routes join these parts up, the JSON of the replies, and who may call what.
-- **Tested under simulated crashes, disk faults and races:** an acknowledged entry is kept, and a
-  retry within a day doesn't post it twice.
-- test/old_data.py opens data that was saved before items had settings. A build from before then
-  won't open data in which a setting has been saved.
+- **Tested under simulated crashes, disk faults and races:** an acknowledged entry, hold or release
+  is kept, and a retry within a day doesn't post an entry twice.
+- test/old_data.py opens data that was saved before items had settings, and before holds. A build
+  from before either won't open data in which one has been saved.
 - test/largest.py, test/largest_order.py and slow/full_quotas.sh run the built server at its limits.
   With every quota full, it needs about 450 MB, and a report or an order takes about 5 seconds. It
   takes several times as long if standing in has emptied long chains of substitutes, as in
