@@ -125,8 +125,8 @@ The reply has `ship`, `until`, `person_days`, `no_known_use`, and `items` in ord
 ## Holds
 
 Nobody knows when a hold will end, so the report and the order count on none of a held item's stock.
-Its demand passes on from today, it stands in for nothing, and its `left_at_ship` is 0. `held` is its
-likely stock, and is 0 for other items. What the ship brings can be used as usual.
+Its demand passes on from today, it stands in for nothing, and its `left_at_ship` is 0. `held` is
+its likely stock, and is 0 for other items. What the ship brings can be used as usual.
 
 A held item still takes entries, and saving it leaves the hold alone. Holding it again, releasing an
 item that isn't held, or an `at` before its latest hold or release gets 409. To undo a hold that was
@@ -273,7 +273,7 @@ These hold for every calculation that finishes. The numbers are those of the rul
 - test/old_data.py opens data that was saved before items had settings, and before holds. A build
   from before either won't open data in which one has been saved.
 - test/largest.py, test/largest_order.py and slow/full_quotas.sh run the built server at its limits.
-  With every quota full, it needs about 450 MB, and a report or an order takes about 5 seconds. It
-  takes several times as long if standing in has emptied long chains of substitutes, as in
-  test/longest_chains.py. A substitute's days take as long as a report on the items that it's joined
-  to.
+  With every quota full, it needs about 450 MB, and a report or an order takes about 5 seconds, or
+  twice that if every item has been on hold since 2000. It takes several times as long if standing
+  in has emptied long chains of substitutes, as in test/longest_chains.py. A substitute's days take
+  as long as a report on the items that it's joined to.
