@@ -193,61 +193,77 @@ and 0.333 if they're 90 days apart, though all of those days are shown as unavai
 
 These hold for every calculation that finishes. The numbers are those of the rules in NOTES.md.
 
+They're about the calculations, and three things around them are only tested:
+
+- **What goes in:** reading the entries from the store, in order and without the voided ones,
+  finding an item's current hold, and working out the person-days. So is handing the projection and
+  the order each item's substitutes and ratios, and handing the order its stock and settings.
+- **The estimates:** likely stock, which days were unavailable, and what standing in takes off a
+  substitute's rate and stock. If one of these is wrong, a shortage can be missed and an order can
+  fall short. REVIEWS.md has such cases.
+- **What comes out:** copying the figures into the replies, except where a rule below says so.
+
+### The books
+
 - **The books balance (1).** Each period runs from one count to the next, and none is missing. Its
   receipts, issues and spoilage are the sums of the entries between them, and with the unexplained
-  difference they take the opening stock to the closing stock exactly. The served figures balance
-  too. Reading the entries from the store, in order and without the voided ones, is only tested.
-- **The served days carry each difference exactly (2).** Up to any date, their `unexplained` adds up
+  difference they take the opening stock to the closing stock exactly. The figures in the reply
+  balance too.
+- **An item's days carry each difference exactly (2).** Up to any date, their `unexplained` adds up
   to that of the periods that are over, plus no more than the loss of the one under way. Each day's
   closing stock follows from the day before's. Which of a period's days get which share, and that a
   day's other figures match its entries and counts, are only tested.
-- **A day that's marked unavailable never lowers learned use (3),** when it's added to an item's
-  daily books and the other days stay as they are. For an item that's nobody's substitute, the
-  survey that feeds the report gives just that use. The proof stops there: marking the days, also
-  when standing in emptied the shelf or it was on hold, keeping losses off held days, and the
-  allowance for a substitute's standing in, are only tested. A longer period also thins the loss on
-  its other days, which is the limit under "When the entries can't tell".
+- **No route removes or rewrites an entry (6),** other than to void it once. This trusts the store.
+- **Saving a hold or a release changes nothing that's stored except holds (14),** and so no entry or
+  period.
+
+### Rates and stock
+
+- **An unavailable day never lowers learned use (3),** provided that the item's other days stay as
+  they are. They may not: a late count thins the loss on them (see "When the entries can't tell"),
+  and a hold can change whether they're available. So either can still lower a rate.
 - **A surplus cancels no issue (9).** Learned use is enough to account for the issues by themselves,
   and on top of that for the losses less the miscounts. Which surpluses are miscounts is only
-  tested, and so is this rule for a substitute's own rate.
-- **Demand passes only to substitutes with stock (4).** Whatever the ship's date, the projection
-  takes only from an item's own list of substitutes, and from one only if all the better ones end up
-  empty. It leaves demand unmet only if they all do. Each whole transfer is at its ratio, give or
-  take a thousandth of each item. The transfers add up to what each shelf lent, which is never more
-  than it had. Making that list from the catalog's chains is only tested.
-- **No shortage is hidden (5).** The survey has every item, with the likely stock that its own
-  books and holds give, or for a substitute no more than that. Each item's projected demand is its
-  planned rate, or else its learned one, times the person-days. All of it is met from stock, covered
-  or unmet, and nothing expires before the ship. Every item that can't meet it is among the
-  shortages, soonest first, with its date and its unmet demand. Working out likely stock, how much
-  standing in takes off it, and the population are only tested.
-- **A substitute that hasn't been needed goes by its own books (8).** It has just the likely stock
-  and the available days that they and its holds give, unless the survey has something that leads to
-  it as unavailable on a day after its last count. That those are the days that the route shows is
-  only tested.
-- **The day when an item runs out.** It meets all of its own demand before `runs_out` and none after
-  it. By that day it has fallen short of its own demand, or has stood in and had demand go past it,
-  and neither happened sooner. Demand goes past it on a later substitute's `first_day`, or on
-  `unmet_from`. Those two days, and `brought_on_by` and `brings_on`, are only tested.
-  `runs_out_alone` is the first day by which its own demand is more than its stock.
-- **The order is enough, with no pack to spare (10).** An item's demand is unmet only if it and all
-  of its substitutes have expired by `unmet_from`, or are ordered at `max_packs` and wholly used.
-  The same holds of an item and its better substitutes wherever demand passes to a worse one. One
-  pack fewer wouldn't cover what's taken, and `max_packs` is never passed. An item with no limit is
-  tried with a vast stock, and that this is enough is checked on every call.
-- **The order balances (11).** What's left at the ship and what's ordered add up to what's used,
-  lent, expired and left. Demand is the rate times the person-days, and all of it is used, covered
-  or unmet. The transfers add up to what each shelf lent. An item has nothing left once its last day
-  is over, nothing expires sooner, and nothing is taken from an empty or expired shelf. Both of
-  these proofs are about the calculation. Feeding it the report's stock and the settings, and
-  writing its reply, are only tested. So is that projecting just this order gives the same figures,
-  apart from the case of rounding at the top of NOTES.md.
-- **No demand is met from held stock (13).** In the report's projection, a held item uses, lends and
-  has left nothing, and every other item starts from its likely stock. The order's `left_at_ship` is
-  0 for a held item. Finding an item's current hold in the store, and the `held` figure, are only
   tested.
-- **Saving a hold or a release changes no other stored data (14),** and so no entry or period.
-- **No route removes or rewrites an entry (6),** other than to void it once. This trusts the store.
+- **An item that's nobody's substitute has just that learned use, and the likely stock that its own
+  books and holds give.** For a substitute's rate, rules 3 and 9 are only tested.
+- **A substitute that hasn't been needed goes by its own books (8).** It has just the likely stock
+  and available days that they and its holds give, unless something that leads to it has been
+  unavailable since its last count. Even then its likely stock is no higher. That
+  `GET /items/:code/days` shows those same days is only tested.
+
+### The report
+
+- **Demand passes only to substitutes with stock (4).** An item takes only from its list of
+  substitutes, and from one only if all the better ones end up empty. Its demand is unmet only if
+  they all do. Each whole transfer is at its ratio, give or take a thousandth of each item. The
+  transfers add up to what each shelf lent, which is never more than it had.
+- **Going by the estimated stock and rates, no shortage is hidden (5).** An item's demand is its
+  planned rate, or else its learned one, times the person-days. All of it is met from stock, covered
+  by a substitute or unmet, and nothing expires before the ship. Every item that can't meet its
+  demand is listed in `shortages`, soonest first, with its `runs_out` and `unmet`.
+- **`runs_out` is the first day when an item falls short,** either of its own demand or, once it has
+  stood in, of another's. It meets all of its own demand before that day, and none after it.
+  `runs_out_alone` is the first day by which its own demand is more than its stock. A transfer's
+  `first_day`, `unmet_from`, `brought_on_by` and `brings_on` are only tested.
+- **The report meets no demand from held stock (13).** A held item uses none of it, lends none and
+  has none left at the ship. Every other item starts from its likely stock.
+
+### The order
+
+- **It's enough for the estimated demand, with no pack to spare (10).** An item's demand is unmet
+  only if it and each of its substitutes have expired by `unmet_from`, or are ordered at `max_packs`
+  and wholly used. Demand passes to a substitute only if the same is true of the item and of every
+  better one. One pack fewer wouldn't cover what's taken, and `max_packs` is never passed. An item
+  with no limit is tried with a vast stock, and that this is enough is checked on every call.
+- **It balances (11).** What's left at the ship and what's ordered add up to what's used, lent,
+  expired and left. Demand is the rate times the person-days, and all of it is used, covered or
+  unmet. The transfers add up to what each shelf lent. An item has nothing left once its last day is
+  over, nothing expires sooner, and nothing is taken from an empty or expired shelf. That a
+  projection of just this delivery gives the same figures is only tested, and they can differ over
+  a shelf's last thousandth, as NOTES.md explains.
+- **It meets no demand from held stock (13).** It's proved that the reply has a `left_at_ship` of 0
+  for a held item. That the packs are worked out from that 0 is only tested.
 
 ## What's only tested, or checked as it runs
 
