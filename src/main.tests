@@ -1118,6 +1118,62 @@ test "a hold that begins now changes nobody's rate or likely stock" {
   })
 }
 
+fn count_at_night(code: Str, counts: [(Int, Int)]) {
+  for (day, quantity) in counts { _ = post(code, date(day), "count", quantity, hour: 23) }
+}
+
+fn post_exactly(code: Str, at: Str, kind: Str, quantity: Str) {
+  entry = `{"kind":"` + kind + `","quantity":` + quantity + `,"at":"` + at + `"}`
+  expect person("ann").post("/items/{code}/entries", entry).status() == 201
+}
+
+fn issue_at_noon(code: Str, first_day: Int, last_day: Int, quantity: Str) {
+  for day in first_day..=last_day { post_exactly(code, noon(day), "issue", quantity) }
+}
+
+fn midnight(day: Int) -> Text { "{date(day)}T00:00:00Z" }
+
+// Milk's substitute is powder, and neither has any entries.
+fn with_bare_dairy(ship: Int, scenario: fn()) {
+  with_station(() => {
+    _ = set_ship(date(ship))
+    _ = put_item("powder")
+    _ = put_with("milk", to_powder)
+    scenario()
+  })
+}
+
+test "when half of the standing in is written down, the other half comes off likely stock" {
+  is_held = each(true, false)
+  with_bare_dairy(ship: 20, () => {
+    count_at_night(
+      "milk",
+      if is_held { [(-61, 10_000), (-31, 7_000)] } else { [(-61, 3_000), (-31, 0)] },
+    )
+    count_at_night("powder", [(-61, 500), (-31, 470)])
+    issue_at_noon("milk", -60, -31, "50")
+    issue_at_noon("powder", -60, -31, "0.5")
+    if is_held { _ = act_at("hold", "milk", midnight(-30)) }
+    issue_at_noon("powder", -30, -1, "5.5")
+
+    expect reported("per_person_day") == "10.000000000 0.100000000"
+    expect reported("book_stock").ends_with(" 305.000")
+    expect person("ann").get("/report").json_at("items.1.likely_stock") == "134.500"
+    expect short("runs_out") == dates([0, 12]) and short("brought_on_by") == `[] ["milk"]`
+  })
+}
+
+test "one small issue doesn't hide the rest of the standing in" {
+  with_bare_dairy(ship: 30, () => {
+    count_at_night("milk", [(-61, 3_000), (-46, 1_500), (-31, 0)])
+    count_at_night("powder", [(-31, 500)])
+    expect reported("likely_stock") == "0.000 190.000" and short("runs_out") == dates([0, 19])
+
+    issue_at_noon("powder", -1, -1, "1")
+    expect reported("likely_stock") == "0.000 190.034" and short("runs_out") == dates([0, 18])
+  })
+}
+
 // Everyone shares one station, so both of the access test's customers are the same crew.
 fn set_up_crew(_name: Str) -> Customer {
   stock_the_dairy()
