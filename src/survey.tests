@@ -621,6 +621,66 @@ test "holds never take an item's rate, or its substitutes', below the true one" 
   }
 }
 
+type Quarters = Int where 0 <= it <= 4
+
+// As above, but so many quarters of all that's taken are written down, and a substitute may have no
+// use of its own. Returns the items, what's really left of each, and the last day.
+fn partly_written(
+  stints: [Stint],
+  own: [Int],
+  written: Quarters,
+) -> (List<Stocked>, List<Int>, Day) {
+  var items = List.filled(3, Stocked { events: [event(0, :count, 900_000_000)] })
+  items[0].substitutes = [(1, 2)]
+  items[1].substitutes = [(2, 3)]
+  var stocks = List.filled(3, 900_000_000), day = 0
+  for stint in stints {
+    is_held = [
+      stint.fate is :milk_held | :both_held,
+      stint.fate is :powder_held | :both_held,
+      false,
+    ]
+    var passed = 0
+    for i, edit item in items {
+      wanted = own[i] + passed * (i + 1)
+      passed = if is_held[i] { wanted } else { 0 }
+      if is_held[i] {
+        item.holds.push(hold_of((day + 1) * 24, (day + 1 + stint.days) * 24))
+      } else {
+        stocks[i] -= wanted * stint.days
+        if wanted * written > 0 {
+          item.events.append(issues(day + 1, day + stint.days, wanted * written / 4))
+        }
+      }
+
+      if stint.is_counted[i] { item.events.push(evening_count(day + stint.days, stocks[i])) }
+    }
+
+    day += stint.days
+  }
+
+  (items, stocks, day)
+}
+
+test "however much is written down, all that was really taken comes off likely stock" (
+  stints: List<Stint>,
+  uses: [Few; 2],
+  written: Quarters,
+) {
+  own = [1_000, uses[0] * 400, uses[1] * 400]
+  usual = Stint { days: 2, fate: :stocked, is_counted: [true; 3] }
+  (items, stocks, day) = partly_written([usual] + stints, own, written)
+  for i, supply in supplies_of(items, roster_of([(0, 1)]), day + 1) {
+    truth = stocks[i] - own[i] * (4 - written) / 4  // Today's usual loss comes off too.
+    expect supply.stock <= truth + stints.size * 10
+
+    // Otherwise a count may have found some standing in, and it's partly learned as a usual loss.
+    if not stints.any(it => it.is_counted.has(true)) {
+      expect supply.stock >= truth - stints.size * 10
+    }
+  }
+}
+
 test "what a substitute took over during a hold isn't learned as its own" {
   milk = [event(0, :count, 9_000)] + issues(1, 10, 80)
   powder = each([event(0, :count, 9_000)] + issues(1, 10, 5) + issues(11, 40, 15), [
