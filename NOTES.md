@@ -35,6 +35,8 @@ Each has the answer that the program gives today.
 13. Neither the report nor the order meets any demand from held stock. So rules 4, 10 and 11 leave
     that stock out.
 14. A hold or a release changes no entry and no period, and once acknowledged it survives a restart.
+15. Standing in that isn't written down comes off a substitute's likely stock, also when some of it
+    is written down.
 
 ## Other rules
 The owner has settled these, which SPEC.md leaves open:
@@ -95,9 +97,13 @@ The rest:
 - The projection starts from `likely_stock`: the books, less the item's usual unexplained loss since
   its last count, and less any unwritten standing in. It charges the whole of today's demand, even
   if some has been issued already.
+- The share of an item's use that goes unwritten comes from its own books. Issues on days when it
+  may have stood in can't take that below both the share up to its last count and the share that its
+  issues on other days give.
+- A substitute that has only been used since its last count, on days when it may have stood in, is
+  taken to be written down as the item was, or more if its issues hold more of that demand.
 - The day when unwritten standing in emptied a shelf is worked out afresh each time. The share that
-  goes unwritten comes from the item's own books, so it grows while nothing is issued. That day can
-  then move earlier, and the rate rise.
+  goes unwritten grows while nothing is issued. That day can then move earlier, and the rate rise.
 - People count from the day that they arrive, and not on the day that they leave.
 - A substitute meets its own demand first. An item's own substitutes are tried before theirs. If two
   items want the last of one on the same day, the first by code gets it.

@@ -156,6 +156,12 @@ fn TakenOver.add(edit self, wanted: Usage, cover: Cover, basis: Basis) {
   }
 }
 
+// The share of what used to go unwritten that a substitute's issues can't hold either.
+fn TakenOver.unissued(self, issued: Rate) -> Int {
+  if issued <= @issued { return rates.all }
+  rates.share(max(@whole - issued, 0), @whole - @issued)
+}
+
 // An item's use on the days that no other's demand may have reached it.
 data Unshared { usage: Usage, has_whole_day: Bool }
 
@@ -163,19 +169,22 @@ pub spec fn is_fallback(fallbacks: [List<Fallback>], item: Int) -> Bool {
   any list in fallbacks { list.any(it => it.item == item) }
 }
 
-// Returns each item's rate without the demand that it took over from others. `rows_of` returns the
-// rows of an item's own books.
-pub fn own_rates(
+// An item's `rate` without the demand that it took over from others, its use on `unshared` days,
+// and the share that TakenOver.unissued gives.
+pub data OwnUse { rate: Rate, unshared: Usage, unissued: Int }
+
+// `rows_of` returns the rows of an item's own books.
+pub fn own_uses(
   histories: [History],
   fallbacks: [List<Fallback>],
   roster: Roster,
   today: Day,
   rows_of: fn(Size) -> List<Row>,
-) -> List<Rate> {
+) -> List<OwnUse> {
   claim result.size == histories.size
   claim every item in 0..histories.size {
     observed = histories[item].observed.total()
-    result[item] == observed or (result[item] < observed and is_fallback(fallbacks, item))
+    result[item].rate == observed or (result[item].rate < observed and is_fallback(fallbacks, item))
   }
 
   // For each item and day, whether another item's demand may have reached it.
@@ -214,10 +223,11 @@ pub fn own_rates(
     taken_over[substitute].add(unshared[cover.item].usage, cover, histories[substitute].basis)
   }
 
-  List.filled_by(
-    histories.size,
-    item => own_rate(histories[item], taken_over[item], unshared[item]),
-  )
+  List.filled_by(histories.size, item => OwnUse {
+    rate: own_rate(histories[item], taken_over[item], unshared[item]),
+    unshared: unshared[item].usage,
+    unissued: taken_over[item].unissued(histories[item].observed.issued),
+  })
 }
 
 // Takes off only what the observed rate can hold: demand that was written down, and the rest for

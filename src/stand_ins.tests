@@ -19,8 +19,8 @@ fn own_use(items: [List<Event>], fallbacks: [List<Fallback>], today: Day) -> Lis
   roster = roster_of([(0, 1)])
   tables = items.map(events => usage.likely_rows(events, roster, today))
   histories = tables.map(rows => History.of(rows, today))
-  own = own_rates(histories, fallbacks, roster, today, item => copy tables[item])
-  own.map(rate => Int(rates.amount(rate, 1)))
+  own = own_uses(histories, fallbacks, roster, today, item => copy tables[item])
+  own.map(it => Int(rates.amount(it.rate, 1)))
 }
 
 fn to(item: Size, ratio: catalog.Ratio) -> Fallback { Fallback { item, ratio } }

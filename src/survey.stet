@@ -115,7 +115,7 @@ pub fn survey(
       fallbacks: fallbacks[position],
     })
 
-    tails.push(Tail.of(rows, history.observed, today))
+    tails.push(Tail.of(events, rows, history.observed, today))
     histories.push(history)
   }
 

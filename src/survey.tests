@@ -465,6 +465,20 @@ test "standing in goes unwritten as far as the substitute's own use does" {
   expect powder_left(milk, full) == if milk == issued_milk { 900 } else { 800 }
 }
 
+test "a substitute's own issues since its count show how it's written down too" {
+  milk = [event(0, :count, 1_000), event(5, :count, 500)]
+  powder = [event(0, :count, 900), event(2, :count, 898), event(3, :issue, 81)]
+
+  // Over days 1 to 9, a tenth of its use went unwritten, though all of it did between the counts.
+  expect powder_left(milk, powder + issues(11, 20, 18)) == 898 - 81 - 180 - 18 - 10
+}
+
+test "with no use of its own, a substitute isn't charged for what its issues hold" {
+  milk = [event(0, :count, 1_000), event(5, :count, 500)]
+  (issued, left) = each((0, 800), (4, 804), (10, 810), (12, 792))
+  expect powder_left(milk, [event(10, :count, 900)] + issues(11, 19, issued)) == left
+}
+
 test "standing in is only charged since the substitute's count, and while it had stock" {
   milk = [event(0, :count, 1_000), event(5, :count, 500)]
   expect powder_left(milk, [event(15, :count, 900)]) == 850
@@ -527,6 +541,14 @@ test "demand that went past an emptied substitute isn't learned as the next one'
   items[0].substitutes.push((2, 1))
   items.push(Stocked { events: [event(0, :count, 9_000)] + issues(1, 12, 5) + issues(13, 20, 105) })
   expect rates_of(items, roster_of([(0, 1)]), 21)[2] == 5_000_000
+}
+
+test "what goes unwritten past an emptied substitute comes off the next, if some is written" {
+  var items = milk_and_powder([])
+  items[0].substitutes.push((2, 1))
+  tins = [event(0, :count, 9_000)] + issues(1, 10, 5) + [event(10, :count, 8_900)]
+  items.push(Stocked { events: tins + issues(11, 12, 5) + issues(13, 20, 55) })
+  expect supplies_of(items, roster_of([(0, 1)]), 20)[2].stock == 8_900 - 10 * 10 - 8 * 100
 }
 
 test "a substitute that's still being issued isn't taken to have passed its own demand on" {

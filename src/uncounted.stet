@@ -3,33 +3,39 @@
 import ./calendar { Day }
 import ./catalog { ratio_of_one }
 import ./daily { Row }
+import ./ledger { Event }
 import ./projection { Fallback, Supply }
 import ./rates { Rate, per_thousandth }
 import ./roster { People, Roster }
 import ./shelf { Amount }
-import ./stand_ins { History, Presence }
+import ./stand_ins { History, OwnUse, Presence }
 import ./usage { Usage }
 
 data Posted { day: Day, issues: Size, lowest: Int, closing: Int, is_held: Bool }
 
 // An item's books for the day of its last count, and for each later day that has entries or
-// begins or ends a run of days on hold. `unwritten` is the share of its use that isn't written
-// down, if it has any known use.
-pub type Tail { pub readonly counted: Day, days: List<Posted>, unwritten: Int? }
+// begins or ends a run of days on hold.
+pub type Tail {
+  pub readonly counted: Day,
+  days: List<Posted>,
+  observed: Usage,          // by its own books
+  counted_unwritten: Int?,  // the share of its use up to that count, if any, that was lost
+}
 
 // With no count, it's the day when the books open.
 pub spec fn last_count_day(rows: [Row], today: Day) -> Int {
   rows.get(rows.find_last_where(row => row.has_count) else 0)?.day else today
 }
 
-pub fn Tail.of(rows: [Row], observed: Usage, today: Day) -> Tail {
+pub fn Tail.of(events: [Event], rows: [Row], observed: Usage, today: Day) -> Tail {
   claim result.counted == last_count_day(rows, today)
 
   if rows.is_empty() {
     return Tail {
       counted: today,
       days: [Posted { day: today, issues: 0, lowest: 0, closing: 0, is_held: false }],
-      unwritten: none,
+      observed,
+      counted_unwritten: none,
     }
   }
 
@@ -48,12 +54,42 @@ pub fn Tail.of(rows: [Row], observed: Usage, today: Day) -> Tail {
       closing: row.closing,
       is_held: row.is_held_all_day,
     }),
-    unwritten: if observed.total() > 0 {
-      rates.share(observed.lost, observed.total())
-    } else {
-      none
-    },
+    observed,
+    counted_unwritten: if observed.total() > 0 { counted_unwritten(events, rows) } else { none },
   }
+}
+
+fn counted_unwritten(events: [Event], rows: [Row]) -> Int? {
+  last_count = try events.find_last_where(it => it.kind is :count)
+  issued = events[..last_count].sum(it => if it.kind is :issue { it.quantity } else { 0 })
+  lost = max(rows.sum(row => row.lost - usage.miscounted_on(row)), 0)
+  if issued + lost > 0 { rates.share(lost, issued + lost) } else { none }
+}
+
+// How an item's use is written down. `unwritten` is the share of its own use that isn't. If it has
+// none to go by, it takes after each item that it stands in for, by the share `borrowed`.
+data Habit { unwritten: Int = 0, borrowed: Int = 0 }
+
+fn Habit.of(tail: Tail, own: OwnUse) -> Habit {
+  if tail.counted_unwritten is none and own.unshared.total() == 0 {
+    return Habit { borrowed: own.unissued }
+  }
+
+  // Standing in raises the issues at once, but the losses only at the next count. So its issues
+  // mustn't make more seem written down than both the counts and the item's own issues show.
+  lost = tail.observed.lost
+  apart = min(tail.counted_unwritten else 0, rates.share(lost, lost + own.unshared.issued))
+  Habit { unwritten: max(rates.share(lost, tail.observed.total()), apart) }
+}
+
+// The share that goes unwritten when it stands in for an item with that other habit.
+fn Habit.in_place_of(self, other: Habit) -> Int {
+  @unwritten + other.unwritten * @borrowed / rates.all
+}
+
+fn Habit.raise_to(edit self, other: Habit) {
+  @unwritten = max(@unwritten, other.unwritten)
+  @borrowed = max(@borrowed, other.borrowed)
 }
 
 // Whether something that leads to an item was unavailable on a day after `counted`.
@@ -91,8 +127,9 @@ pub fn allow_for_standing_in(
   }
 
   // An item's empty days change its rate, and so the demand that it passes on, which may empty
-  // another. No round takes back a day, so they come to an end. The tails' shares stay as they are,
-  // or a day that's found empty would make the shelf seem to have lasted past it.
+  // another. No round takes back a day, so they come to an end. Nor does one lower a habit's
+  // shares, or a day that's found empty would make the shelf seem to have lasted past it.
+  var habits = List.filled(tails.size, Habit {})
   loop {
     invariant every item in 0..supplies.size {
       (was, now) = ((old supplies)[item], supplies[item])
@@ -102,10 +139,11 @@ pub fn allow_for_standing_in(
           or is_wanted(item, tails[item].counted, fallbacks, histories))
     }
 
-    own_rates = stand_ins.own_rates(histories, fallbacks, roster, today, rows_of)
-    for item, own_rate in own_rates { supplies[item].rate = own_rate }
+    own_uses = stand_ins.own_uses(histories, fallbacks, roster, today, rows_of)
+    for item, own in own_uses { supplies[item].rate = own.rate }
+    for item, edit habit in habits { habit.raise_to(Habit.of(tails[item], own_uses[item])) }
     wanted = wanted_items(fallbacks, histories, tails)
-    shelves = replay(supplies, wanted, histories, tails, roster, today)
+    shelves = replay(supplies, wanted, histories, tails, habits, roster, today)
     for item, stock in stocks(supplies, wanted, tails, shelves) { supplies[item].stock = stock }
     if not revise(edit histories, wanted, shelves, today, rows_of) { return }
   }
@@ -161,7 +199,7 @@ data Replayed {
   counted: Day,
   rate: Rate,
   loss_rate: Rate,
-  unwritten: Int?,
+  habit: Habit,
 
   days: List<Presence> = [],  // one for each day since its count, if it's wanted
   latest: Size = 0,           // where the replay has got to in the item's tail
@@ -191,19 +229,20 @@ fn replay(
   wanted: [Bool],
   histories: [History],
   tails: [Tail],
+  habits: [Habit],
   roster: Roster,
   today: Day,
 ) -> List<Replayed> {
   var shelves = List.filled_by(supplies.size, item => {
-    unwritten = tails[item].unwritten
+    habit = habits[item]
     Replayed {
       counted: tails[item].counted,
       rate: supplies[item].rate,
       loss_rate: min(
         histories[item].observed.lost,
-        supplies[item].rate * (unwritten else 0) / rates.all,
+        supplies[item].rate * habit.unwritten / rates.all,
       ),
-      unwritten,
+      habit,
     }
   })
 
@@ -264,7 +303,7 @@ fn Replayed.presence(self, tail: Tail, day: Day) -> Presence {
 // Passes an item's shortfall to those of its fallbacks that have stock.
 fn pass_on(edit shelves: [Replayed], item: Size, fallbacks: [Fallback], day: Day) {
   var rest = shelves[item].shortfall
-  usual = shelves[item].unwritten else 0
+  usual = shelves[item].habit
   for fallback in fallbacks {
     if rest == 0 { return }
     edit shelf = shelves[fallback.item]
@@ -272,7 +311,7 @@ fn pass_on(edit shelves: [Replayed], item: Size, fallbacks: [Fallback], day: Day
     if day <= shelf.counted { return }  // Its count has found whatever was taken.
 
     // What's written down is in the substitute's books already.
-    unwritten = shelf.unwritten else usual
+    unwritten = shelf.habit.in_place_of(usual)
     wanted = rest * fallback.ratio.units / ratio_of_one * unwritten / rates.all
     taken = min(wanted, shelf.left)
     shelf.missing += taken
