@@ -1174,6 +1174,36 @@ test "one small issue doesn't hide the rest of the standing in" {
   })
 }
 
+// One field of the powder's line, which comes last, in the report or in the order.
+fn of_powder(reply: Reply, field: Str) -> Text {
+  reply.json_at("items.{reply.int_at("items.size") - 1}.{field}")
+}
+
+fn powder_rate() -> Text { of_powder(person("ann").get("/report"), "per_person_day") }
+
+// For the year after a ship on day 50.
+fn powder_packs() -> Text { of_powder(order_until(415), "packs") }
+
+test "counting an unused item at 0 leaves the rate of what it leads to" {
+  (next, stock, later_issue, runs_out, packs) = each<(Str, Int, Str, List<Int>, Str)>(
+    ("powder", 1_400, "10", [0, 40], "3650"),
+    ("milk", 2_000, "20", [0], "3550"),
+  )
+
+  with_bare_dairy(ship: 50, () => {
+    count_at_night("milk", [(-61, 3_000)])
+    issue_at_noon("milk", -60, -31, "100")
+    count_at_night("powder", [(-61, stock)])
+    issue_at_noon("powder", -60, -31, "10")
+    issue_at_noon("powder", -30, -1, later_issue)
+    _ = put_with_substitute("cream", next, "1")
+    count_at_night("cream", [(-61, 0)])
+
+    expect powder_rate() == "1.000000000"
+    expect short("runs_out") == dates(runs_out) and powder_packs() == packs
+  })
+}
+
 // Everyone shares one station, so both of the access test's customers are the same crew.
 fn set_up_crew(_name: Str) -> Customer {
   stock_the_dairy()
