@@ -374,6 +374,33 @@ test "a substitute starts from its own books if nothing was unavailable since it
   }
 }
 
+// The order goes by nothing of the past but the supplies, so it doesn't change either.
+test "counting an unused item changes no other's rate, stock, days or doubts" (
+  drawn: [Drawn; 4],
+  unused: Position,
+  days: [Small; 2],
+  wait: Pause,
+) {
+  var (items, last_day) = drawn_station(drawn)
+  (roster, today) = (roster_of([(0, 1), (5, 2)]), last_day + wait - 1)
+  items[unused].events = []
+  before = survey(state_of(items), roster, today)
+
+  // Any stock that it has may stand in for another item, if there's one that leads to it.
+  stock = if before.any(it => it.supply.fallbacks.any(to => to.item == unused)) {
+    0
+  } else {
+    drawn[unused].counted.stock
+  }
+
+  items[unused].events =
+    days.map(day => event(day % (today + 1), :count, stock)).sorted_by(it => it.day)
+  for i, it in survey(state_of(items), roster, today) {
+    expect it.supply.rate == before[i].supply.rate
+    if i != unused { expect it == before[i] }
+  }
+}
+
 test "no setting changes an item's days, stock, learned rate or doubts" (
   drawn: [Drawn; 4],
   settings: [(PlannedRate?, Pack?, MaxPacks?, KeepsDays?); 4],
