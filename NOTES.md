@@ -37,6 +37,8 @@ Each has the answer that the program gives today.
 14. A hold or a release changes no entry and no period, and once acknowledged it survives a restart.
 15. Standing in that isn't written down comes off a substitute's likely stock, also when some of it
     is written down.
+16. Counting an item that has no other entries at 0 changes no other item's rate, likely stock or
+    order.
 
 ## Other rules
 The owner has settled these, which SPEC.md leaves open:
@@ -107,6 +109,7 @@ The rest:
 - People count from the day that they arrive, and not on the day that they leave.
 - A substitute meets its own demand first. An item's own substitutes are tried before theirs. If two
   items want the last of one on the same day, the first by code gets it.
+- Nothing is taken to have stood in for an item whose entries show no use.
 - A substitute that's already empty, and isn't wanted for itself, has no shortage in the report.
 - Demand that a substitute took over in the past is taken out of its own rate, but not to below its
   rate on other days. That's only for days when the item wasn't used, and was gone or held all day.

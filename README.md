@@ -282,7 +282,8 @@ They're about the calculations, and three things around them are only tested:
   An item's days are those that the report learns from. No setting changes an item's days, likely
   stock, learned rate or doubts (12). Days on hold take no item's rate below what people really
   wanted, and held stock stays as it was while nothing is posted. If people always write down the
-  same share of what they take, the rest of their standing in comes off likely stock (15).
+  same share of what they take, the rest of their standing in comes off likely stock (15). Counting
+  an unused item at 0 changes no other's rate, likely stock, days or doubts (16).
 - **Tested by examples:** other cases of likely stock and of the allowance for standing in, how the
   routes join these parts up, the JSON of the replies, and who may call what.
 - **Tested under simulated crashes, disk faults and races:** an acknowledged entry, hold or release

@@ -107,6 +107,9 @@ table scarcer(known: Presence, seen: Presence) -> Presence {
   _     | _      => known
 }
 
+// An item that nobody is known to use has no demand to pass on, however often it's unavailable.
+pub fn History.has_demand(self) -> Bool { @observed.total() > 0 }
+
 // Whether the item was available on any day before today, with people there.
 pub fn History.has_whole_day(self) -> Bool { @basis.whole > 0 }
 
@@ -263,6 +266,7 @@ fn trace_demand(
 ) -> List<Cover> {
   claim every cover in result { fallbacks.has(cover.substitute) }
 
+  if not histories[item].has_demand() { return [] }
   var covers = fallbacks.map(substitute => Cover { item, substitute })
   for offset, wanted in histories[item].days {
     if wanted is :measured | :stocked { continue }

@@ -600,7 +600,7 @@ test "the day that emptied a substitute takes nothing off its rate on the day af
   items = [
     Stocked { events: powder },
     Stocked { events: milk, substitutes: [(0, 0.5)] },
-    Stocked { events: [event(0, :count, 0)], substitutes: [(0, 1)] },
+    Stocked { events: issues(0, 4, 1), substitutes: [(0, 1)] },
   ]
 
   expect rates_of(items, roster_of([(0, 1), (5, 4)]), each(5, 6))[0] == 400_000_000

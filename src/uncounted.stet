@@ -158,6 +158,7 @@ fn wanted_items(fallbacks: [List<Fallback>], histories: [History], tails: [Tail]
 
   var found = List.filled(tails.size, false)
   for other, list in fallbacks {
+    if not histories[other].has_demand() { continue }
     day = histories[other].last_short_day() else continue
     for fallback in list {
       if day > tails[fallback.item].counted { found[fallback.item] = true }
