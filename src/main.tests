@@ -1204,6 +1204,41 @@ test "counting an unused item at 0 leaves the rate of what it leads to" {
   })
 }
 
+// The milk's use was never written down, and the powder's books begin when it took over.
+fn stand_in_from_the_start(issued: Str, counted: Str) {
+  count_at_night("milk", [(-61, 3_000), (-46, 1_500), (-31, 0)])
+  count_at_night("powder", [(-31, 1_000)])
+  issue_at_noon("powder", -30, -1, issued)
+  post_exactly("powder", "{date(-1)}T23:00:00Z", "count", counted)
+}
+
+test "a surplus leaves the rate of a substitute that has only been seen standing in" {
+  (counted, packs, doubts) = each<(Str, Str, Str)>(
+    ("670", "245", "[]"),
+    ("670.001", "245", "[]"),
+    ("671", "244", "[]"),
+    ("740", "175", "[]"),
+    ("900", "15", `["large_surplus"]`),
+  )
+
+  with_bare_dairy(ship: 50, () => {
+    stand_in_from_the_start(issued: "11", counted)
+    expect powder_rate() == "0.100000000" and short("item") == `"milk"`
+    expect powder_packs() == packs and of_powder(person("ann").get("/report"), "doubts") == doubts
+  })
+}
+
+test "a substitute whose issues are all put down to standing in has no known use" {
+  with_bare_dairy(ship: 50, () => {
+    stand_in_from_the_start(issued: "1", counted: each("970", "971", "1170"))
+    expect powder_rate() == "0.000000000"
+    expect person("ann").get("/report").json_at("no_known_use") == `["powder"]`
+
+    _ = put_item("milk")
+    expect powder_rate() == "0.100000000"
+  })
+}
+
 // Everyone shares one station, so both of the access test's customers are the same crew.
 fn set_up_crew(_name: Str) -> Customer {
   stock_the_dairy()
