@@ -243,6 +243,32 @@ test "a miscount is learned as use if that much use would have emptied the shelf
   expect rates_of([Stocked { events }], roster_of([(1, 4), (13, -3)]), 15) == [174_500_000]
 }
 
+type Surplus = Int where 1 <= it <= 20_000
+
+// The powder's books may begin late, and it has plenty. What it loses is found by a count on the
+// day before its last.
+test "a surplus never raises a substitute's rate, and changes none with no loss to cancel" (
+  drawn: [Drawn; 4],
+  start: Small,
+  days: Pause,
+  appetite: Appetite,
+  surplus: Surplus,
+) {
+  var (items, last_day) = drawn_station(drawn)
+  end = start + days + 1
+  left = 100_000 - appetite.total() * days
+  powder = [event(start, :count, 100_000)]
+    + issues(start + 1, end - 1, appetite.issued)
+    + [event(end - 1, :count, left)]
+  (roster, today) = (roster_of([(0, 1)]), max(last_day, end) + 1)
+  items[0] = Stocked { events: powder + [event(end, :count, left)] }
+  agreed = rates_of(items, roster, today)[0]
+  items[0] = Stocked { events: powder + [event(end, :count, left + surplus)] }
+  found = rates_of(items, roster, today)[0]
+  expect found <= agreed
+  if appetite.unwritten == 0 { expect found == agreed }
+}
+
 type Position = Int where 0 <= it <= 3
 type Doubling = Int where 0 <= it <= 2
 
