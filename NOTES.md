@@ -23,7 +23,8 @@ Each has the answer that the program gives today.
 7. The station never has fewer than no people, on any day past or planned.
 8. A substitute has just the likely stock that its own books and holds give, if nothing that leads
    to it has been unavailable since its last count. It starts from that, unless it's on hold.
-9. A surplus never takes an item's learned rate below what its issues show.
+9. A surplus never takes an item's learned rate below what its issues show. For a substitute, that's
+   what's left of them once its standing in is allowed for.
 10. The order is enough, with no pack to spare. Demand goes unmet only when the item and all that it
     leads to have expired or are used up at `max_packs`. Some of every pack ordered is needed, and
     `max_packs` is never passed.
@@ -69,6 +70,9 @@ The owner has settled these, which SPEC.md leaves open:
 - **A count that finds a surplus is believed,** even if standing in would have emptied the
   substitute. Those days become available, its rate can fall, and a small surplus comes off its
   losses. That's right if people went without, and too low if a delivery wasn't posted.
+- **A substitute that has only been seen standing in is taken to have met all of that demand,** even
+  if that leaves it no use of its own. If it has no loss to cancel, a surplus gives the same rate as
+  a count that agrees with the books.
 - **The order uses the rest of a shelf's last thousandth,** unless the item is used up at
   `max_packs`. What's taken from a substitute is rounded up to a thousandth, which can cover several
   days. The report gives up that rest. If the order did too, packs that cover just what's taken
@@ -116,6 +120,9 @@ The rest:
   Unwritten demand only comes out once the substitute's counts have measured it. If its use is only
   known from counts that span both kinds of day, some is counted twice. If unwritten use has emptied
   it, nothing is taken out for the days since its last issue or count.
+- A substitute's unwritten standing in comes off its losses before any small surplus does, and the
+  rest comes off its issues. So a low count that's put right can leave that much in the rate of one
+  that has only been seen standing in.
 - Each of the report's items lists its `doubts`, which change no figure. They go by the same periods
   and available days that the item's own routes show.
 - A report or an order is refused with 409 once the ship's date has come, until the next one is set.

@@ -180,7 +180,8 @@ and 0.333 if they're 90 days apart, though all of those days are shown as unavai
 - Demand isn't charged to a substitute's likely stock for days that the item's loss is spread over.
   So when you count an item as empty, count its substitutes too.
 - A substitute that has only been seen while it stood in for something is taken to have met all of
-  that demand. If people went without instead, it's given too little use of its own.
+  that demand. If people went without instead, it's given too little use of its own, or none,
+  though it has issues.
 - If a shelf emptied and was refilled by a delivery that nobody posted, those days lower the
   estimate, unless the next count finds a surplus and the item's usual losses would have emptied it.
   Standing in is only supposed since the last count, so it plays no part in that.
@@ -278,12 +279,14 @@ They're about the calculations, and three things around them are only tested:
   every shelf is known to be empty changes no rate, and a station that runs out from its first day
   never learns less than its entries show. For items that are only counted, a later report starts
   from just the stock that an earlier one foresaw. Small counting errors that are put right change
-  no rate. An empty shelf's rate doesn't fall while nothing has been posted since the last counts.
-  An item's days are those that the report learns from. No setting changes an item's days, likely
-  stock, learned rate or doubts (12). Days on hold take no item's rate below what people really
-  wanted, and held stock stays as it was while nothing is posted. If people always write down the
-  same share of what they take, the rest of their standing in comes off likely stock (15). Counting
-  an unused item at 0 changes no other's rate, likely stock, days or doubts (16).
+  no rate of an item that's nobody's substitute. A surplus on a well-stocked substitute's shelf
+  never raises its rate, and leaves it alone if there's no loss to cancel. An empty shelf's rate
+  doesn't fall while nothing has been posted since the last counts. An item's days are those that
+  the report learns from. No setting changes an item's days, likely stock, learned rate or doubts
+  (12). Days on hold take no item's rate below what people really wanted, and held stock stays as it
+  was while nothing is posted. If people always write down the same share of what they take, the
+  rest of their standing in comes off likely stock (15). Counting an unused item at 0 changes no
+  other's rate, likely stock, days or doubts (16).
 - **Tested by examples:** other cases of likely stock and of the allowance for standing in, how the
   routes join these parts up, the JSON of the replies, and who may call what.
 - **Tested under simulated crashes, disk faults and races:** an acknowledged entry, hold or release

@@ -26,7 +26,7 @@ pub type History {
   first_day: Day,
   days: List<Presence>,
   basis: Basis,
-  has_miscount: Bool,
+  cancelled: Rate,  // how much miscounts took off its usual loss
   last_seen: Day?,  // the day of its last issue or count
   pub readonly observed: Usage,
 }
@@ -48,7 +48,7 @@ pub fn History.of(rows: [Row], today: Day) -> History {
     days: rows.map(row => presence(row)),
     basis,
     last_seen: rows.last_where(row => row.has_count or row.issues > 0)?.day,
-    has_miscount: rows.any(row => usage.miscounted_on(row) > 0),
+    cancelled: usage.cancelled_loss(rows),
     observed: usage.learn(rows, today),
   }
 }
@@ -247,8 +247,9 @@ fn own_rate(history: History, taken: TakenOver, unshared: Unshared) -> Rate {
   written = min(rise, if unshared.has_whole_day { taken.whole } else { taken.issued })
   var unwritten = taken.measured * (rates.all - rates.share(written, taken.whole)) / rates.all
 
-  // A miscount may have cancelled the losses that held this demand, and mustn't cancel issues too.
-  if history.has_miscount { unwritten = min(unwritten, observed.lost) }
+  // A miscount may have cancelled the losses that held this demand. So the issues give up just the
+  // part that they would have without it.
+  unwritten = max(min(unwritten, observed.lost), unwritten - history.cancelled)
 
   // People may have gone without instead of switching, so the rate stays at least what it was on
   // unshared days.

@@ -71,6 +71,12 @@ fn usual_loss(rows: [Row], spare: Size = 0) -> Rate {
   rates.estimate(rows.map(row => loss_on(row)), returned: miscounted + spare)
 }
 
+// How much higher the usual loss would be if no miscount came off it.
+pub fn cancelled_loss(rows: [Row]) -> Rate {
+  if rows.all(row => miscounted_on(row) == 0) { return 0 }
+  rates.estimate(rows.map(row => loss_on(row))) - usual_loss(rows)
+}
+
 // Taking an unavailable day out of the books never raises the estimate. So putting one in, or any
 // number of them, never lowers it.
 pub proof fn unavailable_days_never_lower_use(rows: [Row], at: Size, others: [Row], today: Day) {
