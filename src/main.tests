@@ -1239,6 +1239,41 @@ test "a substitute whose issues are all put down to standing in has no known use
   })
 }
 
+fn hold_between(code: Str, since: Str, until: Str) {
+  expect act_at("hold", code, since).status() == 200
+  expect act_at("release", code, until).status() == 200
+}
+
+test "use that's posted during a hold isn't learned on top of the usual loss" {
+  (is_held, is_recounted, stock) =
+    each((true, true, "390.000"), (true, false, "390.000"), (false, true, "395.000"))
+  with_station(() => {
+    _ = set_ship(date(30))
+    _ = put_item("tea")
+    count_at_night("tea", [(-61, 1_000), (-31, 700)])
+    if is_held { hold_between("tea", midnight(-30), midnight(0)) }
+    issue_at_noon("tea", -30, -1, "10")
+    if is_recounted { count_at_night("tea", [(-1, 400)]) }
+
+    expect reported("per_person_day") == "1.000000000"
+    expect reported("likely_stock") == stock and short("item") == ""
+  })
+}
+
+test "an item that keeps running out has the rate of its busiest day, however that's recorded" {
+  written_days = each(0, 1)
+  with_station(() => {
+    _ = put_item("bread")
+    for day in -10..0 {
+      _ = post("bread", date(day), "receipt", 10, hour: 8)
+      if day.floor_mod(2) == written_days { issue_at_noon("bread", day, day, "10") }
+      count_at_night("bread", [(day, 0)])
+    }
+
+    expect reported("per_person_day") == "1.000000000"
+  })
+}
+
 // Everyone shares one station, so both of the access test's customers are the same crew.
 fn set_up_crew(_name: Str) -> Customer {
   stock_the_dairy()
