@@ -201,6 +201,42 @@ test "a station that keeps putting an item on hold learns just what people want"
   expect learn(rows, day + 1) == Usage { issued: 7_000_000, lost: 3_000_000 }
 }
 
+type Tenths = Int where 0 <= it <= 10
+type Mishap = recall(days: Days, is_counted: Bool) | empty(days: Days, written: Tenths)
+
+// People use 100 a day. They usually write down so many tenths of it, all of it during a recall,
+// and no less than usual on a day when they empty the shelf.
+test "if every day has the same use, writing more down on unavailable days doesn't raise the rate" (
+  usual: Tenths,
+  mishaps: List<Mishap>,
+) {
+  var events = [event(0, :count, 900_000)] + daily_issues(2, usual * 10), holds = List<Hold>()
+  var shelf = 899_800, day = 2
+  events.push(event(day, :count, shelf))
+  for mishap in mishaps {
+    match mishap {
+      :recall(days, is_counted) => {
+        holds.push(hold_of((day + 1) * 24, (day + 1 + days) * 24))
+        for _ in 0..days {
+          day += 1
+          events.push(event(day, :issue, 100))
+        }
+
+        shelf -= 100 * days
+        if is_counted { events.push(event(day, :count, shelf)) }
+      }
+      :empty(days, written) => for _ in 0..days {
+        day += 1
+        events.append([event(day, :spoilage, shelf), event(day, :receipt, 100)])
+        events.append([event(day, :issue, max(written, usual) * 10), event(day, :count, 0)])
+        events.push(event(day, :receipt, shelf))
+      }
+    }
+  }
+
+  expect learn(likely_rows(events, ten_people(), day + 1, holds), day + 1).total() == 10_000_000
+}
+
 test "held stock isn't supposed to go missing, but a day that's partly held is charged" {
   (hold, stock) = each(
     (hold_of(12 * 24, none), 1_900),
