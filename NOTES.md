@@ -99,7 +99,12 @@ The rest:
   loss that's supposed there is that of the periods with no surplus, with nothing taken off it.
 - Today's issues, and an item's first day, can raise its estimate but not lower it. A count made
   today can do either. Use on a day with nobody at the station isn't learned from.
-- If all of an item's days were short, its estimate is that of its busiest day.
+- Issues on an unavailable day only raise the estimate once they've made up for any of the usual
+  loss that the day didn't have. That goes for a day that's held from start to end, or whose loss a
+  count has shown. It doesn't work the other way: such a day's loss can raise the estimate even if
+  less was issued than usual, since that loss may have been spread too thin.
+- If all of an item's days were short, its estimate is that of its busiest day. A day on which the
+  usual loss is supposed is taken to have had it.
 - The projection starts from `likely_stock`: the books, less the item's usual unexplained loss since
   its last count, and less any unwritten standing in. It charges the whole of today's demand, even
   if some has been issued already.

@@ -223,9 +223,10 @@ They're about the calculations, and three things around them are only tested:
 - **An unavailable day never lowers learned use (3),** provided that the item's other days stay as
   they are. They may not: a late count thins the loss on them (see "When the entries can't tell"),
   and a hold can change whether they're available. So either can still lower a rate.
-- **A surplus cancels no issue (9).** Learned use is enough to account for the issues by themselves,
-  and on top of that for the losses less the miscounts. Which surpluses are miscounts is only
-  tested.
+- **A surplus cancels no issue (9).** Learned use is enough to account for the issues by themselves.
+  It's also enough for the losses less the miscounts, and on top of that for the issues, less any
+  that took the place of the usual loss on an unavailable day. Which surpluses are miscounts, and
+  which issues took that place, are only tested.
 - **An item that's nobody's substitute has just that learned use, and the likely stock that its own
   books and holds give.** For a substitute's rate, rules 3 and 9 are only tested.
 - **A substitute that hasn't been needed goes by its own books (8).** It has just the likely stock
@@ -286,7 +287,8 @@ They're about the calculations, and three things around them are only tested:
   (12). Days on hold take no item's rate below what people really wanted, and held stock stays as it
   was while nothing is posted. If people always write down the same share of what they take, the
   rest of their standing in comes off likely stock (15). Counting an unused item at 0 changes no
-  other's rate, likely stock, days or doubts (16).
+  other's rate, likely stock, days or doubts (16). If every day has the same use, writing more of it
+  down on unavailable days doesn't raise the rate.
 - **Tested by examples:** other cases of likely stock and of the allowance for standing in, how the
   routes join these parts up, the JSON of the replies, and who may call what.
 - **Tested under simulated crashes, disk faults and races:** an acknowledged entry, hold or release

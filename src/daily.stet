@@ -19,6 +19,7 @@ pub data Row {
   held_since: Moment? = none,  // when the first hold that it had began
   is_held_all_day: Bool = false,
   is_short: Bool = false,          // At some moment the shelf may have been empty, or was on hold.
+  is_loss_counted: Bool = false,   // A count has shown its period's loss, so none is supposed.
   is_loss_measured: Bool = false,  // It lies between two counts, and the shelf can't have emptied.
   lowest: Int = 0,                 // the least that the books held, before the day's first count
 
@@ -255,6 +256,7 @@ fn mark_counted_days(
     later_lowest = min(later_lowest, book[at].lowest)
     is_short = book[at].lowest <= room
     if is_short { table[at].is_short = true }
+    if at > 0 or table.size == 1 { table[at].is_loss_counted = true }
 
     // The first count's day belongs to the period before, so that no day is weighed twice.
     if at > 0 {

@@ -6,13 +6,14 @@ pub const per_thousandth = 1_000_000
 
 pub type Rate = i128 where it >= 0
 
-// One day's use. If it isn't complete, people wanted at least that much, and perhaps more.
-pub data Observation { used: Size, people: People, is_complete: Bool }
+// One day's use, less the billionths that are `explained` in another way. If it isn't complete,
+// people wanted at least that much, and perhaps more.
+pub data Observation { used: Size, people: People, is_complete: Bool, explained: i128 = 0 }
 
 // How much more was used on a day than a rate accounts for. Using less is only evidence against the
 // rate if the day is complete.
 pub spec fn excess(day: Observation, rate: Int) -> Int {
-  gap = day.used * per_thousandth - rate * day.people
+  gap = day.used * per_thousandth - day.explained - rate * day.people
   if day.people > 0 and (day.is_complete or gap > 0) { gap } else { 0 }
 }
 
@@ -54,7 +55,7 @@ fn evidence(days: [Observation], rate: Rate) -> (i128, i128) {
 
   var used: i128 = 0, person_days: i128 = 0
   for day in days {
-    billionths = i128(day.used) * per_thousandth
+    billionths = i128(day.used) * per_thousandth - day.explained
     if day.people > 0 and (day.is_complete or billionths > rate * day.people) {
       used += billionths
       person_days += day.people

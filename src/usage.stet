@@ -12,8 +12,8 @@ pub data Usage { issued: Rate, lost: Rate }
 
 pub fn Usage.total(self) -> Rate { @issued + @lost }
 
-spec fn accounts_for_issues(rate: Int, rows: [Row], today: Day) -> Bool {
-  rows.sum(row => rates.excess(issues_on(row, today), rate)) <= 0
+spec fn accounts_for_issues(rate: Int, loss_rate: Rate, rows: [Row], today: Day) -> Bool {
+  rows.sum(row => rates.excess(issues_on(row, loss_rate, today), rate)) <= 0
 }
 
 spec fn accounts_for_losses(rate: Int, rows: [Row]) -> Bool {
@@ -22,29 +22,49 @@ spec fn accounts_for_losses(rate: Int, rows: [Row]) -> Bool {
 }
 
 pub fn learn(rows: [Row], today: Day) -> Usage {
-  claim accounts_for_issues(result.issued, rows, today) and accounts_for_losses(result.lost, rows)
+  claim accounts_for_issues(result.issued, result.lost, rows, today)
+  claim accounts_for_losses(result.lost, rows)
+
+  // Whatever the losses and miscounts, it's enough for every issue.
+  claim accounts_for_issues(result.total(), 0, rows, today)
   claim every lower: i128 {
-    if 0 <= lower < result.issued { not accounts_for_issues(lower, rows, today) }
+    if 0 <= lower < result.issued { not accounts_for_issues(lower, result.lost, rows, today) }
   }
 
   claim every lower: i128 {
     if 0 <= lower < result.lost { not accounts_for_losses(lower, rows) }
   }
 
-  Usage { issued: usual_issues(rows, today), lost: usual_loss(rows) }
+  lost = usual_loss(rows)
+  Usage { issued: usual_issues(rows, lost, today), lost }
 }
 
 // Learns from `rows` alone. The other days' miscounts come off their own losses, and then these.
 pub fn learn_apart(rows: [Row], others: [Row], today: Day) -> Usage {
   spare = max(others.sum(row => miscounted_on(row) - row.lost), 0)
-  Usage { issued: usual_issues(rows, today), lost: usual_loss(rows, spare) }
+  lost = usual_loss(rows, spare)
+  Usage { issued: usual_issues(rows, lost, today), lost }
 }
 
 // Whether the day is over, and the item was on the shelf all through it.
 pub fn is_whole_day(row: Row, today: Day) -> Bool { not row.is_short and row.day < today }
 
-fn issues_on(row: Row, today: Day) -> Observation {
-  Observation { used: row.issues, people: row.people, is_complete: is_whole_day(row, today) }
+fn issues_on(row: Row, loss_rate: Rate, today: Day) -> Observation {
+  Observation {
+    used: row.issues,
+    people: row.people,
+    is_complete: is_whole_day(row, today),
+    explained: loss_spared_on(row, loss_rate),
+  }
+}
+
+// A short day that lost less than usual doesn't lower the loss rate. So its issues make up for that
+// before they raise their own rate, or the same use would be learned in both.
+fn loss_spared_on(row: Row, loss_rate: Rate) -> i128 {
+  claim 0 <= result <= loss_rate * row.people
+
+  if not (row.is_short and (row.is_loss_counted or row.is_held_all_day)) { return 0 }
+  max(loss_rate * row.people - i128(row.lost) * rates.per_thousandth, 0)
 }
 
 // If the shelf may have been empty for part of a period, the loss has been spread over too many
@@ -62,8 +82,8 @@ pub fn miscounted_on(row: Row) -> Size {
   if row.is_short { 0 } else { row.miscounted }
 }
 
-fn usual_issues(rows: [Row], today: Day) -> Rate {
-  rates.estimate(rows.map(row => issues_on(row, today)))
+fn usual_issues(rows: [Row], loss_rate: Rate, today: Day) -> Rate {
+  rates.estimate(rows.map(row => issues_on(row, loss_rate, today)))
 }
 
 fn usual_loss(rows: [Row], spare: Size = 0) -> Rate {
@@ -82,16 +102,31 @@ pub fn cancelled_loss(rows: [Row]) -> Rate {
 pub proof fn unavailable_days_never_lower_use(rows: [Row], at: Size, others: [Row], today: Day) {
   require at < rows.size and rows[at].is_short and others == rows.without(at)
 
-  claim learn(rows, today).issued >= learn(others, today).issued
-  claim learn(rows, today).lost >= learn(others, today).lost
+  claim {
+    (with_it, without) = (learn(rows, today), learn(others, today))
+    with_it.issued + with_it.lost >= without.issued + without.lost and with_it.lost >= without.lost
+  }
 
   // A short day's excess is never negative, so rates that account for all the rows account for the
   // others too, and `learn` returns the lowest that do.
   spec usage = learn(rows, today)
-  sum_without(rows, at, row => rates.excess(issues_on(row, today), usage.issued))  // For issues.
-  sum_without(rows, at, row => rates.excess(loss_on(row), usage.lost))  // The same for losses.
-  prove accounts_for_issues(usage.issued, others, today)
+  sum_without(rows, at, row => rates.excess(issues_on(row, usage.lost, today), usage.issued))
+  sum_without(rows, at, row => rates.excess(loss_on(row), usage.lost))
+  prove accounts_for_issues(usage.issued, usage.lost, others, today)
   prove accounts_for_losses(usage.lost, others)
+
+  issues_can_replace_losses(usage, learn(others, today).lost, others, today)
+}
+
+// If the loss rate is lowered, the issues' rate needs to rise by no more than that.
+proof fn issues_can_replace_losses(usage: Usage, lost: Rate, rows: [Row], today: Day) {
+  require lost <= usage.lost and accounts_for_issues(usage.issued, usage.lost, rows, today)
+  claim accounts_for_issues(usage.issued + usage.lost - lost, lost, rows, today)
+
+  prove every row in rows {
+    rates.excess(issues_on(row, lost, today), usage.issued + usage.lost - lost)
+      <= rates.excess(issues_on(row, usage.lost, today), usage.issued)
+  }
 }
 
 // Returns the daily rows, supposing that stock has gone missing at its usual rate wherever no
@@ -148,7 +183,10 @@ fn mark_miscounts(edit rows: [Row], surpluses: [Period], events: [Event]) {
 }
 
 fn set_measured(edit rows: [Row], is_measured: Bool) {
-  for edit row in rows { row.is_loss_measured = is_measured }
+  for edit row in rows {
+    row.is_loss_counted = is_measured
+    row.is_loss_measured = is_measured
+  }
 }
 
 // Has stock go missing on the days after a count, and returns whether the shelf lasts through them.
