@@ -1257,6 +1257,7 @@ test "use that's posted during a hold isn't learned on top of the usual loss" {
 
     expect reported("per_person_day") == "1.000000000"
     expect reported("likely_stock") == stock and short("item") == ""
+    expect reported("doubts") == if is_held { used_on_hold } else { "[]" }
   })
 }
 
@@ -1271,6 +1272,54 @@ test "an item that keeps running out has the rate of its busiest day, however th
     }
 
     expect reported("per_person_day") == "1.000000000"
+  })
+}
+
+const used_on_hold = `["used_on_hold"]`
+
+test "a hold that's dated back over issues is doubted, unless it's undone" {
+  (release, rate, doubts) =
+    each<(Int, Str, Str)>((0, "1.750000000", used_on_hold), (-28, "1.000000000", "[]"))
+  with_station(() => {
+    _ = put_item("rice")
+    count_at_night("rice", [(-57, 1_000)])
+    for day in -56..=-7 by 7 { issue_at_noon("rice", day, day, "70") }
+    hold_between("rice", midnight(-28), midnight(release))
+    expect reported("per_person_day") == rate
+    expect reported("doubts") == doubts and ordered("doubts", until: 665) == doubts
+  })
+}
+
+test "a loss that's found after a hold is doubted, until it's posted as spoilage" {
+  with_station(() => {
+    _ = put_item("beef")
+    count_at_night("beef", [(-101, 1_000), (-41, 400)])
+    _ = act_at("hold", "beef", midnight(-40))
+    expect reported("per_person_day") == "1.000000000" and reported("doubts") == "[]"
+
+    count_at_night("beef", [(-1, 200)])
+    expect reported("per_person_day") == "1.311475410" and reported("doubts") == used_on_hold
+
+    _ = post("beef", date(-2), "spoilage", 200)
+    expect reported("per_person_day") == "1.000000000" and reported("doubts") == `["spoilage"]`
+  })
+}
+
+test "an issue at a hold's own time is doubted until it's voided, and one at its release isn't" {
+  with_station(() => {
+    _ = put_item("oil")
+    count_at_night("oil", [(-21, 1_000)])
+    issue_at_noon("oil", -20, -11, "10")
+    hold_between("oil", noon(-10), noon(-5))
+    expect reported("doubts") == "[]"
+
+    issue_at_noon("oil", -5, -5, "10")
+    expect reported("doubts") == "[]"
+
+    slip = post("oil", date(-10), "issue", 10)
+    expect reported("doubts") == used_on_hold
+    _ = person("ann").post("/items/oil/entries/{slip}/void", "")
+    expect reported("doubts") == "[]"
   })
 }
 
