@@ -5,7 +5,7 @@ import ./rates { Rate }
 import ./stand_ins { History }
 import ./usage
 
-pub type Doubt = no_whole_day | loss_unmeasured | large_surplus | spoilage
+pub type Doubt = no_whole_day | loss_unmeasured | large_surplus | spoilage | used_on_hold
 
 // This one depends on standing in, so it needs an item's final rate and history.
 pub fn of_rate(rate: Rate, history: History) -> List<Doubt> {

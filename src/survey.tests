@@ -447,14 +447,27 @@ test "no setting changes an item's days, stock, learned rate or doubts" (
   }
 }
 
-// The doubts as README.md words them, from an item's periods and days.
-fn plain_doubts(posted: [Event], rows: [Row], rate: i128, today: Day) -> List<Doubt> {
-  events = ledger.opened(copy posted)
+fn Stocked.is_held_at(self, at: Moment) -> Bool {
+  @holds.any(
+    hold => hold.since <= at and (hold.until is none or hold.until is some(end) and at < end)
+  )
+}
+
+// The doubts as README.md words them, from an item's periods and days. Drawn holds begin and end on
+// quarter days.
+fn plain_doubts(item: Stocked, rows: [Row], rate: i128, today: Day) -> List<Doubt> {
+  events = ledger.opened(copy item.events)
+  var was_used_on_hold = events.any(it => it.kind is :issue and item.is_held_at(it.at))
   available = rows.filter(row => not row.is_short)
   var has_loss = false, has_full_period = false, has_large_surplus = false
   for period in ledger.periods(events) {
     (start, end) = (events[period.start].day, events[period.end].day)
     if period.unexplained > 0 { has_loss = true }
+    for quarter in start * 4..end * 4 {
+      is_held = item.is_held_at(Moment.from_seconds(quarter * 21_600))
+      if is_held and period.unexplained > 0 { was_used_on_hold = true }
+    }
+
     if -period.unexplained * 10 > events[period.end].quantity { has_large_surplus = true }
     if start != end and available.count(row => start < row.day <= end) == end - start {
       has_full_period = true
@@ -468,6 +481,7 @@ fn plain_doubts(posted: [Event], rows: [Row], rate: i128, today: Day) -> List<Do
     :loss_unmeasured => has_loss and not has_full_period
     :large_surplus => has_large_surplus
     :spoilage => spoiled * 10 > issued
+    :used_on_hold => was_used_on_hold
   })
 }
 
@@ -476,7 +490,7 @@ test "the doubts agree with a plain version" (drawn: [Drawn; 4], arrival: Pause,
   (state, roster, today) = (state_of(items), roster_of([(arrival - 1, 2)]), last_day + wait - 1)
   for i, it in survey(state, roster, today) {
     rows = rows_of(state, it.code, roster, today)
-    expect it.doubts == plain_doubts(items[i].events, rows, it.supply.rate, today)
+    expect it.doubts == plain_doubts(items[i], rows, it.supply.rate, today)
   }
 }
 
