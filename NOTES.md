@@ -1,13 +1,7 @@
 # Notes
 
 ## Open questions
-Each has the answer that the program gives today.
-
-- **Does use that nobody writes down go on during a hold?** No. A day with a hold is unavailable, so
-  by rule 3 it mustn't thin a loss, and the loss goes to the period's other days. Likely stock stops
-  falling, and the substitutes are taken to have stood in. If people did go on using the item, as
-  when a hold is dated back to before anyone knew, its rate is too high unless that use is posted as
-  issues, and so is its likely stock until it's counted.
+None.
 
 ## Rules that must always hold
 1. Between two counts, opening stock plus receipts, minus issues, spoilage and the unexplained
@@ -73,6 +67,10 @@ The owner has settled these, which SPEC.md leaves open:
 - **A substitute that has only been seen standing in is taken to have met all of that demand,** even
   if that leaves it no use of its own. If it has no loss to cancel, a surplus gives the same rate as
   a count that agrees with the books.
+- **Use that nobody writes down doesn't go on during a hold.** A day with a hold is unavailable, so
+  by rule 3 it mustn't thin a loss, and the loss goes to the period's other days. Likely stock stops
+  falling, and the substitutes are taken to have stood in. If people did go on using the item, its
+  likely stock is too high until that's posted or counted, and its rate can be too high even then.
 - **The order uses the rest of a shelf's last thousandth,** unless the item is used up at
   `max_packs`. What's taken from a substitute is rounded up to a thousandth, which can cover several
   days. The report gives up that rest. If the order did too, packs that cover just what's taken
@@ -129,7 +127,8 @@ The rest:
   rest comes off its issues. So a low count that's put right can leave that much in the rate of one
   that has only been seen standing in.
 - Each of the report's items lists its `doubts`, which change no figure. They go by the same periods
-  and available days that the item's own routes show.
+  and available days that the item's own routes show. So for `used_on_hold`, the count before an
+  item's first is the empty shelf that it opened with.
 - A report or an order is refused with 409 once the ship's date has come, until the next one is set.
   An order with no `until` gets 400 first.
 - A setting that's null is cleared, like one that's left out. A `pack` has the limits of a quantity.

@@ -132,16 +132,22 @@ A held item still takes entries, and saving it leaves the hold alone. Holding it
 item that isn't held, or an `at` before its latest hold or release gets 409. To undo a hold that was
 a mistake, release it with `at` set to its `held_since`.
 
-A day with any time on hold is unavailable, so it can't lower the item's rate, even after the
-release. What its substitutes took over is allowed for as if its shelf had been empty. Held stock is
-taken to have been left alone, so **post anything that's used or thrown out during a hold.**
-Otherwise the next count's loss is learned as use on the days without a hold, and the rate is too
-high.
+A day with any time on hold is unavailable, even after the release, so it never takes the item's
+rate below what its other days give. A hold can still change what's made of those other days, and so
+move the rate either way. What its substitutes took over is allowed for as if its shelf had been
+empty.
+
+Held stock is taken to have been left alone, so **post anything that's used or thrown out during a
+hold.** Otherwise the next count's loss is learned as use on the days without a hold, and the rate
+is too high. Posting it isn't always enough, since a hold's busy days count and its quiet ones
+don't. One that's dated back over four weeks of weekly issues, out of eight, takes a rate from 1.0
+to 1.75. So **date a hold from when people stopped using the item,** and look for the doubt
+`used_on_hold`. A hold's times can't be changed once it's released.
 
 ## Which rates to doubt
 
 An item's `doubts` has each of these that applies, in this order. They're about its learned rate and
-change no figure, and voided entries don't count.
+change no figure. Voided entries and undone holds don't count.
 
 | Doubt | When | How it can mislead | What to do |
 |-|-|-|-|
@@ -149,6 +155,7 @@ change no figure, and voided entries don't count.
 | `loss_unmeasured` | A count found a loss, but it has no period in which it was available on every day after the opening count's through the closing count's. A period within one day doesn't qualify | Usually too low, since the loss is spread over days when the shelf may have been empty. Too high if it was all found within a day, or went during a hold | Post a count of 0 for when it ran out, or count it on two days without running out in between |
 | `large_surplus` | A count found a surplus of more than a tenth of the quantity counted | Too high if an earlier count missed some stock, since that's learned as use. Too low if a delivery wasn't posted, since that hides what went | Void the wrong count, or post the missing receipt with its `at` |
 | `spoilage` | Its spoilage adds up to more than a tenth of its issues | Spoilage isn't projected, so it may run out sooner than the report says | Allow for that with a planned rate, and count it often. Void any spoilage that was really an issue, and post it as one |
+| `used_on_hold` | An issue's time is within one of its holds, past or present. Or a count found a loss, and it was on hold for some of the time since the count before | Often too high, and the order with it. An issue that lasted a week of the hold is learned as one day's use, and whatever went unposted as use on the days without a hold. It may be right, if each day's use was posted or the loss came outside the hold | Post what was thrown out as spoilage, and what was used as an issue for each day, in place of any larger one. If it's still held, undo the hold and date it from when use stopped. Otherwise set a planned rate |
 
 ## Counting errors
 

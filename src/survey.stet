@@ -3,6 +3,7 @@ import ./calendar { Day }
 import ./catalog { Item, Links }
 import ./daily { Row }
 import ./doubts { Doubt }
+import ./hold { Hold }
 import ./ledger { Event }
 import ./projection { Fallback, Supply }
 import ./roster { Roster }
@@ -44,11 +45,11 @@ pub fn Surveyed.has_known_use(self) -> Bool {
 // What's reported of an item's own books, which standing in doesn't change.
 data Books { stock: Int, last_count: Moment?, doubts: List<Doubt> }
 
-fn Books.of(events: [Event], rows: [Row]) -> Books {
+fn Books.of(events: [Event], holds: [Hold], rows: [Row]) -> Books {
   Books {
     stock: rows.last()?.closing else 0,
     last_count: events.last_where(event => event.kind is :count)?.at,
-    doubts: doubts.of_books(events, rows),
+    doubts: doubts.of_books(events, holds, rows),
   }
 }
 
@@ -106,9 +107,10 @@ pub fn survey(
     }
 
     events = state.events(code)
-    rows = usage.likely_rows(events, roster, today, state.holds_of(code))
+    holds = state.holds_of(code)
+    rows = usage.likely_rows(events, roster, today, holds)
     history = History.of(rows, today)
-    books.push(Books.of(events, rows))
+    books.push(Books.of(events, holds, rows))
     supplies.push(Supply {
       stock: rows.last()?.likely_stock() else 0,
       rate: history.observed.total(),
