@@ -159,7 +159,8 @@ fn TakenOver.add(edit self, wanted: Usage, cover: Cover, basis: Basis) {
   }
 }
 
-// The share of what used to go unwritten that a substitute's issues can't hold either.
+// A substitute's issues hold the demand that used to be written down, and then the rest. Returns
+// the share of that rest that's left over.
 fn TakenOver.unissued(self, issued: Rate) -> Int {
   if issued <= @issued { return rates.all }
   rates.share(max(@whole - issued, 0), @whole - @issued)
@@ -172,11 +173,13 @@ pub spec fn is_fallback(fallbacks: [List<Fallback>], item: Int) -> Bool {
   any list in fallbacks { list.any(it => it.item == item) }
 }
 
-// An item's `rate` without the demand that it took over from others, its use on `unshared` days,
-// and the share that TakenOver.unissued gives.
-pub data OwnUse { rate: Rate, unshared: Usage, unissued: Int }
+pub data OwnUse {
+  rate: Rate,       // without the demand that it took over from others
+  unshared: Usage,  // on the days that no other's demand may have reached it
+  unissued: Int,    // the share of their unwritten demand that its issues can't hold
+}
 
-// `rows_of` returns the rows of an item's own books.
+// Tells each item's own use from its standing in. `rows_of` returns the rows of its own books.
 pub fn own_uses(
   histories: [History],
   fallbacks: [List<Fallback>],

@@ -110,11 +110,10 @@ pub proof fn unavailable_days_never_lower_use(rows: [Row], at: Size, others: [Ro
   // A short day's excess is never negative, so rates that account for all the rows account for the
   // others too, and `learn` returns the lowest that do.
   spec usage = learn(rows, today)
-  sum_without(rows, at, row => rates.excess(issues_on(row, usage.lost, today), usage.issued))
   sum_without(rows, at, row => rates.excess(loss_on(row), usage.lost))
-  prove accounts_for_issues(usage.issued, usage.lost, others, today)
   prove accounts_for_losses(usage.lost, others)
 
+  // The same goes for the issues, once they've taken on what the others' loss rate is lower by.
   issues_can_replace_losses(usage, learn(others, today).lost, others, today)
 }
 
