@@ -1,7 +1,12 @@
 # Notes
 
 ## Open questions
-None.
+Each has the answer that the program gives today.
+
+- **Can a loss on an unavailable day take the place of the usual issues?** No. That loss may have
+  been spread too thin, so discounting it could hide a shortage. But if people just stopped writing
+  things down, the rate is too high. Thirty days of issues at 1.0, and then thirty with the same use
+  unwritten that end in a count of 0, give 1.5 with no doubt.
 
 ## Rules that must always hold
 1. Between two counts, opening stock plus receipts, minus issues, spoilage and the unexplained
@@ -99,8 +104,7 @@ The rest:
   today can do either. Use on a day with nobody at the station isn't learned from.
 - Issues on an unavailable day only raise the estimate once they've made up for any of the usual
   loss that the day didn't have. That goes for a day that's held from start to end, or whose loss a
-  count has shown. It doesn't work the other way: such a day's loss can raise the estimate even if
-  less was issued than usual, since that loss may have been spread too thin.
+  count has shown.
 - If all of an item's days were short, its estimate is that of its busiest day. A day on which the
   usual loss is supposed is taken to have had it.
 - The projection starts from `likely_stock`: the books, less the item's usual unexplained loss since

@@ -189,6 +189,8 @@ and 0.333 if they're 90 days apart, though all of those days are shown as unavai
 - A substitute that has only been seen while it stood in for something is taken to have met all of
   that demand. If people went without instead, it's given too little use of its own, or none,
   though it has issues.
+- If a substitute is issued for its own use, and no count has found a loss, all of its standing in
+  is taken to be written down too. Only a count shows otherwise.
 - If a shelf emptied and was refilled by a delivery that nobody posted, those days lower the
   estimate, unless the next count finds a surplus and the item's usual losses would have emptied it.
   Standing in is only supposed since the last count, so it plays no part in that.

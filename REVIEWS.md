@@ -51,7 +51,8 @@ posted as issues".
 
 *The program:* a rate of 1.5 with no doubt, and it runs out on day 26 with 60 unmet.
 
-**3. A day that's held from start to end is charged as usual if two holds meet in it.** This is small.
+**3. A day that's held from start to end is charged as usual if two holds meet in it.** This is
+small.
 
 Milk's substitute is powder, at 0.1. Milk is counted at 1,000 on day -41 and 700 on day -11, and
 powder at 100 and 70. Milk is held from 00:00 on day -10. It's released at noon on day -5 by
@@ -66,30 +67,31 @@ demand passes on.
 ### Gaps for the owner to decide
 README.md or NOTES.md allows each of these, but each could hurt. I ran them all.
 
-1. **A hold that's dated back over real use inflates the rate, even if every issue is posted.** Count
-   1,000 on day -57, and issue 70 every seventh day from day -56. A hold from 00:00 on day -28 that's
-   released today takes the rate from 1.0 to 1.75, with no doubt. With the ship on day 40, the order
-   for the next 365 days goes from 3,610 packs to 6,388. If the use isn't posted, it can be far worse:
-   counts of 1,000 on day -31 and 700 on day -1, with a hold from an hour after the first, give 30
-   for a true 1.0, though with doubts. Dating a recall back is the natural thing to do.
+1. **A hold that's dated back over real use inflates the rate, even if every issue is posted.**
+   Count 1,000 on day -57, and issue 70 every seventh day from day -56. A hold from 00:00 on day -28
+   that's released today takes the rate from 1.0 to 1.75, with no doubt. With the ship on day 40,
+   the order for the next 365 days goes from 3,610 packs to 6,388. If the use isn't posted, it can
+   be far worse: counts of 1,000 on day -31 and 700 on day -1, with a hold from an hour after the
+   first, give 30 for a true 1.0, though with doubts. Dating a recall back is the natural thing to
+   do.
 2. **A wrong hold can't be seen or corrected once it's released.** With those weekly issues, a hold
    whose `at` is a year early, and a release now, give a rate of 7.0. No route lists that hold or
    takes it back, and the item can't be removed. Only a planned rate gets round it.
 3. **A substitute's own rate is too high if a hold begins between two of its counts,** even when an
    earlier period shows its own use, which README.md's limit doesn't lead one to expect. Count milk
-   at 10,000, 7,000 and 5,500, and powder at 500, 470 and 290, at 23:00 on days -61, -31 and -1. Hold
-   milk from 00:00 on day -15. Powder's own rate is 0.267 for a true 0.1, with no doubt.
-4. **Adding a hold can lower the item's rate,** through what's made of its other days. Counts of 700,
-   400 and 500 on days -91, -61 and -1 give 1.0, and it runs out on day 49. With a hold from 00:00 on
-   day -60 to 00:00 on day -30, they give 0.5 and no shortage before day 50. Both list
+   at 10,000, 7,000 and 5,500, and powder at 500, 470 and 290, at 23:00 on days -61, -31 and -1.
+   Hold milk from 00:00 on day -15. Powder's own rate is 0.267 for a true 0.1, with no doubt.
+4. **Adding a hold can lower the item's rate,** through what's made of its other days. Counts of
+   700, 400 and 500 on days -91, -61 and -1 give 1.0, and it runs out on day 49. With a hold from
+   00:00 on day -60 to 00:00 on day -30, they give 0.5 and no shortage before day 50. Both list
    `large_surplus`. README.md's "can't lower the item's rate" promises more than that.
 5. **A substitute that has only been counted during a hold can lose all of its own use.** Count milk
    at 1,000 on day -41 and 700 on day -11, and hold it an hour later. Powder's counts of 70 on day
    -11 and 60 on day -1 then give it a rate of 0, which is wrong if people went without.
 6. **A small unposted delivery can cancel all use, with no doubt.** Counts of 5,000, 4,700 and 5,000
    on days -61, -31 and -1 give a rate of 0.
-7. **A small miscount can be learned as heavy use, with no doubt.** Counts of 1,000, 950 and 1,000 on
-   days -62, -61 and -1 give a rate of 5.0, and it runs out on day 19.
+7. **A small miscount can be learned as heavy use, with no doubt.** Counts of 1,000, 950 and 1,000
+   on days -62, -61 and -1 give a rate of 5.0, and it runs out on day 19.
 
 ## 2027-01-09, a second review, of commit a165c89
 
@@ -116,7 +118,8 @@ counts are at 23:00. The ship is on day 50, and an order is for the 365 days fro
 **1. Counting an unused item at 0 halves another's rate, and hides its shortage.**
 
 Milk's substitute is powder, at 0.1.
-- Milk is counted at 3,000 on day -61, and 100 is issued on each of days -60 to -31, which empties it.
+- Milk is counted at 3,000 on day -61, and 100 is issued on each of days -60 to -31, which empties
+  it.
 - Powder is counted at 1,400 on day -61, and 10 is issued on each of days -60 to -1. So nobody
   switched.
 - Cream's substitute is powder too, at 1. Its only entry is a count of 0 on day -61.
@@ -125,11 +128,11 @@ Milk's substitute is powder, at 0.1.
 says just that without cream's count. Cream has no demand to pass on, all 60 days show 1.0, and
 NOTES.md says that standing in never takes a substitute below its rate on other days.
 
-*The program:* powder has a rate of 0.5, no shortage and no doubt, and its order is 1,775. Nothing is
-unmet.
+*The program:* powder has a rate of 0.5, no shortage and no doubt, and its order is 1,775. Nothing
+is unmet.
 
-It can also raise the rate. Make milk cream's substitute instead, count powder at 2,000, and issue 20
-a day from day -30. Cream's count then takes powder from 1.0 to 1.5, and its order from 3,550 to
+It can also raise the rate. Make milk cream's substitute instead, count powder at 2,000, and issue
+20 a day from day -30. Cream's count then takes powder from 1.0 to 1.5, and its order from 3,550 to
 5,475.
 
 **2. A surplus upsets the rate of a substitute that has only been seen standing in.**
@@ -138,12 +141,12 @@ Milk's substitute is powder, at 0.1. Milk is counted at 3,000, 1,500 and 0 on da
 Powder is counted at 1,000 on day -31, and 11 is issued on each of days -30 to -1. On day -1 it's
 counted at 671, which is 1 more than the books hold.
 
-*Right answer:* powder has a rate of about 0.1 and no shortage, and its order is about 245, as with a
-count of 670. README.md says that such a substitute is taken to have met all of milk's demand, which
-is 10 of the 11. Finding more on the shelf can't mean that more is used.
+*Right answer:* powder has a rate of about 0.1 and no shortage, and its order is about 245, as with
+a count of 670. README.md says that such a substitute is taken to have met all of milk's demand,
+which is 10 of the 11. Finding more on the shelf can't mean that more is used.
 
-*The program:* a rate of 1.1 with no doubt. Powder runs out on day 31, and its order is 4,015. A count
-of 670.001 does the same.
+*The program:* a rate of 1.1 with no doubt. Powder runs out on day 31, and its order is 4,015. A
+count of 670.001 does the same.
 
 A large surplus goes wrong the other way. Issue 1 a day in place of 11, and count 1,170 on day -1.
 Powder's rate is then 0, with `large_surplus`, where its issues show 0.1. Rule 9 forbids that. It's
@@ -151,27 +154,27 @@ Powder's rate is then 0, with `large_surplus`, where its issues show 0.1. Rule 9
 
 **3. A shelf that's still being issued from is taken for empty, and its rate is inflated.**
 
-An item with no substitutes is counted at 3,500 on day -211 and 2,660 on day -183. There's an issue of
-70 on every seventh day from day -210 to day -7, and no receipt.
+An item with no substitutes is counted at 3,500 on day -211 and 2,660 on day -183. There's an issue
+of 70 on every seventh day from day -210 to day -7, and no receipt.
 
 *Right answer:* it was available until day -7, since nothing refilled it and each issue found stock.
 NOTES.md makes a day unavailable only if the books allow an empty shelf. The issues show 1.0 and the
 one period's loss 2.0, so the rate can't be above 3.0. Even if all 3,500 had gone by day -7, that
 would only be about 1.7.
 
-*The program:* every day from -95 on is shown as unavailable. The rate is 3.64 with no doubt, and the
-order is 13,289. A count of 840 on day -1, which agrees with the books, gives 1.27 and 4,420.
+*The program:* every day from -95 on is shown as unavailable. The rate is 3.64 with no doubt, and
+the order is 13,289. A count of 840 on day -1, which agrees with the books, gives 1.27 and 4,420.
 
 **4. An item that keeps running out can get twice the rate of its busiest day.**
 
-On each of days -10 to -1, an item has a receipt of 10 at 08:00 and a count of 0. The 10 is posted as
-an issue on the odd days only.
+On each of days -10 to -1, an item has a receipt of 10 at 08:00 and a count of 0. The 10 is posted
+as an issue on the odd days only.
 
 *Right answer:* 1.0. Each day has exactly 10 used, and both NOTES.md and README.md say that the rate
 of an item with no whole day is that of its busiest day.
 
-*The program:* 2.0, with `no_whole_day` and `loss_unmeasured`. This is like the first review's bug 2,
-but needs no hold.
+*The program:* 2.0, with `no_whole_day` and `loss_unmeasured`. This is like the first review's bug
+2, but needs no hold.
 
 ### Gaps for the owner to decide
 README.md or NOTES.md allows each of these. I ran them all. Milk's substitute is powder, at 0.1.
@@ -189,10 +192,16 @@ README.md or NOTES.md allows each of these. I ran them all. Milk's substitute is
    is rightly 0.1, which leaves about 350, but its likely stock is 0 and it runs out today.
 4. **A planned rate for an empty item can count its demand twice.** Count milk at 0 and powder at
    1,000 on day -31, and issue 11 of powder a day, of which 10 replace milk. Give milk its true
-   planned rate of 10, and `max_packs` 0. Powder keeps a rate of 1.1 with no doubt, so it runs out on
-   day 31, and its order is 7,665 where 3,895 would do.
-5. **The report counts on stock that the order expects to expire.** With `keeps_days` of 30, a receipt
-   of 3,650 on day -60 and issues of 10 a day, there's no shortage before a ship on day 300.
-6. **A chain's ratio is rounded to six places, which can leave the order short.** Ratios of 0.0001 and
-   0.0149, as from mL to kg to cases, make 0.000001. With the first two at `max_packs` 0, a demand of
-   10,000,000 mL orders 10 cases where 14.9 are needed, and shows nothing unmet.
+   planned rate of 10, and `max_packs` 0. Powder keeps a rate of 1.1 with no doubt, so it runs out
+   on day 31, and its order is 7,665 where 3,895 would do.
+5. **The report counts on stock that the order expects to expire.** With `keeps_days` of 30, a
+   receipt of 3,650 on day -60 and issues of 10 a day, there's no shortage before a ship on day 300.
+6. **A chain's ratio is rounded to six places, which can leave the order short.** Ratios of 0.0001
+   and 0.0149, as from mL to kg to cases, make 0.000001. With the first two at `max_packs` 0, a
+   demand of 10,000,000 mL orders 10 cases where 14.9 are needed, and shows nothing unmet.
+
+## Since then
+The first review's bugs 1 and 2 are fixed, and so are the second's bugs 1, 2 and 4 and its gap 1.
+The owner has settled that a rate of 0 is right for the large surplus in the second's bug 2. The
+first's gap 1 now has the doubt `used_on_hold`, and README.md gives its gap 4 as a limit. The rest
+are open.
