@@ -1,13 +1,5 @@
 # Notes
 
-## Open questions
-Each has the answer that the program gives today.
-
-- **Can a loss on an unavailable day take the place of the usual issues?** No. That loss may have
-  been spread too thin, so discounting it could hide a shortage. But if people just stopped writing
-  things down, the rate is too high. Thirty days of issues at 1.0, and then thirty with the same use
-  unwritten that end in a count of 0, give 1.5 with no doubt.
-
 ## Rules that must always hold
 1. Between two counts, opening stock plus receipts, minus issues, spoilage and the unexplained
    difference, is the closing stock exactly.

@@ -191,6 +191,9 @@ and 0.333 if they're 90 days apart, though all of those days are shown as unavai
   though it has issues.
 - If a substitute is issued for its own use, and no count has found a loss, all of its standing in
   is taken to be written down too. Only a count shows otherwise.
+- A loss on an unavailable day doesn't take the place of the usual issues. So if people stop writing
+  things down and the shelf then empties, the rate is too high. Thirty days of issues at 1.0, and
+  then thirty with the same use unwritten that end in a count of 0, give 1.5 with no doubt.
 - If a shelf emptied and was refilled by a delivery that nobody posted, those days lower the
   estimate, unless the next count finds a surplus and the item's usual losses would have emptied it.
   Standing in is only supposed since the last count, so it plays no part in that.

@@ -237,7 +237,7 @@ test "if every day has the same use, writing more down on unavailable days doesn
   expect learn(likely_rows(events, ten_people(), day + 1, holds), day + 1).total() == 10_000_000
 }
 
-// NOTES.md has this as an open question.
+// README.md gives this limit.
 test "an unavailable day's loss raises use even if less was issued than usual" {
   issued = [event(0, :count, 6_000)] + daily_issues(30, 100) + [event(30, :count, 3_000)]
   expect use_of(issued, 31) == 10 and use_of(issued + [event(60, :count, 0)], 61) == 15
