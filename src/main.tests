@@ -9,7 +9,7 @@ import server/scenarios { Reply, TestClient, anonymous, as_user, kill, power_los
 
 with scenarios
 
-fn with_server(scenario: fn()) {
+pub fn with_server(scenario: fn()) {
   tokens = [
     "QUARTERMASTER_TOKENS=quinn:the-secret-token-of-quinn",
     "STAFF_TOKENS=ann:the-secret-token-of-ann,bo:the-secret-token-of-bo",
@@ -50,200 +50,14 @@ fn post(code: Str, date: Str, kind: Str, quantity: Int, hour: Int = 12) -> Text 
   person("ann").post("/items/{code}/entries", entry.finish()).text_at("id")
 }
 
-test "entries are listed newest first, whatever order they were posted in" {
-  with_server(() => {
-    ann = person("ann")
-    _ = put_item("milk")
-    expect ann.post("/items/milk/entries", `{"kind":"issue","quantity":1.25}`).status() == 201
-    ids = ["count", "issue", "spoilage"].map(kind => post("milk", "2027-02-01", kind, 3))
-
-    page = ann.get("/items/milk/entries?limit=2")
-    expect page.json_at("entries.0.quantity") == "1.250"
-    expect page.text_at("entries.0.posted_by") == "ann"
-    expect page.text_at("entries.1.id") == ids[2]
-    rest = ann.get("/items/milk/entries?from={page.text_at("next")}")
-    expect [rest.text_at("entries.0.id"), rest.text_at("entries.1.id")] == [ids[1], ids[0]]
-    expect put_item("milk", unit: "mL").status() == 409
-  })
-}
-
-test "a bad entry is refused" {
-  with_server(() => {
-    _ = put_item("milk")
-    bodies = [
-      `{"kind":"issue","quantity":0}`,
-      `{"kind":"count","quantity":-1}`,
-      `{"kind":"count","quantity":0.0001}`,
-      `{"kind":"count","quantity":100000001}`,
-      `{"kind":"gift","quantity":1}`,
-      `{"kind":"count","quantity":1,"at":"2027-03-02T00:00:00Z"}`,
-      `{"kind":"count","quantity":1,"at":"1999-12-31T23:59:59Z"}`,
-    ]
-
-    for body in bodies {
-      expect person("ann").post("/items/milk/entries", body).status() == 400
-    }
-
-    expect person("ann").post("/items/tea/entries", `{"kind":"count","quantity":0}`).status() == 404
-  })
-}
-
-test "an entry is voided once, by its poster or the quartermaster" {
-  with_server(() => {
-    _ = put_item("milk")
-    id = post("milk", "2027-02-01", "issue", 3)
-    path = "/items/milk/entries/{id}/void"
-    expect person("bo").post(path, "").status() == 403
-    expect person("ann").post("/items/tea/entries/{id}/void", "").status() == 404
-
-    voiders = [person("ann"), quartermaster()]
-    statuses = simulate(only: [], () => tasks.map_index(2, i => voiders[i].post(path, "").status()))
-    expect statuses.has(200) and statuses.has(409)
-
-    other = post("milk", "2027-02-02", "issue", 3)
-    expect quartermaster().post("/items/milk/entries/{other}/void", "").status() == 200
-    expect person("bo").get("/items/milk/entries").text_at("entries.0.voided_by") == "quinn"
-  })
-}
-
-fn take_milk(attempt: Int) -> Reply {
-  person("ann")
-    .with_header("idempotency-key", "key-{attempt}")
-    .post("/items/milk/entries", `{"kind":"issue","quantity":1}`)
-}
-
-test "whatever fails, an acknowledged entry is kept and a retry doesn't post it twice" {
-  with_server(() => {
-    _ = put_item("milk")
-    replies = simulate(() => tasks.map_index(3, i => take_milk(i)))
-    saved = person("ann").get("/items/milk/entries")
-    for reply in replies {
-      if reply.end is :status(201) { expect saved.contains(reply.text_at("id")) }
-    }
-
-    expect tasks.map_index(3, i => take_milk(i)).all(reply => reply.status() == 201)
-    expect person("ann").get("/items/milk/entries").int_at("entries.size") == 3
-  })
-}
-
-test "a retry is known for a day, even if it overlaps the first try or follows a power loss" {
-  with_server(() => {
-    _ = put_item("milk")
-    _ = simulate(only: [], () => tasks.map_index(3, _ => take_milk(0)))
-    saved = person("ann").get("/items/milk/entries")
-    expect saved.int_at("entries.size") == 1
-
-    power_loss()
-    start([])
-    wait(23h)
-    expect take_milk(0).text_at("id") == saved.text_at("entries.0.id")
-    expect person("ann").get("/items/milk/entries").int_at("entries.size") == 1
-  })
-}
-
 fn move_people(date: Str, kind: Str, people: Int) -> Reply {
   movement = json.object().put("date", date).put("kind", kind).put("people", people)
   person("ann").post("/movements", movement.finish())
 }
 
-test "movements give the population, which is never negative" {
-  with_server(() => {
-    ann = person("ann")
-    arrival = move_people("2027-01-01", "arrival", 10).text_at("id")
-    departure = move_people("2027-11-01", "departure", 8).text_at("id")
-    expect move_people("2027-06-01", "departure", 3).status() == 409  // November would have -1.
-    expect move_people("1999-12-31", "arrival", 3).status() == 400
-    expect ann.get("/movements").int_at("movements.1.population") == 2
-
-    expect ann.delete("/movements/{arrival}").status() == 409
-    expect person("bo").delete("/movements/{departure}").status() == 403
-    expect quartermaster().delete("/movements/{departure}").status() == 204
-    expect ann.get("/movements").int_at("movements.size") == 1
-  })
-}
-
-test "when the same people's departure is posted twice at once, only one is saved" {
-  with_server(() => {
-    _ = move_people("2027-01-01", "arrival", 10)
-    statuses = simulate(only: [], () => {
-      tasks.map_index(2, _ => move_people("2027-02-01", "departure", 6).status())
-    })
-
-    expect statuses.has(201) and statuses.has(409)
-  })
-}
-
-test "a period balances, and follows late and voided entries" {
-  with_server(() => {
-    ann = person("ann")
-    _ = put_item("milk")
-    _ = post("milk", "2027-02-01", "count", 100)
-    _ = post("milk", "2027-02-11", "count", 70)
-    _ = post("milk", "2027-02-03", "receipt", 20)
-    _ = post("milk", "2027-02-04", "spoilage", 4)
-    slip = post("milk", "2027-02-05", "issue", 400)
-    expect ann.get("/items/milk/periods").json_at("periods.0.unexplained") == "-354.000"
-
-    _ = ann.post("/items/milk/entries/{slip}/void", "")
-    _ = post("milk", "2027-02-05", "issue", 40)
-    periods = ann.get("/items/milk/periods")
-    names = ["opening", "receipts", "issues", "spoilage", "unexplained", "closing"]
-    figures = names.map(name => periods.json_at("periods.0.{name}"))
-    expect figures.join(" ") == "100.000 20.000 40.000 4.000 6.000 70.000"
-    expect periods.text_at("periods.0.end").starts_with("2027-02-11T12:00:00")
-    expect ann.get("/items/tea/periods").status() == 404
-  })
-}
-
-test "a period that begins with a delivery opens with an empty shelf" {
-  with_server(() => {
-    _ = put_item("milk")
-    _ = post("milk", "2027-02-03", "receipt", 20)
-    _ = post("milk", "2027-02-11", "count", 15)
-    periods = person("ann").get("/items/milk/periods")
-    expect periods.text_at("periods.0.start").starts_with("2027-02-03T12:00:00")
-    expect column(periods, "periods", "opening") == "0.000"
-    expect column(periods, "periods", "unexplained") == "5.000"
-  })
-}
-
-test "an item's days show the spread loss" {
-  with_server(() => {
-    _ = put_item("milk")
-    _ = move_people("2027-01-01", "arrival", 10)
-    _ = post("milk", "2027-02-25", "count", 100)
-    _ = post("milk", "2027-02-28", "count", 90)
-    days = person("ann").get("/items/milk/days")
-    shares = List.filled_by(days.int_at("days.size"), i => days.json_at("days.{i}.unexplained"))
-    expect shares.join(" ") == "0.000 3.333 3.333 3.334 0.000"
-    expect days.text_at("days.4.date") == "2027-03-01"
-      and days.json_at("days.4.closing") == "90.000"
-  })
-}
-
 // One field of each row in one of a reply's lists, with spaces between.
 fn column(reply: Reply, list: Str, field: Str) -> Text {
   List.filled_by(reply.int_at("{list}.size"), i => reply.json_at("{list}.{i}.{field}")).join(" ")
-}
-
-test "an item's days show a surplus, and when the shelf was empty" {
-  with_server(() => {
-    _ = put_item("milk")
-    _ = move_people("2027-02-25", "arrival", 10)
-    _ = post("milk", "2027-02-24", "count", 50)
-    _ = post("milk", "2027-02-25", "issue", 20)
-    _ = post("milk", "2027-02-26", "spoilage", 30)
-    _ = post("milk", "2027-02-27", "receipt", 40)
-    _ = post("milk", "2027-02-28", "count", 45)
-    days = person("ann").get("/items/milk/days")
-    expect column(days, "days", "people") == "0 10 10 10 10 10"
-    expect column(days, "days", "receipts") == "0.000 0.000 0.000 40.000 0.000 0.000"
-    expect column(days, "days", "issues") == "0.000 20.000 0.000 0.000 0.000 0.000"
-    expect column(days, "days", "spoilage") == "0.000 0.000 30.000 0.000 0.000 0.000"
-    expect column(days, "days", "unexplained") == "0.000 0.000 0.000 0.000 -5.000 0.000"
-    expect column(days, "days", "closing") == "50.000 30.000 0.000 40.000 45.000 45.000"
-    expect column(days, "days", "available") == "false true false false true true"
-  })
 }
 
 fn put_with_substitutes(code: Str, substitutes: [(Str, Str)]) -> Reply {
