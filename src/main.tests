@@ -28,21 +28,6 @@ fn put_item(code: Str, unit: Str = "L") -> Reply {
   quartermaster().put("/items/{code}", json.object().put("name", code).put("unit", unit).finish())
 }
 
-test "only the quartermaster saves an item, and it survives a crash" {
-  with_server(() => {
-    body = `{"name":"Fresh milk","unit":"L"}`
-    expect anonymous().put("/items/milk", body).status() == 401
-    expect person("stranger").put("/items/milk", body).status() == 401
-    expect person("ann").put("/items/milk", body).status() == 403
-    expect put_item("Milk").status() == 400
-    expect put_item("milk").status() == 201
-
-    kill()
-    start([])
-    expect put_item("milk").status() == 200
-  })
-}
-
 // Has Ann post an entry, and returns its id.
 fn post(code: Str, date: Str, kind: Str, quantity: Int, hour: Int = 12) -> Text {
   at = "{date}T{hour.zero_pad(2)}:00:00Z"
@@ -71,44 +56,8 @@ fn put_with_substitute(code: Str, substitute: Str, ratio: Str) -> Reply {
   put_with_substitutes(code, [(substitute, ratio)])
 }
 
-test "a substitute is another item in the catalog, and stays there" {
-  with_server(() => {
-    expect put_with_substitute("milk", "powder", "0.125").status() == 409
-    _ = put_item("powder")
-    expect put_with_substitute("milk", "powder", "0").status() == 400
-    expect put_with_substitute("milk", "milk", "1").status() == 400
-    expect put_with_substitutes("milk", [("powder", "1"), ("powder", "2")]).status() == 400
-    expect put_with_substitute("milk", "powder", "0.125").status() == 201
-    expect person("ann").get("/items/milk").json_at("substitutes.0.ratio") == "0.125000"
-
-    expect quartermaster().delete("/items/powder").status() == 409
-    expect person("ann").delete("/items/milk").status() == 403
-    expect quartermaster().delete("/items/milk").status() == 204
-    expect person("ann").get("/items").int_at("items.size") == 1
-  })
-}
-
 fn set_ship(date: Str) -> Reply {
   quartermaster().put("/ship", json.object().put("date", date).finish())
-}
-
-test "a report needs a ship that's still to come" {
-  with_server(() => {
-    ann = person("ann")
-    expect ann.get("/report").status() == 409 and ann.get("/ship").status() == 404
-    expect ann.put("/ship", `{"date":"2027-03-03"}`).status() == 403
-    for date in ["2027-03-01", "2030-03-02"] {
-      expect set_ship(date).status() == 400 and ann.get("/report?ship={date}").status() == 400
-    }
-
-    expect ann.get("/report?ship=2030-03-01").status() == 200
-    expect set_ship("2027-03-03").status() == 200
-    kill()
-    start([])
-    expect ann.get("/ship").text_at("date") == "2027-03-03" and ann.get("/report").status() == 200
-    wait(48h)
-    expect ann.get("/report").status() == 409
-  })
 }
 
 // Ten people use 10 L of fresh milk and 1 kg of powder a day, and have 100 L and 60 kg left. Ten
@@ -126,116 +75,6 @@ fn stock_the_dairy() {
   _ = post("powder", "2027-02-19", "count", 70)
   _ = post("powder", "2027-03-01", "count", 60, hour: 8)
   _ = set_ship("2027-04-10")
-}
-
-test "the report shows fresh milk running out, and the shortage of powder that it brings on" {
-  with_server(() => {
-    stock_the_dairy()
-    report = person("ann").get("/report")
-    expect report.int_at("person_days") == 600 and report.int_at("shortages.size") == 2
-    expect report.json_at("items.0.per_person_day") == "1.000000000"
-    expect report.json_at("no_known_use") == `["tea"]`
-    expect report.json_at("shortages.0")
-      == `{"item":"milk","runs_out":"2027-03-11",`
-        + `"runs_out_alone":"2027-03-11","brought_on_by":[],"passes_to":[{"item":"powder",`
-        + `"first_day":"2027-03-11","quantity":24.000,"covers":240.000}],"brings_on":["powder"],`
-        + `"unmet":260.000,"unmet_from":"2027-03-28"}`
-
-    expect report.json_at("shortages.1")
-      == `{"item":"powder","runs_out":"2027-03-28",`
-        + `"runs_out_alone":null,"brought_on_by":["milk"],"passes_to":[],"brings_on":[],`
-        + `"unmet":24.000,"unmet_from":"2027-03-29"}`
-
-    expect person("ann").get("/report?ship=2027-03-11").int_at("shortages.size") == 0
-  })
-}
-
-test "the report's lines show each item's own demand, and what it gives as a substitute" {
-  with_server(() => {
-    stock_the_dairy()
-    report = person("ann").get("/report")
-    expect column(report, "items", "item") == `"milk" "powder" "tea"`
-    expect column(report, "items", "name") == `"Milk" "powder" "tea"`
-    expect column(report, "items", "unit") == `"L" "kg" "kg"`
-    expect column(report, "items", "demand") == "600.000 60.000 0.000"
-    expect column(report, "items", "used_as_substitute") == "0.000 24.000 0.000"
-    expect report.text_at("items.0.last_count").starts_with("2027-03-01T08:00:00")
-    expect report.json_at("items.2.last_count") == "null"
-
-    sooner = person("ann").get("/report?ship=2027-03-14")
-    expect column(sooner, "items", "used_as_substitute") == "0.000 3.000 0.000"
-    expect column(sooner, "items", "left_at_ship") == "0.000 44.000 0.000"
-  })
-}
-
-// Has 10 units of an item go missing each day, down to `stock` at its last count on February 11.
-fn count_twice(code: Str, stock: Int) {
-  _ = put_item(code)
-  _ = post(code, "2027-02-01", "count", stock + 100)
-  _ = post(code, "2027-02-11", "count", stock)
-}
-
-test "a shortage is dated from what's likely left, though the books would last until the ship" {
-  with_server(() => {
-    _ = move_people("2027-01-01", "arrival", 10)
-    count_twice("milk", 300)
-    report = person("ann").get("/report?ship=2027-03-21")
-    expect report.json_at("items.0.book_stock") == "300.000"
-    expect report.json_at("items.0.likely_stock") == "120.000"
-    expect column(report, "shortages", "runs_out") == `"2027-03-13"`
-    expect column(report, "shortages", "unmet") == "80.000"
-  })
-}
-
-test "an empty item that's wanted runs out today, and a full one may have no known use" {
-  with_server(() => {
-    _ = move_people("2027-01-01", "arrival", 10)
-    count_twice("milk", 0)
-    _ = put_item("tea")
-    _ = post("tea", "2027-02-03", "receipt", 20)
-    report = person("ann").get("/report?ship=2027-03-21")
-    expect column(report, "shortages", "runs_out") == `"2027-03-01"`
-    expect report.json_at("no_known_use") == `["tea"]`
-    expect report.json_at("items.1.last_count") == "null"
-  })
-}
-
-test "shortages come soonest first, and those of one day by code" {
-  with_server(() => {
-    _ = move_people("2027-01-01", "arrival", 10)
-    for (code, stock) in [("tea", 250), ("milk", 200), ("flour", 300), ("jam", 250)] {
-      count_twice(code, stock)
-    }
-
-    report = person("ann").get("/report?ship=2027-03-21")
-    expect column(report, "shortages", "item") == `"milk" "jam" "tea" "flour"`
-    expect column(report, "shortages", "runs_out")
-      == `"2027-03-03" "2027-03-08" "2027-03-08" "2027-03-13"`
-  })
-}
-
-test "demand tries an item's substitutes as listed, then theirs, and skips an empty one" {
-  with_server(() => {
-    _ = move_people("2027-01-01", "arrival", 10)
-    count_twice("milk", 200)
-
-    // One code begins with another, so that their entries lie side by side in the store.
-    for (code, stock) in [("milk-tins", 6), ("oat", 15), ("powder", 0), ("soy", 40)] {
-      _ = put_item(code)
-      _ = post(code, "2027-03-01", "count", stock, hour: 8)
-    }
-
-    _ = put_with_substitute("powder", "milk-tins", "3")
-    _ = put_with_substitutes("milk", [("soy", "2"), ("powder", "0.1"), ("oat", "0.5")])
-    report = person("ann").get("/report?ship=2027-03-21")
-    expect column(report, "shortages", "item") == `"milk" "soy" "oat" "milk-tins"`
-    expect report.json_at("shortages.0.brings_on") == `["soy","oat","milk-tins"]`
-    expect column(report, "shortages.0.passes_to", "quantity") == "40.000 15.000 6.000"
-    expect column(report, "shortages.0.passes_to", "covers") == "20.000 30.000 20.000"
-    expect column(report, "shortages.0.passes_to", "first_day")
-      == `"2027-03-03" "2027-03-05" "2027-03-08"`
-    expect report.text_at("shortages.0.unmet_from") == "2027-03-10"
-  })
 }
 
 test "powder that stood in for fresh milk isn't charged for it twice" {
@@ -414,50 +253,6 @@ test "spoilage is doubted if it's more than a tenth of the issues" {
 fn put_with(code: Str, fields: Str) -> Reply {
   quartermaster()
     .put("/items/{code}", `{"name":` + json.quote(code) + `,"unit":"L",` + fields + `}`)
-}
-
-test "an item's settings are stored, shown when set, and cleared when left out" {
-  settings = each(
-    `"planned_per_person_day":0.000000000,"pack":0.001,"max_packs":0,"keeps_days":1`,
-    `"planned_per_person_day":1000000.000000000,"pack":100000000.000`,
-    `"planned_per_person_day":0.000000001,"max_packs":100000000,"keeps_days":1096`,
-  )
-
-  with_server(() => {
-    plain = `{"code":"milk","name":"milk","unit":"L","substitutes":[]`
-    shown = plain + "," + settings + `}`
-    expect put_with("milk", settings).body == shown
-    kill()
-    start([])
-    expect person("ann").get("/items/milk").body == shown
-    expect person("ann").get("/items").json_at("items.0") == shown
-
-    expect put_with("milk", `"pack":null`).status() == 200
-    expect person("ann").get("/items/milk").body == plain + `}`
-  })
-}
-
-test "a bad setting is refused, and leaves the item as it was" {
-  with_server(() => {
-    saved = put_with("milk", `"pack":18,"keeps_days":30`)
-    settings = [
-      `"planned_per_person_day":-1`,
-      `"planned_per_person_day":0.0000000001`,
-      `"planned_per_person_day":1000000.000000001`,
-      `"pack":0`,
-      `"pack":0.0015`,
-      `"pack":100000000.001`,
-      `"max_packs":-1`,
-      `"max_packs":1.5`,
-      `"max_packs":100000001`,
-      `"keeps_days":0`,
-      `"keeps_days":1.5`,
-      `"keeps_days":1097`,
-    ]
-
-    for setting in settings { expect put_with("milk", setting).status() == 400 }
-    expect person("ann").get("/items/milk").body == saved.body
-  })
 }
 
 // Sugar's books put a whole sack down to one day, so it has a planned rate. Forty more people come.

@@ -2,7 +2,7 @@
 import tasks
 import server/scenarios { Reply, power_loss, start, wait }
 import ../main { with_server }
-import ./station { ann, person, post, quartermaster, save_item, time_on }
+import ./station { ann, dated, person, post, quartermaster, save_item }
 
 with scenarios
 
@@ -25,18 +25,18 @@ test "entries are listed newest first, whatever order they were posted in" {
 test "a bad entry is refused" {
   with_server(() => {
     _ = save_item("milk")
-    bodies: List<Text> = [
+    bodies = [
       `{"kind":"issue","quantity":0}`,
       `{"kind":"count","quantity":-1}`,
       `{"kind":"count","quantity":0.0001}`,
       `{"kind":"count","quantity":100000001}`,
       `{"kind":"gift","quantity":1}`,
-      `{"kind":"count","quantity":1,"at":"` + time_on(1, 0) + `"}`,
+      `{"kind":"count","quantity":1,"at":"<1>T00:00:00Z"}`,
       `{"kind":"count","quantity":1,"at":"1999-12-31T23:59:59Z"}`,
     ]
 
     for body in bodies {
-      expect ann().post("/items/milk/entries", body).status() == 400
+      expect ann().post("/items/milk/entries", dated(body)).status() == 400
     }
 
     expect ann().post("/items/tea/entries", `{"kind":"count","quantity":0}`).status() == 404

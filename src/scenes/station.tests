@@ -27,6 +27,22 @@ pub fn date(day: Int) -> Text {
   "{time.Date.from_day_number(time.date(Clock.now()).day_number() + day)}"
 }
 
+// The days as a `column` has them.
+pub fn dates(days: [Int]) -> Text { days.map(day => json.quote(date(day))).join(" ") }
+
+// Replaces each day in angle brackets with its date.
+pub fn dated(text: Str) -> Text {
+  text.split('<')
+    .map(piece => {
+      (day, rest) = piece.cut('>')
+      after = rest else return copy piece
+      date(day.to_int() else panic("a bad sample")) + after
+    })
+    .join("")
+}
+
+expect dated("from <-1> to <10>") == "from 2027-02-28 to 2027-03-11"
+
 pub fn time_on(day: Int, hour: Int) -> Text { "{date(day)}T{hour.zero_pad(2)}:00:00.000Z" }
 
 pub fn move_people(day: Int, kind: Str, people: Int) -> Reply {
@@ -76,11 +92,52 @@ pub fn post(code: Str, day: Int, kind: Str, quantity: Quantity, hour: Int? = non
   reply.text_at("id")
 }
 
+// Each is a day and what was counted.
+pub fn post_counts(code: Str, counts: [(Int, Quantity)]) {
+  for (day, quantity) in counts { _ = post(code, day, "count", quantity) }
+}
+
+// Posts the same issue on each day.
+pub fn post_issues(code: Str, first_day: Int, last_day: Int, quantity: Quantity) {
+  for day in first_day..=last_day { _ = post(code, day, "issue", quantity) }
+}
+
 pub fn void(code: Str, id: Str) {
   expect ann().post("/items/{code}/entries/{id}/void", "").status() == 200
+}
+
+// How the dairy's use shows in its books. With `no_entries`, it has no use and no stock.
+pub type Recorded = by_counts | by_issues | no_entries
+
+// Milk's substitute is powder, at 0.1. The station uses 10 L of milk and 1 kg of powder a day, and
+// has 100 L and 60 kg left.
+pub fn add_dairy(recorded: Recorded) {
+  _ = save_item("powder")
+  _ = save_item("milk", [("powder", 0.1)])
+  match recorded {
+    :by_counts => {
+      post_counts("milk", [(-10, 200), (0, 100)])
+      post_counts("powder", [(-10, 70), (0, 60)])
+    }
+    :by_issues => {
+      post_counts("milk", [(-11, 200)])
+      post_counts("powder", [(-11, 70)])
+      post_issues("milk", -10, -1, 10)
+      post_issues("powder", -10, -1, 1)
+    }
+    :no_entries => {}
+  }
 }
 
 // One field of each row in one of a reply's lists, with spaces between.
 pub fn column(reply: Reply, list: Str, field: Str) -> Text {
   List.filled_by(reply.int_at("{list}.size"), i => reply.json_at("{list}.{i}.{field}")).join(" ")
 }
+
+pub fn report() -> Reply { ann().get("/report") }
+
+// One field of each of the report's items.
+pub fn reported(field: Str) -> Text { column(report(), "items", field) }
+
+// One field of each of the report's shortages.
+pub fn shortages(field: Str) -> Text { column(report(), "shortages", field) }
