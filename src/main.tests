@@ -144,36 +144,6 @@ fn add_counted(code: Str, counts: [(Int, Int)]) {
 // One field of each of the report's items.
 fn reported(field: Str) -> Text { column(person("ann").get("/report"), "items", field) }
 
-test "counts that come out low and then right again aren't learned as use" {
-  with_station(() => {
-    add_counted("flour", [(-41, 1_000), (-31, 950), (-21, 960), (-11, 910), (-1, 920)])
-    post_issues("flour", -40, -1, 2)
-    periods = person("ann").get("/items/flour/periods")
-    expect column(periods, "periods", "unexplained") == "30.000 -30.000 30.000 -30.000"
-    expect reported("per_person_day") == "0.200000000"
-    expect reported("likely_stock") == "920.000" and reported("left_at_ship") == "320.000"
-    expect person("ann").get("/report").int_at("shortages.size") == 0 and reported("doubts") == "[]"
-  })
-}
-
-test "a surplus comes off losses if it's at most a tenth of the count" {
-  with_station(() => {
-    add_counted("tea", [(-20, 1_200), (-10, 900), (0, 1_000)])
-    add_counted("tea-2", [(-20, 1_200), (-10, 899), (0, 1_000)])
-    expect reported("per_person_day") == "1.000000000 1.505000000"
-    expect reported("doubts") == `[] ["large_surplus"]`
-  })
-}
-
-test "a surplus cancels no issue, and no loss if the shelf would have emptied" {
-  with_station(() => {
-    add_counted("juice", [(-100, 300), (-90, 200), (0, 210)])
-    add_counted("oil", [(-11, 1_000), (-1, 1_000)])
-    post_issues("oil", -10, -1, 2)
-    expect reported("per_person_day") == "1.000000000 0.200000000" and reported("doubts") == "[] []"
-  })
-}
-
 // The milk is gone on the day of the powder's last count, and the powder is gone 6 days later.
 fn empty_the_powder(counted: Int) {
   add_counted("powder", [(counted - 10, 60), (counted, 40)])
@@ -255,46 +225,6 @@ fn put_with(code: Str, fields: Str) -> Reply {
     .put("/items/{code}", `{"name":` + json.quote(code) + `,"unit":"L",` + fields + `}`)
 }
 
-// Sugar's books put a whole sack down to one day, so it has a planned rate. Forty more people come.
-fn plan_the_sugar() {
-  _ = put_with("sugar", `"planned_per_person_day":0.05,"pack":25`)
-  for day in [-100, -75, -50, -25] { post_issues("sugar", day, day, 25) }
-  post_counts("sugar", [(-1, 300)])
-  _ = move_people(date(70), "arrival", 40)
-}
-
-fn with_ship_on_day_20(scenario: fn()) {
-  with_station(() => {
-    _ = set_ship(date(20))
-    scenario()
-  })
-}
-
-test "a planned rate replaces the learned one in the report, until it's cleared" {
-  with_ship_on_day_20(() => {
-    plan_the_sugar()
-    expect person("ann").get("/report").int_at("shortages.size") == 0
-    expect reported("per_person_day") == "0.050000000"
-    expect reported("learned_per_person_day") == "2.500000000"
-    expect reported("doubts") == `["no_whole_day","large_surplus"]`
-
-    _ = put_item("sugar")
-    expect person("ann").get("/report").text_at("shortages.0.runs_out") == date(12)
-  })
-}
-
-test "a planned rate starts today, and is a known use even if it's 0" {
-  with_ship_on_day_20(() => {
-    _ = put_with("juice", `"planned_per_person_day":2,"keeps_days":10`)
-    post_counts("juice", [(-20, 1_000), (-10, 900)])
-    _ = put_with("salt", `"planned_per_person_day":0`)
-    _ = put_with("tea", `"pack":2`)
-    expect reported("likely_stock") == "800.000 0.000 0.000"
-    expect reported("left_at_ship") == "400.000 0.000 0.000"
-    expect person("ann").get("/report").json_at("no_known_use") == `["tea"]`
-  })
-}
-
 fn the_dairys_past() -> List<Text> {
   paths = ["milk/periods", "milk/days", "powder/periods", "powder/days"]
   fields = ["book_stock", "likely_stock", "learned_per_person_day", "doubts"]
@@ -319,25 +249,6 @@ fn order_until(day: Int = 120) -> Reply { person("ann").get("/order?until={date(
 // One field of each of the order's items.
 fn ordered(field: Str, until: Int = 120) -> Text { column(order_until(until), "items", field) }
 
-test "an order needs a token, a ship, and an end 1 to 1,096 days after it" {
-  with_server(() => {
-    ann = person("ann")
-    path = "/order?until={date(120)}"
-    expect ann.get(path).status() == 409 and ann.get(path).contains("no_ship")
-    expect ann.get("{path}&ship={date(20)}").status() == 200
-    expect ann.get("{path}&ship={date(0)}").status() == 400
-    expect ann.get("/order?until={date(1_100)}&ship={date(1_097)}").status() == 400
-
-    _ = set_ship(date(20))
-    expect anonymous().get(path).status() == 401
-    expect ann.get("{path}&ship={date(30)}").text_at("ship") == date(30)
-    expect ann.get(path).text_at("ship") == date(20) and ann.get(path).text_at("until") == date(120)
-    for day in [21, 1_116] { expect order_until(day).status() == 200 }
-    for day in [19, 20, 1_117] { expect order_until(day).status() == 400 }
-    for query in ["", "?until=", "?until=soon"] { expect ann.get("/order{query}").status() == 400 }
-  })
-}
-
 const to_powder = `"substitutes":[{"item":"powder","ratio":0.1}]`
 
 // Ten people use 10 L of milk and 1 kg of powder a day, and have 100 L and 60 kg left.
@@ -345,133 +256,6 @@ fn count_the_dairy() {
   add_counted("powder", [(-10, 70), (0, 60)])
   _ = put_with("milk", to_powder)
   post_counts("milk", [(-10, 200), (0, 100)])
-}
-
-fn pack_the_dairy() {
-  _ = put_with("milk", `"pack":18,"keeps_days":30,` + to_powder)
-  _ = put_with("powder", `"pack":25`)
-}
-
-test "with nothing set, each item is ordered for its own demand" {
-  with_ship_on_day_20(() => {
-    count_the_dairy()
-    expect order_until().int_at("person_days") == 1_000
-    expect ordered("left_at_ship") == "0.000 30.000" and ordered("packs") == "1000 70"
-    expect ordered("passes_to") == "[] []" and ordered("left_at_end") == "0.000 0.000"
-    expect ordered("unmet") == "0.000 0.000" and ordered("unmet_from") == "null null"
-  })
-}
-
-test "milk is ordered for as long as it keeps, and powder for the rest" {
-  with_ship_on_day_20(() => {
-    ann = person("ann")
-    count_the_dairy()
-    report = ann.get("/report")
-    pack_the_dairy()
-    expect ann.get("/report").body == report.body
-
-    (items, order) = (ann.get("/items"), order_until())
-    expect order.json_at("items.0")
-      == `{"item":"milk","name":"milk","unit":"L","per_person_day":1.000000000,"doubts":[],`
-        + `"held":0.000,"left_at_ship":0.000,"packs":17,"quantity":306.000,"demand":1000.000,`
-        + `"used":300.000,"used_as_substitute":0.000,"expired":6.000,"left_at_end":0.000,`
-        + `"passes_to":[{"item":"powder","first_day":"2027-04-20","quantity":70.000,`
-        + `"covers":700.000}],"unmet":0.000,"unmet_from":null}`
-
-    expect ordered("packs") == "17 6" and ordered("used") == "300.000 100.000"
-    expect ordered("used_as_substitute") == "0.000 70.000"
-    expect ordered("left_at_end") == "0.000 10.000"
-
-    kill()
-    start([])
-    expect ann.get("/items").body == items.body and order_until().body == order.body
-  })
-}
-
-test "demand is unmet once the last substitute is used up at its limit" {
-  with_ship_on_day_20(() => {
-    count_the_dairy()
-    pack_the_dairy()
-    _ = put_with("powder", `"pack":25,"max_packs":4`)
-    expect ordered("packs") == "17 4" and ordered("used") == "300.000 80.000"
-    expect ordered("used_as_substitute") == "0.000 50.000" and ordered("unmet") == "200.000 20.000"
-    for i in 0..2 {
-      expect order_until().text_at("items.{i}.unmet_from") == date(100)
-    }
-  })
-}
-
-test "an item with no use of its own is ordered for the chain that leads to it" {
-  with_ship_on_day_20(() => {
-    count_the_dairy()
-    pack_the_dairy()
-    _ = put_with("condensed", `"pack":24`)
-    to_condensed = `"substitutes":[{"item":"condensed","ratio":2.5}]`
-    _ = put_with("powder", `"pack":25,"max_packs":4,` + to_condensed)
-    expect ordered("packs") == "5 17 4" and ordered("used_as_substitute") == "100.000 0.000 50.000"
-    expect ordered("left_at_end") == "20.000 0.000 0.000"
-    expect ordered("unmet") == "0.000 0.000 0.000"
-
-    order = order_until()
-    expect order.json_at("no_known_use") == `["condensed"]`
-    passed = `{"item":"condensed","first_day":"` + date(100) + `","quantity":50.000,"covers":`
-    expect order.json_at("items.1.passes_to.1") == passed + `200.000}`
-    expect order.json_at("items.2.passes_to.0") == passed + `20.000}`
-  })
-}
-
-test "the order goes by the planned rate and the planned population" {
-  with_ship_on_day_20(() => {
-    plan_the_sugar()
-    expect order_until(320).int_at("person_days") == 13_000
-    fields = ["per_person_day", "left_at_ship", "demand", "packs", "left_at_end", "doubts"]
-    expect fields.map(field => ordered(field, until: 320)).join(" ")
-      == `0.050000000 290.000 650.000 15 15.000 ["no_whole_day","large_surplus"]`
-  })
-}
-
-test "old stock expires too, even at the end of the order's last day" {
-  with_ship_on_day_20(() => {
-    _ = put_with("juice", `"planned_per_person_day":2,"keeps_days":10`)
-    post_counts("juice", [(-20, 1_000), (-10, 900)])
-    expect ordered("left_at_ship") == "400.000" and ordered("packs") == "0"
-    expect ordered("used") == "200.000" and ordered("expired") == "200.000"
-    expect ordered("unmet") == "1800.000" and ordered("unmet_from") == json.quote(date(30))
-
-    _ = put_with("juice", `"planned_per_person_day":0,"keeps_days":100`)
-    expect order_until().json_at("no_known_use") == "[]" and ordered("packs") == "0"
-    expect ordered("expired") == "800.000" and ordered("left_at_end") == "0.000"
-
-    _ = put_with("juice", `"planned_per_person_day":0,"keeps_days":101`)
-    expect ordered("expired") == "0.000" and ordered("left_at_end") == "800.000"
-  })
-}
-
-test "two items that stand in for each other are each ordered only while they keep" {
-  (limit, packs) = each(("null", "20 80 50"), ("0", "40 0 80"))
-  with_ship_on_day_20(() => {
-    for code in ["oranges", "tinned"] { _ = put_item(code) }
-    fruit = `"planned_per_person_day":0.1,"substitutes":`
-    _ = put_with("apples", fruit + `[{"item":"oranges","ratio":1}],"keeps_days":20`)
-    substitutes = `[{"item":"apples","ratio":1},{"item":"tinned","ratio":0.5}]`
-    _ = put_with("oranges", fruit + substitutes + `,"keeps_days":50,"max_packs":` + limit)
-    expect ordered("packs") == packs and ordered("unmet") == "0.000 0.000 0.000"
-  })
-}
-
-test "an order may be far more than an entry can hold" {
-  with_ship_on_day_20(() => {
-    _ = move_people(date(20), "arrival", 9_990)
-    _ = put_with("drops", `"pack":0.001`)
-    _ = put_with("tanks", `"pack":100000000,"max_packs":100000000`)
-    substitutes = `[{"item":"tanks","ratio":1000000},{"item":"drops","ratio":1000000}]`
-    _ = put_with(
-      "fuel",
-      `"planned_per_person_day":1000000,"max_packs":0,"substitutes":` + substitutes,
-    )
-    expect ordered("packs", until: 1_116) == "10950000000000000000000 0 100000000"
-    expect ordered("unmet", until: 1_116) == "0.000 0.000 0.000"
-  })
 }
 
 // `action` is "hold" or "release".
@@ -867,20 +651,6 @@ test "use that's posted during a hold isn't learned on top of the usual loss" {
     expect reported("per_person_day") == "1.000000000"
     expect reported("likely_stock") == stock and short("item") == ""
     expect reported("doubts") == if is_held { used_on_hold } else { "[]" }
-  })
-}
-
-test "an item that keeps running out has the rate of its busiest day, however that's recorded" {
-  written_days = each(0, 1)
-  with_station(() => {
-    _ = put_item("bread")
-    for day in -10..0 {
-      _ = post("bread", date(day), "receipt", 10, hour: 8)
-      if day.floor_mod(2) == written_days { issue_at_noon("bread", day, day, "10") }
-      count_at_night("bread", [(day, 0)])
-    }
-
-    expect reported("per_person_day") == "1.000000000"
   })
 }
 

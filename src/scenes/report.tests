@@ -2,7 +2,7 @@
 import server/scenarios { kill, start, wait }
 import ../main { with_server }
 import ./station {
-  Quantity, add_dairy, ann, column, date, dated, dates, move_people, post, post_counts, report,
+  Quantity, add_counted, add_dairy, ann, column, date, dated, dates, move_people, post, report,
   reported, save_item, set_ship, shortages, time_on, with_station,
 }
 
@@ -75,10 +75,7 @@ test "the report's lines show each item's own demand, and what it gives as a sub
 }
 
 // Has 10 units of an item go missing each day, down to `stock` at its last count on day -18.
-fn count_twice(code: Str, stock: Quantity) {
-  _ = save_item(code)
-  post_counts(code, [(-28, stock + 100), (-18, stock)])
-}
+fn count_twice(code: Str, stock: Quantity) { add_counted(code, [(-28, stock + 100), (-18, stock)]) }
 
 test "a shortage is dated from what's likely left, though the books would last until the ship" {
   with_station(ship: 20, () => {
@@ -116,11 +113,7 @@ test "demand tries an item's substitutes as listed, then theirs, and skips an em
 
     // One code begins with another, so that their entries lie side by side in the store.
     stocks: List<(Str, Quantity)> = [("milk-tins", 6), ("oat", 15), ("powder", 0), ("soy", 40)]
-    for (code, stock) in stocks {
-      _ = save_item(code)
-      post_counts(code, [(0, stock)])
-    }
-
+    for (code, stock) in stocks { add_counted(code, [(0, stock)]) }
     _ = save_item("powder", [("milk-tins", 3)])
     _ = save_item("milk", [("soy", 2), ("powder", 0.1), ("oat", 0.5)])
     reply = report()

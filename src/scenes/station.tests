@@ -97,6 +97,12 @@ pub fn post_counts(code: Str, counts: [(Int, Quantity)]) {
   for (day, quantity) in counts { _ = post(code, day, "count", quantity) }
 }
 
+// Saves a plain item, and posts its counts.
+pub fn add_counted(code: Str, counts: [(Int, Quantity)]) {
+  expect save_item(code).status() == 201
+  post_counts(code, counts)
+}
+
 // Posts the same issue on each day.
 pub fn post_issues(code: Str, first_day: Int, last_day: Int, quantity: Quantity) {
   for day in first_day..=last_day { _ = post(code, day, "issue", quantity) }
@@ -106,6 +112,8 @@ pub fn void(code: Str, id: Str) {
   expect ann().post("/items/{code}/entries/{id}/void", "").status() == 200
 }
 
+pub const to_powder: List<(Str, Ratio)> = [("powder", 0.1)]
+
 // How the dairy's use shows in its books. With `no_entries`, it has no use and no stock.
 pub type Recorded = by_counts | by_issues | no_entries
 
@@ -113,7 +121,7 @@ pub type Recorded = by_counts | by_issues | no_entries
 // has 100 L and 60 kg left.
 pub fn add_dairy(recorded: Recorded) {
   _ = save_item("powder")
-  _ = save_item("milk", [("powder", 0.1)])
+  _ = save_item("milk", to_powder)
   match recorded {
     :by_counts => {
       post_counts("milk", [(-10, 200), (0, 100)])
@@ -141,3 +149,8 @@ pub fn reported(field: Str) -> Text { column(report(), "items", field) }
 
 // One field of each of the report's shortages.
 pub fn shortages(field: Str) -> Text { column(report(), "shortages", field) }
+
+pub fn order(until: Int = 120) -> Reply { ann().get("/order?until={date(until)}") }
+
+// One field of each of the order's items.
+pub fn ordered(field: Str, until: Int = 120) -> Text { column(order(until), "items", field) }
