@@ -251,13 +251,6 @@ fn ordered(field: Str, until: Int = 120) -> Text { column(order_until(until), "i
 
 const to_powder = `"substitutes":[{"item":"powder","ratio":0.1}]`
 
-// Ten people use 10 L of milk and 1 kg of powder a day, and have 100 L and 60 kg left.
-fn count_the_dairy() {
-  add_counted("powder", [(-10, 70), (0, 60)])
-  _ = put_with("milk", to_powder)
-  post_counts("milk", [(-10, 200), (0, 100)])
-}
-
 // `action` is "hold" or "release".
 fn act_now(action: Str, code: Str) -> Reply { quartermaster().post("/items/{code}/{action}", `{}`) }
 
@@ -267,249 +260,10 @@ fn act_at(action: Str, code: Str, at: Str) -> Reply {
 
 fn noon(day: Int) -> Text { "{date(day)}T12:00:00.000Z" }
 
-fn is_shown_held(code: Str) -> Bool { person("ann").get("/items/{code}").contains("held_since") }
-
-test "only the quartermaster holds or releases an item, at a time that an entry could have" {
-  action = each("hold", "release")
-  with_server(() => {
-    expect act_now(action, "tea").status() == 404
-    _ = put_item("tea")
-    expect person("ann").post("/items/tea/{action}", `{}`).status() == 403
-    expect anonymous().post("/items/tea/{action}", `{}`).status() == 401
-    for at in [noon(1), noon(0), "1999-12-31T23:59:59Z", "soon"] {
-      expect act_at(action, "tea", at).status() == 400
-    }
-
-    expect not is_shown_held("tea")
-  })
-}
-
-test "holds and releases take turns, in order of time" {
-  with_server(() => {
-    plain = put_item("tea").body
-    _ = put_item("tea-2")
-    expect act_now("release", "tea").status() == 409
-    held = act_at("hold", "tea", noon(-3))
-    expect held.status() == 200 and held.text_at("held_since") == noon(-3)
-    expect person("ann").get("/items/tea").body == held.body
-    expect person("ann").get("/items").json_at("items.0") == held.body
-      and not is_shown_held("tea-2")
-
-    expect act_now("hold", "tea").status() == 409
-    expect act_at("release", "tea", noon(-4)).status() == 409
-    released = act_at("release", "tea", noon(-2))
-    expect released.status() == 200 and released.body == plain
-    expect act_now("release", "tea").status() == 409
-    expect act_at("hold", "tea", noon(-3)).status() == 409
-
-    // The same time as the latest isn't before it.
-    for action in ["hold", "release"] { expect act_at(action, "tea", noon(-2)).status() == 200 }
-    expect act_now("hold", "tea").text_at("held_since").starts_with("{date(0)}T09:")
-  })
-}
-
-test "saving an item leaves its holds alone, and removing it removes them" {
-  with_server(() => {
-    for code in ["tea", "tea-2"] {
-      _ = put_item(code)
-      for (action, day) in [("hold", -5), ("release", -4), ("hold", -3)] {
-        _ = act_at(action, code, noon(day))
-      }
-    }
-
-    expect put_item("tea", unit: "kg").text_at("held_since") == noon(-3)
-    expect quartermaster().delete("/items/tea").status() == 204
-    expect not put_item("tea").contains("held_since") and is_shown_held("tea-2")
-    expect act_at("hold", "tea", noon(-9)).status() == 200
-  })
-}
-
-test "when an item is held or released twice at once, only one is saved" {
-  with_server(() => {
-    _ = put_item("tea")
-    for action in ["hold", "release"] {
-      statuses = simulate(only: [], () => tasks.map_index(2, _ => act_now(action, "tea").status()))
-      expect statuses.has(200) and statuses.has(409)
-    }
-  })
-}
-
-test "whatever fails, an acknowledged hold or release is kept" {
-  with_server(() => {
-    for code in ["jam", "tea"] { _ = put_item(code) }
-    _ = act_now("hold", "tea")
-    actions = [("hold", "jam"), ("release", "tea")]
-    replies = simulate(() => tasks.map_index(2, i => act_now(actions[i].0, actions[i].1)))
-    power_loss()
-    start([])
-    if replies[0].end is :status(200) { expect is_shown_held("jam") }
-    if replies[1].end is :status(200) { expect not is_shown_held("tea") }
-  })
-}
-
-// Ten people are issued 10 L of milk and 1 kg of powder a day, and have 100 L and 60 kg left. The
-// ship comes in 50 days.
-fn with_issued_dairy(scenario: fn()) {
-  with_station(() => {
-    _ = set_ship(date(50))
-    add_counted("powder", [(-11, 70)])
-    _ = put_with("milk", to_powder)
-    post_counts("milk", [(-11, 200)])
-    post_issues("milk", -10, -1, 10)
-    post_issues("powder", -10, -1, 1)
-    scenario()
-  })
-}
-
 // One field of each of the report's shortages.
 fn short(field: Str) -> Text { column(person("ann").get("/report"), "shortages", field) }
 
 fn dates(days: [Int]) -> Text { days.map(day => json.quote(date(day))).join(" ") }
-
-// A shortage's `passes_to`, if it has one substitute.
-fn passed_to(code: Str, day: Int, quantity: Int, covers: Int) -> Text {
-  "[\{\"item\":\"{code}\",\"first_day\":{dates([day])},\"quantity\":{quantity}.000,"
-    + "\"covers\":{covers}.000}]"
-}
-
-test "nothing is held until it's put on hold" {
-  with_issued_dairy(() => {
-    expect short("runs_out") == dates([10, 35]) and reported("held") == "0.000 0.000"
-    expect not is_shown_held("milk") and not is_shown_held("powder")
-  })
-}
-
-test "a held item runs out today and passes its demand on, though it's still on the shelf" {
-  with_issued_dairy(() => {
-    _ = act_now("hold", "milk")
-    for field in ["book_stock", "likely_stock"] { expect reported(field) == "100.000 60.000" }
-    expect reported("held") == "100.000 0.000" and reported("left_at_ship") == "0.000 0.000"
-    expect short("runs_out") == dates([0, 30]) and short("runs_out_alone") == "{dates([0])} null"
-    expect short("passes_to") == "{passed_to("powder", 0, 30, 300)} []"
-    expect short("brought_on_by") == `[] ["milk"]`
-    expect short("unmet") == "200.000 20.000" and short("unmet_from") == dates([30, 30])
-  })
-}
-
-test "a held substitute stands in for nothing" {
-  with_issued_dairy(() => {
-    _ = act_now("hold", "powder")
-    expect reported("held") == "0.000 60.000" and reported("used_as_substitute") == "0.000 0.000"
-    expect short("item") == `"powder" "milk"` and short("runs_out") == dates([0, 10])
-    expect short("passes_to") == "[] []" and short("brings_on") == "[] []"
-    expect short("unmet") == "50.000 400.000" and short("unmet_from") == dates([0, 10])
-  })
-}
-
-test "demand goes past a held substitute to the next in its chain" {
-  with_issued_dairy(() => {
-    _ = act_now("hold", "powder")
-    add_counted("condensed", [(-1, 500)])
-    _ = put_with_substitute("powder", "condensed", "2.5")
-    expect short("passes_to")
-      == passed_to("condensed", 0, 125, 50) + " " + passed_to("condensed", 10, 100, 400)
-    expect reported("left_at_ship") == "275.000 0.000 0.000" and short("unmet") == "0.000 0.000"
-  })
-}
-
-test "a held item runs out on the first day with any demand, and not at all without" {
-  with_server(() => {
-    _ = set_ship(date(50))
-    _ = move_people(date(7), "arrival", 10)
-    _ = put_with("jam", `"planned_per_person_day":1`)
-    post_counts("jam", [(-1, 900)])
-    add_counted("salt", [(-1, 5)])
-    _ = put_item("tea")
-    for code in ["jam", "salt", "tea"] { _ = act_at("hold", code, noon(-3)) }
-    expect reported("held") == "900.000 5.000 0.000"
-    expect reported("left_at_ship") == "0.000 0.000 0.000"
-    expect short("runs_out") == dates([7]) and short("runs_out_alone") == dates([7])
-  })
-}
-
-test "the order counts on no held stock, but does on what the ship brings" {
-  with_issued_dairy(() => {
-    _ = set_ship(date(5))
-    expect ordered("packs", until: 105) == "950 45" and ordered("held", until: 105) == "0.000 0.000"
-    expect ordered("unmet", until: 105) == "0.000 0.000"
-
-    _ = act_now("hold", "milk")
-    expect ordered("packs", until: 105) == "1000 50"
-    expect ordered("held", until: 105) == "100.000 0.000"
-    expect ordered("left_at_ship", until: 105) == "0.000 50.000"
-    expect ordered("unmet", until: 105) == "0.000 0.000"
-
-    _ = act_now("release", "milk")
-    _ = act_now("hold", "powder")
-    _ = put_with("milk", `"keeps_days":30,` + to_powder)
-    expect ordered("packs", until: 105) == "250 170"
-    expect ordered("used_as_substitute", until: 105) == "0.000 70.000"
-    expect ordered("unmet", until: 105) == "0.000 0.000"
-  })
-}
-
-fn the_milks_books() -> List<Text> {
-  ["entries", "periods"].map(path => copy person("ann").get("/items/milk/{path}").body)
-}
-
-test "a held item keeps its books and takes entries, and its stock counts again once released" {
-  is_recounted = each(false, true)
-  with_issued_dairy(() => {
-    if is_recounted { post_counts("milk", [(-1, 100)]) }
-    books = the_milks_books()
-    since = act_now("hold", "milk").text_at("held_since")
-    expect put_with_substitute("milk", "powder", "0.1").text_at("name") == "Milk"
-    kill()
-    start([])
-    expect person("ann").get("/items/milk").text_at("held_since") == since
-    expect the_milks_books() == books
-
-    spoiled = person("ann").post("/items/milk/entries", `{"kind":"spoilage","quantity":40}`)
-    expect spoiled.status() == 201 and reported("held") == "60.000 0.000"
-    later = the_milks_books()
-    _ = act_now("release", "milk")
-    expect reported("held") == "0.000 0.000" and not is_shown_held("milk")
-    expect short("runs_out").starts_with(dates([6])) and the_milks_books() == later
-  })
-}
-
-test "days on hold are unavailable, and lower no rate even after the release" {
-  with_station(() => {
-    add_counted("milk", [(-11, 200)])
-    post_issues("milk", -10, -6, 10)
-    _ = act_at("hold", "milk", noon(-6))
-    expect reported("per_person_day") == "1.000000000"
-
-    _ = act_at("release", "milk", noon(-2))
-    post_issues("milk", -1, -1, 10)
-    kill()
-    start([])
-    expect reported("per_person_day") == "1.000000000"
-    expect column(person("ann").get("/items/milk/days"), "days", "available")
-      == "false true true true true false false false false false true true"
-  })
-}
-
-test "an item that's only counted keeps its rate and its stock through a hold" {
-  with_station(() => {
-    add_counted("meat", [(-50, 300), (-40, 200)])
-    _ = act_at("hold", "meat", noon(-35))
-    expect reported("held") == "150.000" and reported("per_person_day") == "1.000000000"
-
-    post_counts("meat", [(0, 160)])
-    expect reported("held") == "160.000" and reported("per_person_day") == "1.000000000"
-  })
-}
-
-test "a hold that begins now changes nobody's rate or likely stock" {
-  with_station(() => {
-    count_the_dairy()
-    wait(each(0h, 72h))
-    before = ["likely_stock", "per_person_day"].map(reported)
-    _ = act_now("hold", each("milk", "powder"))
-    expect ["likely_stock", "per_person_day"].map(reported) == before
-  })
-}
 
 fn count_at_night(code: Str, counts: [(Int, Int)]) {
   for (day, quantity) in counts { _ = post(code, date(day), "count", quantity, hour: 23) }
@@ -635,23 +389,6 @@ test "a substitute whose issues are all put down to standing in has no known use
 fn hold_between(code: Str, since: Str, until: Str) {
   expect act_at("hold", code, since).status() == 200
   expect act_at("release", code, until).status() == 200
-}
-
-test "use that's posted during a hold isn't learned on top of the usual loss" {
-  (is_held, is_recounted, stock) =
-    each((true, true, "390.000"), (true, false, "390.000"), (false, true, "395.000"))
-  with_station(() => {
-    _ = set_ship(date(30))
-    _ = put_item("tea")
-    count_at_night("tea", [(-61, 1_000), (-31, 700)])
-    if is_held { hold_between("tea", midnight(-30), midnight(0)) }
-    issue_at_noon("tea", -30, -1, "10")
-    if is_recounted { count_at_night("tea", [(-1, 400)]) }
-
-    expect reported("per_person_day") == "1.000000000"
-    expect reported("likely_stock") == stock and short("item") == ""
-    expect reported("doubts") == if is_held { used_on_hold } else { "[]" }
-  })
 }
 
 const used_on_hold = `["used_on_hold"]`

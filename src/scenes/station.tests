@@ -45,6 +45,10 @@ expect dated("from <-1> to <10>") == "from 2027-02-28 to 2027-03-11"
 
 pub fn time_on(day: Int, hour: Int) -> Text { "{date(day)}T{hour.zero_pad(2)}:00:00.000Z" }
 
+pub fn midnight(day: Int) -> Text { time_on(day, 0) }
+
+pub fn noon(day: Int) -> Text { time_on(day, 12) }
+
 pub fn move_people(day: Int, kind: Str, people: Int) -> Reply {
   movement = json.object().put("date", date(day)).put("kind", kind).put("people", people)
   ann().post("/movements", movement.finish())
@@ -110,6 +114,19 @@ pub fn post_issues(code: Str, first_day: Int, last_day: Int, quantity: Quantity)
 
 pub fn void(code: Str, id: Str) {
   expect ann().post("/items/{code}/entries/{id}/void", "").status() == 200
+}
+
+pub type HoldAction = hold | release
+
+// Holds or releases an item, now or `at` another time.
+pub fn act(action: HoldAction, code: Str, at: Str? = none) -> Reply {
+  body = if at is some(then) { json.object().put("at", then).finish() } else { `{}` }
+  quartermaster().post("/items/{code}/{action.name}", body)
+}
+
+pub fn hold_between(code: Str, since: Str, until: Str) {
+  expect act(:hold, code, since).status() == 200
+  expect act(:release, code, until).status() == 200
 }
 
 pub const to_powder: List<(Str, Ratio)> = [("powder", 0.1)]
