@@ -1,13 +1,17 @@
 // Who may call what, tried on every route.
 import server/access_test { Customer }
 import server/request_search
-import server/scenarios
+import server/scenarios { anonymous }
 import ../main { with_server }
 import ./station {
   HoldAction, act, add_dairy, ann, move_people, post, quartermaster, save_item, set_ship,
 }
 
 with scenarios
+
+test "the health check needs no token" {
+  with_server(() => { expect anonymous().get("/healthz").status() == 200 })
+}
 
 // Everyone shares one station, so both of the access test's customers are the same crew.
 fn set_up_crew(_name: Str) -> Customer {

@@ -86,3 +86,19 @@ test "an issue at a hold's own time is doubted until it's voided, and one at its
     expect reported("doubts") == "[]"
   })
 }
+
+test "a hold casts doubt on an item's first count only if it came after the books opened" {
+  (since, until, rate, stock, doubts) = each<(Int, Int, Str, Str, Str)>(
+    (-15, -14, "1.000000000", "310.000", `["loss_unmeasured","used_on_hold"]`),
+    (-30, -25, "0.900000000", "320.000", "[]"),
+  )
+
+  with_station(() => {
+    _ = save_item("oil")
+    _ = post("oil", -20, "receipt", 500)
+    _ = post("oil", -10, "count", 410)
+    hold_between("oil", midnight(since), midnight(until))
+    expect reported("per_person_day") == rate and reported("likely_stock") == stock
+    expect reported("doubts") == doubts
+  })
+}

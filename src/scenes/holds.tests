@@ -4,8 +4,8 @@ import server/scenarios { anonymous, kill, power_loss, start, wait }
 import ../main { with_server }
 import ./station {
   HoldAction, act, add_counted, add_dairy, ann, column, date, dated, dates, hold_between, midnight,
-  move_people, noon, ordered, post, post_issues, quartermaster, reported, save_item, set_ship,
-  shortages, time_on, to_powder, with_station,
+  move_people, noon, ordered, post, post_issues, quartermaster, refusal, reported, save_item,
+  set_ship, shortages, time_on, to_powder, with_station,
 }
 
 with scenarios
@@ -47,6 +47,29 @@ test "holds and releases take turns, in order of time" {
     // The same time as the latest isn't before it.
     hold_between("tea", noon(-2), noon(-2))
     expect act(:hold, "tea").text_at("held_since").starts_with("{date(0)}T09:")
+  })
+}
+
+test "a hold or a release is refused for its item, then its time, and then its turn" {
+  with_station(() => {
+    expect act(:hold, "tea", midnight(2)).status() == 404
+    _ = save_item("tea")
+    expect refusal(act(:release, "tea")) == (409, "not_held")
+    expect act(:hold, "tea", midnight(-3)).status() == 200
+    expect act(:hold, "tea", midnight(2)).status() == 400
+    expect refusal(act(:hold, "tea")) == (409, "already_held")
+    expect refusal(act(:release, "tea", midnight(-4))) == (409, "too_early")
+  })
+}
+
+test "a retried hold gets the first reply, and its key can't be used for a release" {
+  with_station(() => {
+    _ = save_item("tea")
+    client = quartermaster().with_header("idempotency-key", "recall")
+    replies = List.filled_by(2, _ => client.post("/items/tea/hold", `{}`))
+    expect replies.all(it => it.status() == 200)
+    expect replies[0].text_at("held_since") == replies[1].text_at("held_since")
+    expect client.post("/items/tea/release", `{}`).status() == 409 and is_shown_held("tea")
   })
 }
 

@@ -2,7 +2,7 @@
 import tasks
 import server/scenarios
 import ../main { with_server }
-import ./station { ann, move_people, person, quartermaster, with_station }
+import ./station { ann, column, dated, move_people, person, quartermaster, with_station }
 
 with scenarios
 
@@ -29,5 +29,16 @@ test "when the same people's departure is posted twice at once, only one is save
     })
 
     expect statuses.has(201) and statuses.has(409)
+  })
+}
+
+test "a retried arrival is counted once" {
+  with_station(() => {
+    client = ann().with_header("idempotency-key", "flight")
+    arrival = dated(`{"date":"<5>","kind":"arrival","people":3}`)
+    replies = List.filled_by(2, _ => client.post("/movements", arrival))
+    expect replies.all(it => it.status() == 201)
+    expect replies[0].text_at("id") == replies[1].text_at("id")
+    expect column(ann().get("/movements"), "movements", "population") == "10 13"
   })
 }

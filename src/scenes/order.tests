@@ -2,8 +2,8 @@
 import server/scenarios { anonymous, kill, start }
 import ../main { with_server }
 import ./station {
-  add_dairy, ann, date, dated, dates, move_people, order, ordered, post_counts, report, save_item,
-  set_ship, to_powder, with_station,
+  add_dairy, ann, date, dated, dates, move_people, order, ordered, post_counts, refusal, report,
+  save_item, set_ship, to_powder, with_station,
 }
 
 with scenarios
@@ -25,6 +25,14 @@ test "an order needs a token, a ship, and an end 1 to 1,096 days after it" {
     for query in ["", "?until=", "?until=soon"] {
       expect ann().get("/order{query}").status() == 400
     }
+  })
+}
+
+test "an order with no end is refused for that, before it's refused for having no ship" {
+  with_server(() => {
+    _ = move_people(-400, "arrival", 10)
+    expect ann().get("/order").status() == 400
+    expect refusal(order(100)) == (409, "no_ship")
   })
 }
 

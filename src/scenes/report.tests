@@ -2,8 +2,8 @@
 import server/scenarios { kill, start, wait }
 import ../main { with_server }
 import ./station {
-  Quantity, add_counted, add_dairy, ann, column, date, dated, dates, move_people, post, report,
-  reported, save_item, set_ship, shortages, time_on, with_station,
+  Quantity, add_counted, add_dairy, ann, column, date, dated, dates, move_people, post, post_issues,
+  report, reported, save_item, set_ship, shortages, time_on, with_station,
 }
 
 with scenarios
@@ -123,5 +123,34 @@ test "demand tries an item's substitutes as listed, then theirs, and skips an em
     expect column(reply, "shortages.0.passes_to", "covers") == "20.000 30.000 20.000"
     expect column(reply, "shortages.0.passes_to", "first_day") == dates([2, 4, 7])
     expect reply.text_at("shortages.0.unmet_from") == date(9)
+  })
+}
+
+test "issues beyond the books are accepted, and the item has then run out" {
+  with_station(() => {
+    add_counted("rice", [(-11, 80)])
+    post_issues("rice", -10, -1, 10)
+    expect reported("per_person_day") == "1.000000000"
+    expect reported("book_stock") == "-20.000" and reported("likely_stock") == "0.000"
+    expect column(ann().get("/items/rice/days"), "days", "available")
+      == "false true true true true true true true false false false false"
+    expect shortages("runs_out") == dates([0]) and shortages("unmet") == "500.000"
+  })
+}
+
+test "of two items that want the last of a substitute, the first by code gets it" {
+  with_station(ship: 5, () => {
+    add_counted("powder", [(-1, 25)])
+    for code in ["milk", "cream"] {
+      _ = save_item(code, [("powder", 1)], `"planned_per_person_day":1`)
+    }
+
+    reply = report()
+    expect shortages("item") == `"cream" "milk" "powder"`
+    expect column(reply, "shortages.0.passes_to", "quantity") == "15.000"
+    expect column(reply, "shortages.1.passes_to", "quantity") == "10.000"
+    expect shortages("unmet") == "35.000 40.000 0.000"
+    expect reply.text_at("shortages.2.runs_out") == date(1)
+    expect reply.json_at("shortages.2.brought_on_by") == `["cream","milk"]`
   })
 }

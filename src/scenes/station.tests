@@ -154,6 +154,9 @@ pub fn add_dairy(recorded: Recorded) {
   }
 }
 
+// A refusal's status and code.
+pub fn refusal(reply: Reply) -> (Int, Text) { (reply.status(), reply.text_at("error")) }
+
 // One field of each row in one of a reply's lists, with spaces between.
 pub fn column(reply: Reply, list: Str, field: Str) -> Text {
   List.filled_by(reply.int_at("{list}.size"), i => reply.json_at("{list}.{i}.{field}")).join(" ")
