@@ -7,6 +7,11 @@ pub fn event(day: Int, kind: Kind, quantity: Int) -> Event {
   Event { at: Moment.from_seconds(day * 86_400), day, kind, quantity }
 }
 
+// The same issue on each of these days.
+pub fn issues(first_day: Int, last_day: Int, quantity: Int) -> List<Event> {
+  List.filled_by(last_day - first_day + 1, i => event(first_day + i, :issue, quantity))
+}
+
 // Its times are in hours from the start of day 0.
 pub fn hold_of(since: Int, until: Int?) -> Hold {
   Hold {

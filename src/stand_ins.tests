@@ -1,17 +1,17 @@
 import ./ledger { Event }
-import ./samples { Step, event, events_of, roster_of }
+import ./samples { Step, event, events_of, issues, roster_of }
 
-// A count on day 0, and then runs of days, each with how long it lasts and what's issued each day.
-fn books(stock: Int, runs: [(Int, Int)]) -> List<Event> {
-  var events: List<Event> = [event(0, :count, stock)], day = 0
-  for (days, quantity) in runs {
-    for _ in 0..days {
-      day += 1
-      if quantity > 0 { events.push(event(day, :issue, quantity)) }
-    }
-  }
+// Fresh milk that goes at 80 a day, and is out after day 10. All of that is written down.
+fn issued_fresh() -> List<Event> { [event(0, :count, 800)] + issues(1, 10, 80) }
 
-  events
+// The same, but none of it is written down.
+fn counted_fresh() -> List<Event> {
+  [event(0, :count, 800), event(5, :count, 400), event(10, :count, 0)]
+}
+
+// Powder that's issued at 5 a day while there's fresh milk, and then at another rate until day 40.
+fn issued_powder(later: Int) -> List<Event> {
+  [event(0, :count, 9_000)] + issues(1, 10, 5) + issues(11, 40, later)
 }
 
 // Returns each item's own use, in thousandths a day, at a station of one.
@@ -26,54 +26,51 @@ fn own_use(items: [List<Event>], fallbacks: [List<Fallback>], today: Day) -> Lis
 fn to(item: Size, ratio: catalog.Ratio) -> Fallback { Fallback { item, ratio } }
 
 test "demand that a substitute took over isn't learned as its own" {
-  fresh = books(800, [(10, 80)])
-  expect own_use([fresh, books(9_000, [(10, 5), (30, 15)])], [[to(1, 0.125)], []], 41) == [80, 5]
+  fresh = issued_fresh()
+  expect own_use([fresh, issued_powder(15)], [[to(1, 0.125)], []], 41) == [80, 5]
 }
 
 test "a substitute keeps its own rate if nobody switched, and any rise beyond what they took" {
-  fresh = books(800, [(10, 80)])
-  expect own_use([fresh, books(9_000, [(40, 5)])], [[to(1, 0.125)], []], 41) == [80, 5]
-  expect own_use([fresh, books(9_000, [(10, 5), (30, 19)])], [[to(1, 0.125)], []], 41) == [80, 8]
+  fresh = issued_fresh()
+  expect own_use([fresh, issued_powder(5)], [[to(1, 0.125)], []], 41) == [80, 5]
+  expect own_use([fresh, issued_powder(19)], [[to(1, 0.125)], []], 41) == [80, 8]
 }
 
 test "demand that skipped an empty substitute comes off the next" {
-  items = [books(800, [(10, 80)]), books(0, []), books(9_000, [(10, 5), (30, 25)])]
+  items = [issued_fresh(), [event(0, :count, 0)], issued_powder(25)]
   expect own_use(items, [[to(1, 1), to(2, 0.25)], [], []], 41) == [80, 0, 5]
 }
 
 test "demand doesn't come off a substitute that it never reached" {
-  items = [
-    books(800, [(10, 80)]),
-    books(9_000, [(10, 5), (30, 15)]),
-    books(9_000, [(10, 5), (30, 25)]),
-  ]
+  items = [issued_fresh(), issued_powder(15), issued_powder(25)]
   expect own_use(items, [[to(1, 0.125), to(2, 0.25)], [], []], 41) == [80, 5, 20]
 }
 
 test "the demand of two items comes off the substitute that they shared" {
-  items = [books(800, [(10, 80)]), books(400, [(10, 40)]), books(9_000, [(10, 5), (30, 25)])]
+  cream = [event(0, :count, 400)] + issues(1, 10, 40)
+  items = [issued_fresh(), cream, issued_powder(25)]
   expect own_use(items, [[to(2, 0.125)], [to(2, 0.25)], []], 41) == [80, 40, 5]
 }
 
 test "nothing comes off a substitute for days when the item was still going missing" {
-  fresh = [event(0, :count, 800), event(5, :count, 400), event(10, :count, 0)]
-  expect own_use([fresh, books(9_000, [(5, 5), (5, 15)])], [[to(1, 0.125)], []], 11) == [80, 10]
+  powder = [event(0, :count, 9_000)] + issues(1, 5, 5) + issues(6, 10, 15)
+  expect own_use([counted_fresh(), powder], [[to(1, 0.125)], []], 11) == [80, 10]
 }
 
 test "what an item passed on is judged without what it had taken over itself" {
   // Butter's own 10 a day comes off margarine, and not the 14 that went while margarine was out.
-  butter = books(340, [(10, 10), (10, 14), (10, 10)])
-  restocked = books(0, [(20, 0), (10, 4), (500, 24)])
-  margarine = books(40, [(10, 4)]) + [event(21, :receipt, 90_000)] + restocked[1..]
+  butter = [event(0, :count, 340)] + issues(1, 10, 10) + issues(11, 20, 14) + issues(21, 30, 10)
+  restocked = [event(21, :receipt, 90_000)] + issues(21, 30, 4) + issues(31, 530, 24)
+  margarine = [event(0, :count, 40)] + issues(1, 10, 4) + restocked
   expect own_use([butter, margarine], [[to(1, 1)], [to(0, 1)]], 531) == [10, 13]
 }
 
 test "of two items that stand in for each other, neither loses by being out" {
   // Margarine is out on days 11 to 20, and butter from day 31 on.
   days_out = each(1, 10, 500)
-  butter = books(340, [(10, 10), (10, 14), (10, 10)])
-  restocked = books(0, [(20, 0), (10, 4), (days_out, 14)])
-  margarine = books(40, [(10, 4)]) + [event(21, :receipt, 9_000)] + restocked[1..]
+  butter = [event(0, :count, 340)] + issues(1, 10, 10) + issues(11, 20, 14) + issues(21, 30, 10)
+  restocked = [event(21, :receipt, 9_000)] + issues(21, 30, 4) + issues(31, 30 + days_out, 14)
+  margarine = [event(0, :count, 40)] + issues(1, 10, 4) + restocked
   expect own_use([butter, margarine], [[to(1, 1)], [to(0, 1)]], 31 + days_out) == [10, 4]
 }
 
@@ -94,8 +91,8 @@ test "whatever the books, more days with empty shelves lower no rate" (
 }
 
 test "nothing comes off a substitute for the day when a full shelf was first counted" {
-  fresh = [event(5, :count, 5_000)] + books(0, [(5, 0), (5, 20)])[1..]
-  powder = books(30, [(4, 0), (1, 10)])
+  fresh = [event(5, :count, 5_000)] + issues(6, 10, 20)
+  powder = [event(0, :count, 30)] + issues(5, 5, 10)
   expect own_use([fresh, powder], [[to(1, 1)], []], 11) == [20, 1]
 }
 
@@ -142,30 +139,23 @@ test "a substitute that's never issued keeps its rate until it's counted again" 
 }
 
 test "demand comes off a substitute even if it's recorded in another way than the item was" {
-  counted_fresh = [event(0, :count, 800), event(5, :count, 400), event(10, :count, 0)]
-  issued_powder = books(9_000, [(10, 5), (30, 15)])
-  expect own_use([counted_fresh, issued_powder], [[to(1, 0.125)], []], 41) == [80, 5]
+  expect own_use([counted_fresh(), issued_powder(15)], [[to(1, 0.125)], []], 41) == [80, 5]
 
   counted_powder = [event(10, :count, 9_000), event(40, :count, 8_550)]
   today = each(40, 41, 100)
-  expect own_use([books(800, [(10, 80)]), counted_powder], [[to(1, 0.125)], []], today) == [80, 5]
+  expect own_use([issued_fresh(), counted_powder], [[to(1, 0.125)], []], today) == [80, 5]
 }
 
 test "written demand comes off a substitute whose books begin when it took over" {
-  powder = [event(10, :count, 9_000)] + books(0, [(10, 0), (30, 15)])[1..]
-  expect own_use([books(800, [(10, 80)]), powder], [[to(1, 0.125)], []], 41) == [80, 5]
+  powder = [event(10, :count, 9_000)] + issues(11, 40, 15)
+  expect own_use([issued_fresh(), powder], [[to(1, 0.125)], []], 41) == [80, 5]
 }
 
 test "nothing comes off issues that didn't rise, or off losses from before the item was out" {
   fresh = [event(0, :count, 2_400), event(30, :count, 0), event(60, :receipt, 9_000)]
-  var powder = books(9_000, [(90, 5)])
+  var powder = [event(0, :count, 9_000)] + issues(1, 90, 5)
   powder.insert(31, event(30, :count, 8_700))
   expect own_use([fresh, powder], [[to(1, 0.125)], []], 91) == [80, 10]
-}
-
-// Fresh milk that's never written down, goes at 80 a day, and is out after day 10.
-fn counted_fresh() -> List<Event> {
-  [event(0, :count, 800), event(5, :count, 400), event(10, :count, 0)]
 }
 
 type Daily = Int where 0 <= it <= 30
@@ -175,26 +165,27 @@ test "a small surplus doesn't let unwritten standing in come off a substitute's 
   issued: Daily,
   surplus: Surplus,
 ) {
-  var powder = [event(10, :count, 9_000)] + books(0, [(10, 0), (30, issued)])[1..]
+  var powder = [event(10, :count, 9_000)] + issues(11, 40, issued)
   left = 9_000 - 30 * issued - 300
   powder.append([event(40, :count, left), event(40, :count, left + surplus)])
   expect own_use([counted_fresh(), powder], [[to(1, 0.125)], []], 41) == [80, Int(issued)]
 }
 
 test "a miscount that's put right while a substitute stands in isn't learned as its own use" {
-  var powder = books(9_000, [(9, 5)]) + [event(9, :count, 8_955 - 90)]
-  powder.append(books(0, [(9, 0), (1, 5), (30, 15)])[1..] + [event(40, :count, 8_500)])
-  expect own_use([books(800, [(10, 80)]), powder], [[to(1, 0.125)], []], 41) == [80, 5]
+  var powder = [event(0, :count, 9_000)] + issues(1, 9, 5) + [event(9, :count, 8_955 - 90)]
+  powder.append(issues(10, 10, 5) + issues(11, 40, 15) + [event(40, :count, 8_500)])
+  expect own_use([issued_fresh(), powder], [[to(1, 0.125)], []], 41) == [80, 5]
 }
 
 test "a miscount that's made and put right while an item is out leaves its substitute's use" {
   counts = [(0, 9_000), (9, 8_955), (20, 8_900 - 300), (40, 8_800)]
   powder = counts.map(((day, quantity)) => event(day, :count, quantity))
-  expect own_use([books(800, [(10, 80)]), powder], [[to(1, 0.125)], []], 41) == [80, 5]
+  expect own_use([issued_fresh(), powder], [[to(1, 0.125)], []], 41) == [80, 5]
 }
 
 test "demand comes off a substitute with stock for the days that one large issue lasted" {
-  powder =
-    books(9_000, [(9, 5)]) + [event(9, :count, 8_937), event(10, :issue, 5), event(11, :issue, 450)]
-  expect own_use([books(800, [(10, 80)]), powder], [[to(1, 0.125)], []], 41) == [80, 7]
+  powder = [event(0, :count, 9_000)]
+    + issues(1, 9, 5)
+    + [event(9, :count, 8_937), event(10, :issue, 5), event(11, :issue, 450)]
+  expect own_use([issued_fresh(), powder], [[to(1, 0.125)], []], 41) == [80, 7]
 }

@@ -3,7 +3,9 @@ import ./amounts { Quantity }
 import ./catalog { KeepsDays, MaxPacks, Pack, PlannedRate, Ratio, Substitute }
 import ./hold { Hold }
 import ./ledger { Event }
-import ./samples { QuarterDays, Small, Step, event, events_of, hold_of, holds_of, roster_of }
+import ./samples {
+  QuarterDays, Small, Step, event, events_of, hold_of, holds_of, issues, roster_of,
+}
 import ./state { Entry }
 
 // An item's entries, substitutes and holds. Its code is its position in a list.
@@ -510,10 +512,6 @@ test "a day when standing in had emptied the shelf isn't a whole one" {
 fn powder_left(milk: [Event], powder: [Event]) -> i128 {
   items = [Stocked { events: copy milk, substitutes: [(1, 0.1)] }, Stocked { events: copy powder }]
   supplies_of(items, roster_of([(0, 1)]), 20)[1].stock
-}
-
-fn issues(first_day: Int, last_day: Int, quantity: Int) -> List<Event> {
-  List.filled_by(last_day - first_day + 1, i => event(first_day + i, :issue, quantity))
 }
 
 test "standing in goes unwritten as far as the substitute's own use does" {

@@ -1,4 +1,4 @@
-import ./samples { Step, event, events_of, hold_of, roster_of }
+import ./samples { Step, event, events_of, hold_of, issues, roster_of }
 
 fn ten_people() -> Roster { roster_of([(0, 10)]) }
 
@@ -11,12 +11,8 @@ fn stock_of(events: [Event], today: Day) -> Int {
   likely_rows(events, ten_people(), today).last()?.likely_stock() else 0
 }
 
-fn daily_issues(days: Int, quantity: Int) -> List<Event> {
-  List.filled_by(days, i => event(i + 1, :issue, quantity))
-}
-
 test "issues and losses are use, and spoilage and surpluses aren't" {
-  issued = [event(0, :count, 5_000)] + daily_issues(10, 100)
+  issued = [event(0, :count, 5_000)] + issues(1, 10, 100)
   expect use_of(issued, 11) == 10
   expect use_of(issued + [event(10, :count, 3_500)], 11) == 15
   expect use_of(issued + [event(10, :spoilage, 500), event(10, :count, 3_500)], 11) == 10
@@ -24,7 +20,7 @@ test "issues and losses are use, and spoilage and surpluses aren't" {
 }
 
 test "today's issues only raise use, but today's count can lower it" {
-  issued = [event(0, :count, 5_000)] + daily_issues(4, 100)
+  issued = [event(0, :count, 5_000)] + issues(1, 4, 100)
   expect [50, 600].map(quantity => use_of(issued + [event(5, :issue, quantity)], 5)) == [10, 20]
   counts = [event(0, :count, 5_000), event(4, :count, 4_600)]
   expect use_of(counts, 5) == 10 and use_of(counts + [event(5, :count, 4_600)], 5) == 8
@@ -32,10 +28,10 @@ test "today's issues only raise use, but today's count can lower it" {
 
 test "use stays the same however long the shelf is empty" {
   today = each(11, 50, 3_000)
-  expect use_of([event(0, :count, 1_000)] + daily_issues(10, 100), today) == 10
+  expect use_of([event(0, :count, 1_000)] + issues(1, 10, 100), today) == 10
 
   // The books still hold 500 here, until the rest is found to have spoiled or gone.
-  with_rest = [event(0, :count, 1_500)] + daily_issues(10, 100)
+  with_rest = [event(0, :count, 1_500)] + issues(1, 10, 100)
   expect use_of(with_rest + [event(10, :spoilage, 500)], today) == 10
   expect use_of(with_rest + [event(today, :count, 0)], today) >= 10
 }
@@ -56,7 +52,7 @@ test "a day when the shelf was emptied just after a count doesn't lower the usua
 }
 
 test "a shelf that losses have emptied doesn't lower use while it waits to be counted" {
-  var events = [event(0, :count, 1_000)] + daily_issues(10, 70)
+  var events = [event(0, :count, 1_000)] + issues(1, 10, 70)
   events.insert(6, event(5, :count, 500))
   expect stock_of(events, 200) == 0 and use_of(events, 200) == 10
 }
@@ -93,7 +89,7 @@ data Leg { days: Days, delivery: Delivery, ends_with_count: Bool }
 
 // Each day people want 70 that they write down and 30 that they don't, and take what there is.
 test "a station that keeps running out never learns less than people want" (legs: List<Leg>) {
-  var events = [event(0, :count, 1_000)] + daily_issues(5, 70) + [event(5, :count, 500)]
+  var events = [event(0, :count, 1_000)] + issues(1, 5, 70) + [event(5, :count, 500)]
   var shelf = 500, day = 5
   for leg in legs {
     for _ in 0..leg.days {
@@ -114,7 +110,7 @@ test "a delivery that nobody posted doesn't hide the days when the shelf was emp
   counts = [event(0, :count, 3_000), event(10, :count, 2_000)]
   expect use_of(counts + [event(100, :count, 5_000)], 101) == 10
 
-  var events = [event(0, :count, 1_000)] + daily_issues(10, 70)
+  var events = [event(0, :count, 1_000)] + issues(1, 10, 70)
   events.insert(6, event(5, :count, 500))
   expect use_of(events + [event(100, :count, 5_000)], 101) == 10
 }
@@ -181,7 +177,7 @@ type Hour = Int where 0 <= it <= 23
 test "a station that keeps putting an item on hold learns just what people want" (
   spells: List<Spell>,
 ) {
-  var events = [event(0, :count, 900_000)] + daily_issues(1, 70), holds = List<Hold>()
+  var events = [event(0, :count, 900_000)] + issues(1, 1, 70), holds = List<Hold>()
   var shelf = 899_900, day = 1
   for Spell { days, hours, is_counted, leg } in spells {
     holds.push(hold_of((day + 1) * 24 + hours[0], (day + days + 2) * 24 - hours[1]))
@@ -210,7 +206,7 @@ test "if every day has the same use, writing more down on unavailable days doesn
   usual: Tenths,
   mishaps: List<Mishap>,
 ) {
-  var events = [event(0, :count, 900_000)] + daily_issues(2, usual * 10), holds = List<Hold>()
+  var events = [event(0, :count, 900_000)] + issues(1, 2, usual * 10), holds = List<Hold>()
   var shelf = 899_800, day = 2
   events.push(event(day, :count, shelf))
   for mishap in mishaps {
@@ -239,7 +235,7 @@ test "if every day has the same use, writing more down on unavailable days doesn
 
 // README.md gives this limit.
 test "an unavailable day's loss raises use even if less was issued than usual" {
-  issued = [event(0, :count, 6_000)] + daily_issues(30, 100) + [event(30, :count, 3_000)]
+  issued = [event(0, :count, 6_000)] + issues(1, 30, 100) + [event(30, :count, 3_000)]
   expect use_of(issued, 31) == 10 and use_of(issued + [event(60, :count, 0)], 61) == 15
 }
 
@@ -257,7 +253,7 @@ test "held stock isn't supposed to go missing, but a day that's partly held is c
 
 test "what's issued during a hold can raise use, but not lower it" {
   (quantity, use) = each((10, 10), (600, 20))
-  events = [event(0, :count, 5_000)] + daily_issues(4, 100) + [event(7, :issue, quantity)]
+  events = [event(0, :count, 5_000)] + issues(1, 4, 100) + [event(7, :issue, quantity)]
   rows = likely_rows(events, ten_people(), 30, [hold_of(5 * 24, none)])
   expect rates.amount(learn(rows, 30).total(), 1) == use
 }
