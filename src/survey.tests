@@ -664,58 +664,18 @@ fn evening_count(day: Int, quantity: Int) -> Event {
 type Fate = stocked | milk_held | powder_held | both_held
 data Stint { days: Days, fate: Fate, is_counted: [Bool; 3] }
 
-// One person takes milk, or else twice as much powder, or else three times as much from tins. Each
-// item's use is either all written down or not at all, and no shelf runs out.
-test "holds never take an item's rate, or its substitutes', below the true one" (
-  stints: List<Stint>,
-  is_written: [Bool; 3],
-) {
-  var items = List.filled(3, Stocked { events: [event(0, :count, 900_000)] })
-  items[0].substitutes = [(1, 2)]
-  items[1].substitutes = [(2, 3)]
-  var stocks = List.filled(3, 900_000), day = 0
-  usual = Stint { days: 2, fate: :stocked, is_counted: [true; 3] }
-  for stint in [usual] + stints + [usual] {
-    (is_held, uses) = match stint.fate {
-      :stocked => ([false, false, false], [10, 4, 1])
-      :milk_held => ([true, false, false], [0, 24, 1])
-      :powder_held => ([false, true, false], [10, 0, 13])
-      :both_held => ([true, true, false], [0, 0, 73])
-    }
-
-    for i, edit item in items {
-      if is_held[i] {
-        item.holds.push(hold_of((day + 1) * 24, (day + 1 + stint.days) * 24))
-      }
-
-      if is_written[i] and uses[i] > 0 {
-        item.events.append(issues(day + 1, day + stint.days, uses[i]))
-      }
-
-      stocks[i] -= uses[i] * stint.days
-      if stint.is_counted[i] { item.events.push(evening_count(day + stint.days, stocks[i])) }
-    }
-
-    day += stint.days
-  }
-
-  for i, rate in rates_of(items, roster_of([(0, 1)]), day + 1) {
-    truth = [10_000_000, 4_000_000, 1_000_000][i]
-    expect rate >= truth
-
-    // Otherwise a period may span both kinds of day, and some standing in is counted twice.
-    if is_written[i] or stints.all(it => it.is_counted[i]) { expect rate < truth + 1_000 }
-  }
-}
+// Two days on which nothing is held, and which end with a count of everything.
+const usual_stint = Stint { days: 2, fate: :stocked, is_counted: [true; 3] }
 
 type Quarters = Int where 0 <= it <= 4
 
-// As above, but so many quarters of all that's taken are written down, and a substitute may have no
-// use of its own. Returns the items, what's really left of each, and the last day.
-fn partly_written(
+// One person takes milk, or else twice as much powder, or else three times as much from tins, and
+// no shelf runs out. Each item has its `own` use, and so many quarters of all that's taken from it
+// are `written` down. Returns the items, what's really left of each, and the last day.
+fn live_through_holds(
   stints: [Stint],
   own: [Int],
-  written: Quarters,
+  written: [Quarters],
 ) -> (List<Stocked>, List<Int>, Day) {
   var items = List.filled(3, Stocked { events: [event(0, :count, 900_000_000)] })
   items[0].substitutes = [(1, 2)]
@@ -735,8 +695,8 @@ fn partly_written(
         item.holds.push(hold_of((day + 1) * 24, (day + 1 + stint.days) * 24))
       } else {
         stocks[i] -= wanted * stint.days
-        if wanted * written > 0 {
-          item.events.append(issues(day + 1, day + stint.days, wanted * written / 4))
+        if wanted * written[i] > 0 {
+          item.events.append(issues(day + 1, day + stint.days, wanted * written[i] / 4))
         }
       }
 
@@ -749,14 +709,31 @@ fn partly_written(
   (items, stocks, day)
 }
 
+// Each item's use is either all written down or not at all.
+test "holds never take an item's rate, or its substitutes', below the true one" (
+  stints: List<Stint>,
+  is_written: [Bool; 3],
+) {
+  own = [10, 4, 1]
+  written: List<Quarters> = is_written.map(it => if it { 4 } else { 0 })
+  (items, _, day) = live_through_holds([usual_stint] + stints + [usual_stint], own, written)
+  for i, rate in rates_of(items, roster_of([(0, 1)]), day + 1) {
+    truth = own[i] * 1_000_000
+    expect rate >= truth
+
+    // Otherwise a period may span both kinds of day, and some standing in is counted twice.
+    if is_written[i] or stints.all(it => it.is_counted[i]) { expect rate < truth + 1_000 }
+  }
+}
+
+// A substitute may have no use of its own here.
 test "however much is written down, all that was really taken comes off likely stock" (
   stints: List<Stint>,
   uses: [Few; 2],
   written: Quarters,
 ) {
   own = [1_000, uses[0] * 400, uses[1] * 400]
-  usual = Stint { days: 2, fate: :stocked, is_counted: [true; 3] }
-  (items, stocks, day) = partly_written([usual] + stints, own, written)
+  (items, stocks, day) = live_through_holds([usual_stint] + stints, own, [written; 3])
   for i, supply in supplies_of(items, roster_of([(0, 1)]), day + 1) {
     truth = stocks[i] - own[i] * (4 - written) / 4  // Today's usual loss comes off too.
     expect supply.stock <= truth + stints.size * 10
