@@ -5,78 +5,26 @@ It then puts every item on hold for all of those days, and one of them on and of
 slow/full_quotas.sh runs it with the most entries and movements too.
 """
 import datetime
-import http.client
-import json
 import os
-import subprocess
-import time
-from concurrent.futures import ThreadPoolExecutor
+import sys
 
-ITEMS, FAMILY, WORKERS = 2000, 33, 32
+sys.dont_write_bytecode = True
+from harness import FAMILY, FIRST, ITEMS, TODAY
+from harness import call, connect, entry, family, item, movement, send_all, start, timed
+
 ENTRIES = int(os.environ.get("ENTRIES", 2000))
 MOVEMENTS = int(os.environ.get("MOVEMENTS", 200))
 DIRECT_FAMILIES = int(os.environ.get("DIRECT_FAMILIES", 1))
 HOLDS = int(os.environ.get("HOLDS", 200))
-TOKEN = "a-token-for-the-largest-test"
-FIRST = datetime.date(2000, 1, 1)
-TODAY = datetime.datetime.now(datetime.timezone.utc).date()
 DAYS = (TODAY - FIRST).days
-
-
-def start():
-    env = dict(os.environ, QUARTERMASTER_TOKENS=f"quinn:{TOKEN}")
-    with open("server.log", "a") as log:
-        started = subprocess.Popen([env["PROGRAM"]], env=env, stdout=subprocess.PIPE, stderr=log)
-    assert started.stdout.readline(), "the server didn't start"
-    return started
-
-
-def connect():
-    return http.client.HTTPConnection("127.0.0.1", int(os.environ["PORT"]), timeout=120)
-
-
-def call(connection, method, path, body=None):
-    headers = {"authorization": f"Bearer {TOKEN}", "content-type": "application/json"}
-    connection.request(method, path, json.dumps(body).encode() if body else None, headers)
-    reply = connection.getresponse()
-    text = reply.read()
-    assert reply.status < 300, (method, path, reply.status, text)
-    return text
-
-
-def send_all(count, request):
-    def work(first):
-        connection = connect()
-        for i in range(first, count, WORKERS):
-            call(connection, *request(i))
-
-    with ThreadPoolExecutor(WORKERS) as pool:
-        list(pool.map(work, range(WORKERS)))
-
-
-def timed(path, fraction=float):
-    began = time.monotonic()
-    text = call(connect(), "GET", path)
-    print(f"{path}: {len(text)} bytes in {time.monotonic() - began:.2f} s", flush=True)
-    return json.loads(text, parse_float=fraction)
 
 
 def substitutes(i):
     """Every item leads to its whole family, either directly or around a ring."""
-    first = i - i % FAMILY
-    family = range(first, min(first + FAMILY, ITEMS))
+    first = family(i)[0]
     if first < DIRECT_FAMILIES * FAMILY:
-        return [{"item": f"i{j}", "ratio": 1_000_000} for j in family if j != i]
-    return [{"item": f"i{i + 1 if i + 1 in family else first}", "ratio": 1}]
-
-
-def item(i, links):
-    return "PUT", f"/items/i{i}", {"name": "n" * 200, "unit": "kg", "substitutes": links}
-
-
-def entry(i, day, kind, quantity):
-    at = f"{FIRST + datetime.timedelta(day)}T00:00:00Z"
-    return "POST", f"/items/i{i}/entries", {"kind": kind, "quantity": quantity, "at": at}
+        return [{"item": f"i{j}", "ratio": 1_000_000} for j in family(i) if j != i]
+    return [{"item": f"i{i + 1 if i + 1 in family(i) else first}", "ratio": 1}]
 
 
 def extra_entry(n):
@@ -84,11 +32,6 @@ def extra_entry(n):
     i = 0 if n % 21 == 0 else n % ITEMS
     kind = ["count", "issue", "count", "receipt", "count", "issue", "spoilage"][n // 21 % 7]
     return entry(i, 1 + n * 7919 % (DAYS - 2), kind, 1 + n * 104_729 % 100_000_000)
-
-
-def movement(day, kind, people):
-    date = str(FIRST + datetime.timedelta(day))
-    return "POST", "/movements", {"date": date, "kind": kind, "people": people, "note": "n" * 500}
 
 
 def act(i, action, minutes):
@@ -113,44 +56,39 @@ def hold_everything():
         assert line["left_at_ship"] == line["unmet"] == 0 and line["quantity"] >= line["demand"]
 
 
-def main():
+server = start()
+try:
+    send_all(ITEMS, lambda i: item(i, []))
+    send_all(ITEMS, lambda i: item(i, substitutes(i)))
+    call(connect(), *movement(0, "arrival", 5_000))
+    send_all(MOVEMENTS - 2, lambda n: movement(n // 2, "departure" if n % 2 else "arrival", 1))
+    call(connect(), *movement(0, "arrival", 5_000))
+
+    # Most items end with nothing, so that their demand has to search the whole family.
+    send_all(ITEMS, lambda i: entry(i, 0, "count", 100_000_000 if i % 2 == 0 else 0))
+    send_all(ITEMS, lambda i: entry(i, DAYS, "count", 50_000_000 if i % FAMILY == 32 else 0))
+    send_all(ENTRIES, extra_entry)
+    call(connect(), "PUT", "/ship", {"date": str(TODAY + datetime.timedelta(1096))})
+
+    server.kill()
+    server.wait()
     server = start()
-    try:
-        send_all(ITEMS, lambda i: item(i, []))
-        send_all(ITEMS, lambda i: item(i, substitutes(i)))
-        call(connect(), *movement(0, "arrival", 5_000))
-        send_all(MOVEMENTS - 2, lambda n: movement(n // 2, "departure" if n % 2 else "arrival", 1))
-        call(connect(), *movement(0, "arrival", 5_000))
 
-        # Most items end with nothing, so that their demand has to search the whole family.
-        send_all(ITEMS, lambda i: entry(i, 0, "count", 100_000_000 if i % 2 == 0 else 0))
-        send_all(ITEMS, lambda i: entry(i, DAYS, "count", 50_000_000 if i % FAMILY == 32 else 0))
-        send_all(ENTRIES, extra_entry)
-        call(connect(), "PUT", "/ship", {"date": str(TODAY + datetime.timedelta(1096))})
+    assert len(timed("/items")["items"]) == ITEMS
+    assert len(timed("/movements")["movements"]) == MOVEMENTS
+    assert len(timed("/items/i0/days")["days"]) > DAYS
+    assert len(timed("/items/i32/days")["days"]) > DAYS
+    assert timed("/items/i0/entries?limit=1000")["entries"]
+    assert timed("/items/i0/periods")["periods"][0]["opening"] == 100_000_000
+    report = timed("/report")
+    assert len(report["items"]) == ITEMS
+    assert any(shortage["brought_on_by"] for shortage in report["shortages"])
+    order = timed(f"/order?until={TODAY + datetime.timedelta(2 * 1096)}")
+    for ordered, reported in zip(order["items"], report["items"], strict=True):
+        assert ordered["left_at_ship"] == reported["left_at_ship"] and ordered["unmet"] == 0
+    hold_everything()
 
-        server.kill()
-        server.wait()
-        server = start()
-
-        assert len(timed("/items")["items"]) == ITEMS
-        assert len(timed("/movements")["movements"]) == MOVEMENTS
-        assert len(timed("/items/i0/days")["days"]) > DAYS
-        assert len(timed("/items/i32/days")["days"]) > DAYS
-        assert timed("/items/i0/entries?limit=1000")["entries"]
-        assert timed("/items/i0/periods")["periods"][0]["opening"] == 100_000_000
-        report = timed("/report")
-        assert len(report["items"]) == ITEMS
-        assert any(shortage["brought_on_by"] for shortage in report["shortages"])
-        order = timed(f"/order?until={TODAY + datetime.timedelta(2 * 1096)}")
-        for ordered, reported in zip(order["items"], report["items"], strict=True):
-            assert ordered["left_at_ship"] == reported["left_at_ship"] and ordered["unmet"] == 0
-        hold_everything()
-
-        server.terminate()
-        assert server.wait(30) == 0, "the server didn't stop cleanly"
-    finally:
-        server.kill()
-
-
-if __name__ == "__main__":
-    main()
+    server.terminate()
+    assert server.wait(30) == 0, "the server didn't stop cleanly"
+finally:
+    server.kill()

@@ -8,15 +8,10 @@ import sys
 from decimal import Decimal
 
 sys.dont_write_bytecode = True
-from largest import FAMILY, ITEMS, TODAY
-from largest import call, connect, item, movement, send_all, start, timed
+from harness import FAMILY, ITEMS, TODAY
+from harness import call, connect, family, item, movement, send_all, start, timed
 
 DAYS, PEOPLE, RATE, RATIO = 1096, 10_000, 1_000_000, 1_000_000
-
-
-def family(i):
-    first = i - i % FAMILY
-    return range(first, min(first + FAMILY, ITEMS))
 
 
 def planned(i):

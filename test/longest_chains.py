@@ -7,8 +7,8 @@ import datetime
 import sys
 
 sys.dont_write_bytecode = True
-from largest import FAMILY, ITEMS, TODAY
-from largest import call, connect, entry, item, movement, send_all, start, timed
+from harness import FAMILY, ITEMS, TODAY
+from harness import call, connect, entry, item, movement, send_all, start, timed
 
 
 def next_link(i):

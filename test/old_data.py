@@ -7,7 +7,7 @@ import sys
 import tarfile
 
 sys.dont_write_bytecode = True
-from largest import TODAY, call, connect, start, timed
+from harness import TODAY, call, connect, start, timed
 
 
 def held():
