@@ -19,3 +19,11 @@ pub fn today() -> Day { day_of(Clock.now()) }
 
 // Whether something may be posted as having happened at this time.
 pub fn is_past(at: Moment, now: Moment) -> Bool { at <= now and time.date(at).year >= first_year }
+
+// The most days that are projected at once. It's three years, so that two ships can be missed.
+pub const horizon_days = 1_096
+
+// Whether a projection that starts on the day `from` may run until this date.
+pub fn is_within_horizon(end: time.Date, from: Day) -> Bool {
+  from < end.day_number() <= from + horizon_days
+}

@@ -14,6 +14,7 @@ import ./items
 import ./movements
 import ./order
 import ./report
+import ./ship
 import ./state { database }
 
 fn add_routes(edit router: http.Router<Text>) {
@@ -21,6 +22,7 @@ fn add_routes(edit router: http.Router<Text>) {
   entries.add_routes(edit router)
   movements.add_routes(edit router)
   books.add_routes(edit router)
+  ship.add_routes(edit router)
   report.add_routes(edit router)
   order.add_routes(edit router)
   router.health("/healthz", () => true)

@@ -5,11 +5,12 @@ import time { Date }
 import server/http { Request, SignedIn }
 import server/verbs { Verbs }
 import ./amounts { figure, rate_figure, whole_figure }
-import ./calendar { Day, date_of }
+import ./calendar { Day, date_of, horizon_days, is_within_horizon }
 import ./doubts { Doubt }
+import ./forecast { Forecast, Passed }
 import ./ordering { Orderable, Ordered }
-import ./report { Forecast, Passed, max_days_ahead }
 import ./shelf { Amount }
+import ./ship { next_ship }
 import ./state { database, State }
 import ./survey { Surveyed }
 
@@ -54,9 +55,9 @@ data Dates is http.Query { until: Date, ship: Date? = none }
 fn show_order(_: SignedIn<Text>, request: Request, dates: Dates) -> Order {
   today = calendar.today()
   database.read(request, state => {
-    ship = report.next_ship(state, today, dates.ship)
-    if not report.is_ahead(dates.until, ship.day_number()) {
-      fail error.bad_request("`until` must be 1 to {max_days_ahead} days after the ship.")
+    ship = next_ship(state, today, dates.ship)
+    if not is_within_horizon(dates.until, from: ship.day_number()) {
+      fail error.bad_request("`until` must be 1 to {horizon_days} days after the ship.")
     }
 
     order(state, today, ship, dates.until)
@@ -70,7 +71,7 @@ fn order(state: State, today: Day, ship: Date, until: Date) -> Order {
     if state.held_since(it.item) is not none { it.left_at_ship == figure(0) }
   }
 
-  Forecast { items, outlooks, .. } = report.forecast(state, today, ship)
+  Forecast { items, outlooks, .. } = Forecast.of(state, today, ship)
   first_day = ship.day_number()
   people = state.roster().people_from(first_day, until.day_number())
   at_ship = List.filled_by(items.size, i => orderable(items[i], outlooks[i].shelf.left, first_day))
@@ -79,7 +80,7 @@ fn order(state: State, today: Day, ship: Date, until: Date) -> Order {
     ship,
     until,
     person_days: people.sum(count => Int(count)),
-    no_known_use: report.no_known_use(items),
+    no_known_use: forecast.no_known_use(items),
     items: List.filled_by(items.size, i => line(items[i], at_ship[i], ordered[i], items)),
   }
 }
@@ -108,7 +109,7 @@ fn line(surveyed: Surveyed, at_ship: Orderable, ordered: Ordered, items: [Survey
     used_as_substitute: figure(ordered.lent),
     expired: figure(ordered.expired),
     left_at_end: figure(ordered.left),
-    passes_to: ordered.transfers.map(it => report.passed(it, items)),
+    passes_to: ordered.transfers.map(it => forecast.passed(it, items)),
     unmet: figure(ordered.unmet),
     unmet_from: ordered.unmet_from.map(date_of),
   }
