@@ -23,7 +23,7 @@ pub data Row {
   is_loss_measured: Bool = false,  // It lies between two counts, and the shelf can't have emptied.
   lowest: Int = 0,                 // the least that the books held, before the day's first count
 
-  // usage.stet fills these in.
+  // likely.stet fills these in.
   likely_missing: Size = 0,  // how much of `closing` has probably gone, where no count shows it
   miscounted: Size = 0,      // how much of `found` is taken for an error in counting
 }
@@ -88,6 +88,11 @@ pub fn rows(posted: [Event], roster: Roster, today: Day, holds: [Hold] = []) -> 
   mark_empty_days(edit table[uncounted[0].day - first.day..], uncounted)
   carry_stock(edit table, first.quantity)
   table
+}
+
+// The rows of the days after a period's opening count, through the day of its closing one.
+pub fn span(period: Period, events: [Event]) -> (Int, Int) {
+  (events[period.start].day - events[0].day + 1, events[period.end].day - events[0].day + 1)
 }
 
 // Returns a row for each day, with only what was posted on it.

@@ -4,7 +4,6 @@ import ./hold { Hold }
 import ./ledger { Event, Period }
 import ./rates { Rate }
 import ./stand_ins { History }
-import ./usage
 
 pub type Doubt = no_whole_day | loss_unmeasured | large_surplus | spoilage | used_on_hold
 
@@ -49,6 +48,6 @@ fn first_held_from(holds: [Hold], from: Moment) -> Moment? {
 }
 
 fn is_measured(period: Period, events: [Event], rows: [Row]) -> Bool {
-  (start, end) = usage.span(period, events)
+  (start, end) = daily.span(period, events)
   start < end and rows[start..end].all(row => not row.is_short)
 }

@@ -25,6 +25,8 @@ pub fn roster_of(changes: [(Int, Int)]) -> Roster {
   Roster.of(changes.map(((day, people)) => Change { day, people })) else panic("a bad sample")
 }
 
+pub fn ten_people() -> Roster { roster_of([(0, 10)]) }
+
 pub type Small = Int where 0 <= it <= 30
 pub type Gap = Int where 0 <= it <= 3
 pub data Step { days_later: Gap, kind: Kind, quantity: Small }

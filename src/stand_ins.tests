@@ -1,4 +1,5 @@
 import ./ledger { Event }
+import ./likely { likely_rows }
 import ./samples { Step, event, events_of, issues, roster_of }
 
 // Fresh milk that goes at 80 a day, and is out after day 10. All of that is written down.
@@ -17,7 +18,7 @@ fn issued_powder(later: Int) -> List<Event> {
 // Returns each item's own use, in thousandths a day, at a station of one.
 fn own_use(items: [List<Event>], fallbacks: [List<Fallback>], today: Day) -> List<Int> {
   roster = roster_of([(0, 1)])
-  tables = items.map(events => usage.likely_rows(events, roster, today))
+  tables = items.map(events => likely_rows(events, roster, today))
   histories = tables.map(rows => History.of(rows, today))
   own = own_uses(histories, fallbacks, roster, today, item => copy tables[item])
   own.map(it => Int(rates.amount(it.rate, 1)))
@@ -111,9 +112,7 @@ test "an item that ends every day with stock takes nothing off its substitute" (
 
   items = [fresh, [event(0, :count, 500)] + events_of(powder_steps)]
   today = fresh[fresh.size - 1].day + 1
-  if usage.likely_rows(fresh, roster_of([(0, 1)]), today).any(row => row.likely_stock() == 0) {
-    return
-  }
+  if likely_rows(fresh, roster_of([(0, 1)]), today).any(row => row.likely_stock() == 0) { return }
 
   expect own_use(items, [[to(1, 1)], []], today) == own_use(items, [[], []], today)
 }

@@ -5,6 +5,7 @@ import ./daily { Row }
 import ./doubts { Doubt }
 import ./hold { Hold }
 import ./ledger { Event }
+import ./likely { likely_rows }
 import ./projection { Fallback, Supply }
 import ./roster { Roster }
 import ./shelf { Amount }
@@ -55,7 +56,7 @@ fn Books.of(events: [Event], holds: [Hold], rows: [Row]) -> Books {
 
 // An item's days as its own entries and holds have them, before any standing in.
 fn own_rows(state: State, code: Str, roster: Roster, today: Day) -> List<Row> {
-  usage.likely_rows(state.events(code), roster, today, state.holds_of(code))
+  likely_rows(state.events(code), roster, today, state.holds_of(code))
 }
 
 spec fn Surveyed.leads_to(self, item: Int) -> Bool { @supply.fallbacks.any(it => it.item == item) }
@@ -108,7 +109,7 @@ pub fn survey(
 
     events = state.events(code)
     holds = state.holds_of(code)
-    rows = usage.likely_rows(events, roster, today, holds)
+    rows = likely_rows(events, roster, today, holds)
     history = History.of(rows, today)
     books.push(Books.of(events, holds, rows))
     supplies.push(Supply {

@@ -172,7 +172,7 @@ test "a station that runs out from the start never learns less than its entries 
   if appetites.any(it => it.total() == 0) { return }
   (shelves, roster) = live_through(legs, appetites)
   today = legs.sum(leg => Int(leg.days)) + 1
-  tables = shelves.map(shelf => usage.likely_rows(shelf.events, roster, today))
+  tables = shelves.map(shelf => likely_rows(shelf.events, roster, today))
   for i, shelf in shelves { expect shelf.empty_days.all(day => tables[i][day].is_short) }
 
   milk = Stocked { events: shelves[0].events, substitutes: [(1, 2)] }

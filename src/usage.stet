@@ -1,10 +1,7 @@
 // What an item's daily books say about how fast it goes.
 import ./calendar { Day }
 import ./daily { Row }
-import ./hold { Hold }
-import ./ledger { Event, Period }
 import ./rates { Observation, Rate }
-import ./roster { Roster }
 
 // Issues are known as they happen, and losses only at the next count, so each has its own rate.
 // Spoilage isn't use.
@@ -86,7 +83,8 @@ fn usual_issues(rows: [Row], loss_rate: Rate, today: Day) -> Rate {
   rates.estimate(rows.map(row => issues_on(row, loss_rate, today)))
 }
 
-fn usual_loss(rows: [Row], spare: Size = 0) -> Rate {
+// The rate at which stock goes missing. `spare` is more miscounted stock to take off the losses.
+pub fn usual_loss(rows: [Row], spare: Size = 0) -> Rate {
   miscounted = rows.sum(row => i128(miscounted_on(row)))
   rates.estimate(rows.map(row => loss_on(row)), returned: miscounted + spare)
 }
@@ -126,82 +124,4 @@ proof fn issues_can_replace_losses(usage: Usage, lost: Rate, rows: [Row], today:
     rates.excess(issues_on(row, lost, today), usage.issued + usage.lost - lost)
       <= rates.excess(issues_on(row, usage.lost, today), usage.issued)
   }
-}
-
-// Returns the daily rows, supposing that stock has gone missing at its usual rate wherever no
-// count shows what went. So a shelf that has probably emptied is short before anyone has counted
-// it.
-pub fn likely_rows(events: [Event], roster: Roster, today: Day, holds: [Hold] = []) -> List<Row> {
-  claim daily.is_spread(
-    result,
-    ledger.periods(ledger.opened(copy events)),
-    ledger.opened(copy events),
-  )
-  claim daily.is_carried_forward(result)
-
-  var rows = daily.rows(events, roster, today, holds)
-  if rows.is_empty() { return rows }
-
-  opened = ledger.opened(copy events)
-  surpluses = ledger.periods(opened).filter(it => it.unexplained < 0)
-  doubt_surpluses(edit rows, surpluses, opened)
-  mark_miscounts(edit rows, surpluses, opened)
-  last_count = rows.find_last_where(row => row.has_count) else 0
-  loss_rate = usual_loss(rows)
-  _ = suppose_losses(edit rows[last_count + 1..], loss_rate)
-  rows
-}
-
-// The rows of the days after a period's opening count, through the day of its closing one.
-pub fn span(period: Period, events: [Event]) -> (Int, Int) {
-  (events[period.start].day - events[0].day + 1, events[period.end].day - events[0].day + 1)
-}
-
-// A surplus may be a delivery that nobody posted, which could have refilled an empty shelf. So its
-// period only shows that nothing was lost if the shelf would have outlasted the other periods'
-// loss.
-fn doubt_surpluses(edit rows: [Row], surpluses: [Period], events: [Event]) {
-  spans = surpluses.map(period => span(period, events))
-  if spans.is_empty() { return }
-  for (start, end) in spans { set_measured(edit rows[start..end], false) }
-  loss_rate = usual_loss(rows)
-  for (start, end) in spans {
-    has_lasted = suppose_losses(edit rows[start..end], loss_rate)
-    set_measured(edit rows[start..end], has_lasted)
-  }
-}
-
-// Takes each small surplus for a miscount, if the item was available all through its period.
-fn mark_miscounts(edit rows: [Row], surpluses: [Period], events: [Event]) {
-  for period in surpluses {
-    (start, end) = span(period, events)
-    if period.has_small_surplus() and rows[start..end].all(row => not row.is_short) {
-      rows[end - 1].miscounted += -period.unexplained
-    }
-  }
-}
-
-fn set_measured(edit rows: [Row], is_measured: Bool) {
-  for edit row in rows {
-    row.is_loss_counted = is_measured
-    row.is_loss_measured = is_measured
-  }
-}
-
-// Has stock go missing on the days after a count, and returns whether the shelf lasts through them.
-fn suppose_losses(edit rows: [Row], loss_rate: Rate) -> Bool {
-  // This is in billionths, so that days with an empty shelf leave no rounding for later ones.
-  var missing: i128 = 0, has_lasted = true
-  for edit row in rows {
-    if not row.is_held_all_day { missing += loss_rate * row.people }
-    if row.lowest <= missing / rates.per_thousandth {
-      row.is_short = true
-      has_lasted = false
-    }
-
-    missing = min(missing, i128(max(row.closing, 0)) * rates.per_thousandth)
-    if not row.has_count { row.likely_missing = Int(missing / rates.per_thousandth) }
-  }
-
-  has_lasted
 }
