@@ -77,7 +77,7 @@ data DayView is Json {
 
 fn day_view(row: Row) -> DayView {
   claim result.date.day_number() == row.day and result.unexplained.units == row.lost - row.found
-  claim result.available == not row.is_short
+  claim result.available == not row.is_unavailable
 
   DayView {
     date: calendar.date_of(row.day),
@@ -87,7 +87,7 @@ fn day_view(row: Row) -> DayView {
     spoilage: Total.units(row.spoilage),
     unexplained: Total.units(row.lost - row.found),
     closing: Total.units(row.closing),
-    available: not row.is_short,
+    available: not row.is_unavailable,
   }
 }
 

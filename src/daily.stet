@@ -6,24 +6,35 @@ import ./ledger { Event, Period }
 import ./roster { People, Roster }
 import ./spread { Slot }
 
+// What the counts say of a day's loss:
+// - `unknown`: no count shows what went, so the item's usual loss has to be supposed.
+// - `lower_bound`: a count has found its period's loss, but people may have wanted more than the
+//   day's share of it, as when the shelf may have emptied in that period.
+// - `measured`: it lies between two counts, and the shelf can't have emptied between them.
+pub type LossStatus = unknown | lower_bound | measured
+
 pub data Row {
   day: Day,
   people: People,
+
+  // The entries and holds settle these.
   receipts: Size = 0,
   issues: Size = 0,
   spoilage: Size = 0,
   lost: Size = 0,    // this day's share of unexplained losses
   found: Size = 0,   // the surplus at this day's counts
   closing: Int = 0,  // negative if more was issued than the books held
+  lowest: Int = 0,   // the least that the books held, before the day's first count
   has_count: Bool = false,
-  held_since: Moment? = none,  // when the first hold that it had began
-  is_held_all_day: Bool = false,
-  is_short: Bool = false,          // At some moment the shelf may have been empty, or was on hold.
-  is_loss_counted: Bool = false,   // A count has shown its period's loss, so none is supposed.
-  is_loss_measured: Bool = false,  // It lies between two counts, and the shelf can't have emptied.
-  lowest: Int = 0,                 // the least that the books held, before the day's first count
+  held_since: Moment? = none,     // when the first hold that it had began
+  is_held_all_day: Bool = false,  // by one hold, and not by two that meet
 
-  // likely.stet fills these in.
+  // This module sets these from the books alone, and likely.stet revises both by the item's usual
+  // loss. Standing in may make more days unavailable after that.
+  is_unavailable: Bool = false,  // At some moment the shelf may have been empty, or was on hold.
+  loss_status: LossStatus = :unknown,
+
+  // Only likely.stet sets these.
   likely_missing: Size = 0,  // how much of `closing` has probably gone, where no count shows it
   miscounted: Size = 0,      // how much of `found` is taken for an error in counting
 }
@@ -107,7 +118,7 @@ fn posted_rows(events: [Event], roster: Roster, last_day: Day) -> List<Row> {
   })
 
   for event in events { table[event.day - first_day].post(event) }
-  table[0].is_short = true  // Nothing is known of the hours before the first event.
+  table[0].is_unavailable = true  // Nothing is known of the hours before the first event.
   table
 }
 
@@ -123,7 +134,7 @@ fn mark_held_days(edit table: [Row], holds: [Hold]) {
       (start, end) = (max(hold.since, midnight), min(until, midnight + 24h))
       if start >= end { continue }
       edit row = table[day - first_day]
-      row.is_short = true
+      row.is_unavailable = true
       row.held_since = row.held_since else hold.since
       if end - start == 24h { row.is_held_all_day = true }
     }
@@ -237,8 +248,8 @@ fn settle(edit table: [Row], events: [Event], period: Period, counted_at: Moment
   table[table.size - 1].found += max(-period.unexplained, 0)
 }
 
-// Marks which of a period's days may have been short, and returns the room that each has for its
-// loss.
+// Marks which of a period's days were unavailable and how well their loss is known. Returns the
+// room that each has for that loss.
 fn mark_counted_days(
   edit table: [Row],
   events: [Event],
@@ -259,9 +270,8 @@ fn mark_counted_days(
   for at in reverse 0..table.size {
     room = max(min(book[at].closing, later_lowest), 0)
     later_lowest = min(later_lowest, book[at].lowest)
-    is_short = book[at].lowest <= room
-    if is_short { table[at].is_short = true }
-    if at > 0 or table.size == 1 { table[at].is_loss_counted = true }
+    may_be_empty = book[at].lowest <= room
+    if may_be_empty { table[at].is_unavailable = true }
 
     // The first count's day belongs to the period before, so that no day is weighed twice.
     if at > 0 {
@@ -270,11 +280,17 @@ fn mark_counted_days(
       // A share for a day on hold would thin the loss on the others, and so lower the rate.
       was_held = table[at].held_since is some(since) and since < counted_at
       slots[at] = Slot { people: if was_held { 0 } else { table[at].people }, room }
-      if is_short { may_have_emptied = true }
+      if may_be_empty { may_have_emptied = true }
     }
   }
 
-  for at in 1..table.size { table[at].is_loss_measured = not may_have_emptied }
+  for at in 1..table.size {
+    table[at].loss_status = if may_have_emptied { :lower_bound } else { :measured }
+  }
+
+  // A period within one day puts its loss on that day. The period before has already given the day
+  // a status, unless it's the item's first.
+  if table.size == 1 and table[0].loss_status is :unknown { table[0].loss_status = :lower_bound }
   slots
 }
 
@@ -284,6 +300,6 @@ fn mark_empty_days(edit table: [Row], events: [Event]) {
 
   for at, level in levels(events, table.size) {
     if at > 0 { table[at].lowest = level.lowest }
-    if level.lowest <= 0 { table[at].is_short = true }
+    if level.lowest <= 0 { table[at].is_unavailable = true }
   }
 }

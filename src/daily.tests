@@ -1,7 +1,7 @@
 import ./samples { QuarterDays, Step, event, events_of, hold_of, holds_of, roster_of }
 
-fn short_days(table: [Row]) -> List<Int> {
-  table.filter(row => row.is_short).map(row => Int(row.day))
+fn unavailable_days(table: [Row]) -> List<Int> {
+  table.filter(row => row.is_unavailable).map(row => Int(row.day))
 }
 
 test "a loss is spread by people, and a surplus stays on the day of its count" {
@@ -9,7 +9,15 @@ test "a loss is spread by people, and a surplus stays on the day of its count" {
   table = rows(events, roster_of([(0, 1), (3, 1)]), 6)
   expect table.map(row => row.lost) == [0, 10, 10, 20, 0, 0, 0]
   expect table.map(row => row.closing) == [100, 90, 80, 60, 60, 70, 70]
-  expect table.map(row => row.is_loss_measured) == [false, true, true, true, true, true, false]
+  expect table.map(row => row.loss_status is :measured)
+    == [false, true, true, true, true, true, false]
+}
+
+test "a recount on the same day bounds the first day's loss, and leaves a later day's measured" {
+  counts = [(0, 100), (0, 90), (1, 80), (1, 70), (2, 0)]
+  table =
+    rows(counts.map(((day, quantity)) => event(day, :count, quantity)), roster_of([(0, 1)]), 3)
+  expect table.map(row => row.loss_status) == [:lower_bound, :measured, :lower_bound, :unknown]
 }
 
 test "no loss is put on days when the shelf was empty" {
@@ -21,13 +29,14 @@ test "no loss is put on days when the shelf was empty" {
   ]
   table = rows(events, roster_of([(0, 1)]), 7)
   expect table.map(row => row.lost) == [0, 0, 0, 0, 0, 10, 10, 10]
-  expect short_days(table) == [0, 2, 3, 4, 5]
+  expect unavailable_days(table) == [0, 2, 3, 4, 5]
 }
 
 test "a count of nothing casts doubt on the days since the last issue" {
   events = [event(0, :count, 50), event(3, :issue, 10)]
-  expect short_days(rows(events, roster_of([(0, 1)]), 5)) == [0]
-  expect short_days(rows(events + [event(5, :count, 0)], roster_of([(0, 1)]), 5)) == [0, 3, 4, 5]
+  expect unavailable_days(rows(events, roster_of([(0, 1)]), 5)) == [0]
+  expect unavailable_days(rows(events + [event(5, :count, 0)], roster_of([(0, 1)]), 5))
+    == [0, 3, 4, 5]
 }
 
 test "an event after today, as when the clock is set back, still gets its row" {
@@ -61,7 +70,7 @@ test "the days agree with every count, and carry each loss exactly" (steps: List
   losses = ledger.periods(ledger.opened(events)).sum(period => max(period.unexplained, 0))
   expect table.sum(row => row.lost) == losses
   for row in table {
-    if row.closing <= 0 { expect row.is_short }
+    if row.closing <= 0 { expect row.is_unavailable }
     if plain_stock(events, row.day) >= 0 { expect row.closing >= 0 }
   }
 }
@@ -79,7 +88,7 @@ fn most_missing(events: [Event], books: [Int], at: Size) -> Int {
   max(min(loss, books[at..end].min() else loss), 0)
 }
 
-test "a day is short just if the shelf may have been empty, and no loss comes too early" (
+test "a day is unavailable just if the shelf may have been empty, and no loss comes too early" (
   steps: List<Step>,
 ) {
   events = [event(0, :count, 20)] + events_of(steps)
@@ -94,12 +103,12 @@ test "a day is short just if the shelf may have been empty, and no loss comes to
       if books[at] <= most_missing(events, books, at) { may_be_empty = true }
     }
 
-    expect row.is_short == may_be_empty
+    expect row.is_unavailable == may_be_empty
     expect 0 <= books[last] - row.closing <= most_missing(events, books, last)
   }
 }
 
-test "a day is short just if it has a moment on hold, or would be without holds" (
+test "a day is unavailable just if it has a moment on hold, or would be without holds" (
   steps: List<Step>,
   waits: List<QuarterDays>,
 ) {
@@ -110,7 +119,7 @@ test "a day is short just if it has a moment on hold, or would be without holds"
   for at, row in table {
     quarters = List.filled_by(4, i => Moment.from_seconds((row.day * 4 + i) * 21_600))
     counts = holds.map(hold => quarters.count(it => hold.since <= it and not hold.is_over_by(it)))
-    expect row.is_short == (plain[at].is_short or counts.sum() > 0)
+    expect row.is_unavailable == (plain[at].is_unavailable or counts.sum() > 0)
     expect row.is_held_all_day == counts.has(4)
     if row.has_count { expect row.closing == plain[at].closing }
   }

@@ -49,5 +49,5 @@ fn first_held_from(holds: [Hold], from: Moment) -> Moment? {
 
 fn is_measured(period: Period, events: [Event], rows: [Row]) -> Bool {
   (start, end) = daily.span(period, events)
-  start < end and rows[start..end].all(row => not row.is_short)
+  start < end and rows[start..end].all(row => not row.is_unavailable)
 }

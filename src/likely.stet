@@ -1,6 +1,6 @@
 // What has probably happened on an item's shelf where no count shows it, going by its usual loss.
 import ./calendar { Day }
-import ./daily { Row, span }
+import ./daily { LossStatus, Row, span }
 import ./hold { Hold }
 import ./ledger { Event, Period }
 import ./rates { Rate }
@@ -8,8 +8,8 @@ import ./roster { Roster }
 import ./usage { usual_loss }
 
 // Returns the daily rows, supposing that stock has gone missing at its usual rate wherever no
-// count shows what went. So a shelf that has probably emptied is short before anyone has counted
-// it.
+// count shows what went. So a shelf that has probably emptied is unavailable before anyone has
+// counted it.
 pub fn likely_rows(events: [Event], roster: Roster, today: Day, holds: [Hold] = []) -> List<Row> {
   claim daily.is_spread(
     result,
@@ -37,11 +37,11 @@ pub fn likely_rows(events: [Event], roster: Roster, today: Day, holds: [Hold] = 
 fn suppose_hidden_losses(edit rows: [Row], surpluses: [Period], events: [Event]) {
   spans = surpluses.map(period => span(period, events))
   if spans.is_empty() { return }
-  for (start, end) in spans { set_measured(edit rows[start..end], false) }
+  for (start, end) in spans { set_loss_status(edit rows[start..end], :unknown) }
   loss_rate = usual_loss(rows)
   for (start, end) in spans {
     has_lasted = suppose_losses(edit rows[start..end], loss_rate)
-    set_measured(edit rows[start..end], has_lasted)
+    if has_lasted { set_loss_status(edit rows[start..end], :measured) }
   }
 }
 
@@ -49,17 +49,14 @@ fn suppose_hidden_losses(edit rows: [Row], surpluses: [Period], events: [Event])
 fn mark_miscounts(edit rows: [Row], surpluses: [Period], events: [Event]) {
   for period in surpluses {
     (start, end) = span(period, events)
-    if period.has_small_surplus() and rows[start..end].all(row => not row.is_short) {
+    if period.has_small_surplus() and rows[start..end].all(row => not row.is_unavailable) {
       rows[end - 1].miscounted += -period.unexplained
     }
   }
 }
 
-fn set_measured(edit rows: [Row], is_measured: Bool) {
-  for edit row in rows {
-    row.is_loss_counted = is_measured
-    row.is_loss_measured = is_measured
-  }
+fn set_loss_status(edit rows: [Row], status: LossStatus) {
+  for edit row in rows { row.loss_status = status }
 }
 
 // Has stock go missing on the days after a count, and returns whether the shelf lasts through them.
@@ -69,7 +66,7 @@ fn suppose_losses(edit rows: [Row], loss_rate: Rate) -> Bool {
   for edit row in rows {
     if not row.is_held_all_day { missing += loss_rate * row.people }
     if row.lowest <= missing / rates.per_thousandth {
-      row.is_short = true
+      row.is_unavailable = true
       has_lasted = false
     }
 

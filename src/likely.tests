@@ -8,7 +8,7 @@ pub fn stock_of(events: [Event], today: Day) -> Int {
 test "a delivery doesn't hide that losses had emptied the shelf earlier that day" {
   counts = [event(0, :count, 1_000), event(5, :count, 500)]
   rows = likely_rows(counts + [event(9, :issue, 150), event(9, :receipt, 900)], ten_people(), 10)
-  expect rows[6..].map(row => row.is_short) == [false, false, false, true, false]
+  expect rows[6..].map(row => row.is_unavailable) == [false, false, false, true, false]
 }
 
 test "days with an empty shelf leave no rounding to be charged to the next delivery" {

@@ -35,7 +35,7 @@ pub fn History.of(rows: [Row], today: Day) -> History {
   claim result.observed == usage.learn(rows, today)
   claim every day: Int {
     at = day - (rows.first()?.day else today)
-    result.was_short(day) == (0 <= at < rows.size and rows[at].is_short)
+    result.was_short(day) == (0 <= at < rows.size and rows[at].is_unavailable)
   }
 
   var basis = Basis {}
@@ -88,7 +88,7 @@ pub fn History.revise(
 // Returns the item's own rows, on which the days that standing in had emptied it are short too.
 pub fn History.marked(self, take rows: List<Row>) -> List<Row> {
   for at, edit row in rows {
-    if @days[at] is :short | :held | :out { row.is_short = true }
+    if @days[at] is :short | :held | :out { row.is_unavailable = true }
   }
 
   rows
@@ -133,8 +133,8 @@ pub fn History.had_some(self, day: Day) -> Bool {
 }
 
 fn presence(row: Row) -> Presence {
-  if not row.is_short {
-    return if row.is_loss_measured { :measured } else { :stocked }
+  if not row.is_unavailable {
+    return if row.loss_status is :measured { :measured } else { :stocked }
   }
 
   if row.issues + row.lost > 0 { return :short }

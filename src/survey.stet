@@ -165,7 +165,7 @@ pub fn survey(
   surveyed
 }
 
-// Returns an item's daily rows, with the same days short as in a survey.
+// Returns an item's daily rows, with the same days unavailable as in a survey.
 pub fn rows_of(state: State, code: Str, roster: Roster, today: Day) -> List<Row> {
   claim daily.is_spread(
     result,

@@ -173,13 +173,16 @@ test "a station that runs out from the start never learns less than its entries 
   (shelves, roster) = live_through(legs, appetites)
   today = legs.sum(leg => Int(leg.days)) + 1
   tables = shelves.map(shelf => likely_rows(shelf.events, roster, today))
-  for i, shelf in shelves { expect shelf.empty_days.all(day => tables[i][day].is_short) }
+  for i, shelf in shelves {
+    expect shelf.empty_days.all(day => tables[i][day].is_unavailable)
+  }
 
   milk = Stocked { events: shelves[0].events, substitutes: [(1, 2)] }
   learned = rates_of([milk, Stocked { events: shelves[1].events }], roster, today)
   days = List.filled_by(today - 1, i => i + 1)
   expect learned[0] >= shelves[0].evident_rate(days)
-  expect learned[1] >= shelves[1].evident_rate(days.filter(day => not tables[0][day].is_short))
+  expect learned[1]
+    >= shelves[1].evident_rate(days.filter(day => not tables[0][day].is_unavailable))
 
   // Lost dregs make the milk look more wanted than it is, so that much more of the powder's use
   // looks like standing in. The projection passes it back.
@@ -368,7 +371,7 @@ fn drawn_station(drawn: [Drawn]) -> (List<Stocked>, Day) {
   (items, items.map(it => it.events[it.events.size - 1].day).max() else 0)
 }
 
-test "an item's days are those that the report learns from, and are short if it has no stock" (
+test "an item's days are those that the report learns from, and end unavailable with no stock" (
   drawn: [Drawn; 4],
   wait: Pause,
 ) {
@@ -377,7 +380,7 @@ test "an item's days are those that the report learns from, and are short if it 
   for it in survey(state, roster, today) {
     rows = rows_of(state, it.code, roster, today)
     expect usage.learn(rows, today) == it.history.observed
-    if it.supply.stock == 0 { expect rows[rows.size - 1].is_short }
+    if it.supply.stock == 0 { expect rows[rows.size - 1].is_unavailable }
   }
 }
 
@@ -394,7 +397,7 @@ test "a substitute starts from its own books if nothing was unavailable since it
     counted = item.events.last_where(it => it.kind is :count)?.day else 0
     var is_wanted = false
     for other, supply in supplies {
-      was_unavailable = tables[other].any(row => row.is_short and row.day > counted)
+      was_unavailable = tables[other].any(row => row.is_unavailable and row.day > counted)
       if was_unavailable and supply.fallbacks.any(it => it.item == i) { is_wanted = true }
     }
 
@@ -460,7 +463,7 @@ fn Stocked.is_held_at(self, at: Moment) -> Bool {
 fn plain_doubts(item: Stocked, rows: [Row], rate: i128, today: Day) -> List<Doubt> {
   events = ledger.opened(copy item.events)
   var was_used_on_hold = events.any(it => it.kind is :issue and item.is_held_at(it.at))
-  available = rows.filter(row => not row.is_short)
+  available = rows.filter(row => not row.is_unavailable)
   var has_loss = false, has_full_period = false, has_large_surplus = false
   for period in ledger.periods(events) {
     (start, end) = (events[period.start].day, events[period.end].day)

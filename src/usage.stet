@@ -44,7 +44,7 @@ pub fn learn_apart(rows: [Row], others: [Row], today: Day) -> Usage {
 }
 
 // Whether the day is over, and the item was on the shelf all through it.
-pub fn is_whole_day(row: Row, today: Day) -> Bool { not row.is_short and row.day < today }
+pub fn is_whole_day(row: Row, today: Day) -> Bool { not row.is_unavailable and row.day < today }
 
 fn issues_on(row: Row, loss_rate: Rate, today: Day) -> Observation {
   Observation {
@@ -55,12 +55,13 @@ fn issues_on(row: Row, loss_rate: Rate, today: Day) -> Observation {
   }
 }
 
-// A short day that lost less than usual doesn't lower the loss rate. So its issues make up for that
-// before they raise their own rate, or the same use would be learned in both.
+// An unavailable day that lost less than usual doesn't lower the loss rate. So its issues make up
+// for that before they raise their own rate, or the same use would be learned in both.
 fn loss_spared_on(row: Row, loss_rate: Rate) -> i128 {
   claim 0 <= result <= loss_rate * row.people
 
-  if not (row.is_short and (row.is_loss_counted or row.is_held_all_day)) { return 0 }
+  has_usual_loss = row.loss_status is :unknown and not row.is_held_all_day
+  if not row.is_unavailable or has_usual_loss { return 0 }
   max(loss_rate * row.people - i128(row.lost) * rates.per_thousandth, 0)
 }
 
@@ -70,13 +71,13 @@ fn loss_on(row: Row) -> Observation {
   Observation {
     used: row.lost,
     people: row.people,
-    is_complete: row.is_loss_measured and not row.is_short,
+    is_complete: row.loss_status is :measured and not row.is_unavailable,
   }
 }
 
-// Miscounts come off losses, but not on a day that's short, since that mustn't lower the rate.
+// Miscounts come off losses, but not on an unavailable day, since that mustn't lower the rate.
 pub fn miscounted_on(row: Row) -> Size {
-  if row.is_short { 0 } else { row.miscounted }
+  if row.is_unavailable { 0 } else { row.miscounted }
 }
 
 fn usual_issues(rows: [Row], loss_rate: Rate, today: Day) -> Rate {
@@ -98,15 +99,15 @@ pub fn cancelled_loss(rows: [Row]) -> Rate {
 // Taking an unavailable day out of the books never raises the estimate. So putting one in, or any
 // number of them, never lowers it.
 pub proof fn unavailable_days_never_lower_use(rows: [Row], at: Size, others: [Row], today: Day) {
-  require at < rows.size and rows[at].is_short and others == rows.without(at)
+  require at < rows.size and rows[at].is_unavailable and others == rows.without(at)
 
   claim {
     (with_it, without) = (learn(rows, today), learn(others, today))
     with_it.issued + with_it.lost >= without.issued + without.lost and with_it.lost >= without.lost
   }
 
-  // A short day's excess is never negative, so rates that account for all the rows account for the
-  // others too, and `learn` returns the lowest that do.
+  // An unavailable day's excess is never negative, so rates that account for all the rows account
+  // for the others too, and `learn` returns the lowest that do.
   spec usage = learn(rows, today)
   sum_without(rows, at, row => rates.excess(loss_on(row), usage.lost))
   prove accounts_for_losses(usage.lost, others)

@@ -101,10 +101,10 @@ test "a surplus leaves unavailable days so, and their period doesn't lower use" 
   surplus = event(day, :count, max(before[day].closing, 0) + 1 + extra)
   after = likely_rows(events + [surplus], ten_people(), day)
   for at, row in before {
-    if row.is_short { expect after[at].is_short }
+    if row.is_unavailable { expect after[at].is_unavailable }
   }
 
-  if before[day].is_short {
+  if before[day].is_unavailable {
     expect learn(after, day).total() >= learn(before, day).total()
   }
 }
