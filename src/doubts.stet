@@ -1,9 +1,9 @@
 // Reasons to doubt an item's rate. README.md says how each can mislead.
 import ./daily { Row }
+import ./history { History }
 import ./hold { Hold }
 import ./ledger { Event, Period }
 import ./rates { Rate }
-import ./stand_ins { History }
 
 pub type Doubt = no_whole_day | loss_unmeasured | large_surplus | spoilage | used_on_hold
 

@@ -3,144 +3,11 @@
 import ./calendar { Day }
 import ./catalog
 import ./daily { Row }
+import ./history { Basis, History }
 import ./projection { Fallback }
 import ./rates { Rate }
-import ./roster { People, Roster }
+import ./roster { Roster }
 import ./usage { Usage }
-
-// A stocked day is `measured` if its loss is known too. On a day that's `out`, none of the item was
-// used and none was left. On one that's `held`, none was used and what was left was on hold all
-// day.
-pub type Presence = measured | stocked | short | held | out
-
-// The person-days that an item's issues are learned from, and those that its losses are.
-data Basis { whole: Int = 0, measured: Int = 0 }
-
-fn Basis.add(edit self, presence: Presence, people: People, is_over: Bool) {
-  if presence is :measured | :stocked and is_over { @whole += people }
-  if presence is :measured { @measured += people }
-}
-
-// The little that's kept of each item's rows, which are too large to hold for all items at once.
-pub type History {
-  first_day: Day,
-  days: List<Presence>,
-  basis: Basis,
-  cancelled: Rate,  // how much miscounts took off its usual loss
-  last_seen: Day?,  // the day of its last issue or count
-  pub readonly observed: Usage,
-}
-
-pub fn History.of(rows: [Row], today: Day) -> History {
-  claim result.observed == usage.learn(rows, today)
-  claim every day: Int {
-    at = day - (rows.first()?.day else today)
-    result.was_short(day) == (0 <= at < rows.size and rows[at].is_unavailable)
-  }
-
-  var basis = Basis {}
-  for row in rows {
-    basis.add(presence(row), row.people, is_over: row.day < today)
-  }
-
-  History {
-    first_day: rows.first()?.day else today,
-    days: rows.map(row => presence(row)),
-    basis,
-    last_seen: rows.last_where(row => row.has_count or row.issues > 0)?.day,
-    cancelled: usage.cancelled_loss(rows),
-    observed: usage.learn(rows, today),
-  }
-}
-
-// Whether it knows of all that a replay found about the days from `first_day` on.
-pub fn History.knows(self, first_day: Day, found: [Presence]) -> Bool {
-  for offset, seen in found {
-    known = @days[first_day - @first_day + offset]
-    if scarcer(known, seen) != known { return false }
-  }
-
-  true
-}
-
-// Adds what a replay found, and learns from the item's own rows again.
-pub fn History.revise(
-  edit self,
-  first_day: Day,
-  found: [Presence],
-  take rows: List<Row>,
-  today: Day,
-) {
-  claim every day: Int {
-    if (old self).was_short(day) { @was_short(day) }
-  }
-
-  for offset, seen in found {
-    at = first_day - @first_day + offset
-    @days[at] = scarcer(@days[at], seen)
-  }
-
-  learned = History.of(@marked(rows), today)
-  @basis = learned.basis
-  @observed = learned.observed
-}
-
-// Returns the item's own rows, on which the days that standing in had emptied it are short too.
-pub fn History.marked(self, take rows: List<Row>) -> List<Row> {
-  for at, edit row in rows {
-    if @days[at] is :short | :held | :out { row.is_unavailable = true }
-  }
-
-  rows
-}
-
-// If unwritten use has emptied the shelf, it may have done so on any day after it was last seen.
-fn History.may_have_been_out(self, day: Day) -> Bool {
-  @days.last() is some(:out) and @observed.lost > 0 and @last_seen is some(last) and day > last
-}
-
-table scarcer(known: Presence, seen: Presence) -> Presence {
-  :out  | _      => :out
-  _     | :out   => :out
-  :held | _      => :held
-  _     | :short => :short
-  _     | _      => known
-}
-
-// An item that nobody is known to use has no demand to pass on, however often it's unavailable.
-pub fn History.has_demand(self) -> Bool { @observed.total() > 0 }
-
-// Whether the item was available on any day before today, with people there.
-pub fn History.has_whole_day(self) -> Bool { @basis.whole > 0 }
-
-pub spec fn History.was_short(self, day: Int) -> Bool {
-  @days.get(day - @first_day) is some(:short | :held | :out)
-}
-
-pub fn History.last_short_day(self) -> Int? {
-  claim if result is some(day) { @was_short(day) }
-
-  @first_day + try @days.find_last_where(it => it is :short | :held | :out)
-}
-
-// On a day before an item's books begin, neither of these is true.
-pub fn History.had_none(self, day: Day) -> Bool {
-  @days.get(day - @first_day) is some(:held | :out)
-}
-
-pub fn History.had_some(self, day: Day) -> Bool {
-  @days.get(day - @first_day) is some(:measured | :stocked | :short)
-}
-
-fn presence(row: Row) -> Presence {
-  if not row.is_unavailable {
-    return if row.loss_status is :measured { :measured } else { :stocked }
-  }
-
-  if row.issues + row.lost > 0 { return :short }
-  if row.likely_stock() == 0 { return :out }
-  if row.is_held_all_day { :held } else { :short }
-}
 
 // The part of a substitute's basis for which it took all of `item`'s demand.
 data Cover { item: Size, substitute: Fallback, basis: Basis = Basis {} }
@@ -259,7 +126,8 @@ fn own_rate(history: History, taken: TakenOver, unshared: Unshared) -> Rate {
   min(observed.total(), max(observed.total() - written - unwritten, unshared.usage.total()))
 }
 
-// Follows an item's demand, on each day when it was short, to the first fallback that had stock.
+// Follows an item's demand, on each day when it was unavailable, to the first fallback that had
+// stock.
 fn trace_demand(
   item: Size,
   histories: [History],
@@ -272,16 +140,16 @@ fn trace_demand(
 
   if not histories[item].has_demand() { return [] }
   var covers = fallbacks.map(substitute => Cover { item, substitute })
-  for offset, wanted in histories[item].days {
-    if wanted is :measured | :stocked { continue }
+  for offset, presence in histories[item].days {
+    if presence.is_available { continue }
     day = histories[item].first_day + offset
     for edit cover in covers {
       other = cover.substitute.item
       at = day - histories[other].first_day
       offered = histories[other].days.get(at) else continue
       is_shared[other][at] = true
-      if offered is :measured | :stocked {
-        if wanted is :held | :out and not histories[other].may_have_been_out(day) {
+      if offered.is_available {
+        if not presence.has_some and not histories[other].may_have_been_out(day) {
           cover.basis.add(offered, roster.people_on(day), is_over: day < today)
         }
 

@@ -3,13 +3,14 @@ import ./calendar { Day }
 import ./catalog { Item, Links }
 import ./daily { Row }
 import ./doubts { Doubt }
+import ./history { History }
 import ./hold { Hold }
 import ./ledger { Event }
 import ./likely { likely_rows }
 import ./projection { Fallback, Supply }
 import ./roster { Roster }
 import ./shelf { Amount }
-import ./stand_ins { History }
+import ./stand_ins
 import ./state { State }
 import ./uncounted { Tail }
 import ./usage
@@ -87,7 +88,8 @@ pub fn survey(
         or any other in result { other.leads_to(i) })
       and ((it.supply.stock == stock and it.history == History.of(rows, today))
         or any other in result {
-          other.leads_to(i) and any day: Int { day > counted and other.history.was_short(day) }
+          other.leads_to(i)
+            and any day: Int { day > counted and other.history.was_unavailable(day) }
         })
   }
 
@@ -156,8 +158,9 @@ pub fn survey(
   prove every i in 0..surveyed.size {
     if uncounted.is_wanted(i, tails[i].counted, fallbacks, histories) {
       stand_ins.is_fallback(fallbacks, i) and any other in surveyed {
-        other.leads_to(i)
-          and any day: Int { day > tails[i].counted and other.history.was_short(day) }
+        other.leads_to(i) and any day: Int {
+          day > tails[i].counted and other.history.was_unavailable(day)
+        }
       }
     }
   }

@@ -3,12 +3,13 @@
 import ./calendar { Day }
 import ./catalog { ratio_of_one }
 import ./daily { Row }
+import ./history { History, Presence }
 import ./ledger { Event }
 import ./projection { Fallback, Supply }
 import ./rates { Rate, per_thousandth }
 import ./roster { People, Roster }
 import ./shelf { Amount }
-import ./stand_ins { History, OwnUse, Presence }
+import ./stand_ins { OwnUse }
 import ./usage { Usage }
 
 data Posted { day: Day, issues: Size, lowest: Int, closing: Int, is_held: Bool }
@@ -101,7 +102,7 @@ pub spec fn is_wanted(
 ) -> Bool {
   any other in 0..min(fallbacks.size, histories.size) {
     fallbacks[other].any(it => it.item == item)
-      and any day: Int { day > counted and histories[other].was_short(day) }
+      and any day: Int { day > counted and histories[other].was_unavailable(day) }
   }
 }
 
@@ -159,7 +160,7 @@ fn wanted_items(fallbacks: [List<Fallback>], histories: [History], tails: [Tail]
   var found = List.filled(tails.size, false)
   for other, list in fallbacks {
     if not histories[other].has_demand() { continue }
-    day = histories[other].last_short_day() else continue
+    day = histories[other].last_unavailable_day() else continue
     for fallback in list {
       if day > tails[fallback.item].counted { found[fallback.item] = true }
     }
@@ -180,7 +181,7 @@ fn revise(
   claim every item in 0..histories.size {
     (was, now) = ((old histories)[item], histories[item])
     (now == was or (result and wanted[item])) and every day: Int {
-      if was.was_short(day) { now.was_short(day) }
+      if was.was_unavailable(day) { now.was_unavailable(day) }
     }
   }
 
@@ -271,8 +272,9 @@ fn replay(
 
 // Up to its last count, an item's own books say whether it could be had.
 fn Replayed.recall(edit self, history: History, day: Day, people: People) {
-  @has_stock = history.had_some(day)
-  @shortfall = if history.had_none(day) { @rate * people } else { 0 }
+  presence = history.on(day) else return  // Its books haven't begun, so it has no stock or demand.
+  @has_stock = presence.has_some
+  @shortfall = if presence.has_some { 0 } else { @rate * people }
 }
 
 fn Replayed.serve(edit self, tail: Tail, day: Day, people: People) {
@@ -298,7 +300,7 @@ fn Replayed.presence(self, tail: Tail, day: Day) -> Presence {
   }
 
   if i128(lowest) * per_thousandth > @missing { return :stocked }
-  if @has_stock or issues > 0 { :short } else { :out }
+  if @has_stock or issues > 0 { :partial } else { :out }
 }
 
 // Passes an item's shortfall to those of its fallbacks that have stock.
