@@ -68,11 +68,3 @@ fn evidence(days: [Observation], rate: Rate) -> (i128, i128) {
 // Returns the thousandths that so many people use at this rate. It rounds down where `estimate`
 // rounds up, so that three people who share a litre a day are projected to use just that.
 pub fn amount(rate: Rate, person_days: Int) -> i128 { rate * person_days / per_thousandth }
-
-// A share counts millionths, since the product of two rates could overflow.
-pub const all = 1_000_000
-
-// Returns the share of a rate that a part of it is, rounded up.
-pub fn share(part: Rate, whole: Rate) -> Int {
-  if part == 0 { 0 } else { Int((part * all + whole - 1) / whole) }
-}

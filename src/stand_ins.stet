@@ -7,30 +7,27 @@ import ./history { Basis, History }
 import ./projection { Fallback }
 import ./rates { Rate }
 import ./roster { Roster }
+import ./share { Share }
 import ./usage { Usage }
 
 // The part of a substitute's basis for which it took all of `item`'s demand.
 data Cover { item: Size, substitute: Fallback, basis: Basis = Basis {} }
 
-// The demand that a substitute took over, averaged over each of its two bases. `issued` is the part
-// of `whole` that used to be written down.
-data TakenOver { whole: Rate = 0, issued: Rate = 0, measured: Rate = 0 }
-
-fn TakenOver.add(edit self, wanted: Usage, cover: Cover, basis: Basis) {
-  total = wanted.total() * cover.substitute.ratio.units / catalog.ratio_of_one
-  issued = wanted.issued * cover.substitute.ratio.units / catalog.ratio_of_one
-  if cover.basis.measured > 0 { @measured += total * cover.basis.measured / basis.measured }
-  if cover.basis.whole > 0 {
-    @whole += total * cover.basis.whole / basis.whole
-    @issued += issued * cover.basis.whole / basis.whole
-  }
+// The demand that a substitute took over, averaged over each of its two bases.
+data TakenOver {
+  whole: Usage = Usage { issued: 0, lost: 0 },  // split as the items themselves were recorded
+  measured: Rate = 0,
 }
 
-// A substitute's issues hold the demand that used to be written down, and then the rest. Returns
-// the share of that rest that's left over.
-fn TakenOver.unissued(self, issued: Rate) -> Int {
-  if issued <= @issued { return rates.all }
-  rates.share(max(@whole - issued, 0), @whole - @issued)
+fn TakenOver.add(edit self, demand: Usage, cover: Cover, basis: Basis) {
+  total = demand.total() * cover.substitute.ratio.units / catalog.ratio_of_one
+  issued = demand.issued * cover.substitute.ratio.units / catalog.ratio_of_one
+  if cover.basis.measured > 0 { @measured += total * cover.basis.measured / basis.measured }
+  if cover.basis.whole > 0 {
+    written = issued * cover.basis.whole / basis.whole
+    @whole.issued += written
+    @whole.lost += total * cover.basis.whole / basis.whole - written
+  }
 }
 
 // An item's use on the days that no other's demand may have reached it.
@@ -41,9 +38,9 @@ pub spec fn is_fallback(fallbacks: [List<Fallback>], item: Int) -> Bool {
 }
 
 pub data OwnUse {
-  rate: Rate,       // without the demand that it took over from others
-  unshared: Usage,  // on the days that no other's demand may have reached it
-  unissued: Int,    // the share of their unwritten demand that its issues can't hold
+  rate: Rate,         // without the demand that it took over from others
+  unshared: Usage,    // on the days that no other's demand may have reached it
+  taken_over: Usage,  // that demand, split as those others were recorded
 }
 
 // Tells each item's own use from its standing in. `rows_of` returns the rows of its own books.
@@ -99,31 +96,39 @@ pub fn own_uses(
   List.filled_by(histories.size, item => OwnUse {
     rate: own_rate(histories[item], taken_over[item], unshared[item]),
     unshared: unshared[item].usage,
-    unissued: taken_over[item].unissued(histories[item].observed.issued),
+    taken_over: taken_over[item].whole,
   })
 }
 
-// Takes off only what the observed rate can hold: demand that was written down, and the rest for
-// just those days whose loss was measured.
+// People may have gone without instead of switching, so the rate stays at least what it was on
+// unshared days.
 fn own_rate(history: History, taken: TakenOver, unshared: Unshared) -> Rate {
   claim result <= history.observed.total()
   claim if taken == TakenOver {} { result == history.observed.total() }
 
-  observed = history.observed
+  observed = history.observed.total()
+  written = written_standing_in(history, taken, unshared)
+  unwritten = unwritten_standing_in(history, taken, written)
+  max(observed - written - unwritten, min(unshared.usage.total(), observed))
+}
 
-  // Unshared days show how far the issues rose. Without any, it's taken that people wrote down no
-  // more than they used to.
-  rise = max(observed.issued - unshared.usage.issued, 0)
-  written = min(rise, if unshared.has_whole_day { taken.whole } else { taken.issued })
-  var unwritten = taken.measured * (rates.all - rates.share(written, taken.whole)) / rates.all
+// The part of the observed rate that's standing in which was written down. Unshared days show how
+// far the issues rose. Without any, it's taken that people wrote down no more than they used to.
+fn written_standing_in(history: History, taken: TakenOver, unshared: Unshared) -> Rate {
+  rise = max(history.observed.issued - unshared.usage.issued, 0)
+  min(rise, if unshared.has_whole_day { taken.whole.total() } else { taken.whole.issued })
+}
 
-  // A miscount may have cancelled the losses that held this demand. So the issues give up just the
-  // part that they would have without it.
-  unwritten = max(min(unwritten, observed.lost), unwritten - history.cancelled)
+// The part of the observed rate that's the rest of the standing in. Only days whose loss was
+// measured can show any.
+fn unwritten_standing_in(history: History, taken: TakenOver, written: Rate) -> Rate {
+  demand = Share(written, taken.whole.total()).rest().applied_to(taken.measured)
 
-  // People may have gone without instead of switching, so the rate stays at least what it was on
-  // unshared days.
-  min(observed.total(), max(observed.total() - written - unwritten, unshared.usage.total()))
+  // It's found first in the losses, then in the losses that miscounts cancelled, and then in the
+  // issues. Cancelled losses aren't in the rate, so they don't come off it.
+  in_losses = min(demand, history.observed.lost)
+  in_issues = max(demand - in_losses - history.cancelled, 0)
+  in_losses + in_issues
 }
 
 // Follows an item's demand, on each day when it was unavailable, to the first fallback that had

@@ -3,6 +3,7 @@ import ./calendar { Day }
 import ./catalog { Item, Links }
 import ./daily { Row }
 import ./doubts { Doubt }
+import ./habit { Habit }
 import ./history { History }
 import ./hold { Hold }
 import ./ledger { Event }
@@ -97,7 +98,7 @@ pub fn survey(
   if family is some(codes) { items.retain(((code, _)) => codes.has(code)) }
   fallbacks = numbered_fallbacks(state.links(), items.map(((code, _)) => copy code))
   var books = List<Books>(), supplies = List<Supply>()
-  var histories = List<History>(), tails = List<Tail>()
+  var histories = List<History>(), tails = List<Tail>(), habits = List<Habit>()
   for position, (code, _) in items {
     invariant supplies.size == histories.size == tails.size == position
     invariant every i in 0..position {
@@ -120,7 +121,8 @@ pub fn survey(
       fallbacks: fallbacks[position],
     })
 
-    tails.push(Tail.of(events, rows, history.observed, today))
+    tails.push(Tail.of(rows, today))
+    habits.push(Habit.of(events, rows, history.observed))
     histories.push(history)
   }
 
@@ -129,6 +131,7 @@ pub fn survey(
     edit histories,
     fallbacks,
     tails,
+    habits,
     roster,
     today,
     position => own_rows(state, items[position].0, roster, today),

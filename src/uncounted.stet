@@ -3,40 +3,32 @@
 import ./calendar { Day }
 import ./catalog { ratio_of_one }
 import ./daily { Row }
+import ./habit { Habit }
 import ./history { History, Presence }
-import ./ledger { Event }
 import ./projection { Fallback, Supply }
 import ./rates { Rate, per_thousandth }
 import ./roster { People, Roster }
 import ./shelf { Amount }
-import ./stand_ins { OwnUse }
-import ./usage { Usage }
+import ./stand_ins
 
 data Posted { day: Day, issues: Size, lowest: Int, closing: Int, is_held: Bool }
 
 // An item's books for the day of its last count, and for each later day that has entries or
 // begins or ends a run of days on hold.
-pub type Tail {
-  pub readonly counted: Day,
-  days: List<Posted>,
-  observed: Usage,          // by its own books
-  counted_unwritten: Int?,  // the share of its use up to that count, if any, that was lost
-}
+pub type Tail { pub readonly counted: Day, days: List<Posted> }
 
 // With no count, it's the day when the books open.
 pub spec fn last_count_day(rows: [Row], today: Day) -> Int {
   rows.get(rows.find_last_where(row => row.has_count) else 0)?.day else today
 }
 
-pub fn Tail.of(events: [Event], rows: [Row], observed: Usage, today: Day) -> Tail {
+pub fn Tail.of(rows: [Row], today: Day) -> Tail {
   claim result.counted == last_count_day(rows, today)
 
   if rows.is_empty() {
     return Tail {
       counted: today,
       days: [Posted { day: today, issues: 0, lowest: 0, closing: 0, is_held: false }],
-      observed,
-      counted_unwritten: none,
     }
   }
 
@@ -55,42 +47,7 @@ pub fn Tail.of(events: [Event], rows: [Row], observed: Usage, today: Day) -> Tai
       closing: row.closing,
       is_held: row.is_held_all_day,
     }),
-    observed,
-    counted_unwritten: if observed.total() > 0 { counted_unwritten(events, rows) } else { none },
   }
-}
-
-fn counted_unwritten(events: [Event], rows: [Row]) -> Int? {
-  last_count = try events.find_last_where(it => it.kind is :count)
-  issued = events[..last_count].sum(it => if it.kind is :issue { it.quantity } else { 0 })
-  lost = max(rows.sum(row => row.lost - usage.miscounted_on(row)), 0)
-  if issued + lost > 0 { rates.share(lost, issued + lost) } else { none }
-}
-
-// How an item's use is written down. `unwritten` is the share of its own use that isn't. If it has
-// none to go by, it takes after each item that it stands in for, by the share `borrowed`.
-data Habit { unwritten: Int = 0, borrowed: Int = 0 }
-
-fn Habit.of(tail: Tail, own: OwnUse) -> Habit {
-  if tail.counted_unwritten is none and own.unshared.total() == 0 {
-    return Habit { borrowed: own.unissued }
-  }
-
-  // Standing in raises the issues at once, but the losses only at the next count. So its issues
-  // mustn't make more seem written down than both the counts and the item's own issues show.
-  lost = tail.observed.lost
-  apart = min(tail.counted_unwritten else 0, rates.share(lost, lost + own.unshared.issued))
-  Habit { unwritten: max(rates.share(lost, tail.observed.total()), apart) }
-}
-
-// The share that goes unwritten when it stands in for an item with that other habit.
-fn Habit.in_place_of(self, other: Habit) -> Int {
-  @unwritten + other.unwritten * @borrowed / rates.all
-}
-
-fn Habit.raise_to(edit self, other: Habit) {
-  @unwritten = max(@unwritten, other.unwritten)
-  @borrowed = max(@borrowed, other.borrowed)
 }
 
 // Whether something that leads to an item was unavailable on a day after `counted`.
@@ -113,6 +70,7 @@ pub fn allow_for_standing_in(
   edit histories: [History],
   fallbacks: [List<Fallback>],
   tails: [Tail],
+  take habits: List<Habit>,
   roster: Roster,
   today: Day,
   rows_of: fn(Size) -> List<Row>,
@@ -128,9 +86,7 @@ pub fn allow_for_standing_in(
   }
 
   // An item's empty days change its rate, and so the demand that it passes on, which may empty
-  // another. No round takes back a day, so they come to an end. Nor does one lower a habit's
-  // shares, or a day that's found empty would make the shelf seem to have lasted past it.
-  var habits = List.filled(tails.size, Habit {})
+  // another. No round takes back a day, so they come to an end.
   loop {
     invariant every item in 0..supplies.size {
       (was, now) = ((old supplies)[item], supplies[item])
@@ -140,9 +96,11 @@ pub fn allow_for_standing_in(
           or is_wanted(item, tails[item].counted, fallbacks, histories))
     }
 
-    own_uses = stand_ins.own_uses(histories, fallbacks, roster, today, rows_of)
-    for item, own in own_uses { supplies[item].rate = own.rate }
-    for item, edit habit in habits { habit.raise_to(Habit.of(tails[item], own_uses[item])) }
+    for item, own in stand_ins.own_uses(histories, fallbacks, roster, today, rows_of) {
+      supplies[item].rate = own.rate
+      habits[item].revise(histories[item].observed.issued, own.unshared, own.taken_over)
+    }
+
     wanted = wanted_items(fallbacks, histories, tails)
     shelves = replay(supplies, wanted, histories, tails, habits, roster, today)
     for item, stock in stocks(supplies, wanted, tails, shelves) { supplies[item].stock = stock }
@@ -240,10 +198,7 @@ fn replay(
     Replayed {
       counted: tails[item].counted,
       rate: supplies[item].rate,
-      loss_rate: min(
-        histories[item].observed.lost,
-        supplies[item].rate * habit.unwritten / rates.all,
-      ),
+      loss_rate: min(histories[item].observed.lost, habit.own.applied_to(supplies[item].rate)),
       habit,
     }
   })
@@ -315,12 +270,12 @@ fn pass_on(edit shelves: [Replayed], item: Size, fallbacks: [Fallback], day: Day
 
     // What's written down is in the substitute's books already.
     unwritten = shelf.habit.in_place_of(usual)
-    wanted = rest * fallback.ratio.units / ratio_of_one * unwritten / rates.all
+    wanted = unwritten.applied_to(rest * fallback.ratio.units / ratio_of_one)
     taken = min(wanted, shelf.left)
     shelf.missing += taken
     shelf.left -= taken
     shelf.has_stock = shelf.left > 0
     if taken == wanted { return }
-    rest -= taken * rates.all / unwritten * ratio_of_one / fallback.ratio.units
+    rest -= unwritten.whole_for(taken) * ratio_of_one / fallback.ratio.units
   }
 }
