@@ -1,167 +1,118 @@
-// While fresh milk was out, its drinkers took powder. The projection passes that demand to powder
-// itself, so it has to come out of powder's own rate, or it would be counted twice.
+// Allows for the days when one item has stood in for another. own_use.stet takes that demand out of
+// the substitute's rate, habit.stet says how much of it goes unwritten, and replay.stet takes that
+// much off the substitute's stock. Each depends on the others, so they're run until they agree.
 import ./calendar { Day }
-import ./catalog
 import ./daily { Row }
-import ./history { Basis, History }
-import ./projection { Fallback }
-import ./rates { Rate }
+import ./habit { Habit }
+import ./history { History }
+import ./own_use
+import ./projection { Fallback, Supply }
+import ./replay { Replayed, Tail }
 import ./roster { Roster }
-import ./share { Share }
-import ./usage { Usage }
 
-// The part of a substitute's basis for which it took all of `item`'s demand.
-data Cover { item: Size, substitute: Fallback, basis: Basis = Basis {} }
-
-// The demand that a substitute took over, averaged over each of its two bases.
-data TakenOver {
-  whole: Usage = Usage { issued: 0, lost: 0 },  // split as the items themselves were recorded
-  measured: Rate = 0,
-}
-
-fn TakenOver.add(edit self, demand: Usage, cover: Cover, basis: Basis) {
-  total = demand.total() * cover.substitute.ratio.units / catalog.ratio_of_one
-  issued = demand.issued * cover.substitute.ratio.units / catalog.ratio_of_one
-  if cover.basis.measured > 0 { @measured += total * cover.basis.measured / basis.measured }
-  if cover.basis.whole > 0 {
-    written = issued * cover.basis.whole / basis.whole
-    @whole.issued += written
-    @whole.lost += total * cover.basis.whole / basis.whole - written
-  }
-}
-
-// An item's use on the days that no other's demand may have reached it.
-data Unshared { usage: Usage, has_whole_day: Bool }
-
-pub spec fn is_fallback(fallbacks: [List<Fallback>], item: Int) -> Bool {
-  any list in fallbacks { list.any(it => it.item == item) }
-}
-
-pub data OwnUse {
-  rate: Rate,         // without the demand that it took over from others
-  unshared: Usage,    // on the days that no other's demand may have reached it
-  taken_over: Usage,  // that demand, split as those others were recorded
-}
-
-// Tells each item's own use from its standing in. `rows_of` returns the rows of its own books.
-pub fn own_uses(
-  histories: [History],
+// Whether something that leads to an item was unavailable on a day after `counted`.
+pub spec fn was_needed(
+  item: Int,
+  counted: Int,
   fallbacks: [List<Fallback>],
-  roster: Roster,
-  today: Day,
-  rows_of: fn(Size) -> List<Row>,
-) -> List<OwnUse> {
-  claim result.size == histories.size
-  claim every item in 0..histories.size {
-    observed = histories[item].observed.total()
-    result[item].rate == observed or (result[item].rate < observed and is_fallback(fallbacks, item))
-  }
-
-  // For each item and day, whether another item's demand may have reached it.
-  var is_shared = histories.map(history => List.filled(history.days.size, false))
-  var covers = List<Cover>()
-  for item in 0..histories.size {
-    invariant every cover in covers { is_fallback(fallbacks, cover.substitute.item) }
-
-    covers.append(trace_demand(item, histories, fallbacks[item], roster, today, edit is_shared))
-  }
-
-  // What was taken over is judged by unshared days alone. Otherwise, of two items that stand in for
-  // each other, one's empty days would raise the other's rate, and so lower its own.
-  unshared = List.filled_by(histories.size, item => {
-    history = histories[item]
-    if not is_shared[item].has(true) {
-      return Unshared { usage: history.observed, has_whole_day: history.has_whole_day() }
-    }
-
-    all_rows = history.marked(rows_of(item))
-    rows = all_rows.filter(row => not is_shared[item][row.day - history.first_day])
-    others = all_rows.filter(row => is_shared[item][row.day - history.first_day])
-    Unshared {
-      usage: usage.learn_apart(rows, others, today),
-      has_whole_day: rows.any(row => usage.is_whole_day(row, today) and row.people > 0),
-    }
-  })
-
-  var taken_over = List.filled(histories.size, TakenOver {})
-  for cover in covers {
-    invariant every item in 0..taken_over.size {
-      taken_over[item] == TakenOver {} or is_fallback(fallbacks, item)
-    }
-
-    substitute = cover.substitute.item
-    taken_over[substitute].add(unshared[cover.item].usage, cover, histories[substitute].basis)
-  }
-
-  List.filled_by(histories.size, item => OwnUse {
-    rate: own_rate(histories[item], taken_over[item], unshared[item]),
-    unshared: unshared[item].usage,
-    taken_over: taken_over[item].whole,
-  })
-}
-
-// People may have gone without instead of switching, so the rate stays at least what it was on
-// unshared days.
-fn own_rate(history: History, taken: TakenOver, unshared: Unshared) -> Rate {
-  claim result <= history.observed.total()
-  claim if taken == TakenOver {} { result == history.observed.total() }
-
-  observed = history.observed.total()
-  written = written_standing_in(history, taken, unshared)
-  unwritten = unwritten_standing_in(history, taken, written)
-  max(observed - written - unwritten, min(unshared.usage.total(), observed))
-}
-
-// The part of the observed rate that's standing in which was written down. Unshared days show how
-// far the issues rose. Without any, it's taken that people wrote down no more than they used to.
-fn written_standing_in(history: History, taken: TakenOver, unshared: Unshared) -> Rate {
-  rise = max(history.observed.issued - unshared.usage.issued, 0)
-  min(rise, if unshared.has_whole_day { taken.whole.total() } else { taken.whole.issued })
-}
-
-// The part of the observed rate that's the rest of the standing in. Only days whose loss was
-// measured can show any.
-fn unwritten_standing_in(history: History, taken: TakenOver, written: Rate) -> Rate {
-  demand = Share(written, taken.whole.total()).rest().applied_to(taken.measured)
-
-  // It's found first in the losses, then in the losses that miscounts cancelled, and then in the
-  // issues. Cancelled losses aren't in the rate, so they don't come off it.
-  in_losses = min(demand, history.observed.lost)
-  in_issues = max(demand - in_losses - history.cancelled, 0)
-  in_losses + in_issues
-}
-
-// Follows an item's demand, on each day when it was unavailable, to the first fallback that had
-// stock.
-fn trace_demand(
-  item: Size,
   histories: [History],
-  fallbacks: [Fallback],
+) -> Bool {
+  any other in 0..min(fallbacks.size, histories.size) {
+    fallbacks[other].any(it => it.item == item)
+      and any day: Int { day > counted and histories[other].was_unavailable(day) }
+  }
+}
+
+// Takes standing in off the supplies' rates and stocks, and adds the days when it had emptied a
+// shelf to the histories. `own_rows` returns the rows of an item's own books.
+pub fn allow_for_standing_in(
+  edit supplies: [Supply],
+  edit histories: [History],
+  fallbacks: [List<Fallback>],
+  tails: [Tail],
+  take habits: List<Habit>,
   roster: Roster,
   today: Day,
-  edit is_shared: [List<Bool>],
-) -> List<Cover> {
-  claim every cover in result { fallbacks.has(cover.substitute) }
+  own_rows: fn(Size) -> List<Row>,
+) {
+  require supplies.size == histories.size == fallbacks.size == tails.size
+  claim every item in 0..supplies.size {
+    (was, now) = ((old supplies)[item], supplies[item])
+    now.fallbacks == was.fallbacks
+      and now.stock <= was.stock
+      and (now.rate == histories[item].observed.total() or own_use.is_fallback(fallbacks, item))
+      and ((now.stock == was.stock and histories[item] == (old histories)[item])
+        or was_needed(item, tails[item].counted, fallbacks, histories))
+  }
 
-  if not histories[item].has_demand() { return [] }
-  var covers = fallbacks.map(substitute => Cover { item, substitute })
-  for offset, presence in histories[item].days {
-    if presence.is_available { continue }
-    day = histories[item].first_day + offset
-    for edit cover in covers {
-      other = cover.substitute.item
-      at = day - histories[other].first_day
-      offered = histories[other].days.get(at) else continue
-      is_shared[other][at] = true
-      if offered.is_available {
-        if not presence.has_some and not histories[other].may_have_been_out(day) {
-          cover.basis.add(offered, roster.people_on(day), is_over: day < today)
-        }
+  // An item's empty days change its rate, and so the demand that it passes on, which may empty
+  // another. No round takes back a day, so they come to an end.
+  loop {
+    invariant every item in 0..supplies.size {
+      (was, now) = ((old supplies)[item], supplies[item])
+      now.fallbacks == was.fallbacks
+        and now.stock <= was.stock
+        and ((now.stock == was.stock and histories[item] == (old histories)[item])
+          or was_needed(item, tails[item].counted, fallbacks, histories))
+    }
 
-        break
-      }
+    for item, own in own_use.own_uses(histories, fallbacks, roster, today, own_rows) {
+      supplies[item].rate = own.rate
+      habits[item].revise(histories[item].observed.issued, own.unshared, own.taken_over)
+    }
+
+    is_needed = needed_items(fallbacks, histories, tails)
+    shelves = replay.run(supplies, is_needed, histories, tails, habits, roster, today)
+    for item, stock in replay.stocks(supplies, is_needed, tails, shelves) {
+      supplies[item].stock = stock
+    }
+
+    if not revise(edit histories, is_needed, shelves, today, own_rows) { return }
+  }
+}
+
+// Returns whether each item may have stood in since its last count. The others' own books stand.
+fn needed_items(fallbacks: [List<Fallback>], histories: [History], tails: [Tail]) -> List<Bool> {
+  claim result.size == tails.size
+  claim every item in 0..tails.size {
+    if result[item] { was_needed(item, tails[item].counted, fallbacks, histories) }
+  }
+
+  var found = List.filled(tails.size, false)
+  for other, list in fallbacks {
+    if not histories[other].has_demand() { continue }
+    day = histories[other].last_unavailable_day() else continue
+    for fallback in list {
+      if day > tails[fallback.item].counted { found[fallback.item] = true }
     }
   }
 
-  covers.filter(cover => cover.basis != Basis {})
+  found
+}
+
+// Adds the empty days that a replay found to the histories, and returns whether any were new.
+fn revise(
+  edit histories: [History],
+  is_needed: [Bool],
+  shelves: [Replayed],
+  today: Day,
+  own_rows: fn(Size) -> List<Row>,
+) -> Bool {
+  require is_needed.size == histories.size
+  claim every item in 0..histories.size {
+    (was, now) = ((old histories)[item], histories[item])
+    (now == was or (result and is_needed[item])) and every day: Int {
+      if was.was_unavailable(day) { now.was_unavailable(day) }
+    }
+  }
+
+  var has_news = false
+  for item, edit history in histories {
+    shelf = shelves[item]
+    if not is_needed[item] or history.knows(shelf.counted + 1, shelf.days) { continue }
+    history.revise(shelf.counted + 1, shelf.days, own_rows(item), today)
+    has_news = true
+  }
+
+  has_news
 }

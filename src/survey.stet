@@ -8,12 +8,13 @@ import ./history { History }
 import ./hold { Hold }
 import ./ledger { Event }
 import ./likely { likely_rows }
+import ./own_use
 import ./projection { Fallback, Supply }
+import ./replay { Tail }
 import ./roster { Roster }
 import ./shelf { Amount }
 import ./stand_ins
 import ./state { State }
-import ./uncounted { Tail }
 import ./usage
 
 pub data Surveyed {
@@ -83,7 +84,7 @@ pub fn survey(
   claim every i, it in result {
     rows = own_rows(state, it.code, roster, today)
     stock = rows.last()?.likely_stock() else 0
-    counted = uncounted.last_count_day(rows, today)
+    counted = replay.last_count_day(rows, today)
     it.supply.stock <= stock
       and (it.supply.rate == usage.learn(rows, today).total()
         or any other in result { other.leads_to(i) })
@@ -107,7 +108,7 @@ pub fn survey(
         and supplies[i].stock == (its_rows.last()?.likely_stock() else 0)
         and histories[i] == History.of(its_rows, today)
         and histories[i].observed == usage.learn(its_rows, today)
-        and tails[i].counted == uncounted.last_count_day(its_rows, today)
+        and tails[i].counted == replay.last_count_day(its_rows, today)
     }
 
     events = state.events(code)
@@ -126,7 +127,7 @@ pub fn survey(
     histories.push(history)
   }
 
-  uncounted.allow_for_standing_in(
+  stand_ins.allow_for_standing_in(
     edit supplies,
     edit histories,
     fallbacks,
@@ -153,14 +154,14 @@ pub fn survey(
   }
 
   prove every i in 0..surveyed.size {
-    if stand_ins.is_fallback(fallbacks, i) {
+    if own_use.is_fallback(fallbacks, i) {
       any other in surveyed { other.leads_to(i) }
     }
   }
 
   prove every i in 0..surveyed.size {
-    if uncounted.is_wanted(i, tails[i].counted, fallbacks, histories) {
-      stand_ins.is_fallback(fallbacks, i) and any other in surveyed {
+    if stand_ins.was_needed(i, tails[i].counted, fallbacks, histories) {
+      own_use.is_fallback(fallbacks, i) and any other in surveyed {
         other.leads_to(i) and any day: Int {
           day > tails[i].counted and other.history.was_unavailable(day)
         }

@@ -9,7 +9,6 @@ import ./projection { Fallback, Supply }
 import ./rates { Rate, per_thousandth }
 import ./roster { People, Roster }
 import ./shelf { Amount }
-import ./stand_ins
 
 data Posted { day: Day, issues: Size, lowest: Int, closing: Int, is_held: Bool }
 
@@ -50,143 +49,46 @@ pub fn Tail.of(rows: [Row], today: Day) -> Tail {
   }
 }
 
-// Whether something that leads to an item was unavailable on a day after `counted`.
-pub spec fn is_wanted(
-  item: Int,
-  counted: Int,
-  fallbacks: [List<Fallback>],
-  histories: [History],
-) -> Bool {
-  any other in 0..min(fallbacks.size, histories.size) {
-    fallbacks[other].any(it => it.item == item)
-      and any day: Int { day > counted and histories[other].was_unavailable(day) }
-  }
-}
-
-// Takes standing in off the supplies' rates and stocks, and adds the days when it had emptied a
-// shelf to the histories. `rows_of` returns the rows of an item's own books.
-pub fn allow_for_standing_in(
-  edit supplies: [Supply],
-  edit histories: [History],
-  fallbacks: [List<Fallback>],
-  tails: [Tail],
-  take habits: List<Habit>,
-  roster: Roster,
-  today: Day,
-  rows_of: fn(Size) -> List<Row>,
-) {
-  require supplies.size == histories.size == fallbacks.size == tails.size
-  claim every item in 0..supplies.size {
-    (was, now) = ((old supplies)[item], supplies[item])
-    now.fallbacks == was.fallbacks
-      and now.stock <= was.stock
-      and (now.rate == histories[item].observed.total() or stand_ins.is_fallback(fallbacks, item))
-      and ((now.stock == was.stock and histories[item] == (old histories)[item])
-        or is_wanted(item, tails[item].counted, fallbacks, histories))
-  }
-
-  // An item's empty days change its rate, and so the demand that it passes on, which may empty
-  // another. No round takes back a day, so they come to an end.
-  loop {
-    invariant every item in 0..supplies.size {
-      (was, now) = ((old supplies)[item], supplies[item])
-      now.fallbacks == was.fallbacks
-        and now.stock <= was.stock
-        and ((now.stock == was.stock and histories[item] == (old histories)[item])
-          or is_wanted(item, tails[item].counted, fallbacks, histories))
-    }
-
-    for item, own in stand_ins.own_uses(histories, fallbacks, roster, today, rows_of) {
-      supplies[item].rate = own.rate
-      habits[item].revise(histories[item].observed.issued, own.unshared, own.taken_over)
-    }
-
-    wanted = wanted_items(fallbacks, histories, tails)
-    shelves = replay(supplies, wanted, histories, tails, habits, roster, today)
-    for item, stock in stocks(supplies, wanted, tails, shelves) { supplies[item].stock = stock }
-    if not revise(edit histories, wanted, shelves, today, rows_of) { return }
-  }
-}
-
-// Returns whether each item may have stood in since its last count. The others' own books stand.
-fn wanted_items(fallbacks: [List<Fallback>], histories: [History], tails: [Tail]) -> List<Bool> {
-  claim result.size == tails.size
-  claim every item in 0..tails.size {
-    if result[item] { is_wanted(item, tails[item].counted, fallbacks, histories) }
-  }
-
-  var found = List.filled(tails.size, false)
-  for other, list in fallbacks {
-    if not histories[other].has_demand() { continue }
-    day = histories[other].last_unavailable_day() else continue
-    for fallback in list {
-      if day > tails[fallback.item].counted { found[fallback.item] = true }
-    }
-  }
-
-  found
-}
-
-// Adds the empty days that a replay found to the histories, and returns whether any were new.
-fn revise(
-  edit histories: [History],
-  wanted: [Bool],
-  shelves: [Replayed],
-  today: Day,
-  rows_of: fn(Size) -> List<Row>,
-) -> Bool {
-  require wanted.size == histories.size
-  claim every item in 0..histories.size {
-    (was, now) = ((old histories)[item], histories[item])
-    (now == was or (result and wanted[item])) and every day: Int {
-      if was.was_unavailable(day) { now.was_unavailable(day) }
-    }
-  }
-
-  var has_news = false
-  for item, edit history in histories {
-    shelf = shelves[item]
-    if not wanted[item] or history.knows(shelf.counted + 1, shelf.days) { continue }
-    history.revise(shelf.counted + 1, shelf.days, rows_of(item), today)
-    has_news = true
-  }
-
-  has_news
-}
-
 // One item's shelf during the replay. Its amounts are in billionths.
-data Replayed {
-  counted: Day,
+pub type Replayed {
+  pub readonly counted: Day,
   rate: Rate,
   loss_rate: Rate,
   habit: Habit,
 
-  days: List<Presence> = [],  // one for each day since its count, if it's wanted
-  latest: Size = 0,           // where the replay has got to in the item's tail
-  missing: i128 = 0,          // how much of what the books hold has gone
+  pub readonly days: List<Presence> = [],  // one for each day since its count, if it was needed
+  latest: Size = 0,                        // where the replay has got to in the item's tail
+  missing: i128 = 0,                       // how much of what the books hold has gone
   left: i128 = 0,
   has_stock: Bool = false,
   shortfall: i128 = 0,  // the day's own demand that it couldn't meet
 }
 
 // Returns each item's stock, less what has gone unwritten while it stood in for others.
-fn stocks(supplies: [Supply], wanted: [Bool], tails: [Tail], shelves: [Replayed]) -> List<Amount> {
+pub fn stocks(
+  supplies: [Supply],
+  is_needed: [Bool],
+  tails: [Tail],
+  shelves: [Replayed],
+) -> List<Amount> {
   claim result.size == supplies.size
   claim every item in 0..supplies.size {
-    result[item] == supplies[item].stock or (result[item] < supplies[item].stock and wanted[item])
+    result[item] == supplies[item].stock
+      or (result[item] < supplies[item].stock and is_needed[item])
   }
 
   List.filled_by(supplies.size, item => {
-    if not wanted[item] { return supplies[item].stock }
+    if not is_needed[item] { return supplies[item].stock }
     days = tails[item].days
     left = days[days.size - 1].closing - Int(shelves[item].missing / per_thousandth)
     min(supplies[item].stock, max(left, 0))
   })
 }
 
-fn replay(
+// Only the items that are `is_needed` can have stood in, so only their days are kept.
+pub fn run(
   supplies: [Supply],
-  wanted: [Bool],
+  is_needed: [Bool],
   histories: [History],
   tails: [Tail],
   habits: [Habit],
@@ -218,7 +120,9 @@ fn replay(
 
     for item, supply in supplies { pass_on(edit shelves, item, supply.fallbacks, day) }
     for item, edit shelf in shelves {
-      if wanted[item] and day > shelf.counted { shelf.days.push(shelf.presence(tails[item], day)) }
+      if is_needed[item] and day > shelf.counted {
+        shelf.days.push(shelf.presence(tails[item], day))
+      }
     }
   }
 
@@ -237,9 +141,9 @@ fn Replayed.serve(edit self, tail: Tail, day: Day, people: People) {
   posted = tail.days[@latest]
   issued = if posted.day == day { i128(posted.issues) * per_thousandth } else { 0 }
   booked = i128(max(posted.closing, 0)) * per_thousandth
-  wanted = if posted.is_held { 0 } else { @loss_rate * people }
+  usual_loss = if posted.is_held { 0 } else { @loss_rate * people }
   usable = if posted.is_held { 0 } else { max(booked - @missing, 0) }
-  @missing = min(@missing + wanted, booked)
+  @missing = min(@missing + usual_loss, booked)
   @left = booked - @missing
   @has_stock = @left > 0 and not posted.is_held
   @shortfall = if @has_stock { 0 } else { max(@rate * people - issued - usable, 0) }
@@ -261,7 +165,7 @@ fn Replayed.presence(self, tail: Tail, day: Day) -> Presence {
 // Passes an item's shortfall to those of its fallbacks that have stock.
 fn pass_on(edit shelves: [Replayed], item: Size, fallbacks: [Fallback], day: Day) {
   var rest = shelves[item].shortfall
-  usual = shelves[item].habit
+  item_habit = shelves[item].habit
   for fallback in fallbacks {
     if rest == 0 { return }
     edit shelf = shelves[fallback.item]
@@ -269,13 +173,13 @@ fn pass_on(edit shelves: [Replayed], item: Size, fallbacks: [Fallback], day: Day
     if day <= shelf.counted { return }  // Its count has found whatever was taken.
 
     // What's written down is in the substitute's books already.
-    unwritten = shelf.habit.in_place_of(usual)
-    wanted = unwritten.applied_to(rest * fallback.ratio.units / ratio_of_one)
-    taken = min(wanted, shelf.left)
+    unwritten = shelf.habit.in_place_of(item_habit)
+    asked = unwritten.applied_to(rest * fallback.ratio.units / ratio_of_one)
+    taken = min(asked, shelf.left)
     shelf.missing += taken
     shelf.left -= taken
     shelf.has_stock = shelf.left > 0
-    if taken == wanted { return }
+    if taken == asked { return }
     rest -= unwritten.whole_for(taken) * ratio_of_one / fallback.ratio.units
   }
 }
