@@ -113,7 +113,7 @@ fn day_views(state: State, code: Str, roster: Roster, today: Day) -> List<DayVie
 
   claim every i in 1..result.size { result[i].follows(result[i - 1]) }
 
-  rows = survey.rows_of(state, code, roster, today)
+  rows = survey.surveyed_rows(state, code, roster, today)
   views = rows.map(day_view)
   prove every day: Int { shown_by(views, day) == daily.unexplained_by(rows, day) }
   views

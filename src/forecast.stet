@@ -23,10 +23,10 @@ pub fn Forecast.of(state: State, today: Day, ship: Date) -> Forecast {
     rate = if it.item.planned_per_person_day is some(planned) {
       planned.units
     } else {
-      it.supply.rate
+      it.estimate.rate
     }
 
-    shelf.opening == (if it.is_held { 0 } else { it.supply.stock })
+    shelf.opening == (if it.is_held { 0 } else { it.estimate.stock })
       and shelf.demand == rate * result.people.sum() / rates.per_thousandth
       and shelf.expired == 0
   }
@@ -42,7 +42,7 @@ pub fn Forecast.of(state: State, today: Day, ship: Date) -> Forecast {
   roster = state.roster()
   people = roster.people_from(today, until: ship.day_number())
   items = survey.survey(state, roster, today)
-  outlooks = projection.project(items.map(it => it.planned()), today, people)
+  outlooks = projection.project(items.map(it => it.supply()), today, people)
   Forecast { people, items, outlooks }
 }
 

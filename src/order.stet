@@ -87,7 +87,7 @@ fn order(state: State, today: Day, ship: Date, until: Date) -> Order {
 
 fn orderable(surveyed: Surveyed, left: Amount, ship: Day) -> Orderable {
   item = surveyed.item
-  var supply = surveyed.planned()
+  var supply = surveyed.supply()
   supply.stock = left
   if item.keeps_days is some(days) { supply.use_by = ship + days - 1 }
   Orderable { supply, pack: item.pack else 1, max_packs: item.max_packs }
@@ -99,7 +99,7 @@ fn line(surveyed: Surveyed, at_ship: Orderable, ordered: Ordered, items: [Survey
     name: surveyed.item.name,
     unit: surveyed.item.unit,
     per_person_day: rate_figure(at_ship.supply.rate),
-    doubts: surveyed.doubts,
+    doubts: surveyed.doubts(),
     held: figure(surveyed.held()),
     left_at_ship: figure(at_ship.supply.stock),
     packs: whole_figure(ordered.packs),

@@ -3,6 +3,7 @@
 import ./calendar { Day }
 import ./catalog
 import ./daily { Row }
+import ./estimate { Estimate, is_fallback }
 import ./history { Basis, History }
 import ./projection { Fallback }
 import ./rates { Rate }
@@ -33,8 +34,14 @@ fn TakenOver.add(edit self, demand: Usage, cover: Cover, basis: Basis) {
 // An item's use on the days that no other's demand may have reached it.
 data Unshared { usage: Usage, has_whole_day: Bool }
 
-pub spec fn is_fallback(fallbacks: [List<Fallback>], item: Int) -> Bool {
-  any list in fallbacks { list.any(it => it.item == item) }
+// `is_shared` has a flag for each of the rows.
+fn Unshared.of(all_rows: [Row], is_shared: [Bool], today: Day) -> Unshared {
+  rows = all_rows.filter(row => not is_shared[row.day - all_rows[0].day])
+  others = all_rows.filter(row => is_shared[row.day - all_rows[0].day])
+  Unshared {
+    usage: usage.learn_apart(rows, others, today),
+    has_whole_day: rows.any(row => usage.is_whole_day(row, today) and row.people > 0),
+  }
 }
 
 pub data OwnUse {
@@ -45,56 +52,49 @@ pub data OwnUse {
 
 // Tells each item's own use from its standing in. `own_rows` returns the rows of its own books.
 pub fn own_uses(
-  histories: [History],
-  fallbacks: [List<Fallback>],
+  items: [Estimate],
   roster: Roster,
   today: Day,
   own_rows: fn(Size) -> List<Row>,
 ) -> List<OwnUse> {
-  claim result.size == histories.size
-  claim every item in 0..histories.size {
-    observed = histories[item].observed.total()
-    result[item].rate == observed or (result[item].rate < observed and is_fallback(fallbacks, item))
+  claim result.size == items.size
+  claim every item in 0..items.size {
+    observed = items[item].history.observed.total()
+    result[item].rate == observed or (result[item].rate < observed and is_fallback(items, item))
   }
 
   // For each item and day, whether another item's demand may have reached it.
-  var is_shared = histories.map(history => List.filled(history.days.size, false))
+  var is_shared = items.map(it => List.filled(it.history.days.size, false))
   var covers = List<Cover>()
-  for item in 0..histories.size {
-    invariant every cover in covers { is_fallback(fallbacks, cover.substitute.item) }
+  for item in 0..items.size {
+    invariant every cover in covers { is_fallback(items, cover.substitute.item) }
 
-    covers.append(trace_demand(item, histories, fallbacks[item], roster, today, edit is_shared))
+    covers.append(trace_demand(item, items, roster, today, edit is_shared))
   }
 
   // What was taken over is judged by unshared days alone. Otherwise, of two items that stand in for
   // each other, one's empty days would raise the other's rate, and so lower its own.
-  unshared = List.filled_by(histories.size, item => {
-    history = histories[item]
+  unshared = List.filled_by(items.size, item => {
+    history = items[item].history
     if not is_shared[item].has(true) {
       return Unshared { usage: history.observed, has_whole_day: history.has_whole_day() }
     }
 
-    all_rows = history.marked(own_rows(item))
-    rows = all_rows.filter(row => not is_shared[item][row.day - history.first_day])
-    others = all_rows.filter(row => is_shared[item][row.day - history.first_day])
-    Unshared {
-      usage: usage.learn_apart(rows, others, today),
-      has_whole_day: rows.any(row => usage.is_whole_day(row, today) and row.people > 0),
-    }
+    Unshared.of(history.marked(own_rows(item)), is_shared[item], today)
   })
 
-  var taken_over = List.filled(histories.size, TakenOver {})
+  var taken_over = List.filled(items.size, TakenOver {})
   for cover in covers {
     invariant every item in 0..taken_over.size {
-      taken_over[item] == TakenOver {} or is_fallback(fallbacks, item)
+      taken_over[item] == TakenOver {} or is_fallback(items, item)
     }
 
     substitute = cover.substitute.item
-    taken_over[substitute].add(unshared[cover.item].usage, cover, histories[substitute].basis)
+    taken_over[substitute].add(unshared[cover.item].usage, cover, items[substitute].history.basis)
   }
 
-  List.filled_by(histories.size, item => OwnUse {
-    rate: own_rate(histories[item], taken_over[item], unshared[item]),
+  List.filled_by(items.size, item => OwnUse {
+    rate: own_rate(items[item].history, taken_over[item], unshared[item]),
     unshared: unshared[item].usage,
     taken_over: taken_over[item].whole,
   })
@@ -135,26 +135,25 @@ fn unwritten_standing_in(history: History, taken: TakenOver, written: Rate) -> R
 // stock.
 fn trace_demand(
   item: Size,
-  histories: [History],
-  fallbacks: [Fallback],
+  items: [Estimate],
   roster: Roster,
   today: Day,
   edit is_shared: [List<Bool>],
 ) -> List<Cover> {
-  claim every cover in result { fallbacks.has(cover.substitute) }
+  claim every cover in result { items[item].fallbacks.has(cover.substitute) }
 
-  if not histories[item].has_demand() { return [] }
-  var covers = fallbacks.map(substitute => Cover { item, substitute })
-  for offset, presence in histories[item].days {
+  history = items[item].history
+  if not history.has_demand() { return [] }
+  var covers = items[item].fallbacks.map(substitute => Cover { item, substitute })
+  for offset, presence in history.days {
     if presence.is_available { continue }
-    day = histories[item].first_day + offset
+    day = history.first_day + offset
     for edit cover in covers {
-      other = cover.substitute.item
-      at = day - histories[other].first_day
-      offered = histories[other].days.get(at) else continue
-      is_shared[other][at] = true
+      other = items[cover.substitute.item].history
+      offered = other.on(day) else continue
+      is_shared[cover.substitute.item][day - other.first_day] = true
       if offered.is_available {
-        if not presence.has_some and not histories[other].may_have_been_out(day) {
+        if not presence.has_some and not other.may_have_been_out(day) {
           cover.basis.add(offered, roster.people_on(day), is_over: day < today)
         }
 

@@ -19,8 +19,8 @@ fn issued_powder(later: Int) -> List<Event> {
 fn own_rates(items: [List<Event>], fallbacks: [List<Fallback>], today: Day) -> List<Int> {
   roster = roster_of([(0, 1)])
   tables = items.map(events => likely_rows(events, roster, today))
-  histories = tables.map(rows => History.of(rows, today))
-  own = own_uses(histories, fallbacks, roster, today, item => copy tables[item])
+  estimates = List.filled_by(items.size, i => Estimate.of(items[i], tables[i], fallbacks[i], today))
+  own = own_uses(estimates, roster, today, item => copy tables[item])
   own.map(it => Int(rates.amount(it.rate, 1)))
 }
 

@@ -2,59 +2,17 @@
 // it until the powder is next counted. So this replays the days since each item's last count.
 import ./calendar { Day }
 import ./catalog { ratio_of_one }
-import ./daily { Row }
-import ./habit { Habit }
+import ./estimate { Estimate }
 import ./history { History, Presence }
-import ./projection { Fallback, Supply }
 import ./rates { Rate, per_thousandth }
 import ./roster { People, Roster }
-import ./shelf { Amount }
-
-data Posted { day: Day, issues: Size, lowest: Int, closing: Int, is_held: Bool }
-
-// An item's books for the day of its last count, and for each later day that has entries or
-// begins or ends a run of days on hold.
-pub type Tail { pub readonly counted: Day, days: List<Posted> }
-
-// With no count, it's the day when the books open.
-pub spec fn last_count_day(rows: [Row], today: Day) -> Int {
-  rows.get(rows.find_last_where(row => row.has_count) else 0)?.day else today
-}
-
-pub fn Tail.of(rows: [Row], today: Day) -> Tail {
-  claim result.counted == last_count_day(rows, today)
-
-  if rows.is_empty() {
-    return Tail {
-      counted: today,
-      days: [Posted { day: today, issues: 0, lowest: 0, closing: 0, is_held: false }],
-    }
-  }
-
-  since = rows[(rows.find_last_where(row => row.has_count) else 0)..]
-  kept = since.filter(row => {
-    before = since.get(row.day - since[0].day - 1) else return true
-    row.receipts + row.issues + row.spoilage > 0 or row.is_held_all_day != before.is_held_all_day
-  })
-
-  Tail {
-    counted: since[0].day,
-    days: kept.map(row => Posted {
-      day: row.day,
-      issues: row.issues,
-      lowest: row.lowest,
-      closing: row.closing,
-      is_held: row.is_held_all_day,
-    }),
-  }
-}
+import ./tail { Tail }
 
 // One item's shelf during the replay. Its amounts are in billionths.
 pub type Replayed {
   pub readonly counted: Day,
   rate: Rate,
   loss_rate: Rate,
-  habit: Habit,
 
   pub readonly days: List<Presence> = [],  // one for each day since its count, if it was needed
   latest: Size = 0,                        // where the replay has got to in the item's tail
@@ -64,64 +22,39 @@ pub type Replayed {
   shortfall: i128 = 0,  // the day's own demand that it couldn't meet
 }
 
-// Returns each item's stock, less what has gone unwritten while it stood in for others.
-pub fn stocks(
-  supplies: [Supply],
-  is_needed: [Bool],
-  tails: [Tail],
-  shelves: [Replayed],
-) -> List<Amount> {
-  claim result.size == supplies.size
-  claim every item in 0..supplies.size {
-    result[item] == supplies[item].stock
-      or (result[item] < supplies[item].stock and is_needed[item])
+fn Replayed.of(item: Estimate) -> Replayed {
+  Replayed {
+    counted: item.tail.counted,
+    rate: item.rate,
+    loss_rate: min(item.history.observed.lost, item.habit.own.applied_to(item.rate)),
   }
-
-  List.filled_by(supplies.size, item => {
-    if not is_needed[item] { return supplies[item].stock }
-    days = tails[item].days
-    left = days[days.size - 1].closing - Int(shelves[item].missing / per_thousandth)
-    min(supplies[item].stock, max(left, 0))
-  })
 }
 
-// Only the items that are `is_needed` can have stood in, so only their days are kept.
-pub fn run(
-  supplies: [Supply],
-  is_needed: [Bool],
-  histories: [History],
-  tails: [Tail],
-  habits: [Habit],
-  roster: Roster,
-  today: Day,
-) -> List<Replayed> {
-  var shelves = List.filled_by(supplies.size, item => {
-    habit = habits[item]
-    Replayed {
-      counted: tails[item].counted,
-      rate: supplies[item].rate,
-      loss_rate: min(histories[item].observed.lost, habit.own.applied_to(supplies[item].rate)),
-      habit,
-    }
-  })
+// What the books hold, less all that has gone unwritten since the count.
+pub fn Replayed.stock(self, tail: Tail) -> Size {
+  max(tail.days[tail.days.size - 1].closing - Int(@missing / per_thousandth), 0)
+}
 
+// Returns each item's shelf as it is today. Days are only kept for those that were needed.
+pub fn run(items: [Estimate], is_needed: [Bool], roster: Roster, today: Day) -> List<Replayed> {
+  var shelves = items.map(item => Replayed.of(item))
   first_day = shelves.map(it => it.counted).min() else today
   for day in first_day + 1..=today {
     people = roster.people_on(day)
 
     // Every item meets its own demand before it stands in for another.
-    for item, edit shelf in shelves {
+    for at, edit shelf in shelves {
       if day > shelf.counted {
-        shelf.serve(tails[item], day, people)
+        shelf.serve(items[at].tail, day, people)
       } else {
-        shelf.recall(histories[item], day, people)
+        shelf.recall(items[at].history, day, people)
       }
     }
 
-    for item, supply in supplies { pass_on(edit shelves, item, supply.fallbacks, day) }
-    for item, edit shelf in shelves {
-      if is_needed[item] and day > shelf.counted {
-        shelf.days.push(shelf.presence(tails[item], day))
+    for at in 0..items.size { pass_on(edit shelves, items, at, day) }
+    for at, edit shelf in shelves {
+      if is_needed[at] and day > shelf.counted {
+        shelf.days.push(shelf.presence(items[at].tail, day))
       }
     }
   }
@@ -163,17 +96,16 @@ fn Replayed.presence(self, tail: Tail, day: Day) -> Presence {
 }
 
 // Passes an item's shortfall to those of its fallbacks that have stock.
-fn pass_on(edit shelves: [Replayed], item: Size, fallbacks: [Fallback], day: Day) {
-  var rest = shelves[item].shortfall
-  item_habit = shelves[item].habit
-  for fallback in fallbacks {
+fn pass_on(edit shelves: [Replayed], items: [Estimate], at: Size, day: Day) {
+  var rest = shelves[at].shortfall
+  for fallback in items[at].fallbacks {
     if rest == 0 { return }
     edit shelf = shelves[fallback.item]
     if not shelf.has_stock { continue }
     if day <= shelf.counted { return }  // Its count has found whatever was taken.
 
     // What's written down is in the substitute's books already.
-    unwritten = shelf.habit.in_place_of(item_habit)
+    unwritten = items[fallback.item].habit.in_place_of(items[at].habit)
     asked = unwritten.applied_to(rest * fallback.ratio.units / ratio_of_one)
     taken = min(asked, shelf.left)
     shelf.missing += taken

@@ -123,15 +123,15 @@ fn line(surveyed: Surveyed, outlook: Outlook) -> Line {
     item: surveyed.code,
     name: surveyed.item.name,
     unit: surveyed.item.unit,
-    last_count: surveyed.last_count,
-    book_stock: figure(surveyed.book_stock),
-    likely_stock: figure(surveyed.supply.stock),
+    last_count: surveyed.books.last_count,
+    book_stock: figure(surveyed.books.stock),
+    likely_stock: figure(surveyed.estimate.stock),
     held: figure(surveyed.held()),
-    per_person_day: rate_figure(surveyed.planned().rate),
-    learned_per_person_day: rate_figure(surveyed.supply.rate),
+    per_person_day: rate_figure(surveyed.supply().rate),
+    learned_per_person_day: rate_figure(surveyed.estimate.rate),
     demand: figure(outlook.shelf.demand),
     used_as_substitute: figure(outlook.shelf.lent),
     left_at_ship: figure(outlook.shelf.left),
-    doubts: surveyed.doubts,
+    doubts: surveyed.doubts(),
   }
 }

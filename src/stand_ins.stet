@@ -3,114 +3,116 @@
 // much off the substitute's stock. Each depends on the others, so they're run until they agree.
 import ./calendar { Day }
 import ./daily { Row }
-import ./habit { Habit }
-import ./history { History }
+import ./estimate { Estimate, is_fallback }
 import ./own_use
-import ./projection { Fallback, Supply }
-import ./replay { Replayed, Tail }
+import ./replay { Replayed }
 import ./roster { Roster }
 
-// Whether something that leads to an item was unavailable on a day after `counted`.
-pub spec fn was_needed(
-  item: Int,
-  counted: Int,
-  fallbacks: [List<Fallback>],
-  histories: [History],
-) -> Bool {
-  any other in 0..min(fallbacks.size, histories.size) {
-    fallbacks[other].any(it => it.item == item)
-      and any day: Int { day > counted and histories[other].was_unavailable(day) }
+// Whether something that leads to an item was unavailable on a day after its last count.
+pub spec fn was_needed(items: [Estimate], item: Int) -> Bool {
+  counted = items.get(item)?.tail.counted else return false
+  any other in items {
+    other.leads_to(item) and any day: Int { day > counted and other.history.was_unavailable(day) }
   }
 }
 
-// Takes standing in off the supplies' rates and stocks, and adds the days when it had emptied a
-// shelf to the histories. `own_rows` returns the rows of an item's own books.
+// No item's stock has risen. It and the history have only changed if the item was needed.
+spec fn changes_only_needed(before: [Estimate], after: [Estimate]) -> Bool {
+  before.size == after.size and every item in 0..after.size {
+    (was, now) = (before[item], after[item])
+    now.fallbacks == was.fallbacks
+      and now.tail.counted == was.tail.counted
+      and now.stock <= was.stock
+      and ((now.stock == was.stock and now.history == was.history) or was_needed(after, item))
+  }
+}
+
+// Takes standing in off the items' rates and stocks, and adds the days when it had emptied a shelf
+// to their histories. `own_rows` returns the rows of an item's own books.
 pub fn allow_for_standing_in(
-  edit supplies: [Supply],
-  edit histories: [History],
-  fallbacks: [List<Fallback>],
-  tails: [Tail],
-  take habits: List<Habit>,
+  edit items: [Estimate],
   roster: Roster,
   today: Day,
   own_rows: fn(Size) -> List<Row>,
 ) {
-  require supplies.size == histories.size == fallbacks.size == tails.size
-  claim every item in 0..supplies.size {
-    (was, now) = ((old supplies)[item], supplies[item])
-    now.fallbacks == was.fallbacks
-      and now.stock <= was.stock
-      and (now.rate == histories[item].observed.total() or own_use.is_fallback(fallbacks, item))
-      and ((now.stock == was.stock and histories[item] == (old histories)[item])
-        or was_needed(item, tails[item].counted, fallbacks, histories))
+  claim changes_only_needed(old items, items)
+  claim every at, item in items {
+    item.rate == item.history.observed.total() or is_fallback(items, at)
   }
 
   // An item's empty days change its rate, and so the demand that it passes on, which may empty
   // another. No round takes back a day, so they come to an end.
   loop {
-    invariant every item in 0..supplies.size {
-      (was, now) = ((old supplies)[item], supplies[item])
-      now.fallbacks == was.fallbacks
-        and now.stock <= was.stock
-        and ((now.stock == was.stock and histories[item] == (old histories)[item])
-          or was_needed(item, tails[item].counted, fallbacks, histories))
-    }
+    invariant changes_only_needed(old items, items)
 
-    for item, own in own_use.own_uses(histories, fallbacks, roster, today, own_rows) {
-      supplies[item].rate = own.rate
-      habits[item].revise(histories[item].observed.issued, own.unshared, own.taken_over)
-    }
+    revise_rates(edit items, roster, today, own_rows)
+    is_needed = needed_items(items)
+    shelves = replay.run(items, is_needed, roster, today)
+    if not revise_stocks(edit items, is_needed, shelves, today, own_rows) { return }
+  }
+}
 
-    is_needed = needed_items(fallbacks, histories, tails)
-    shelves = replay.run(supplies, is_needed, histories, tails, habits, roster, today)
-    for item, stock in replay.stocks(supplies, is_needed, tails, shelves) {
-      supplies[item].stock = stock
-    }
-
-    if not revise(edit histories, is_needed, shelves, today, own_rows) { return }
+// Sets each item's rate to its own use, and revises its habit to match.
+fn revise_rates(
+  edit items: [Estimate],
+  roster: Roster,
+  today: Day,
+  own_rows: fn(Size) -> List<Row>,
+) {
+  own_uses = own_use.own_uses(items, roster, today, own_rows)
+  for at, edit item in items {
+    own = own_uses[at]
+    item.rate = own.rate
+    item.habit.revise(item.history.observed.issued, own.unshared, own.taken_over)
   }
 }
 
 // Returns whether each item may have stood in since its last count. The others' own books stand.
-fn needed_items(fallbacks: [List<Fallback>], histories: [History], tails: [Tail]) -> List<Bool> {
-  claim result.size == tails.size
-  claim every item in 0..tails.size {
-    if result[item] { was_needed(item, tails[item].counted, fallbacks, histories) }
+fn needed_items(items: [Estimate]) -> List<Bool> {
+  claim result.size == items.size
+  claim every item in 0..items.size {
+    if result[item] { was_needed(items, item) }
   }
 
-  var found = List.filled(tails.size, false)
-  for other, list in fallbacks {
-    if not histories[other].has_demand() { continue }
-    day = histories[other].last_unavailable_day() else continue
-    for fallback in list {
-      if day > tails[fallback.item].counted { found[fallback.item] = true }
+  var found = List.filled(items.size, false)
+  for other in items {
+    if not other.history.has_demand() { continue }
+    day = other.history.last_unavailable_day() else continue
+    for fallback in other.fallbacks {
+      if day > items[fallback.item].tail.counted { found[fallback.item] = true }
     }
   }
 
   found
 }
 
-// Adds the empty days that a replay found to the histories, and returns whether any were new.
-fn revise(
-  edit histories: [History],
+// Gives each needed item the stock and the empty days that a replay found, and returns whether any
+// of those days were new.
+fn revise_stocks(
+  edit items: [Estimate],
   is_needed: [Bool],
   shelves: [Replayed],
   today: Day,
   own_rows: fn(Size) -> List<Row>,
 ) -> Bool {
-  require is_needed.size == histories.size
-  claim every item in 0..histories.size {
-    (was, now) = ((old histories)[item], histories[item])
-    (now == was or (result and is_needed[item])) and every day: Int {
-      if was.was_unavailable(day) { now.was_unavailable(day) }
-    }
+  require is_needed.size == items.size
+  claim every at, now in items {
+    was = (old items)[at]
+    now == Estimate { ..was, stock: now.stock, history: now.history }
+      and (now.stock == was.stock or (now.stock < was.stock and is_needed[at]))
+      and (now.history == was.history or (result and is_needed[at]))
+      and every day: Int {
+        if was.history.was_unavailable(day) { now.history.was_unavailable(day) }
+      }
   }
 
   var has_news = false
-  for item, edit history in histories {
-    shelf = shelves[item]
-    if not is_needed[item] or history.knows(shelf.counted + 1, shelf.days) { continue }
-    history.revise(shelf.counted + 1, shelf.days, own_rows(item), today)
+  for at, edit item in items {
+    if not is_needed[at] { continue }
+    shelf = shelves[at]
+    item.stock = min(item.stock, shelf.stock(item.tail))
+    if item.history.knows(shelf.counted + 1, shelf.days) { continue }
+    item.history.revise(shelf.counted + 1, shelf.days, own_rows(at), today)
     has_news = true
   }
 

@@ -3,66 +3,66 @@ import ./calendar { Day }
 import ./catalog { Item, Links }
 import ./daily { Row }
 import ./doubts { Doubt }
-import ./habit { Habit }
+import ./estimate { Estimate }
 import ./history { History }
 import ./hold { Hold }
 import ./ledger { Event }
 import ./likely { likely_rows }
-import ./own_use
 import ./projection { Fallback, Supply }
-import ./replay { Tail }
 import ./roster { Roster }
 import ./shelf { Amount }
 import ./stand_ins
 import ./state { State }
+import ./tail
 import ./usage
 
-pub data Surveyed {
-  code: Text,
-  item: Item,
-  book_stock: Int,
-  last_count: Moment?,
-  is_held: Bool,
-  supply: Supply,  // all that's likely on the shelf, at the learned rate
-  history: History,
-  doubts: List<Doubt>,
-}
+pub data Surveyed { code: Text, item: Item, is_held: Bool, books: Books, estimate: Estimate }
 
-// The supply to project from today on, in which a planned rate replaces the learned one. Nobody
-// knows when a hold will end, so it has no held stock.
-pub fn Surveyed.planned(self) -> Supply {
+// What to project from today on, in which a planned rate replaces the learned one. Nobody knows
+// when a hold will end, so it has no held stock.
+pub fn Surveyed.supply(self) -> Supply {
   Supply {
-    stock: @supply.stock - @held(),
-    rate: if @item.planned_per_person_day is some(rate) { rate.units } else { @supply.rate },
-    fallbacks: @supply.fallbacks,
+    stock: @estimate.stock - @held(),
+    rate: if @item.planned_per_person_day is some(rate) { rate.units } else { @estimate.rate },
+    fallbacks: @estimate.fallbacks,
   }
 }
 
 pub fn Surveyed.held(self) -> Amount {
-  if @is_held { @supply.stock } else { 0 }
+  if @is_held { @estimate.stock } else { 0 }
 }
 
 pub fn Surveyed.has_known_use(self) -> Bool {
-  @supply.rate > 0 or @item.planned_per_person_day is not none
+  @estimate.rate > 0 or @item.planned_per_person_day is not none
+}
+
+pub fn Surveyed.doubts(self) -> List<Doubt> {
+  doubts.of_rate(@estimate.rate, @estimate.history) + @books.doubts
+}
+
+// An item's entries and holds, and the days that they give before any standing in.
+data Records { events: List<Event>, holds: List<Hold>, rows: List<Row> }
+
+fn Records.of(state: State, code: Str, roster: Roster, today: Day) -> Records {
+  (events, holds) = (state.events(code), state.holds_of(code))
+  rows = likely_rows(events, roster, today, holds)
+  Records { events, holds, rows }
+}
+
+fn own_rows(state: State, code: Str, roster: Roster, today: Day) -> List<Row> {
+  Records.of(state, code, roster, today).rows
 }
 
 // What's reported of an item's own books, which standing in doesn't change.
-data Books { stock: Int, last_count: Moment?, doubts: List<Doubt> }
+pub type Books { pub readonly stock: Int, pub readonly last_count: Moment?, doubts: List<Doubt> }
 
-fn Books.of(events: [Event], holds: [Hold], rows: [Row]) -> Books {
+fn Books.of(records: Records) -> Books {
   Books {
-    stock: rows.last()?.closing else 0,
-    last_count: events.last_where(event => event.kind is :count)?.at,
-    doubts: doubts.of_books(events, holds, rows),
+    stock: records.rows.last()?.closing else 0,
+    last_count: records.events.last_where(event => event.kind is :count)?.at,
+    doubts: doubts.of_books(records.events, records.holds, records.rows),
   }
 }
-
-// An item's days as its own entries and holds have them, before any standing in.
-fn own_rows(state: State, code: Str, roster: Roster, today: Day) -> List<Row> {
-  likely_rows(state.events(code), roster, today, state.holds_of(code))
-}
-
-spec fn Surveyed.leads_to(self, item: Int) -> Bool { @supply.fallbacks.any(it => it.item == item) }
 
 // The items are in order of code, and their fallbacks are positions in the same list. One family
 // can be surveyed by itself, with the same results.
@@ -84,96 +84,67 @@ pub fn survey(
   claim every i, it in result {
     rows = own_rows(state, it.code, roster, today)
     stock = rows.last()?.likely_stock() else 0
-    counted = replay.last_count_day(rows, today)
-    it.supply.stock <= stock
-      and (it.supply.rate == usage.learn(rows, today).total()
-        or any other in result { other.leads_to(i) })
-      and ((it.supply.stock == stock and it.history == History.of(rows, today))
-        or any other in result {
-          other.leads_to(i)
-            and any day: Int { day > counted and other.history.was_unavailable(day) }
-        })
+    it.estimate.stock <= stock
+      and (it.estimate.rate == usage.learn(rows, today).total() or is_fallback(result, i))
+      and ((it.estimate.stock == stock and it.estimate.history == History.of(rows, today))
+        or was_needed_after(result, i, tail.last_count_day(rows, today)))
   }
 
   var items = state.items.all().to_list()
-  if family is some(codes) { items.retain(((code, _)) => codes.has(code)) }
-  fallbacks = numbered_fallbacks(state.links(), items.map(((code, _)) => copy code))
-  var books = List<Books>(), supplies = List<Supply>()
-  var histories = List<History>(), tails = List<Tail>(), habits = List<Habit>()
-  for position, (code, _) in items {
-    invariant supplies.size == histories.size == tails.size == position
-    invariant every i in 0..position {
-      its_rows = own_rows(state, items[i].0, roster, today)
-      supplies[i].fallbacks == fallbacks[i]
-        and supplies[i].stock == (its_rows.last()?.likely_stock() else 0)
-        and histories[i] == History.of(its_rows, today)
-        and histories[i].observed == usage.learn(its_rows, today)
-        and tails[i].counted == replay.last_count_day(its_rows, today)
-    }
-
-    events = state.events(code)
-    holds = state.holds_of(code)
-    rows = likely_rows(events, roster, today, holds)
-    history = History.of(rows, today)
-    books.push(Books.of(events, holds, rows))
-    supplies.push(Supply {
-      stock: rows.last()?.likely_stock() else 0,
-      rate: history.observed.total(),
-      fallbacks: fallbacks[position],
-    })
-
-    tails.push(Tail.of(rows, today))
-    habits.push(Habit.of(events, rows, history.observed))
-    histories.push(history)
-  }
-
+  if family is some(members) { items.retain(((code, _)) => members.has(code)) }
+  codes = items.map(((code, _)) => copy code)
+  var (books, estimates) = read_books(state, codes, roster, today)
   stand_ins.allow_for_standing_in(
-    edit supplies,
-    edit histories,
-    fallbacks,
-    tails,
-    habits,
+    edit estimates,
     roster,
     today,
-    position => own_rows(state, items[position].0, roster, today),
+    at => own_rows(state, codes[at], roster, today),
   )
 
-  surveyed = List.filled_by(items.size, i => Surveyed {
-    code: items[i].0,
-    item: items[i].1,
-    book_stock: books[i].stock,
-    last_count: books[i].last_count,
-    is_held: state.held_since(items[i].0) is not none,
-    supply: supplies[i],
-    history: histories[i],
-    doubts: doubts.of_rate(supplies[i].rate, histories[i]) + books[i].doubts,
-  })
-
-  prove every i in 0..surveyed.size {
-    surveyed[i].supply.fallbacks == fallbacks[i] and surveyed[i].history == histories[i]
-  }
-
-  prove every i in 0..surveyed.size {
-    if own_use.is_fallback(fallbacks, i) {
-      any other in surveyed { other.leads_to(i) }
-    }
-  }
-
-  prove every i in 0..surveyed.size {
-    if stand_ins.was_needed(i, tails[i].counted, fallbacks, histories) {
-      own_use.is_fallback(fallbacks, i) and any other in surveyed {
-        other.leads_to(i) and any day: Int {
-          day > tails[i].counted and other.history.was_unavailable(day)
-        }
-      }
-    }
+  var surveyed = List<Surveyed>()
+  for at, estimate in take estimates {
+    (code, item) = items[at]
+    is_held = state.held_since(code) is not none
+    surveyed.push(Surveyed { code, item, is_held, books: books[at], estimate })
   }
 
   surveyed
 }
 
-// Returns an item's daily rows, with the same days unavailable as in a survey.
-pub fn rows_of(state: State, code: Str, roster: Roster, today: Day) -> List<Row> {
+spec fn is_fallback(items: [Surveyed], item: Int) -> Bool {
+  any other in items { other.estimate.leads_to(item) }
+}
+
+// Whether something that leads to an item was unavailable on a day after `counted`.
+spec fn was_needed_after(items: [Surveyed], item: Int, counted: Int) -> Bool {
+  any other in items {
+    other.estimate.leads_to(item) and any day: Int {
+      day > counted and other.estimate.history.was_unavailable(day)
+    }
+  }
+}
+
+// Goes through the items one at a time, since all of their rows are too large to hold at once.
+fn read_books(
+  state: State,
+  codes: [Text],
+  roster: Roster,
+  today: Day,
+) -> (List<Books>, List<Estimate>) {
+  fallbacks = numbered_fallbacks(state.links(), codes)
+  var books = List<Books>(), estimates = List<Estimate>()
+  for at, code in codes {
+    records = Records.of(state, code, roster, today)
+    books.push(Books.of(records))
+    estimates.push(Estimate.of(records.events, records.rows, fallbacks[at], today))
+  }
+
+  (books, estimates)
+}
+
+// Returns an item's daily rows with standing in allowed for, so that the same days are unavailable
+// as in a survey.
+pub fn surveyed_rows(state: State, code: Str, roster: Roster, today: Day) -> List<Row> {
   claim daily.is_spread(
     result,
     ledger.periods(ledger.opened(state.events(code))),
@@ -186,7 +157,7 @@ pub fn rows_of(state: State, code: Str, roster: Roster, today: Day) -> List<Row>
 
   surveyed = survey(state, roster, today, family: catalog.family(state.links(), code))
   found = surveyed.first_where(it => it.code == code) else panic("an item is in its own family")
-  found.history.marked(rows)
+  found.estimate.history.marked(rows)
 }
 
 fn numbered_fallbacks(links: Links, codes: [Text]) -> List<List<Fallback>> {

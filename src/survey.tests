@@ -32,13 +32,13 @@ fn state_of(items: [Stocked]) -> State {
   state
 }
 
-fn supplies_of(items: [Stocked], roster: Roster, today: Day) -> List<Supply> {
-  survey(state_of(items), roster, today).map(it => copy it.supply)
+fn estimates_of(items: [Stocked], roster: Roster, today: Day) -> List<Estimate> {
+  survey(state_of(items), roster, today).map(it => copy it.estimate)
 }
 
 // Returns each item's rate in billionths.
 fn rates_of(items: [Stocked], roster: Roster, today: Day) -> List<i128> {
-  supplies_of(items, roster, today).map(it => i128(it.rate))
+  estimates_of(items, roster, today).map(it => i128(it.rate))
 }
 
 // In thousandths for each of ten people and each day.
@@ -236,9 +236,9 @@ test "small counting errors that a later count puts right change no rate or like
   if appetite.total() == 0 { return }
   (events, roster) = miscounted_books(legs, appetite)
   last = events[events.size - 1]
-  supply = supplies_of([Stocked { events }], roster, last.day + 1)[0]
-  expect supply.rate == appetite.total() * 1_000_000
-  expect supply.stock == last.quantity - appetite.unwritten * roster.people_on(last.day)
+  estimate = estimates_of([Stocked { events }], roster, last.day + 1)[0]
+  expect estimate.rate == appetite.total() * 1_000_000
+  expect estimate.stock == last.quantity - appetite.unwritten * roster.people_on(last.day)
 }
 
 // README.md gives this limit. The 417 that seem to go on day 13 would have emptied the first leg.
@@ -299,10 +299,10 @@ test "if nothing is posted, a later report starts from just what an earlier one 
 ) {
   items = List.filled_by(4, i => counted[i].stocked(i))
   roster = roster_of([(0, 1), (4, 2), (7, -3), (9, 1)])
-  earlier = supplies_of(items, roster, 1)
+  earlier = survey(state_of(items), roster, 1).map(it => it.supply())
   foreseen = projection.project(earlier, 2, List.filled_by(wait, i => roster.people_on(2 + i)))
-  for i, later in supplies_of(items, roster, 1 + wait) {
-    expect later == Supply { ..earlier[i], stock: foreseen[i].shelf.left }
+  for i, later in survey(state_of(items), roster, 1 + wait) {
+    expect later.supply() == Supply { ..earlier[i], stock: foreseen[i].shelf.left }
   }
 }
 
@@ -319,11 +319,11 @@ test "if nothing is posted during a hold, a later report starts from what an ear
   (state, roster) = (state_of(items), roster_of([(0, 1), (4, 2), (7, -3), (9, 1)]))
   earlier = survey(state, roster, 1)
   people = List.filled_by(wait, i => roster.people_on(2 + i))
-  foreseen = projection.project(earlier.map(it => it.planned()), 2, people)
+  foreseen = projection.project(earlier.map(it => it.supply()), 2, people)
   for i, later in survey(state, roster, 1 + wait) {
-    was = earlier[i].supply
-    expect later.supply
-      == Supply { ..was, stock: if is_held[i] { was.stock } else { foreseen[i].shelf.left } }
+    (was, now) = (earlier[i].estimate, later.estimate)
+    expect now.rate == was.rate and now.fallbacks == was.fallbacks
+    expect now.stock == if is_held[i] { was.stock } else { foreseen[i].shelf.left }
   }
 }
 
@@ -343,12 +343,14 @@ test "while nothing is posted, an empty shelf stays so and its rate doesn't fall
 ) {
   items = List.filled_by(4, i => abandoned[i].stocked(i))
   roster = roster_of([(0, 1), (5, 4), (30, 3), (50, -5)])
-  var today = 4, earlier = supplies_of(items, roster, 5)
+  var today = 4, earlier = estimates_of(items, roster, 5)
   for wait in waits {
     today += wait
-    later = supplies_of(items, roster, today)
-    for i, supply in earlier {
-      if supply.stock == 0 { expect later[i].stock == 0 and later[i].rate >= supply.rate }
+    later = estimates_of(items, roster, today)
+    for i, estimate in earlier {
+      if estimate.stock == 0 {
+        expect later[i].stock == 0 and later[i].rate >= estimate.rate
+      }
     }
 
     earlier = later
@@ -378,9 +380,9 @@ test "an item's days are those that the report learns from, and end unavailable 
   (items, last_day) = drawn_station(drawn)
   (state, roster, today) = (state_of(items), roster_of([(0, 1), (5, 2)]), last_day + wait - 1)
   for it in survey(state, roster, today) {
-    rows = rows_of(state, it.code, roster, today)
-    expect usage.learn(rows, today) == it.history.observed
-    if it.supply.stock == 0 { expect rows[rows.size - 1].is_unavailable }
+    rows = surveyed_rows(state, it.code, roster, today)
+    expect usage.learn(rows, today) == it.estimate.history.observed
+    if it.estimate.stock == 0 { expect rows[rows.size - 1].is_unavailable }
   }
 }
 
@@ -390,22 +392,22 @@ test "a substitute starts from its own books if nothing was unavailable since it
 ) {
   (items, last_day) = drawn_station(drawn)
   (state, roster, today) = (state_of(items), roster_of([(0, 1), (5, 2)]), last_day + wait - 1)
-  supplies = supplies_of(items, roster, today)
-  alone = supplies_of(items.map(it => Stocked { ..it, substitutes: [] }), roster, today)
-  tables = List.filled_by(4, i => rows_of(state, "{i}", roster, today))
+  estimates = estimates_of(items, roster, today)
+  alone = estimates_of(items.map(it => Stocked { ..it, substitutes: [] }), roster, today)
+  tables = List.filled_by(4, i => surveyed_rows(state, "{i}", roster, today))
   for i, item in items {
     counted = item.events.last_where(it => it.kind is :count)?.day else 0
     var is_wanted = false
-    for other, supply in supplies {
+    for other, estimate in estimates {
       was_unavailable = tables[other].any(row => row.is_unavailable and row.day > counted)
-      if was_unavailable and supply.fallbacks.any(it => it.item == i) { is_wanted = true }
+      if was_unavailable and estimate.fallbacks.any(it => it.item == i) { is_wanted = true }
     }
 
-    if not is_wanted { expect supplies[i].stock == alone[i].stock }
+    if not is_wanted { expect estimates[i].stock == alone[i].stock }
   }
 }
 
-// The order goes by nothing of the past but the supplies, so it doesn't change either.
+// The order goes by nothing of the past but the estimates, so it doesn't change either.
 test "counting an unused item changes no other's rate, stock, days or doubts" (
   drawn: [Drawn; 4],
   unused: Position,
@@ -418,7 +420,7 @@ test "counting an unused item changes no other's rate, stock, days or doubts" (
   before = survey(state_of(items), roster, today)
 
   // Any stock that it has may stand in for another item, if there's one that leads to it.
-  stock = if before.any(it => it.supply.fallbacks.any(to => to.item == unused)) {
+  stock = if before.any(it => it.estimate.fallbacks.any(to => to.item == unused)) {
     0
   } else {
     drawn[unused].counted.stock
@@ -427,7 +429,7 @@ test "counting an unused item changes no other's rate, stock, days or doubts" (
   items[unused].events =
     days.map(day => event(day % (today + 1), :count, stock)).sorted_by(it => it.day)
   for i, it in survey(state_of(items), roster, today) {
-    expect it.supply.rate == before[i].supply.rate
+    expect it.estimate.rate == before[i].estimate.rate
     if i != unused { expect it == before[i] }
   }
 }
@@ -448,7 +450,8 @@ test "no setting changes an item's days, stock, learned rate or doubts" (
 
   for i, it in survey(state, roster, today) {
     expect it == Surveyed { ..before[i], item: it.item }
-    expect rows_of(state, it.code, roster, today) == rows_of(plain, it.code, roster, today)
+    expect surveyed_rows(state, it.code, roster, today)
+      == surveyed_rows(plain, it.code, roster, today)
   }
 }
 
@@ -494,8 +497,8 @@ test "the doubts agree with a plain version" (drawn: [Drawn; 4], arrival: Pause,
   (items, last_day) = drawn_station(drawn)
   (state, roster, today) = (state_of(items), roster_of([(arrival - 1, 2)]), last_day + wait - 1)
   for i, it in survey(state, roster, today) {
-    rows = rows_of(state, it.code, roster, today)
-    expect it.doubts == plain_doubts(items[i], rows, it.supply.rate, today)
+    rows = surveyed_rows(state, it.code, roster, today)
+    expect it.doubts() == plain_doubts(items[i], rows, it.estimate.rate, today)
   }
 }
 
@@ -508,13 +511,13 @@ test "a day when standing in had emptied the shelf isn't a whole one" {
     event(1, :receipt, 50),
   ]
   state = state_of([milk, Stocked { events: powder }])
-  expect survey(state, roster_of([(0, 1)]), 4)[1].doubts == [:no_whole_day, :loss_unmeasured]
+  expect survey(state, roster_of([(0, 1)]), 4)[1].doubts() == [:no_whole_day, :loss_unmeasured]
 }
 
 // What's likely left of some powder on day 20, when one person has been without milk since day 10.
 fn powder_left(milk: [Event], powder: [Event]) -> i128 {
   items = [Stocked { events: copy milk, substitutes: [(1, 0.1)] }, Stocked { events: copy powder }]
-  supplies_of(items, roster_of([(0, 1)]), 20)[1].stock
+  estimates_of(items, roster_of([(0, 1)]), 20)[1].stock
 }
 
 test "standing in goes unwritten as far as the substitute's own use does" {
@@ -569,7 +572,7 @@ fn tins_left(powder: [Event], today: Day) -> i128 {
   }
 
   items = [milk, Stocked { events: copy powder }, Stocked { events: [event(0, :count, 9_000)] }]
-  supplies_of(items, roster_of([(0, 1)]), today)[2].stock
+  estimates_of(items, roster_of([(0, 1)]), today)[2].stock
 }
 
 test "the next substitute is charged for just the demand that a better one couldn't take" {
@@ -600,7 +603,7 @@ test "an emptied substitute's demand passes on at the rate that it had" {
   var items = milk_and_powder([])
   items[1].substitutes = [(2, 1)]
   items.push(Stocked { events: [event(0, :count, 90_010), event(1, :count, 90_000)] })
-  stocks = [100, 101].map(today => supplies_of(items, roster_of([(0, 1)]), today)[2].stock)
+  stocks = [100, 101].map(today => estimates_of(items, roster_of([(0, 1)]), today)[2].stock)
   expect 129 <= stocks[0] - stocks[1] <= 130  // 10 of its own, 100 for milk and 19.09 for powder
 }
 
@@ -616,7 +619,7 @@ test "what goes unwritten past an emptied substitute comes off the next, if some
   items[0].substitutes.push((2, 1))
   tins = [event(0, :count, 9_000)] + issues(1, 10, 5) + [event(10, :count, 8_900)]
   items.push(Stocked { events: tins + issues(11, 12, 5) + issues(13, 20, 55) })
-  expect supplies_of(items, roster_of([(0, 1)]), 20)[2].stock == 8_900 - 10 * 10 - 8 * 100
+  expect estimates_of(items, roster_of([(0, 1)]), 20)[2].stock == 8_900 - 10 * 10 - 8 * 100
 }
 
 test "a substitute that's still being issued isn't taken to have passed its own demand on" {
@@ -655,8 +658,8 @@ test "the largest use, ratio and population don't overflow while a substitute st
   }
 
   powder = Stocked { events: [event(0, :count, most), event(9_000, :count, most)] }
-  supplies = supplies_of([milk, powder], roster_of([(0, 1), (1, 9_999)]), 10_000)
-  expect supplies.map(it => Int(it.stock)) == [0, 0]
+  estimates = estimates_of([milk, powder], roster_of([(0, 1), (1, 9_999)]), 10_000)
+  expect estimates.map(it => Int(it.stock)) == [0, 0]
 }
 
 fn evening_count(day: Int, quantity: Int) -> Event {
@@ -737,13 +740,13 @@ test "however much is written down, all that was really taken comes off likely s
 ) {
   own = [1_000, uses[0] * 400, uses[1] * 400]
   (items, stocks, day) = live_through_holds([usual_stint] + stints, own, [written; 3])
-  for i, supply in supplies_of(items, roster_of([(0, 1)]), day + 1) {
+  for i, estimate in estimates_of(items, roster_of([(0, 1)]), day + 1) {
     truth = stocks[i] - own[i] * (4 - written) / 4  // Today's usual loss comes off too.
-    expect supply.stock <= truth + stints.size * 10
+    expect estimate.stock <= truth + stints.size * 10
 
     // Otherwise a count may have found some standing in, and it's partly learned as a usual loss.
     if not stints.any(it => it.is_counted.has(true)) {
-      expect supply.stock >= truth - stints.size * 10
+      expect estimate.stock >= truth - stints.size * 10
     }
   }
 }
@@ -784,12 +787,12 @@ test "unwritten demand passes on during a hold, and comes back after it" {
     Stocked { events: [event(0, :count, 9_000)] },
   ]
 
-  expect supplies_of(items, roster_of([(0, 1)]), 20).map(it => Int(it.stock)) == stocks
+  expect estimates_of(items, roster_of([(0, 1)]), 20).map(it => Int(it.stock)) == stocks
 }
 
 test "a hold from before an item's last count passes its demand on too" {
   counts = [event(0, :count, 9_000), event(5, :count, 8_500), event(20, :count, 8_000)]
   milk = Stocked { events: counts, substitutes: [(1, 1)], holds: [hold_of(11 * 24, none)] }
   powder = Stocked { events: [event(0, :count, 9_000)] }
-  expect supplies_of([milk, powder], roster_of([(0, 1)]), 20)[1].stock == 8_000
+  expect estimates_of([milk, powder], roster_of([(0, 1)]), 20)[1].stock == 8_000
 }
