@@ -59,6 +59,11 @@ fn revise_rates(
   today: Day,
   own_rows: fn(Size) -> List<Row>,
 ) {
+  claim every at, now in items {
+    now == Estimate { ..(old items)[at], rate: now.rate, habit: now.habit }
+      and (now.rate == now.history.observed.total() or is_fallback(items, at))
+  }
+
   own_uses = own_use.own_uses(items, roster, today, own_rows)
   for at, edit item in items {
     own = own_uses[at]

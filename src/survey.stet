@@ -101,8 +101,13 @@ pub fn survey(
     at => own_rows(state, codes[at], roster, today),
   )
 
+  spec allowed = estimates
   var surveyed = List<Surveyed>()
   for at, estimate in take estimates {
+    invariant surveyed.size == at and every i in 0..at {
+      surveyed[i].estimate == allowed[i] and surveyed[i].code == codes[i]
+    }
+
     (code, item) = items[at]
     is_held = state.held_since(code) is not none
     surveyed.push(Surveyed { code, item, is_held, books: books[at], estimate })
@@ -131,6 +136,15 @@ fn read_books(
   roster: Roster,
   today: Day,
 ) -> (List<Books>, List<Estimate>) {
+  claim result.0.size == result.1.size == codes.size
+  claim every at, it in result.1 {
+    rows = own_rows(state, codes[at], roster, today)
+    it.stock == (rows.last()?.likely_stock() else 0)
+      and it.history == History.of(rows, today)
+      and it.history.observed == usage.learn(rows, today)
+      and it.tail.counted == tail.last_count_day(rows, today)
+  }
+
   fallbacks = numbered_fallbacks(state.links(), codes)
   var books = List<Books>(), estimates = List<Estimate>()
   for at, code in codes {
