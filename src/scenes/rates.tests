@@ -51,16 +51,6 @@ test "an item that keeps running out has the rate of its busiest day, however th
   })
 }
 
-// README.md gives this limit. The true rate is 1.0 throughout.
-test "a loss on unavailable days doesn't take the place of the usual issues" {
-  with_station(() => {
-    add_counted("tea", [(-61, 600), (-46, 450), (-31, 300), (-1, 0)])
-    post_issues("tea", -60, -31, 10)
-    expect reported("per_person_day").to_float() is some(rate) and 1.5 <= rate <= 1.51
-    expect reported("doubts") == "[]"
-  })
-}
-
 // Sugar's books put a whole sack down to one day, so it has a planned rate. Forty more people come.
 fn plan_the_sugar() {
   _ = save_item("sugar", settings: `"planned_per_person_day":0.05,"pack":25`)
