@@ -1,11 +1,17 @@
 # Stores Until the Ship
 
-An HTTP service for an Antarctic station's stores. Staff post what's received, taken, spoiled and
-counted, and who arrives and leaves. It spreads unexplained losses between counts, learns use per
-person per day, and reports what will run out before the next ship, including the shortages that
-follow as substitutes take over. It also works out what that ship should bring.
+This is an HTTP service for the stores of an Antarctic station, which gets one supply ship a year.
+Staff post what's received, issued, spoiled and counted, and who arrives and leaves. From that the
+service learns how much of each item a person uses in a day. It reports what will run out before the
+next ship, including the shortages that follow as substitutes take over, and it works out what that
+ship should bring.
+
+Its figures are estimates, and some can be wrong with no warning. Before you send an order, read
+[Limits, and what to do about them](#limits-and-what-to-do-about-them).
 
 ## Running it
+
+Build the service and start it:
 
     stet build
     QUARTERMASTER_TOKENS=quinn:[REDACTED] tmp/main
@@ -15,7 +21,8 @@ between. A name in both lists is one person, so its staff token can void or with
 as quartermaster. The service listens on `HOST` (127.0.0.1) and `PORT` (8080), and keeps its data in
 the folder `DATA` (data). If it's called by a host name, list that in `HOSTS`.
 
-In another shell, with GNU date:
+In another shell, which needs curl and GNU date, set up a station of ten people and ask for its
+report. Each item is counted ten days ago and today, and the ship comes in 50 days.
 
     api() { path=$1; shift; curl -s "127.0.0.1:8080$path" -H 'Authorization: Bearer [REDACTED]' "$@"; echo; }
     day() { date -u -d "$1 days" +%F; }
@@ -59,6 +66,138 @@ that the ship has room for only 4 packs:
 Now the powder runs out in 136 days, and `unmet` shows 135 L of milk and 6.5 kg of powder. An order
 isn't stored. When the ship comes, post what it brought as receipts, and set the next one's date.
 
+## What the figures mean
+
+- **Book stock,** or `book_stock`, is an item's last count, plus the receipts and less the issues
+  and spoilage that have been posted since. It's negative if more was issued than the books held.
+- **A period** runs from one count of an item to the next. If the second count finds less than the
+  book stock, the difference is an unexplained **loss,** which is spread over the period's days. If
+  it finds more, the difference is a **surplus.**
+- **Use** is an item's issues and its losses, since a loss is taken for use that nobody wrote down.
+  Spoilage isn't use. An item's **rate** is its use per person per day, and its **usual loss** is
+  the part of that which isn't written down.
+- **A miscount** is a surplus of at most a tenth of the quantity counted, if the item was available
+  on every day after the previous count, through this count's day. It's taken off the item's losses,
+  earlier or later, when its rate and usual loss are learned. It never cancels an issue, and periods
+  and days keep their quantities.
+- **A day is unavailable** for an item if it was on hold, or its shelf may have been empty, at any
+  moment. People may have wanted more than they got, so what was used on such a day can raise the
+  rate but not lower it. All days are UTC days.
+- **A substitute stands in** for an item that has run out or is on hold, at the ratio that you give.
+  If it's out too, the demand goes on to its own substitutes, at the product of the ratios. What a
+  substitute took over in the past is taken out of its rate, so that it isn't counted twice.
+- **Likely stock,** or `likely_stock`, is what's probably on the shelf now, and the report starts
+  from it. It's the book stock, less the usual loss for each day since the last count, and less any
+  standing in since then that wasn't written down. It's never below 0.
+
+## Limits, and what to do about them
+
+The service only knows what's posted, and these habits avoid most of its limits:
+
+- Count every item often, and at least twice without running out in between.
+- When you find a shelf empty, post a count of 0 with `at` set to when it ran out.
+- When an item runs out or goes on hold, count its substitutes too.
+- Date a hold from when people stopped using the item, and post anything that's used or thrown out
+  during it.
+- Before you order, look through `no_known_use` and each item's `doubts`. Set
+  `planned_per_person_day` in place of any rate that you don't believe.
+
+The examples below have ten people, and their rates are per person per day.
+
+### Wrong figures that may have no doubt
+
+- **A shelf that's still being issued from can be taken for empty,** if its usual loss would have
+  emptied it since its last count. Its likely stock is then 0, and its rate is inflated, in one case
+  to 3.64 where a count gave 1.27. Count it.
+- **A substitute's rate is too high if two of its counts span the start of its standing in,** in one
+  case 0.267 for a true 0.1. Count it when it takes over, or set a planned rate.
+- **Standing in that ended long ago can still drain a substitute's likely stock,** even to 0,
+  because the loss that a count found then is part of its usual loss. Count it again.
+- **A loss on an unavailable day doesn't take the place of the usual issues,** so the rate is too
+  high if people stop writing things down and the shelf then empties. Thirty days of issues at 1.0,
+  and then thirty with the same use unwritten that end in a count of 0, give about 1.5. Post the
+  missing issues, or set a planned rate.
+- **A count on the morning of a crew change gives a wrong rate,** since its whole day is taken to
+  come before it. With 100 people arriving, a month's rate of 1.0 comes out near 0.75. Date such a
+  count on the evening before.
+- **A planned rate for an item with no learned use can count its demand twice,** if its substitute
+  has been standing in for it, because that demand stays in the substitute's rate. Give the
+  substitute a planned rate too.
+- **A small delivery that nobody posted looks like a miscount,** and cancels real use that wasn't
+  written down. Counts of 5,000, 4,700 and 5,000 give a rate of 0. Post the receipt with its `at`.
+- **A small miscount is learned as use if that pace would have emptied the shelf** before the count
+  that puts it right. Counts of 1,000, of 950 a day later and of 1,000 two months later give 5.0,
+  and those two months are shown as unavailable. Void the wrong count.
+- **A shelf that emptied and was refilled by an unposted delivery lowers the rate,** unless the next
+  count finds a surplus and the item's own usual loss would have emptied it. Standing in plays no
+  part in that. Post the receipt, and a count of 0 for when it ran out.
+- **A substitute that has only been seen standing in is taken to have met all of that demand.** If
+  people went without instead, it's given too little use of its own, or none, though it has issues.
+  Set a planned rate.
+- **A substitute's likely stock can be too high while it stands in.** It isn't charged for the days
+  that the item's own loss is spread over. And if it's issued for its own use, and no count has
+  found a loss, all of its standing in is taken to be written down. Count it.
+- **The day when unwritten standing in emptied a substitute is an estimate.** A later report may put
+  that day elsewhere, and so change the substitute's rate. A count settles it.
+- **The report counts on stock that's older than it keeps,** since `keeps_days` only applies from
+  the ship's day. Post what has expired as spoilage, and allow by hand for what will.
+- **A chain's ratio is rounded to six decimal places,** which can leave the order short with nothing
+  shown as unmet. Ratios of 0.0001 and 0.0149 make 0.000001, so 10 cases are ordered where 14.9 are
+  needed. Choose units that keep the ratios large, such as litres and not millilitres.
+- **A day that two holds share is charged as usual,** even if one ends just as the other begins. The
+  item's likely stock is then a day's usual loss too low, and its substitute's is a day's standing
+  in too high. Count them both.
+- **There are no seasons.** A rate is learned from all of an item's books, with every person-day
+  weighed alike. Set a planned rate if the coming months will differ.
+
+### Wrong figures that usually have a doubt
+
+- **Two counts don't show when a shelf emptied between them,** so the loss is spread as if it had
+  lasted as long as it could. A count of 300 and then one of 0 give 1.0 if they're 30 days apart,
+  and 0.333 if they're 90 days apart, so the shortage can be reported late or not at all. Date the
+  count of 0 when the item ran out. Once it has been counted twice without running out, a late
+  count of 0 can't take its rate below what those periods show.
+- **Held stock is taken to have been left alone.** If people go on using it, its likely stock is too
+  high, and the next count's loss is learned as use on the days without a hold. Post what was used
+  or thrown out.
+- **A hold that's dated back over real use inflates the rate,** even if every issue is posted, since
+  its busy days count and its quiet ones don't. One that covers four weeks of weekly issues, out of
+  eight, takes a rate from 1.0 to 1.75. Undo the hold, and date it from when use stopped.
+- **A hold can also lower a rate,** by changing what's made of the item's other days, such as those
+  of a period that ends in a surplus. Compare the rate before and after, and set a planned one if
+  it fell.
+- **A hold can't be seen or corrected once it's released,** and one that was dated a year early can
+  take a rate from 1.0 to 7.0. Check `held_since` before you release an item. After that, only a
+  planned rate gets round it.
+
+### The doubts
+
+An item's `doubts` has each of these that applies, in this order. They're about its learned rate and
+change no figure. Voided entries and undone holds don't count.
+
+| Doubt | When | How it can mislead | What to do |
+|-|-|-|-|
+| `no_whole_day` | Its rate is above 0, but it wasn't available on any day before today with people there | The rate is that of its busiest day. That's far too high if one issue lasts for weeks, and too low if people went short | Post its opening count or missing receipt, with `at` set to before the issues. If it's really out, wait for some days with stock |
+| `loss_unmeasured` | A count found a loss, but it has no period in which it was available on every day after the opening count's through the closing count's. A period within one day doesn't qualify | Usually too low, since the loss is spread over days when the shelf may have been empty. Too high if it was all found within a day, or went during a hold | Post a count of 0 for when it ran out, or count it on two days without running out in between |
+| `large_surplus` | A count found a surplus of more than a tenth of the quantity counted | Too high if an earlier count missed some stock, since that's learned as use. Too low if a delivery wasn't posted, since that hides what went | Void the wrong count, or post the missing receipt with its `at` |
+| `spoilage` | Its spoilage adds up to more than a tenth of its issues | Spoilage isn't projected, so it may run out sooner than the report says | Allow for that with a planned rate, and count it often. Void any spoilage that was really an issue, and post it as one |
+| `used_on_hold` | An issue's time is within one of its holds, past or present. Or a count found a loss, and it was on hold for some of the time since the count before | Often too high, and the order with it. An issue that lasted a week of the hold is learned as one day's use, and whatever went unposted as use on the days without a hold. It may be right, if each day's use was posted or the loss came outside the hold | Post what was thrown out as spoilage, and what was used as an issue for each day, in place of any larger one. If it's still held, undo the hold and date it from when use stopped. Otherwise set a planned rate |
+
+### Sizes and times
+
+- A station may have 10,000 people, 2,000 items, 20,000 movements and 2,000,000 entries, with
+  100,000 for one item. Voided entries count too, and nothing can be archived, so at that quota
+  posting is refused for good. Before then, start a new `DATA` folder with a count of each item.
+- A quantity has three decimal places and goes up to 100,000,000. A ratio has six, and goes from
+  0.000001 to 1,000,000, also when it's multiplied along a chain. An item may lead to 32
+  substitutes. Dates start in 2000, and the ship may be 1,096 days ahead.
+- With every quota full, the service needs about 450 MB. A report or an order then takes about 5
+  seconds, or twice that if every item has been on hold since 2000, and several times as long if
+  standing in has emptied long chains of substitutes. A substitute's days take as long as a report
+  on the items that it's joined to.
+- A build from before items had settings, or from before holds, won't open data in which one has
+  been saved. Keep a copy of the data if you may need to go back.
+
 ## Routes
 
 Every route but `GET /healthz` needs a bearer token, and those marked Q need a quartermaster's. A
@@ -83,9 +222,13 @@ write may carry an `Idempotency-Key` header, which makes it safe to retry for a 
 | `GET /report` | Projects from today through the day before the ship. `?ship=DATE` tries another date |
 | `GET /order?until=DATE` | What the ship should bring, to last from its day through the day before `until`, which is 1 to 1,096 days later. It takes `ship=DATE` too |
 
-The report's `items` give each item's stock, how much of it is `held`, the use `per_person_day`
-that's projected, its `learned_per_person_day`, `demand`, what's left at the ship, and any `doubts`.
-`no_known_use` names those with no learned use and no planned rate. `shortages` come soonest first:
+## The report
+
+The report's `items` give each item's `book_stock`, its `likely_stock` and how much of that is
+`held`. They also give the rate that's projected as `per_person_day`, the `learned_per_person_day`,
+the `demand` until the ship, what's `used_as_substitute`, what's `left_at_ship`, and any `doubts`.
+`no_known_use` names the items with no learned use and no planned rate. The `shortages` come soonest
+first:
 
 | Field | Meaning |
 |-|-|
@@ -132,75 +275,8 @@ A held item still takes entries, and saving it leaves the hold alone. Holding it
 item that isn't held, or an `at` before its latest hold or release gets 409. To undo a hold that was
 a mistake, release it with `at` set to its `held_since`.
 
-A day with any time on hold is unavailable, even after the release, so it never takes the item's
-rate below what its other days give. A hold can still change what's made of those other days, and so
-move the rate either way. What its substitutes took over is allowed for as if its shelf had been
-empty.
-
-Held stock is taken to have been left alone, so **post anything that's used or thrown out during a
-hold.** Otherwise the next count's loss is learned as use on the days without a hold, and the rate
-is too high. Posting it isn't always enough, since a hold's busy days count and its quiet ones
-don't. One that's dated back over four weeks of weekly issues, out of eight, takes a rate from 1.0
-to 1.75. So **date a hold from when people stopped using the item,** and look for the doubt
-`used_on_hold`. A hold's times can't be changed once it's released.
-
-## Which rates to doubt
-
-An item's `doubts` has each of these that applies, in this order. They're about its learned rate and
-change no figure. Voided entries and undone holds don't count.
-
-| Doubt | When | How it can mislead | What to do |
-|-|-|-|-|
-| `no_whole_day` | Its rate is above 0, but it wasn't available on any day before today with people there | The rate is that of its busiest day. That's far too high if one issue lasts for weeks, and too low if people went short | Post its opening count or missing receipt, with `at` set to before the issues. If it's really out, wait for some days with stock |
-| `loss_unmeasured` | A count found a loss, but it has no period in which it was available on every day after the opening count's through the closing count's. A period within one day doesn't qualify | Usually too low, since the loss is spread over days when the shelf may have been empty. Too high if it was all found within a day, or went during a hold | Post a count of 0 for when it ran out, or count it on two days without running out in between |
-| `large_surplus` | A count found a surplus of more than a tenth of the quantity counted | Too high if an earlier count missed some stock, since that's learned as use. Too low if a delivery wasn't posted, since that hides what went | Void the wrong count, or post the missing receipt with its `at` |
-| `spoilage` | Its spoilage adds up to more than a tenth of its issues | Spoilage isn't projected, so it may run out sooner than the report says | Allow for that with a planned rate, and count it often. Void any spoilage that was really an issue, and post it as one |
-| `used_on_hold` | An issue's time is within one of its holds, past or present. Or a count found a loss, and it was on hold for some of the time since the count before | Often too high, and the order with it. An issue that lasted a week of the hold is learned as one day's use, and whatever went unposted as use on the days without a hold. It may be right, if each day's use was posted or the loss came outside the hold | Post what was thrown out as spoilage, and what was used as an issue for each day, in place of any larger one. If it's still held, undo the hold and date it from when use stopped. Otherwise set a planned rate |
-
-## Counting errors
-
-No count is exact, so a small surplus is taken off the item's unexplained losses, earlier or later,
-when its use is learned. A surplus is small if it's at most a tenth of the quantity counted. The
-item also has to have been available on every day after the previous count, through this count's
-day. Losses never go below nothing, so a surplus never cancels an issue. The usual loss that comes
-off likely stock is this net one, but periods and days keep their quantities.
-
-The entries can't tell a miscount from a delivery that nobody posted. So **a small unposted delivery
-cancels real use that wasn't written down,** and no doubt is listed. A miscount of more than a tenth
-is still learned as use, until it's voided. So is a smaller one if use at that pace would have
-emptied the shelf in the period with the surplus, as when a low count comes a day after the one
-before and the next is months later. That period's days are then shown as unavailable.
-
-## When the entries can't tell
-
-If you find a shelf empty, post a count of 0, with `at` set to when it ran out. Until then the
-service can only go by the books and the item's usual losses.
-
-Days that the entries show to be empty don't count against an item's use. But two counts don't show
-when a shelf emptied between them, and the loss is spread as if it had lasted as long as it could.
-With 10 people, a count of 300 and then one of 0 give 1.0 a person a day if they're 30 days apart,
-and 0.333 if they're 90 days apart, though all of those days are shown as unavailable. So:
-
-- **Until an item has been counted twice without running out in between,** its use that isn't
-  written down can be estimated too low, and its shortage reported late or not at all. After that,
-  a late count of 0 can't take the estimate below what those periods show.
-- Demand isn't charged to a substitute's likely stock for days that the item's loss is spread over.
-  So when you count an item as empty, count its substitutes too.
-- A substitute that has only been seen while it stood in for something is taken to have met all of
-  that demand. If people went without instead, it's given too little use of its own, or none,
-  though it has issues.
-- If a substitute is issued for its own use, and no count has found a loss, all of its standing in
-  is taken to be written down too. Only a count shows otherwise.
-- A loss on an unavailable day doesn't take the place of the usual issues. So if people stop writing
-  things down and the shelf then empties, the rate is too high. Thirty days of issues at 1.0, and
-  then thirty with the same use unwritten that end in a count of 0, give 1.5 with no doubt.
-- If a shelf emptied and was refilled by a delivery that nobody posted, those days lower the
-  estimate, unless the next count finds a surplus and the item's usual losses would have emptied it.
-  Standing in is only supposed since the last count, so it plays no part in that.
-- The day when unwritten standing in emptied a substitute is an estimate, and it's unavailable from
-  then on. A later report may put that day elsewhere, and so put more or less of its issues down to
-  standing in. What's taken off for that never brings it below its rate on the days when it wasn't
-  standing in. A count settles it.
+A day with any time on hold is unavailable, even after the release. What the item's substitutes took
+over is allowed for as if its shelf had been empty.
 
 ## What's proved
 
@@ -213,7 +289,7 @@ They're about the calculations, and three things around them are only tested:
   the order each item's substitutes and ratios, and handing the order its stock and settings.
 - **The estimates:** likely stock, which days were unavailable, and what standing in takes off a
   substitute's rate and stock. If one of these is wrong, a shortage can be missed and an order can
-  fall short. REVIEWS.md has such cases.
+  fall short. The limits above give such cases.
 - **What comes out:** copying the figures into the replies, except where a rule below says so.
 
 ### The books
@@ -233,7 +309,7 @@ They're about the calculations, and three things around them are only tested:
 ### Rates and stock
 
 - **An unavailable day never lowers learned use (3),** provided that the item's other days stay as
-  they are. They may not: a late count thins the loss on them (see "When the entries can't tell"),
+  they are. They may not: a late count thins the loss on them (see the limits above),
   and a hold can change whether they're available. So either can still lower a rate.
 - **A surplus cancels no issue (9).** Learned use is enough to account for the issues by themselves.
   It's also enough for the losses less the miscounts, and on top of that for the issues, less any
@@ -305,10 +381,6 @@ They're about the calculations, and three things around them are only tested:
   routes join these parts up, the JSON of the replies, and who may call what.
 - **Tested under simulated crashes, disk faults and races:** an acknowledged entry, hold or release
   is kept, and a retry within a day doesn't post an entry twice.
-- test/old_data.py opens data that was saved before items had settings, and before holds. A build
-  from before either won't open data in which one has been saved.
-- test/largest.py, test/largest_order.py and slow/full_quotas.sh run the built server at its limits.
-  With every quota full, it needs about 450 MB, and a report or an order takes about 5 seconds, or
-  twice that if every item has been on hold since 2000. It takes several times as long if standing
-  in has emptied long chains of substitutes, as in test/longest_chains.py. A substitute's days take
-  as long as a report on the items that it's joined to.
+- **Tested on the built server:** test/old_data.py opens data that was saved before items had
+  settings, and before holds. The other scripts in test/, and slow/full_quotas.sh, run it at its
+  largest sizes.
