@@ -162,7 +162,8 @@ The examples below have ten people, and their rates are per person per day.
   or thrown out.
 - **A hold that's dated back over real use inflates the rate,** even if every issue is posted, since
   its busy days count and its quiet ones don't. One that covers four weeks of weekly issues, out of
-  eight, takes a rate from 1.0 to 1.75. Undo the hold, and date it from when use stopped.
+  eight, takes a rate from 1.0 to 1.75. While it's still held, undo the hold and date it from when
+  use stopped.
 - **A hold can also lower a rate,** by changing what's made of the item's other days, such as those
   of a period that ends in a surplus. Compare the rate before and after, and set a planned one if
   it fell.
@@ -298,37 +299,37 @@ They're about the calculations, and three things around them are only tested:
   receipts, issues and spoilage are the sums of the entries between them, and with the unexplained
   difference they take the opening stock to the closing stock exactly. The figures in the reply
   balance too.
-- **An item's days carry each difference exactly (2).** Up to any date, their `unexplained` adds up
+- **An item's days carry each difference exactly (1).** Up to any date, their `unexplained` adds up
   to that of the periods that are over, plus no more than the loss of the one under way. Each day's
   closing stock follows from the day before's. Which of a period's days get which share, and that a
   day's other figures match its entries and counts, are only tested.
-- **No route removes or rewrites an entry (6),** other than to void it once. This trusts the store.
-- **Saving a hold or a release changes nothing that's stored except holds (14),** and so no entry or
+- **No route removes or rewrites an entry (2),** other than to void it once. This trusts the store.
+- **Saving a hold or a release changes nothing that's stored except holds (2),** and so no entry or
   period.
 
 ### Rates and stock
 
-- **An unavailable day never lowers learned use (3),** provided that the item's other days stay as
-  they are. They may not: a late count thins the loss on them (see the limits above),
-  and a hold can change whether they're available. So either can still lower a rate.
-- **A surplus cancels no issue (9).** Learned use is enough to account for the issues by themselves.
+- **An unavailable day never lowers learned use (4),** provided that the item's other days stay as
+  they are. They may not: a late count thins the loss on them, and a hold can change whether
+  they're available. So either can still lower a rate, as the limits above say.
+- **A surplus cancels no issue (5).** Learned use is enough to account for the issues by themselves.
   It's also enough for the losses less the miscounts, and on top of that for the issues, less any
   that took the place of the usual loss on an unavailable day. Which surpluses are miscounts, and
   which issues took that place, are only tested.
 - **An item that's nobody's substitute has just that learned use, and the likely stock that its own
-  books and holds give.** For a substitute's rate, rules 3 and 9 are only tested.
-- **A substitute that hasn't been needed goes by its own books (8).** It has just the likely stock
+  books and holds give.** For a substitute's rate, rules 4 and 5 are only tested.
+- **A substitute that hasn't been needed goes by its own books (6).** It has just the likely stock
   and available days that they and its holds give, unless something that leads to it has been
   unavailable since its last count. Even then its likely stock is no higher. That
   `GET /items/:code/days` shows those same days is only tested.
 
 ### The report
 
-- **Demand passes only to substitutes with stock (4).** An item takes only from its list of
+- **Demand passes only to substitutes with stock (9).** An item takes only from its list of
   substitutes, and from one only if all the better ones end up empty. Its demand is unmet only if
   they all do. Each whole transfer is at its ratio, give or take a thousandth of each item. The
   transfers add up to what each shelf lent, which is never more than it had.
-- **Going by the estimated stock and rates, no shortage is hidden (5).** An item's demand is its
+- **Going by the estimated stock and rates, no shortage is hidden (10).** An item's demand is its
   planned rate, or else its learned one, times the person-days. All of it is met from stock, covered
   by a substitute or unmet, and nothing expires before the ship. Every item that can't meet its
   demand is listed in `shortages`, soonest first, with its `runs_out` and `unmet`.
@@ -336,51 +337,71 @@ They're about the calculations, and three things around them are only tested:
   stood in, of another's. It meets all of its own demand before that day, and none after it.
   `runs_out_alone` is the first day by which its own demand is more than its stock. A transfer's
   `first_day`, `unmet_from`, `brought_on_by` and `brings_on` are only tested.
-- **The report meets no demand from held stock (13).** A held item uses none of it, lends none and
+- **The report meets no demand from held stock (9).** A held item uses none of it, lends none and
   has none left at the ship. Every other item starts from its likely stock.
 
 ### The order
 
-- **It's enough for the estimated demand, with no pack to spare (10).** An item's demand is unmet
+- **It's enough for the estimated demand, with no pack to spare (11).** An item's demand is unmet
   only if it and each of its substitutes have expired by `unmet_from`, or are ordered at `max_packs`
   and wholly used. Demand passes to a substitute only if the same is true of the item and of every
   better one. One pack fewer wouldn't cover what's taken, and `max_packs` is never passed. An item
   with no limit is tried with a vast stock, and that this is enough is checked on every call.
-- **It balances (11).** What's left at the ship and what's ordered add up to what's used, lent,
+- **It balances (10).** What's left at the ship and what's ordered add up to what's used, lent,
   expired and left. Demand is the rate times the person-days, and all of it is used, covered or
   unmet. The transfers add up to what each shelf lent. An item has nothing left once its last day is
   over, nothing expires sooner, and nothing is taken from an empty or expired shelf. That a
   projection of just this delivery gives the same figures is only tested, and they can differ over
   a shelf's last thousandth, as NOTES.md explains.
-- **It meets no demand from held stock (13).** It's proved that the reply has a `left_at_ship` of 0
+- **It meets no demand from held stock (9).** It's proved that the reply has a `left_at_ship` of 0
   for a held item. That the packs are worked out from that 0 is only tested.
 
 ## What's only tested, or checked as it runs
 
-- **Checked on every write:** entries are never removed or rewritten, no day's population is
-  negative (7), substitutes exist, an entry has an item, an item with entries keeps its unit, a hold
-  has an item and follows its last release, and the quotas. Every route that changes the movements
-  is proved to refuse a bad population itself.
-- **Tested against plain versions,** on generated data: which days are unavailable, how early a loss
-  may fall, the days' closing stock, the population, chains of substitutes, the doubts, and the
-  projection's transfers, dates and causes.
-- **Tested from stored entries to the report's rates,** on generated data: a stretch of days when
-  every shelf is known to be empty changes no rate, and a station that runs out from its first day
-  never learns less than its entries show. For items that are only counted, a later report starts
-  from just the stock that an earlier one foresaw. Small counting errors that are put right change
-  no rate of an item that's nobody's substitute. A surplus on a well-stocked substitute's shelf
-  never raises its rate, and leaves it alone if there's no loss to cancel. An empty shelf's rate
-  doesn't fall while nothing has been posted since the last counts. An item's days are those that
-  the report learns from. No setting changes an item's days, likely stock, learned rate or doubts
-  (12). Days on hold take no item's rate below what people really wanted, and held stock stays as it
-  was while nothing is posted. If people always write down the same share of what they take, the
-  rest of their standing in comes off likely stock (15). Counting an unused item at 0 changes no
-  other's rate, likely stock, days or doubts (16). If every day has the same use, writing more of it
-  down on unavailable days doesn't raise the rate.
-- **Tested by examples:** other cases of likely stock and of the allowance for standing in, how the
-  routes join these parts up, the JSON of the replies, and who may call what.
-- **Tested under simulated crashes, disk faults and races:** an acknowledged entry, hold or release
-  is kept, and a retry within a day doesn't post an entry twice.
-- **Tested on the built server:** test/old_data.py opens data that was saved before items had
-  settings, and before holds. The other scripts in test/, and slow/full_quotas.sh, run it at its
-  largest sizes.
+- **Every write is checked** against these rules: entries are never removed or rewritten (2), no
+  day's population is negative (3), substitutes exist, an entry has an item, an item with entries
+  keeps its unit, a hold has an item and follows its last release, and no quota is passed. Every
+  route that changes the movements is proved to refuse a bad population itself.
+- **Plain versions are compared with the code,** on generated data. They cover which days are
+  unavailable, how early a loss may fall, the days' closing stock, the population, chains of
+  substitutes, the doubts, and the projection's transfers, dates and causes.
+- **Generated stations are followed from their entries to their rates and stocks,** to test that:
+  - A stretch of days when every shelf is known to be empty changes no rate, and a station that runs
+    out from its first day never learns less than its entries show (4).
+  - Days on hold take no item's rate below what people really wanted (4), and held stock stays as it
+    was while nothing is posted.
+  - If every day has the same use, writing more of it down on unavailable days doesn't raise the
+    rate.
+  - Small counting errors that are put right change no rate of an item that's nobody's substitute.
+    A surplus on a well-stocked substitute's shelf never raises its rate, and leaves it alone if
+    there's no loss to cancel.
+  - For items that are only counted, a later report starts from just the stock that an earlier one
+    foresaw. An empty shelf's rate doesn't fall while nothing has been posted since the last counts.
+  - If people always write down the same share of what they take, the rest of their standing in
+    comes off likely stock (6).
+  - Counting an unused item at 0 changes no other's rate, likely stock, days or doubts (7).
+  - No setting changes an item's days, likely stock, learned rate or doubts (8).
+  - An item's days are those that the report learns from.
+- **Examples test** other cases of likely stock and of the allowance for standing in, how the routes
+  join these parts up, the JSON of the replies, and who may call what.
+- **Simulated crashes, disk faults and races test** that an acknowledged entry, hold or release is
+  kept, and that a retry within a day doesn't post an entry twice (2).
+- **Scripts run the built server.** test/old_data.py opens data that was saved before items had
+  settings, and before holds. The others in test/, and slow/full_quotas.sh, try the largest sizes.
+
+## Working on it
+
+`stet test` runs the tests. A change has to pass `stet prove --thorough` and
+`stet test --thorough --scripts`. A report goes through the modules in src/ in this order:
+
+| Modules | What they do |
+|-|-|
+| state, ledger, daily | Store the entries, balance each period, and spread its loss over its days |
+| usage, likely | Learn an item's rate from its days, and suppose what has gone where no count shows it |
+| survey, estimate, doubts | Gather what's known of every item |
+| stand_ins, own_use, habit, replay | Take past standing in off the substitutes' rates and stocks |
+| forecast, projection, ordering | Run the stores forward to the ship, and on from there for the order |
+| report, order | Write the replies |
+
+Most modules' tests are beside them. Those that call the whole server are in src/scenes/, with a
+file for each subject, and their helpers are in src/scenes/station.tests.
