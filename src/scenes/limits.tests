@@ -49,7 +49,7 @@ test "standing in that ended long ago drains a substitute's likely stock, until 
   })
 }
 
-test "a count on the morning when people arrive lowers the rate, unless it's dated the night before" {
+test "a count on the morning when people arrive lowers the rate, unlike one the night before" {
   with_station(() => {
     _ = move_people(-1, "arrival", 100)
     add_counted("rice", [(-32, 5_000)])
